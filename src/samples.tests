@@ -1,0 +1,6 @@
+// Short ways to build the values that tests need.
+import ./geometry { Cuboid, Span }
+
+pub fn cuboid(x: (Int, Int), y: (Int, Int), z: (Int, Int)) -> Cuboid {
+  Cuboid { x: Span(x.0, x.1), y: Span(y.0, y.1), z: Span(z.0, z.1) }
+}
