@@ -2,6 +2,11 @@
 
 pub type Axis = x | y | z
 
+// This is only here to keep sums far from overflow. It's a billion kilometers.
+pub const max_millimeters = 1_000_000_000_000_000
+
+pub type Distance = Int where 0 <= it <= max_millimeters
+
 // The millimeters from `low` up to `high`. There's always at least one.
 pub data Span { low: Int, high: Int } where low < high
 

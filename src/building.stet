@@ -1,0 +1,33 @@
+// The structure that the routes have to fit into, and its rules for openings.
+import ./geometry { Axis, Cuboid, Distance }
+
+pub data Wall {
+  name: Text,
+  box: Cuboid,
+  edge_distance: Distance,  // How close an opening may come to the wall's ends, top and bottom.
+  allows_openings: Bool = true,
+}
+
+pub data Beam { name: Text, box: Cuboid }
+
+pub data Building {
+  walls: List<Wall>,
+  beams: List<Beam>,
+  clearance: Distance,       // The gap between a route's insulation and the sides of its opening.
+  merge_distance: Distance,  // Openings that are at most this far apart are merged if they can be.
+}
+
+// Returns the axis that leads through the wall's thickness.
+pub fn Wall.across(self) -> Axis {
+  if @box.x.length() < @box.y.length() { :x } else { :y }
+}
+
+// Returns the axis that leads from one end of the wall to the other.
+pub fn Wall.along(self) -> Axis {
+  if @across() == :x { :y } else { :x }
+}
+
+// Returns the hole, from face to face, that has the outline of `box` as seen through the wall.
+pub fn Wall.hole_for(self, box: Cuboid) -> Cuboid {
+  if @across() == :x { Cuboid { ..box, x: @box.x } } else { Cuboid { ..box, y: @box.y } }
+}

@@ -1,0 +1,66 @@
+// What the trades submit: ducts, pipes and trays, each as a chain of boxes.
+import ./geometry { Axis, Cuboid, Distance }
+
+pub data Margins {
+  west: Distance = 0,
+  east: Distance = 0,
+  south: Distance = 0,
+  north: Distance = 0,
+  below: Distance = 0,
+  above: Distance = 0,
+}
+
+pub data Segment {
+  bare: Cuboid,
+  insulation: Distance = 0,
+  maintenance: Margins = Margins {},  // This is measured from the outside of the insulation.
+  along: Axis? = none,                // The direction in which it runs, if the trade gave one.
+}
+
+// Returns the space that the segment fills, with its insulation.
+pub fn Segment.solid(self) -> Cuboid {
+  claim result.contains(@bare)
+
+  @bare.grown(@insulation)
+}
+
+// Returns the solid together with its maintenance space.
+pub fn Segment.envelope(self) -> Cuboid {
+  claim result.contains(@solid())
+
+  solid = @solid()
+  Cuboid {
+    x: solid.x.grown(@maintenance.west, @maintenance.east),
+    y: solid.y.grown(@maintenance.south, @maintenance.north),
+    z: solid.z.grown(@maintenance.below, @maintenance.above),
+  }
+}
+
+pub data Route { trade: Text, name: Text, segments: List<Segment> }
+
+// Returns the position of the first segment that isn't joined to the one before it.
+pub fn Route.first_break(self) -> Size? {
+  for at in 1..@segments.size {
+    if not @segments[at].bare.joins(@segments[at - 1].bare) { return at }
+  }
+
+  none
+}
+
+// A bend or a cube can run along several axes. The joints count for more than the shape, since a
+// short piece of a large duct is wider than it's long.
+pub fn Route.runs_along(self, at: Size, axis: Axis) -> Bool {
+  segment = @segments[at]
+  if segment.along is some(given) { return given == axis }
+  if Axis.all.any(other => @has_end_joint(at, other)) { return @has_end_joint(at, axis) }
+  Axis.all.all(other => segment.bare.span(other).length() <= segment.bare.span(axis).length())
+}
+
+// Says whether a neighbor covers the segment's whole cross section, as seen along `axis`.
+fn Route.has_end_joint(self, at: Size, axis: Axis) -> Bool {
+  bare = @segments[at].bare
+  [at - 1, at + 1].any(beside => {
+    neighbor = @segments.get(beside) else return false
+    Axis.all.all(other => other == axis or neighbor.bare.span(other).contains(bare.span(other)))
+  })
+}

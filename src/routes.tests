@@ -1,0 +1,38 @@
+import ./samples { bare_route, cuboid, route_of }
+
+fn Route.directions(self, at: Size) -> List<Axis> { Axis.all.filter(axis => @runs_along(at, axis)) }
+
+test "maintenance space lies outside the insulation, on the sides that ask for it" {
+  maintenance = Margins { west: 1, east: 2, south: 3, north: 4, below: 5, above: 6 }
+  segment = Segment { bare: cuboid((0, 100), (0, 100), (0, 100)), insulation: 10, maintenance }
+  expect segment.solid() == cuboid((-10, 110), (-10, 110), (-10, 110))
+  expect segment.envelope() == cuboid((-11, 112), (-13, 114), (-15, 116))
+}
+
+test "a chain breaks at a gap, or where only an edge is shared" {
+  first = cuboid((0, 100), (0, 10), (0, 10))
+  expect bare_route([first, cuboid((100, 200), (9, 19), (0, 10))]).first_break() is none
+  expect bare_route([first, cuboid((100, 200), (10, 20), (0, 10))]).first_break() == 1
+  expect bare_route([first, first, cuboid((101, 200), (0, 10), (0, 10))]).first_break() == 2
+}
+
+test "a lone box runs along its longest side, unless it says otherwise" {
+  bare = cuboid((0, 1200), (0, 500), (0, 600))
+  expect bare_route([bare]).directions(0) == [:x]
+  expect route_of([Segment { bare, along: :y }]).directions(0) == [:y]
+  expect bare_route([cuboid((0, 600), (0, 600), (0, 300))]).directions(0) == [:x, :y]
+}
+
+test "a short piece of a wide duct runs toward its neighbor" {
+  route =
+    bare_route([cuboid((0, 1200), (0, 500), (0, 600)), cuboid((0, 1200), (500, 900), (0, 600))])
+  expect route.directions(each(0, 1)) == [:y]
+}
+
+test "the two legs of an elbow keep their own directions, whether they butt or overlap" {
+  route = bare_route([
+    cuboid((0, 5000), (0, 400), (0, 300)),
+    cuboid((4600, 5000), (each(0, 400), 700), (0, 300)),
+  ])
+  expect route.directions(0) == [:x] and route.directions(1) == [:y]
+}
