@@ -1,6 +1,8 @@
 // Short ways to build the values that tests need.
+import ./building { Beam, Building, Wall }
 import ./geometry { Cuboid, Span }
 import ./routes { Route, Segment }
+import ./site { Site }
 
 pub fn cuboid(x: (Int, Int), y: (Int, Int), z: (Int, Int)) -> Cuboid {
   Cuboid { x: Span(x.0, x.1), y: Span(y.0, y.1), z: Span(z.0, z.1) }
@@ -8,3 +10,19 @@ pub fn cuboid(x: (Int, Int), y: (Int, Int), z: (Int, Int)) -> Cuboid {
 
 pub fn route_of(segments: [Segment]) -> Route { Route { trade: "air", name: "A", segments } }
 pub fn bare_route(boxes: [Cuboid]) -> Route { route_of(boxes.map(bare => Segment { bare })) }
+
+// This is 10 m long, 200 mm thick and 4 m high, and routes cross it along y.
+pub fn long_wall() -> Wall {
+  Wall { name: "W", box: cuboid((0, 10_000), (0, 200), (0, 4000)), edge_distance: 100 }
+}
+
+pub fn hall(routes: [Route], beams: [Cuboid] = [], walls: List<Wall> = [long_wall()]) -> Site {
+  building = Building {
+    walls,
+    beams: beams.map(box => Beam { name: "B", box }),
+    clearance: 20,
+    merge_distance: 150,
+  }
+
+  Site(building, routes)
+}
