@@ -1,0 +1,55 @@
+import ./routes { Margins, Segment }
+import ./samples { bare_route, cuboid, duct, hall, route_of }
+
+fn crossings_of(route: Route) -> List<Crossing> { find_crossings(hall([route]), 0) }
+
+fn stretches_of(route: Route) -> List<(Size, Size)> {
+  crossings_of(route).map(crossing => (crossing.inside.first, crossing.inside.last))
+}
+
+test "a duct crosses only if it reaches both faces" {
+  expect stretches_of(bare_route([duct((-1000, 1000))])) == [(0, 0)]
+  expect stretches_of(bare_route([duct((-1000, 200))])) == [(0, 0)]
+  expect stretches_of(bare_route([duct((-1000, 199))])).is_empty()
+  expect stretches_of(bare_route([duct((1, 1000))])).is_empty()
+  expect stretches_of(route_of([Segment { bare: duct((-1000, 199)), insulation: 50 }])).is_empty()
+}
+
+test "joints inside a wall make one crossing, in either direction" {
+  boxes = [duct((-2000, -900)), duct((-900, 50)), duct((50, 150)), duct((150, 900))]
+  expect stretches_of(bare_route(boxes)) == [(1, 3)]
+  expect stretches_of(bare_route(boxes.reversed())) == [(0, 2)]
+}
+
+test "the outline covers both sides of a reducer, with their insulation" {
+  crossings = crossings_of(route_of([
+    Segment { bare: duct((-1000, 100)) },
+    Segment { bare: cuboid((1000, 1200), (100, 1000), (2000, 2200)), insulation: 30 },
+  ]))
+  expect crossings.map(crossing => crossing.outline)
+    == [cuboid((970, 1400), (-1000, 1030), (1970, 2300))]
+}
+
+test "a route that comes back crosses twice" {
+  route = bare_route([
+    duct((-1000, 1000)),
+    cuboid((1400, 1700), (600, 1000), (2000, 2300)),
+    cuboid((1700, 2100), (-1000, 1000), (2000, 2300)),
+  ])
+  expect stretches_of(route) == [(0, 0), (2, 2)]
+}
+
+test "a duct or a riser that lies in the wall doesn't cross it, though it shows on both faces" {
+  box = each(
+    cuboid((1000, 5000), (-100, 300), (2000, 2300)),
+    cuboid((1000, 1300), (-100, 300), (500, 3000)),
+  )
+  expect stretches_of(bare_route([box])).is_empty()
+}
+
+test "the approach takes in the segments whose maintenance space reaches the wall" {
+  maintenance = Margins { south: 300, north: 300 }
+  spans = [(-2000, -300), (-300, -100), (-100, 300), (300, 500), (500, 2000)]
+  crossings = crossings_of(route_of(spans.map(y => Segment { bare: duct(y), maintenance })))
+  expect crossings.map(crossing => crossing.approach) == [Stretch { first: 1, last: 3 }]
+}
