@@ -1,0 +1,105 @@
+// Finds what's in the way of a route, and tells solid collisions from blocked access.
+import ./crossings { Crossing }
+import ./geometry { Cuboid }
+import ./routes { Route }
+import ./site { PartId, SegmentId, Site }
+
+pub type Kind = collision | blocked_access
+
+// The obstacle is in the segment's solid, or else in its maintenance space.
+pub data Clash { kind: Kind, segment: SegmentId, obstacle: PartId }
+
+pub spec fn Clash.is_real(self, site: Site) -> Bool {
+  segment = site.segment(@segment)
+  obstacle = site.solid(@obstacle)
+  segment.envelope().overlaps(obstacle)
+    and (@kind == :collision) == segment.solid().overlaps(obstacle)
+}
+
+spec fn must_collide(site: Site, id: SegmentId, obstacle: PartId, crossings: [Crossing]) -> Bool {
+  site.segment(id).solid().overlaps(site.solid(obstacle)) and match obstacle {
+    :beam(_) => true
+    :segment(other) => id.route < other.route
+    :wall(wall) => every crossing in crossings {
+      crossing.wall != wall or not crossing.inside.has(id.at)
+    }
+  }
+}
+
+spec fn must_block_access(
+  site: Site,
+  id: SegmentId,
+  obstacle: PartId,
+  crossings: [Crossing],
+) -> Bool {
+  Clash { kind: :blocked_access, segment: id, obstacle }.is_real(site) and match obstacle {
+    :segment(other) => id.route != other.route
+    :wall(_) | :beam(_) => every crossing in crossings { not crossing.approach.has(id.at) }
+  }
+}
+
+// Returns a segment's clashes. `crossings` are those of its route.
+pub fn find_clashes(site: Site, id: SegmentId, crossings: [Crossing]) -> List<Clash> {
+  claim every clash in result { clash.segment == id and clash.is_real(site) }
+  claim every obstacle: PartId {
+    if site.has(obstacle) and must_collide(site, id, obstacle, crossings) {
+      result.has(Clash { kind: :collision, segment: id, obstacle })
+    }
+  }
+
+  claim every obstacle: PartId {
+    if site.has(obstacle) and must_block_access(site, id, obstacle, crossings) {
+      result.has(Clash { kind: :blocked_access, segment: id, obstacle })
+    }
+  }
+
+  site.parts_in(site.segment(id).envelope()).filter_map(obstacle => {
+    Clash { kind: try judge(site, id, obstacle, crossings), segment: id, obstacle }
+  })
+}
+
+fn judge(site: Site, id: SegmentId, obstacle: PartId, crossings: [Crossing]) -> Kind? {
+  segment = site.segment(id)
+  if segment.solid().overlaps(site.solid(obstacle)) {
+    if is_collision(site, id, obstacle, crossings) { return :collision }
+  } else if segment.envelope().intersection(site.solid(obstacle)) is some(region) {
+    if blocks_access(site, id, obstacle, region, crossings) { return :blocked_access }
+  }
+
+  none
+}
+
+// Says whether an overlap of solids counts. Of two segments, only the earlier one reports it.
+fn is_collision(site: Site, id: SegmentId, obstacle: PartId, crossings: [Crossing]) -> Bool {
+  match obstacle {
+    :beam(_) => true
+    :wall(wall) =>
+      not crossings.any(crossing => crossing.wall == wall and crossing.inside.has(id.at))
+    :segment(other) if other.route != id.route => id.route < other.route
+    :segment(other) => id.at < other.at and loops_back(site.routes[id.route], id.at, other.at)
+  }
+}
+
+// The boxes at a bend may overlap, so a route only hits itself if it leaves a box and comes back.
+fn loops_back(route: Route, earlier: Size, later: Size) -> Bool {
+  start = route.segments[earlier].bare
+  start.overlaps(route.segments[later].bare)
+    and route.segments[earlier..later].any(between => not between.bare.is_near(start, 0))
+}
+
+// Says whether an obstacle counts, given the region of the maintenance space that it fills.
+fn blocks_access(
+  site: Site,
+  id: SegmentId,
+  obstacle: PartId,
+  region: Cuboid,
+  crossings: [Crossing],
+) -> Bool {
+  match obstacle {
+    :segment(other) => other.route != id.route
+    // Nobody needs to reach a route within the thickness of a wall that it crosses.
+    :wall(_) | :beam(_) => not crossings.any(crossing => {
+      crossing.approach.has(id.at) and site.building.walls[crossing.wall].has_between_faces(region)
+    })
+  }
+}

@@ -1,0 +1,81 @@
+import ./crossings { find_crossings }
+import ./routes { Margins, Segment }
+import ./samples { bare_route, cuboid, duct, hall, route_of }
+
+fn clashes_at(site: Site, route: Size = 0, at: Size = 0) -> List<(Kind, PartId)> {
+  find_clashes(site, SegmentId { route, at }, find_crossings(site, route))
+    .map(clash => (clash.kind, clash.obstacle))
+}
+
+fn segment_part(route: Size, at: Size) -> PartId { :segment(SegmentId { route, at }) }
+
+// Its insulation reaches up to 2350, and its maintenance space to 2850.
+fn serviced_duct(y: (Int, Int)) -> Route {
+  route_of([Segment { bare: duct(y), insulation: 50, maintenance: Margins { above: 500 } }])
+}
+
+fn overhead(bottom: Int) -> Cuboid { cuboid((0, 5000), (2000, 2200), (bottom, 3500)) }
+
+fn under_beam(bottom: Int) -> List<(Kind, PartId)> {
+  clashes_at(hall([serviced_duct((1000, 5000))], beams: [overhead(bottom)]))
+}
+
+test "a beam that comes down first blocks access and then collides, but never by touching" {
+  expect under_beam(2850).is_empty()
+  expect under_beam(2849) == [(:blocked_access, :beam(0))]
+  expect under_beam(2350) == [(:blocked_access, :beam(0))]
+  expect under_beam(2349) == [(:collision, :beam(0))]
+}
+
+test "a collision of two routes is reported once" {
+  site = hall([bare_route([overhead(2349)]), serviced_duct((1000, 5000))])
+  expect clashes_at(site, route: 0) == [(:collision, segment_part(1, 0))]
+  expect clashes_at(site, route: 1).is_empty()
+}
+
+test "blocked access is reported for the route that needs the space" {
+  site = hall([bare_route([overhead(2350)]), serviced_duct((1000, 5000))])
+  expect clashes_at(site, route: 0).is_empty()
+  expect clashes_at(site, route: 1) == [(:blocked_access, segment_part(0, 0))]
+}
+
+test "routes may share their maintenance space" {
+  upper = route_of([Segment { bare: overhead(2850), maintenance: Margins { below: 500 } }])
+  expect clashes_at(hall([upper, serviced_duct((1000, 5000))]), route: each(0, 1)).is_empty()
+}
+
+test "a wall is no obstacle to a duct that crosses it, but is to one that stops inside" {
+  expect clashes_at(hall([serviced_duct((-1000, 1000))])).is_empty()
+  expect clashes_at(hall([serviced_duct((-1000, 100))])) == [(:collision, :wall(0))]
+}
+
+test "a beam blocks access at a crossing only if it stands out from the wall" {
+  routes = [serviced_duct((-1000, 1000))]
+  expect clashes_at(hall(routes, beams: [cuboid((0, 5000), (0, 200), (2500, 3000))])).is_empty()
+  expect clashes_at(hall(routes, beams: [cuboid((0, 5000), (0, 201), (2500, 3000))]))
+    == [(:blocked_access, :beam(0))]
+}
+
+test "a wall blocks access to a leg beside it, though the route crosses it later" {
+  beside = Segment {
+    bare: cuboid((1400, 5000), (-500, -100), (2000, 2300)),
+    maintenance: Margins { north: 300 },
+  }
+
+  site = hall([route_of([beside, Segment { bare: duct((-500, 1000)) }])])
+  expect clashes_at(site, at: 0) == [(:blocked_access, :wall(0))]
+  expect clashes_at(site, at: 1).is_empty()
+}
+
+test "a route collides with itself in a loop, but not at its bends" {
+  site = hall([
+    bare_route([
+      cuboid((0, 3000), (1000, 1100), (0, 100)),
+      cuboid((2900, 3000), (1000, 2000), (0, 100)),
+      cuboid((1000, 3000), (1900, 2000), (0, 100)),
+      cuboid((1000, 1100), (500, 2000), (0, 100)),
+    ]),
+  ])
+  expect clashes_at(site, at: 0) == [(:collision, segment_part(0, 3))]
+  expect clashes_at(site, at: each(1, 2, 3)).is_empty()
+}
