@@ -29,3 +29,6 @@ pub fn hall(routes: [Route], beams: [Cuboid] = [], walls: List<Wall> = [long_wal
 
 // A piece of a 400 by 300 duct that's square to `long_wall`.
 pub fn duct(y: (Int, Int)) -> Cuboid { cuboid((1000, 1400), y, (2000, 2300)) }
+
+// A hole through `long_wall`.
+pub fn hole(x: (Int, Int), z: (Int, Int)) -> Cuboid { cuboid(x, (0, 200), z) }
