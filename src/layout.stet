@@ -1,5 +1,5 @@
 // Chooses the cuts in one wall, given the holes that its crossings need.
-import ./geometry { Cuboid }
+import ./geometry { Cuboid, Distance }
 import ./limits { Limits }
 
 pub spec fn are_apart(cuts: [Cuboid]) -> Bool {
@@ -9,7 +9,7 @@ pub spec fn are_apart(cuts: [Cuboid]) -> Bool {
 }
 
 // A hole is left without a cut only if it isn't allowed, or if another cut takes some of its room.
-pub fn choose_cuts(limits: Limits, holes: [Cuboid]) -> List<Cuboid> {
+pub fn choose_cuts(limits: Limits, holes: [Cuboid], merge_distance: Distance) -> List<Cuboid> {
   claim every cut in result { limits.allow(cut) }
   claim are_apart(result)
   claim every hole in holes {
@@ -29,6 +29,8 @@ pub fn choose_cuts(limits: Limits, holes: [Cuboid]) -> List<Cuboid> {
     _ = layout.cover(hole)
   }
 
+  // This comes last, so that a merge that isn't necessary never costs a hole its place.
+  layout.merge_neighbors(merge_distance)
   layout.cuts
 }
 
@@ -39,6 +41,31 @@ pub spec fn reaches(cuts: [Cuboid], hole: Cuboid) -> Bool {
 type Layout { limits: Limits, cuts: List<Cuboid> }
   claim every cut in @cuts { @limits.allow(cut) }
   claim are_apart(@cuts)
+
+// Cuts only grow, so a merge that's refused once would be refused again, and only a new cut needs
+// another look.
+fn Layout.merge_neighbors(edit self, distance: Distance) {
+  claim @limits == old @limits
+  claim every hole: Cuboid {
+    if reaches(old @cuts, hole) { reaches(@cuts, hole) }
+  }
+
+  var waiting = @cuts.reversed()
+  while waiting.pop() is some(cut) {
+    invariant @limits == old @limits
+    invariant every hole: Cuboid {
+      if reaches(old @cuts, hole) { reaches(@cuts, hole) }
+    }
+
+    if not @cuts.has(cut) { continue }  // It has been merged since it began to wait.
+    for neighbor in @cuts.filter(other => other.is_near(cut, distance) and other != cut) {
+      if @cover(cut.hull(neighbor)) is some(merged) {
+        waiting.push(merged)
+        break
+      }
+    }
+  }
+}
 
 // Makes and returns a cut that contains `wanted`, and that replaces every cut it runs into. If that
 // isn't allowed, it changes nothing.
