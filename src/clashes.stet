@@ -16,6 +16,21 @@ pub spec fn Clash.is_real(self, site: Site) -> Bool {
     and (@kind == :collision) == segment.solid().overlaps(obstacle)
 }
 
+pub spec fn miss_nothing(
+  clashes: [Clash],
+  site: Site,
+  id: SegmentId,
+  crossings: [Crossing],
+) -> Bool {
+  every obstacle: PartId {
+    if site.has(obstacle) and must_collide(site, id, obstacle, crossings) {
+      clashes.has(Clash { kind: :collision, segment: id, obstacle })
+    } else if site.has(obstacle) and must_block_access(site, id, obstacle, crossings) {
+      clashes.has(Clash { kind: :blocked_access, segment: id, obstacle })
+    }
+  }
+}
+
 spec fn must_collide(site: Site, id: SegmentId, obstacle: PartId, crossings: [Crossing]) -> Bool {
   site.segment(id).solid().overlaps(site.solid(obstacle)) and match obstacle {
     :beam(_) => true
@@ -41,17 +56,7 @@ spec fn must_block_access(
 // Returns a segment's clashes. `crossings` are those of its route.
 pub fn find_clashes(site: Site, id: SegmentId, crossings: [Crossing]) -> List<Clash> {
   claim every clash in result { clash.segment == id and clash.is_real(site) }
-  claim every obstacle: PartId {
-    if site.has(obstacle) and must_collide(site, id, obstacle, crossings) {
-      result.has(Clash { kind: :collision, segment: id, obstacle })
-    }
-  }
-
-  claim every obstacle: PartId {
-    if site.has(obstacle) and must_block_access(site, id, obstacle, crossings) {
-      result.has(Clash { kind: :blocked_access, segment: id, obstacle })
-    }
-  }
+  claim miss_nothing(result, site, id, crossings)
 
   site.parts_in(site.segment(id).envelope()).filter_map(obstacle => {
     Clash { kind: try judge(site, id, obstacle, crossings), segment: id, obstacle }

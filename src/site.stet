@@ -53,7 +53,7 @@ fn all_parts(building: Building, routes: [Route]) -> List<PartId> {
   walls + beams + segments
 }
 
-fn segment_ids(routes: [Route]) -> List<SegmentId> {
+pub fn segment_ids(routes: [Route]) -> List<SegmentId> {
   claim every id: SegmentId { result.has(id) == is_among(id, routes) }
 
   var ids = List<SegmentId>()
@@ -72,7 +72,7 @@ fn segment_ids(routes: [Route]) -> List<SegmentId> {
   ids
 }
 
-spec fn is_among(id: SegmentId, routes: [Route]) -> Bool {
+pub spec fn is_among(id: SegmentId, routes: [Route]) -> Bool {
   id.route < routes.size and id.at < routes[id.route].segments.size
 }
 
