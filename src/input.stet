@@ -1,0 +1,149 @@
+// Reads the building's file and the trades' files, and refuses what doesn't make sense.
+import json { Json }
+import ./building { Beam, Building, Wall }
+import ./geometry { Axis, Cuboid, Distance, Span, max_millimeters }
+import ./routes { Margins, Route, Segment }
+
+pub data Invalid { message: Text }
+
+type Name = Text where is_name(it), "can't be blank or have control characters"
+type Coordinate = Int where -max_millimeters <= it <= max_millimeters
+
+type Ends = (Coordinate, Coordinate)
+  where it.0 < it.1, "must go from a lower number to a higher one"
+
+type Chain = List<SegmentEntry> where it.size > 0, "can't be empty"
+
+data BuildingFile {
+  clearance: Distance,
+  merge_distance: Distance,
+  edge_distance: Distance,
+  walls: List<WallEntry>,
+  beams: List<BeamEntry> = [],
+}
+
+data WallEntry {
+  name: Name,
+  x: Ends,
+  y: Ends,
+  z: Ends,
+  edge_distance: Distance?,
+  allows_openings: Bool = true,
+}
+
+data BeamEntry { name: Name, x: Ends, y: Ends, z: Ends }
+
+data TradeFile { trade: Name, routes: List<RouteEntry> }
+
+data RouteEntry {
+  name: Name,
+  insulation: Distance = 0,
+  maintenance: MarginsEntry = MarginsEntry {},
+  boxes: Chain,
+}
+
+data SegmentEntry {
+  x: Ends,
+  y: Ends,
+  z: Ends,
+  insulation: Distance?,
+  maintenance: MarginsEntry?,
+  along: Axis?,
+}
+
+data MarginsEntry {
+  all: Distance = 0,
+  west: Distance? = none,
+  east: Distance? = none,
+  south: Distance? = none,
+  north: Distance? = none,
+  below: Distance? = none,
+  above: Distance? = none,
+}
+
+BuildingFile is Json
+TradeFile is Json
+
+fn is_name(text: Str) -> Bool {
+  not text.is_blank() and not text.chars.any(char => char.is_unsafe_to_print())
+}
+
+pub fn read_building(text: Str) -> Building {
+  file = decode<BuildingFile>(text)
+  check_names("walls", file.walls.map(wall => wall.name))
+  check_names("beams", file.beams.map(beam => beam.name))
+  Building {
+    walls: file.walls.map(wall => wall.to_wall(file.edge_distance)),
+    beams: file.beams.map(beam => Beam { name: beam.name, box: to_cuboid(beam.x, beam.y, beam.z) }),
+    clearance: file.clearance,
+    merge_distance: file.merge_distance,
+  }
+}
+
+// A trade may submit several files, so a name is also checked against the `earlier` files' routes.
+pub fn read_routes(text: Str, earlier: [Route]) -> List<Route> {
+  file = decode<TradeFile>(text)
+  taken: List<Text> =
+    earlier.filter_map(route => if route.trade == file.trade { route.name } else { none })
+  check_names("routes of {file.trade}", taken + file.routes.map(route => route.name))
+  file.routes.map(route => route.to_route(file.trade))
+}
+
+fn decode<T: Json + Owned>(text: Str) -> T {
+  json.decode_strict<T>(text) catch e { fail Invalid { message: "{e}" } }
+}
+
+fn check_names(things: Str, names: [Text]) {
+  var seen = Set<Text>()
+  for name in names {
+    if seen.has(name) { fail Invalid { message: "two {things} are named {name}" } }
+    seen.add(name)
+  }
+}
+
+fn to_cuboid(x: Ends, y: Ends, z: Ends) -> Cuboid {
+  Cuboid { x: Span(x.0, x.1), y: Span(y.0, y.1), z: Span(z.0, z.1) }
+}
+
+fn WallEntry.to_wall(self, usual_edge_distance: Distance) -> Wall {
+  box = to_cuboid(@x, @y, @z)
+  if box.x.length() == box.y.length() {
+    fail Invalid { message: "wall {@name} is as thick as it's long. List a column among the beams" }
+  }
+
+  Wall {
+    name: @name,
+    box,
+    edge_distance: @edge_distance else usual_edge_distance,
+    allows_openings: @allows_openings,
+  }
+}
+
+fn RouteEntry.to_route(self, trade: Str) -> Route {
+  route = Route { trade, name: @name, segments: @boxes.map(box => box.to_segment(self)) }
+  if route.first_break() is some(at) {
+    fail Invalid { message: "route {@name}: box {at + 1} isn't joined to box {at}" }
+  }
+
+  route
+}
+
+fn SegmentEntry.to_segment(self, route: RouteEntry) -> Segment {
+  Segment {
+    bare: to_cuboid(@x, @y, @z),
+    insulation: @insulation else route.insulation,
+    maintenance: (@maintenance else route.maintenance).to_margins(),
+    along: @along,
+  }
+}
+
+fn MarginsEntry.to_margins(self) -> Margins {
+  Margins {
+    west: @west else @all,
+    east: @east else @all,
+    south: @south else @all,
+    north: @north else @all,
+    below: @below else @all,
+    above: @above else @all,
+  }
+}
