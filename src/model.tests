@@ -1,0 +1,273 @@
+// Compares whole reviews of small, crowded sites with a slow model, which tries every pair of parts
+// a millimeter at a time. The model calls none of the program's geometry.
+import random { Rng }
+import ./building { Beam, Building, Wall }
+import ./clashes { Clash, Kind }
+import ./geometry { Axis, Cuboid }
+import ./review { Review }
+import ./routes { Margins, Route, Segment }
+import ./samples { cuboid }
+import ./site { PartId, SegmentId, Site }
+
+// The lowest and highest coordinates on x, y and z.
+data Block { low: [Int; 3], high: [Int; 3] }
+
+fn block(box: Cuboid) -> Block {
+  Block { low: [box.x.low, box.y.low, box.z.low], high: [box.x.high, box.y.high, box.z.high] }
+}
+
+fn Block.to_cuboid(self) -> Cuboid {
+  cuboid((@low[0], @high[0]), (@low[1], @high[1]), (@low[2], @high[2]))
+}
+
+fn Block.padded(self, before: [Int; 3], after: [Int; 3]) -> Block {
+  var padded = self
+  for axis in 0..3 {
+    padded.low[axis] -= before[axis]
+    padded.high[axis] += after[axis]
+  }
+
+  padded
+}
+
+fn enclose(blocks: [Block]) -> Block {
+  var all = blocks[0]
+  for one in blocks {
+    for axis in 0..3 {
+      all.low[axis] = min(all.low[axis], one.low[axis])
+      all.high[axis] = max(all.high[axis], one.high[axis])
+    }
+  }
+
+  all
+}
+
+fn Block.millimeters(self, axis: Int) -> List<Int> {
+  List.filled_by(@high[axis] - @low[axis], step => @low[axis] + step)
+}
+
+fn common(a: Block, b: Block, axis: Int) -> List<Int> {
+  a.millimeters(axis).filter(at => b.low[axis] <= at < b.high[axis])
+}
+
+fn meet(a: Block, b: Block) -> Bool { [0, 1, 2].all(axis => not common(a, b, axis).is_empty()) }
+
+fn solid(segment: Segment) -> Block {
+  block(segment.bare).padded([segment.insulation; 3], [segment.insulation; 3])
+}
+
+fn space(segment: Segment) -> Block {
+  Margins { west, east, south, north, below, above } = segment.maintenance
+  solid(segment).padded([west, south, below], [east, north, above])
+}
+
+// `random_wall` makes no wall thicker than 3.
+fn thin_axis(wall: Wall) -> Int {
+  if wall.box.x.high - wall.box.x.low <= 3 { 0 } else { 1 }
+}
+
+data Passage { route: Size, wall: Size, inside: List<Int>, approach: List<Int>, hole: Block }
+
+// Returns each longest run of segments that point through the wall and have `extent` in it.
+fn runs_in(route: Route, wall: Wall, extent: fn(Segment) -> Block) -> List<List<Int>> {
+  var runs: List<List<Int>> = [[]]
+  for at, segment in route.segments {
+    if segment.along == Axis.all[thin_axis(wall)] and meet(extent(segment), block(wall.box)) {
+      runs[runs.size - 1].push(at)
+    } else {
+      runs.push([])
+    }
+  }
+
+  runs.filter(run => not run.is_empty())
+}
+
+fn model_passages(site: Site) -> List<Passage> {
+  var passages = List<Passage>()
+  for wall_id, wall in site.building.walls {
+    (body, axis, gap) = (block(wall.box), thin_axis(wall), [Int(site.building.clearance); 3])
+    for route_id, route in site.routes {
+      for inside in runs_in(route, wall, solid) {
+        drilled = inside.flat_map(at => block(route.segments[at].bare).millimeters(axis))
+        if not body.millimeters(axis).all(layer => drilled.has(layer)) { continue }
+        var hole = enclose(inside.map(at => solid(route.segments[at]))).padded(gap, gap)
+        hole.low[axis] = body.low[axis]
+        hole.high[axis] = body.high[axis]
+        approach = runs_in(route, wall, space).filter(run => run.has(inside[0]))[0]
+        passages.push(Passage { route: route_id, wall: wall_id, inside, approach, hole })
+      }
+    }
+  }
+
+  passages
+}
+
+fn model_parts(site: Site) -> List<(PartId, Block)> {
+  var parts = List<(PartId, Block)>()
+  for at, wall in site.building.walls { parts.push((:wall(at), block(wall.box))) }
+  for at, beam in site.building.beams { parts.push((:beam(at), block(beam.box))) }
+  for route, chain in site.routes {
+    for at, segment in chain.segments {
+      parts.push((:segment(SegmentId { route, at }), solid(segment)))
+    }
+  }
+
+  parts
+}
+
+// `passages` are those that the segment is in, or on the approach to.
+fn model_kind(site: Site, id: SegmentId, part: PartId, body: Block, passages: [Passage]) -> Kind? {
+  chain = site.routes[id.route].segments
+  if not meet(space(chain[id.at]), body) { return none }
+  collides = meet(solid(chain[id.at]), body)
+  is_excused = match part {
+    :segment(other) if other.route == id.route => {
+      start = block(chain[id.at].bare)
+      other.at <= id.at
+        or not meet(start, block(chain[other.at].bare))
+        or chain[id.at..other.at].all(next => meet(start.padded([1; 3], [1; 3]), block(next.bare)))
+    }
+    :segment(other) => collides and other.route < id.route
+    _ if collides =>
+      passages.any(passage => part == :wall(passage.wall) and passage.inside.has(id.at))
+    _ => passages.any(passage => {
+      axis = thin_axis(site.building.walls[passage.wall])
+      common(space(chain[id.at]), body, axis).all(at => passage.hole.millimeters(axis).has(at))
+    })
+  }
+
+  if is_excused { none } else if collides { :collision } else { :blocked_access }
+}
+
+fn random_wall(edit rng: Rng) -> Wall {
+  var body = Block { low: [rng.between(-8, 4), rng.between(-8, 4), -8], high: [28, 28, 20] }
+  axis = rng.below(2)
+  body.low[axis] = rng.between(4, 14)
+  body.high[axis] = body.low[axis] + rng.between(1, 3)
+  Wall {
+    name: "W",
+    box: body.to_cuboid(),
+    edge_distance: rng.below(4),
+    allows_openings: rng.chance(0.9),
+  }
+}
+
+fn random_block(edit rng: Rng) -> Block {
+  corner = [rng.below(20), rng.below(20), rng.below(12)]
+  Block { low: corner, high: corner }.padded([0; 3], [
+    rng.between(1, 3),
+    rng.between(1, 3),
+    rng.between(1, 3),
+  ])
+}
+
+// Sweeps a small block along one axis after another.
+fn random_route(edit rng: Rng) -> Route {
+  var head = random_block(edit rng), segments = List<Segment>()
+  for _ in 0..rng.between(1, 6) {
+    (axis, step, start) = (rng.below(5) / 2, rng.between(-14, 14), head)
+    head.low[axis] += step
+    head.high[axis] += step
+    maintenance = Margins {
+      west: rng.below(3),
+      east: rng.below(3),
+      south: rng.below(3),
+      north: rng.below(3),
+      below: rng.below(3),
+      above: rng.below(3),
+    }
+
+    bare = enclose([start, head]).to_cuboid()
+    segments.push(Segment { bare, insulation: rng.below(2), maintenance, along: Axis.all[axis] })
+  }
+
+  Route { trade: "air", name: "A", segments }
+}
+
+fn random_site(seed: Int) -> Site {
+  var rng = random.new(seed)
+  walls = List.filled_by(rng.between(1, 3), _ => random_wall(edit rng))
+  beams =
+    List.filled_by(rng.below(16), _ => Beam { name: "B", box: random_block(edit rng).to_cuboid() })
+  routes = List.filled_by(rng.below(20), _ => random_route(edit rng))
+  Site(Building { walls, beams, clearance: rng.below(2), merge_distance: rng.below(5) }, routes)
+}
+
+const site_count = 400
+
+test "the clashes are the model's" {
+  site = random_site(each(0..site_count))
+  (parts, passages) = (model_parts(site), model_passages(site))
+  var expected = List<Clash>()
+  for (part, _) in parts {
+    :segment(id) = part else continue
+    own = passages.filter(passage => passage.route == id.route and passage.approach.has(id.at))
+    for (obstacle, body) in parts {
+      if model_kind(site, id, obstacle, body, own) is some(kind) {
+        expected.push(Clash { kind, segment: id, obstacle })
+      }
+    }
+  }
+
+  expect Review(site).clashes == expected
+}
+
+test "each of the model's crossings is listed once, and nothing else is" {
+  site = random_site(each(0..site_count))
+  passages = model_passages(site)
+  for wall, schedule in Review(site).schedules {
+    listed = schedule.openings.flat_map(opening => opening.requests)
+      + schedule.unresolved.map(unresolved => unresolved.request)
+    expected = passages.filter(passage => passage.wall == wall)
+    expect listed
+        .map(request => (request.crossing.route, Int(request.crossing.inside.first), request.hole))
+        .sorted()
+      == expected.map(passage => (passage.route, passage.inside[0], passage.hole.to_cuboid()))
+  }
+}
+
+test "each opening serves a crossing, and is no larger than its crossings need" {
+  for schedule in Review(random_site(each(0..site_count))).schedules {
+    for opening in schedule.openings {
+      expect block(opening.cut) == enclose(opening.requests.map(request => block(request.hole)))
+    }
+  }
+}
+
+test "in a lone wall, nearby openings stay apart only if merging them would cut a beam" {
+  crowded = random_site(each(0..site_count))
+  building = Building { ..crowded.building, walls: crowded.building.walls[..1] }
+  cuts =
+    Review(Site(building, crowded.routes)).schedules[0].openings.map(opening => block(opening.cut))
+  reach = [building.merge_distance + 1; 3]
+  for at, cut in cuts {
+    for neighbor in cuts[..at].filter(other => meet(cut.padded(reach, reach), other)) {
+      var merged = enclose([cut, neighbor])
+      for _ in cuts { merged = enclose(cuts.filter(other => meet(merged, other))) }
+      expect building.beams.any(beam => meet(merged, block(beam.box)))
+    }
+  }
+}
+
+fn cuts_of(site: Site) -> List<List<Cuboid>> {
+  Review(site).schedules.map(schedule => schedule.openings.map(opening => opening.cut))
+}
+
+test "the order in which routes are submitted doesn't move an opening" {
+  site = random_site(each(0..site_count))
+  expect cuts_of(Site(site.building, site.routes.reversed())) == cuts_of(site)
+}
+
+test "the random sites reach the rare outcomes" {
+  reviews = List.filled_by(site_count, seed => Review(random_site(seed)))
+  schedules = reviews.flat_map(review => review.schedules)
+  expect schedules.count(schedule => schedule.openings.any(opening => opening.requests.size > 2))
+    >= 20
+  expect schedules.count(schedule => schedule.unresolved.any(left => left.reason is :crowded(_)))
+    >= 3
+  expect reviews.any(
+    review => review.clashes.any(
+      clash => clash.obstacle is :segment(other) and other.route == clash.segment.route
+    )
+  )
+}
