@@ -4,6 +4,7 @@
 - Does "upright" allow a box that's turned about the vertical? It's taken to mean that every edge runs along x, y or z, so a skewed wall or a sloping pipe can't be described.
 - Which crossings are "permitted"? It's taken to mean a route that goes straight through a wall, from one face to the other, where the wall allows openings.
 - The spec gives no distances, so the building's file has to state them. It gives no largest opening and no thinnest strip of wall between two openings, so neither is enforced.
+- Does insulation cover a route's ends? It's taken to, which is the safer reading, so an insulated duct that ends flush against a wall collides with it. Its last box can be given no insulation.
 
 ## Rules that must always hold
 1. Boxes that merely touch never count as colliding.
@@ -12,3 +13,18 @@
 4. No proposed opening comes closer to a wall's edge than allowed.
 5. Each wall crossing belongs to exactly one opening or is listed as unresolved.
 6. What's assigned to an opening fits through it, with its insulation and clearance, and no two openings in a wall overlap.
+
+## Other rules
+- Walls and beams may overlap each other, as they do at joints. That's never reported.
+- Maintenance spaces may overlap each other, and a route never blocks its own access.
+- A route collides with itself only where it leaves a box and later comes back into it, not counting insulation.
+- Findings are per box. A collision of two routes is listed once, under the route that was submitted first. Blocked access is listed under each route that needs the space, unless the same two boxes collide.
+- A route that ends, turns or runs lengthwise in a wall collides with it. A joint or a reducer in the wall is one crossing, whose opening fits all of its boxes.
+- At a crossing, maintenance space within the wall's thickness isn't needed, so neither that wall nor a beam hidden in it blocks access.
+- A wall's thickness is its shorter side in plan, and one that's square in plan is refused. Floors and roofs get no openings.
+- An opening may touch a beam, but the clearance is part of the opening, so a route that's closer than that to a beam in the wall is unresolved.
+- An opening stays off any wall that overlaps its own, or butts against it at a right angle. Each leaf of a double wall gets its own opening.
+- If two crossings' holes overlap and can't share an opening, the one with the smaller perimeter is unresolved. In a tie, it's the one farther along the wall, and then the higher one. The order of the routes never moves an opening.
+- A crossing gets its opening even if its route has a collision.
+- Openings are numbered along the wall and then upward, so their marks can change when the routes do.
+- Unknown fields, repeated names, boxes with no volume and numbers beyond 10^15 mm are refused.
