@@ -62,11 +62,7 @@ fn bounds_of(entries: [Entry]) -> Cuboid {
   claim every entry in entries { result.contains(entry.box) }
 
   var bounds = entries[0].box
-  for at, entry in entries {
-    invariant every done in entries[..at] { bounds.contains(done.box) }
-
-    bounds = bounds.hull(entry.box)
-  }
+  for entry in entries { bounds = bounds.hull(entry.box) }
 
   bounds
 }

@@ -52,7 +52,6 @@ fn Layout.merge_neighbors(edit self, distance: Distance) {
 
   var waiting = @cuts.reversed()
   while waiting.pop() is some(cut) {
-    invariant @limits == old @limits
     invariant every hole: Cuboid {
       if reaches(old @cuts, hole) { reaches(@cuts, hole) }
     }

@@ -67,13 +67,10 @@ fn assign(wall: Size, limits: Limits, cuts: [Cuboid], requests: [Request]) -> Sc
     openings.count(opening => opening.serves(request.crossing)) == Int(not left_out.has(request))
   } by {
     prove every at, cut in cuts {
-      if cut.contains(request.hole) { openings[at].requests.has(request) }
-    }
-
-    prove every at, cut in cuts {
       openings[at].serves(request.crossing) == cut.contains(request.hole)
     }
 
+    // This is why no crossing is in two openings.
     served_once(openings, cuts, request)
   }
 

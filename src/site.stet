@@ -36,11 +36,6 @@ fn all_parts(building: Building, routes: [Route]) -> List<PartId> {
   walls = List.filled_by(building.walls.size, wall => PartId.wall(wall))
   beams = List.filled_by(building.beams.size, beam => PartId.beam(beam))
   segments = segment_ids(routes).map(id => PartId.segment(id))
-  prove every wall in 0..walls.size { walls[wall] == :wall(wall) and walls.has(:wall(wall)) }
-  prove every beam in 0..beams.size { beams[beam] == :beam(beam) and beams.has(:beam(beam)) }
-  prove every id: SegmentId {
-    if is_among(id, routes) { segments.has(:segment(id)) }
-  }
 
   prove every id: PartId {
     if id is :wall(wall) and wall < walls.size { walls[wall] == id and walls.has(id) }
