@@ -86,12 +86,13 @@ Proved, for every run that finishes:
 - No opening cuts a beam, comes closer to its wall's edge than allowed, is in a wall that allows
   none, or overlaps another opening in its wall.
 - Each crossing that's found is in exactly one opening, which it fits with its clearance, or else
-  is in none and is listed as unresolved.
+  is in none and is listed as unresolved. It's unresolved only if an opening of its own isn't
+  allowed, or would overlap one that's scheduled.
 
 Only tested:
 - Against a slow model, on random sites: adding insulation and maintenance space to a box, finding
   the crossings and their outlines, blocked access at a crossing, a route that hits itself, and
-  that openings are merged wherever they can be and are no larger than needed.
+  that nearby openings are merged unless a beam is in the way, and are no larger than needed.
 - By examples: reading the files, a box's direction, keeping openings off other walls, the reasons
   for unresolved crossings, and the printed names and dimensions.
 

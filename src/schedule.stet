@@ -1,7 +1,7 @@
 // Turns a wall's crossings into its schedule of openings.
 import ./crossings { Crossing }
 import ./geometry { Cuboid }
-import ./layout { are_apart, choose_cuts }
+import ./layout { are_apart, choose_cuts, reaches }
 import ./limits { Limits, Refusal }
 import ./site { Site }
 
@@ -28,6 +28,13 @@ pub fn schedule_wall(site: Site, wall: Size, crossings: [Crossing]) -> Schedule 
 
   claim every crossing in crossings { result.accounts_for(crossing) }
 
+  // No crossing is turned down without cause.
+  claim every unresolved in result.unresolved {
+    if Limits(site, wall).allow(unresolved.request.hole) {
+      reaches(result.openings.map(opening => opening.cut), unresolved.request.hole)
+    }
+  }
+
   limits = Limits(site, wall)
   requests = crossings.map(crossing => request_for(site, wall, crossing))
   holes = requests.map(request => request.hole)
@@ -51,6 +58,7 @@ fn assign(wall: Size, limits: Limits, cuts: [Cuboid], requests: [Request]) -> Sc
   }
 
   claim every request in requests { result.accounts_for(request.crossing) }
+  claim every unresolved in result.unresolved { requests.has(unresolved.request) }
 
   openings = cuts.map(cut => Opening {
     cut,
