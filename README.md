@@ -93,8 +93,8 @@ Only tested:
 - Against a slow model, on random sites: adding insulation and maintenance space to a box, finding
   the crossings and their outlines, blocked access at a crossing, a route that hits itself, and
   that nearby openings are merged unless a beam is in the way, and are no larger than needed.
-- By examples: reading the files, a box's direction, keeping openings off other walls, the reasons
-  for unresolved crossings, and the printed names and dimensions.
+- By examples: reading the files, which way a box runs and a wall faces, keeping openings off other
+  walls, the reasons for unresolved crossings, and the printed names and dimensions.
 
 Arithmetic and indexes are checked at run time.
 
