@@ -75,3 +75,142 @@ test "a reader that goes away ends the tool with 141" with scenarios {
     expect process.wait_for_exit(1m) == 141
   })
 }
+
+const north_wall =
+  `"walls": [{"name": "North", "x": [0, 20000], "y": [10000, 10300], "z": [0, 8000]}]`
+
+const duct_with_damper: List<Text> = [
+  `{"x": [1000, 1800], "y": [5000, 9950], "z": [3000, 3500]}`,
+  `{"x": [960, 1840], "y": [9950, 10350], "z": [2960, 3540]}`,
+  `{"x": [1000, 1800], "y": [10350, 15000], "z": [3000, 3500]}`,
+]
+
+fn route_json(boxes: [Text], fields: Str = `"name": "Supply"`) -> Text {
+  `{` + fields + `, "boxes": [` + boxes.join(", ") + `]}`
+}
+
+// `structure` is the building's "walls" and "beams".
+fn run_on(structure: Str, routes: [Text]) -> CommandResult {
+  distances = `"clearance": 25, "merge_distance": 200, "edge_distance": 300`
+  write_file("hall", `{` + distances + ", " + structure + `}`)
+  write_file("air", `{"trade": "air", "routes": [` + routes.join(", ") + `]}`)
+  run_command("hall air")
+}
+
+test "a duct with a fire damper in the wall gets one opening" with scenarios {
+  stdout = """
+    Wall North: 300 mm thick, offsets from x = 0, sills from z = 0
+      opening  offset  sill  width  height  for
+      North-1     935  2935    930     630  air/Supply box 2
+
+    0 collisions, 0 cases of blocked access, 1 opening, 0 unresolved crossings
+
+    """
+  with_tool(() => {
+    expect run_on(north_wall, [route_json(duct_with_damper)]) == CommandResult { stdout }
+  })
+}
+
+test "so does an insulated one that runs west, with maintenance space" with scenarios {
+  east_wall = `"walls": [{"name": "East", "x": [20000, 20300], "y": [2000, 12000], "z": [0, 8000]}]`
+  supply = route_json(
+    [
+      `{"x": [20350, 25000], "y": [5000, 5800], "z": [3000, 3500]}`,
+      `{"x": [19950, 20350], "y": [4960, 5840], "z": [2960, 3540]}`,
+      `{"x": [15000, 19950], "y": [5000, 5800], "z": [3000, 3500]}`,
+    ],
+    `"name": "Supply", "insulation": 60, "maintenance": {"all": 400}`,
+  )
+  stdout = """
+    Wall East: 300 mm thick, offsets from y = 2000, sills from z = 0
+      opening  offset  sill  width  height  for
+      East-1     2875  2875   1050     750  air/Supply boxes 1-3
+
+    0 collisions, 0 cases of blocked access, 1 opening, 0 unresolved crossings
+
+    """
+  with_tool(() => {
+    expect run_on(east_wall, [supply]) == CommandResult { stdout }
+  })
+}
+
+test "unequal ducts may reach into a sleeve, whose opening can be shared" with scenarios {
+  supply = route_json([
+    `{"x": [1000, 1800], "y": [5000, 10050], "z": [3100, 3500]}`,
+    `{"x": [950, 1850], "y": [9950, 10350], "z": [2950, 3650]}`,
+    `{"x": [1100, 1700], "y": [10250, 15000], "z": [3000, 3600]}`,
+  ])
+  vent =
+    route_json([`{"x": [2100, 2300], "y": [8000, 12000], "z": [3000, 3200]}`], `"name": "Vent"`)
+  stdout = """
+    Wall North: 300 mm thick, offsets from x = 0, sills from z = 0
+      opening  offset  sill  width  height  for
+      North-1     925  2925   1400     750  air/Supply boxes 1-3, air/Vent box 1
+
+    0 collisions, 0 cases of blocked access, 1 opening, 0 unresolved crossings
+
+    """
+  with_tool(() => {
+    expect run_on(north_wall, [supply, vent]) == CommandResult { stdout }
+  })
+}
+
+test "a damper that's too close to a beam is unresolved" with scenarios {
+  ring = `"beams": [{"name": "Ring", "x": [0, 20000], "y": [10000, 10300], "z": [3550, 4000]}]`
+  stdout = """
+    Wall North: 300 mm thick, offsets from x = 0, sills from z = 0
+      no openings
+
+    Unresolved in wall North (do not cut)
+      crossing          offset  sill  width  height  why
+      air/Supply box 2     935  2935    930     630  would run into beam Ring
+
+    0 collisions, 0 cases of blocked access, 0 openings, 1 unresolved crossing
+
+    """
+  with_tool(() => {
+    expect run_on("{north_wall}, {ring}", [route_json(duct_with_damper)])
+      == CommandResult { exit_code: 1, stdout }
+  })
+}
+
+test "a dogleg in a wall is a collision" with scenarios {
+  supply = route_json([
+    `{"x": [1000, 1400], "y": [5000, 9950], "z": [3000, 3400]}`,
+    `{"x": [1000, 1800], "y": [9950, 10350], "z": [3000, 3400]}`,
+    `{"x": [1400, 1800], "y": [10350, 15000], "z": [3000, 3400]}`,
+  ])
+  stdout = """
+    Collisions
+      route             collides with  where
+      air/Supply box 2  wall North     x 1000..1800, y 10000..10300, z 3000..3400
+
+    Wall North: 300 mm thick, offsets from x = 0, sills from z = 0
+      no openings
+
+    1 collision, 0 cases of blocked access, 0 openings, 0 unresolved crossings
+
+    """
+  with_tool(() => {
+    expect run_on(north_wall, [supply]) == CommandResult { exit_code: 1, stdout }
+  })
+}
+
+test "a damper that's said to run along the wall collides with it" with scenarios {
+  turned = `{"x": [960, 1840], "y": [9950, 10350], "z": [2960, 3540], "along": "x"}`
+  supply = route_json([duct_with_damper[0], turned, duct_with_damper[2]])
+  stdout = """
+    Collisions
+      route             collides with  where
+      air/Supply box 2  wall North     x 960..1840, y 10000..10300, z 2960..3540
+
+    Wall North: 300 mm thick, offsets from x = 0, sills from z = 0
+      no openings
+
+    1 collision, 0 cases of blocked access, 0 openings, 0 unresolved crossings
+
+    """
+  with_tool(() => {
+    expect run_on(north_wall, [supply]) == CommandResult { exit_code: 1, stdout }
+  })
+}
