@@ -51,7 +51,7 @@ pub fn Cuboid.span(self, axis: Axis) -> Span {
 }
 
 // Says whether the box fills the cubic millimeter whose lowest corner is at x, y and z.
-spec fn Cuboid.fills(self, x: Int, y: Int, z: Int) -> Bool {
+pub spec fn Cuboid.fills(self, x: Int, y: Int, z: Int) -> Bool {
   @x.low <= x < @x.high and @y.low <= y < @y.high and @z.low <= z < @z.high
 }
 

@@ -1,5 +1,8 @@
+import random { Rng }
 import ./building { Wall }
-import ./samples { bare_route, cuboid, duct, hall, long_wall }
+import ./geometry { Cuboid }
+import ./routes { Margins, Segment }
+import ./samples { bare_route, cuboid, duct, hall, long_wall, route_of }
 
 test "a site is clear only if it has no clash and no unresolved crossing" {
   through = bare_route([duct((-1000, 1000))])
@@ -16,4 +19,48 @@ test "a duct gets an opening in each leaf of a double wall" {
   expect review.is_clear()
   expect review.schedules.flat_map(schedule => schedule.openings.map(opening => opening.cut))
     == [cuboid((980, 1420), (0, 200), (1980, 2320)), cuboid((980, 1420), (200, 300), (1980, 2320))]
+}
+
+// Two long ducts with up to eight fittings between them, in or near `long_wall`. One line goes
+// through every box, but each has a size of its own, and may reach into its neighbors.
+fn random_straight_run(edit rng: Rng) -> List<Segment> {
+  places = List.filled_by(21, step => -400 + 50 * step)
+  joints = (rng.sample(places, rng.between(1, 9)) + [-3000, 3000]).sorted()
+  insulation = 50 * rng.below(3)
+  maintenance = Margins { west: 300, east: 300, south: 300, north: 300 }
+  List.filled_by(joints.size - 1, at => {
+    bare = cuboid(
+      (5000 - rng.below(800), 5001 + rng.below(800)),
+      (joints[at] - 25 * rng.below(2), joints[at + 1] + 25 * rng.below(2)),
+      (2000 - rng.below(800), 2001 + rng.below(800)),
+    )
+    Segment { bare, insulation, maintenance }
+  })
+}
+
+fn swap_x_and_y(box: Cuboid) -> Cuboid { Cuboid { ..box, x: box.y, y: box.x } }
+
+test "a straight route with any fittings crosses once, and needs the same hole from either end" {
+  var rng = random.new(each(0..500))
+  var segments = random_straight_run(edit rng)
+  var wall = Wall { ..long_wall(), allows_openings: rng.chance(0.8) }
+  if rng.chance(0.5) {
+    wall.box = swap_x_and_y(wall.box)
+    for edit segment in segments { segment.bare = swap_x_and_y(segment.bare) }
+  }
+
+  in_wall = segments.filter_map(segment => segment.solid().intersection(wall.box))
+  var outline = in_wall[0]
+  for part in in_wall { outline = outline.hull(part) }
+
+  for route in [route_of(segments), route_of(segments.reversed())] {
+    site = hall([route], walls: [wall])
+    review = Review(site)
+    needed = wall.hole_for(outline.grown(site.building.clearance))
+    cuts = review.schedules[0].openings.flat_map(opening => opening.requests.map(_ => opening.cut))
+    unresolved = review.schedules[0].unresolved.map(left => left.request.hole)
+    expect review.clashes.is_empty()
+    expect cuts + unresolved == [needed]
+    expect unresolved.is_empty() == wall.allows_openings
+  }
 }

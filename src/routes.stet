@@ -64,3 +64,22 @@ fn Route.has_end_joint(self, at: Size, axis: Axis) -> Bool {
     Axis.all.all(other => other == axis or neighbor.bare.span(other).contains(bare.span(other)))
   })
 }
+
+// If a straight line leads from a point in one neighbor, past the whole segment, to a point in the
+// other, the segment runs that way, whatever the three boxes' sizes.
+pub proof fn fittings_run_with_their_line(
+  route: Route,
+  at: Size,
+  axis: Axis,
+  from: [Int; 3],
+  to: [Int; 3],
+) {
+  require 0 < at < route.segments.size - 1, route.segments[at].along is none
+  require route.segments[at - 1].bare.fills(from[0], from[1], from[2])
+  require route.segments[at + 1].bare.fills(to[0], to[1], to[2])
+  require every other: Axis { other == axis or from[Int(other)] == to[Int(other)] }
+  require min(from[Int(axis)], to[Int(axis)]) < route.segments[at].bare.span(axis).low
+  require max(from[Int(axis)], to[Int(axis)]) >= route.segments[at].bare.span(axis).high
+
+  claim route.runs_along(at, axis)
+}
