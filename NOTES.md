@@ -1,10 +1,7 @@
 # Notes
 
 ## Open questions
-- Does "upright" allow a box that's turned about the vertical? It's taken to mean that every edge runs along x, y or z, so a skewed wall or a sloping pipe can't be described.
-- Which crossings are "permitted"? It's taken to mean a route that goes straight through a wall, from one face to the other, where the wall allows openings.
-- The spec gives no distances, so the building's file has to state them. It gives no largest opening and no thinnest strip of wall between two openings, so neither is enforced.
-- Does insulation cover a route's ends? It's taken to, which is the safer reading, so an insulated duct that ends flush against a wall collides with it. Its last box can be given no insulation.
+None.
 
 ## Rules that must always hold
 1. Boxes that merely touch never count as colliding.
@@ -13,8 +10,13 @@
 4. No proposed opening comes closer to a wall's edge than allowed.
 5. Each wall crossing belongs to exactly one opening or is listed as unresolved.
 6. What's assigned to an opening fits through it, with its insulation and clearance, and no two openings in a wall overlap.
+7. A route that goes straight through a wall, with fittings of any size in line between its ends, makes one crossing there.
+8. Listing a route's boxes from its other end never moves an opening.
 
 ## Other rules
+- Every edge of a box runs along x, y or z, so a skewed wall or a sloping pipe can't be described.
+- There's no largest opening, and no thinnest strip of wall between two openings.
+- Insulation covers a route's ends, so an insulated duct that ends flush against a wall collides with it. Its last box can be given no insulation.
 - Walls and beams may overlap each other, as they do at joints. That's never reported.
 - Maintenance spaces may overlap each other, and a route never blocks its own access.
 - A route collides with itself only where it leaves a box and later comes back into it, not counting insulation.

@@ -60,9 +60,14 @@ A trade's file has the name of the `trade`, and its `routes`.
 
 A box may have its own `insulation` or `maintenance`, which replaces the route's.
 
-A box is taken to run toward a neighbor that covers its whole end, or else along its longest side.
-If that's wrong, give it `"along": "x"`, `"y"` or `"z"`. A lone piece that's wider than it's long
-needs this, or it seems to lie in the wall that it crosses, and is reported as a collision.
+A box is taken to run toward a neighbor that covers its whole end, and along any axis on which it's
+**in line**, as a damper or a sleeve is. That means that one neighbor reaches beyond its low end and
+the other beyond its high end, and that their outlines overlap as seen along the axis. Touching
+isn't enough, and insulation doesn't count. Any other box runs along its longest side.
+
+If that's wrong, give the box `"along": "x"`, `"y"` or `"z"`, which overrides all of it. A first or
+last box is never in line. So a wide one, such as a louver or a lone piece, needs `"along"`, or it
+seems to lie in the wall that it crosses, and is reported as a collision.
 
 ## Findings
 

@@ -52,8 +52,13 @@ pub fn Route.first_break(self) -> Size? {
 pub fn Route.runs_along(self, at: Size, axis: Axis) -> Bool {
   segment = @segments[at]
   if segment.along is some(given) { return given == axis }
-  if Axis.all.any(other => @has_end_joint(at, other)) { return @has_end_joint(at, axis) }
+  if @is_joined_along(at, axis) { return true }
+  if Axis.all.any(other => @is_joined_along(at, other)) { return false }
   Axis.all.all(other => segment.bare.span(other).length() <= segment.bare.span(axis).length())
+}
+
+fn Route.is_joined_along(self, at: Size, axis: Axis) -> Bool {
+  @has_end_joint(at, axis) or @is_in_line(at, axis)
 }
 
 // Says whether a neighbor covers the segment's whole cross section, as seen along `axis`.
@@ -63,6 +68,18 @@ fn Route.has_end_joint(self, at: Size, axis: Axis) -> Bool {
     neighbor = @segments.get(beside) else return false
     Axis.all.all(other => other == axis or neighbor.bare.span(other).contains(bare.span(other)))
   })
+}
+
+// Says whether the two neighbors reach beyond the segment's opposite ends, and their outlines
+// overlap as seen along `axis`.
+fn Route.is_in_line(self, at: Size, axis: Axis) -> Bool {
+  before = @segments.get(at - 1)?.bare else return false
+  after = @segments.get(at + 1)?.bare else return false
+  ends = @segments[at].bare.span(axis)
+  rises = before.span(axis).low < ends.low and ends.high < after.span(axis).high
+  falls = after.span(axis).low < ends.low and ends.high < before.span(axis).high
+  (rises or falls)
+    and Axis.all.all(other => other == axis or before.span(other).overlaps(after.span(other)))
 }
 
 // If a straight line leads from a point in one neighbor, past the whole segment, to a point in the

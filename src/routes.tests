@@ -36,3 +36,37 @@ test "the two legs of an elbow keep their own directions, whether they butt or o
   ])
   expect route.directions(0) == [:x] and route.directions(1) == [:y]
 }
+
+// This is longest on x.
+fn damper() -> Cuboid { cuboid((0, 900), (0, 400), (0, 600)) }
+
+test "a box is in line only if its neighbors reach beyond both of its ends" {
+  (start, end) = (each(-1, 0), each(400, 401))
+  boxes = [
+    cuboid((50, 850), (start, 100), (50, 550)),
+    damper(),
+    cuboid((50, 850), (300, end), (50, 550)),
+  ]
+  route = route_of(each(boxes[..], boxes.reversed()).map(bare => Segment { bare, insulation: 30 }))
+  expect route.directions(1) == [if start < 0 and end > 400 { :y } else { :x }]
+}
+
+test "the neighbors' bare outlines have to overlap, both sideways and in height" {
+  (west, bottom) = (each(449, 450), each(299, 300))
+  boxes = [
+    cuboid((0, 450), (-2000, 0), (0, 300)),
+    damper(),
+    cuboid((west, 900), (400, 2000), (bottom, 600)),
+  ]
+  route = route_of(boxes.map(bare => Segment { bare, insulation: 30 }))
+  expect route.directions(1) == [if west < 450 and bottom < 300 { :y } else { :x }]
+}
+
+test "a box in line also runs toward a neighbor that covers its whole end" {
+  route = bare_route([
+    cuboid((800, 1000), (-2000, 0), (0, 600)),
+    damper(),
+    cuboid((900, 1200), (0, 2000), (0, 600)),
+  ])
+  expect route.directions(1) == [:x, :y]
+}
