@@ -30,6 +30,28 @@ test "the outline covers both sides of a reducer, with their insulation" {
     == [cuboid((970, 1400), (-1000, 1030), (1970, 2300))]
 }
 
+// This is in front of the wall, and is wider than `sleeve`.
+fn flange() -> Segment {
+  Segment { bare: cuboid((900, 1500), (-50, -20), (1900, 2400)) }
+}
+
+fn sleeve() -> Segment {
+  Segment { bare: cuboid((980, 1420), (-20, 300), (1980, 2320)) }
+}
+
+test "a duct that reaches through its flange and into a sleeve makes one crossing" {
+  reaching = Segment { bare: duct((-1000, each(100, 250))) }
+  route = route_of([reaching, flange(), sleeve(), Segment { bare: duct((300, 1000)) }])
+  expect stretches_of(route) == [(0, 2)]
+}
+
+test "so does one whose insulation reaches past the flange, which needs no hole" {
+  insulated = Segment { bare: duct((-1000, -50)), insulation: 60 }
+  route = route_of([insulated, flange(), sleeve(), Segment { bare: duct((300, 1000)) }])
+  expect stretches_of(route) == [(0, 2)]
+  expect crossings_of(route)[0].outline == cuboid((940, 1460), (-1060, 300), (1940, 2360))
+}
+
 test "a route that comes back crosses twice" {
   route = bare_route([
     duct((-1000, 1000)),
