@@ -1,5 +1,6 @@
 import random { Rng }
 import ./building { Wall }
+import ./clashes { Clash }
 import ./geometry { Cuboid }
 import ./routes { Margins, Segment }
 import ./samples { bare_route, cuboid, duct, hall, long_wall, route_of }
@@ -40,9 +41,9 @@ fn random_straight_run(edit rng: Rng) -> List<Segment> {
 
 fn swap_x_and_y(box: Cuboid) -> Cuboid { Cuboid { ..box, x: box.y, y: box.x } }
 
-test "a straight route with any fittings crosses once, and needs the same hole from either end" {
-  var rng = random.new(each(0..500))
-  var segments = random_straight_run(edit rng)
+// From either end, the route has to need just one hole, around all that it has in the wall.
+// Returns the clashes of both reviews.
+fn check_one_crossing(take segments: List<Segment>, edit rng: Rng) -> List<Clash> {
   var wall = Wall { ..long_wall(), allows_openings: rng.chance(0.8) }
   if rng.chance(0.5) {
     wall.box = swap_x_and_y(wall.box)
@@ -53,14 +54,32 @@ test "a straight route with any fittings crosses once, and needs the same hole f
   var outline = in_wall[0]
   for part in in_wall { outline = outline.hull(part) }
 
-  for route in [route_of(segments), route_of(segments.reversed())] {
+  [route_of(segments), route_of(segments.reversed())].flat_map(route => {
     site = hall([route], walls: [wall])
     review = Review(site)
     needed = wall.hole_for(outline.grown(site.building.clearance))
     cuts = review.schedules[0].openings.flat_map(opening => opening.requests.map(_ => opening.cut))
     unresolved = review.schedules[0].unresolved.map(left => left.request.hole)
-    expect review.clashes.is_empty()
     expect cuts + unresolved == [needed]
     expect unresolved.is_empty() == wall.allows_openings
-  }
+    review.clashes
+  })
+}
+
+test "a straight route with any fittings crosses once, and has no clash" {
+  var rng = random.new(each(0..500))
+  segments = random_straight_run(edit rng)
+  expect check_one_crossing(segments, edit rng).is_empty()
+}
+
+test "it crosses once even if ducts or insulation reach past some of the fittings" {
+  var rng = random.new(each(0..500))
+  var segments = random_straight_run(edit rng)
+    .map(segment => Segment { bare: segment.bare, insulation: 100 * rng.below(4) })
+  last = segments.size - 1
+  segments[0].bare.y.high += 200 * rng.below(4)
+  segments[last].bare.y.low -= 200 * rng.below(4)
+
+  // A duct that comes back into an earlier fitting collides with its own route.
+  expect check_one_crossing(segments, edit rng).all(clash => clash.obstacle is :segment(_))
 }
