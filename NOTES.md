@@ -22,6 +22,7 @@ None.
 - A route collides with itself only where it leaves a box and later comes back into it, not counting insulation.
 - Findings are per box. A collision of two routes is listed once, under the route that was submitted first. Blocked access is listed under each route that needs the space, unless the same two boxes collide.
 - A route that ends, turns or runs lengthwise in a wall collides with it. A joint or a reducer in the wall is one crossing, whose opening fits all of its boxes.
+- A duct or its insulation may reach into a wall past fittings that are in line in front of it. That's still one crossing. Those fittings fall within its listed boxes, but the opening is sized only for the boxes that are in the wall.
 - At a crossing, maintenance space within the wall's thickness isn't needed, so neither that wall nor a beam hidden in it blocks access.
 - A wall's thickness is its shorter side in plan, and one that's square in plan is refused. Floors and roofs get no openings.
 - An opening may touch a beam, but the clearance is part of the opening, so a route that's closer than that to a beam in the wall is unresolved.

@@ -12,37 +12,69 @@ pub fn Stretch.has(self, at: Size) -> Bool { @first <= at <= @last }
 pub data Crossing {
   route: Size,
   wall: Size,
-  inside: Stretch,    // The segments that are in the wall, if only with their insulation.
-  approach: Stretch,  // Those, and the ones in line with them whose maintenance space is in it.
-  outline: Cuboid,    // This encloses the solids of the segments that are inside.
+  inside: Stretch,    // From the first segment in the wall, if only with insulation, to the last.
+  approach: Stretch,  // Those, and the ones that lead to them whose maintenance space is in it.
+  outline: Cuboid,    // This encloses the solids of the segments that are in the wall.
 }
 
-// Returns a route's crossings, in the order of its segments.
+// Returns a route's crossings. Those of each wall are in the order of its segments.
 pub fn find_crossings(site: Site, route: Size) -> List<Crossing> {
   claim every crossing in result { crossing.route == route }
 
   var crossings = List<Crossing>()
-  for at, segment in site.routes[route].segments {
-    for part in site.parts_in(segment.solid()) {
-      if part is :wall(wall) and crossing_from(site, route, at, wall) is some(crossing) {
-        crossings.push(crossing)
-      }
+  for wall, stretches in stretches_by_wall(site, site.routes[route]) {
+    for inside in stretches {
+      if as_crossing(site, route, wall, inside) is some(crossing) { crossings.push(crossing) }
     }
   }
 
   crossings
 }
 
-// Returns the crossing that begins with the segment at `first`, if there is one.
-fn crossing_from(site: Site, route_id: Size, first: Size, wall_id: Size) -> Crossing? {
+// Returns the stretches in which the route runs straight into a wall, whether or not it comes out.
+fn stretches_by_wall(site: Site, route: Route) -> Map<Size, List<Stretch>> {
+  var by_wall = Map<Size, List<Stretch>>()
+  for at, segment in route.segments {
+    for part in site.parts_in(segment.solid()) {
+      :wall(wall_id) = part else continue
+      wall = site.building.walls[wall_id]
+      if not route.runs_along(at, wall.across()) { continue }
+
+      edit stretches = by_wall.get_or_insert(wall_id, [])
+      if edit stretches.last() is some(latest)
+          and only_fittings_between(route, latest.last, at, wall) {
+        latest.last = at
+      } else {
+        stretches.push(Stretch { first: at, last: at })
+      }
+    }
+  }
+
+  by_wall
+}
+
+// A duct or its insulation may reach into the wall past fittings that are in line in front of it,
+// such as flanges. Those don't divide a crossing.
+fn only_fittings_between(route: Route, earlier: Size, later: Size, wall: Wall) -> Bool {
+  axis = wall.across()
+  reach = route.segments[earlier].solid().hull(route.segments[later].solid()).span(axis)
+  for at in earlier + 1..later {
+    ends = route.segments[at].bare.span(axis)
+    is_in_front = ends.overlaps(reach) and not ends.overlaps(wall.box.span(axis))
+    if not (is_in_front and route.is_in_line(at, axis) and route.runs_along(at, axis)) {
+      return false
+    }
+  }
+
+  true
+}
+
+fn as_crossing(site: Site, route_id: Size, wall_id: Size, inside: Stretch) -> Crossing? {
   route = site.routes[route_id]
   wall = site.building.walls[wall_id]
-  if not enters(route, first, wall) { return none }
-  if first > 0 and enters(route, first - 1, wall) { return none }
-
-  inside = stretch_around(route, first, at => enters(route, at, wall))
-  var bare = route.segments[first].bare, outline = route.segments[first].solid()
-  for segment in route.segments[first..inside.last + 1] {
+  var bare = route.segments[inside.first].bare, outline = route.segments[inside.first].solid()
+  for segment in route.segments[inside.first..inside.last + 1] {
+    if not segment.solid().overlaps(wall.box) { continue }
     bare = bare.hull(segment.bare)
     outline = outline.hull(segment.solid())
   }
@@ -50,21 +82,17 @@ fn crossing_from(site: Site, route_id: Size, first: Size, wall_id: Size) -> Cros
   // A duct that stops inside the wall hasn't crossed it, even if its insulation comes out.
   if not bare.span(wall.across()).contains(wall.box.span(wall.across())) { return none }
 
-  approach = stretch_around(route, first, at => approaches(route, at, wall))
+  approach = stretch_around(route, inside, at => approaches(route, at, wall))
   Crossing { route: route_id, wall: wall_id, inside, approach, outline }
-}
-
-fn enters(route: Route, at: Size, wall: Wall) -> Bool {
-  route.segments[at].solid().overlaps(wall.box) and route.runs_along(at, wall.across())
 }
 
 fn approaches(route: Route, at: Size, wall: Wall) -> Bool {
   route.segments[at].envelope().overlaps(wall.box) and route.runs_along(at, wall.across())
 }
 
-// Goes both ways from the segment at `start`, for as long as the segments belong.
-fn stretch_around(route: Route, start: Size, belongs: fn(Size) -> Bool) -> Stretch {
-  var first = start, last = start
+// Goes both ways from `start`, for as long as the segments belong.
+fn stretch_around(route: Route, start: Stretch, belongs: fn(Size) -> Bool) -> Stretch {
+  var first = start.first, last = start.last
   while first > 0 and belongs(first - 1) { first -= 1 }
   while last + 1 < route.segments.size and belongs(last + 1) { last += 1 }
   Stretch { first, last }

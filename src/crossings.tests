@@ -61,6 +61,35 @@ test "a route that comes back crosses twice" {
   expect stretches_of(route) == [(0, 0), (2, 2)]
 }
 
+test "so does one whose bend is said to run toward the wall" {
+  route = route_of([
+    Segment { bare: duct((-1000, 1000)) },
+    Segment { bare: cuboid((1400, 1700), (600, 1000), (2000, 2300)), along: :y },
+    Segment { bare: cuboid((1700, 2100), (-1000, 1000), (2000, 2300)) },
+  ])
+  expect stretches_of(route) == [(0, 0), (2, 2)]
+}
+
+test "a flange that's said to run along the wall isn't part of a crossing" {
+  turned = Segment { ..flange(), along: :x }
+  route = route_of([
+    Segment { bare: duct((-1000, 100)) },
+    turned,
+    sleeve(),
+    Segment { bare: duct((300, 1000)) },
+  ])
+  expect stretches_of(route) == [(2, 2)]
+}
+
+test "a duct that narrows to pass the wall's end doesn't cross it, though it dents both faces" {
+  route = bare_route([
+    cuboid((-400, 400), (-1000, 50), (2000, 2300)),
+    cuboid((-400, 0), (50, 150), (2000, 2300)),
+    cuboid((-400, 400), (150, 1000), (2000, 2300)),
+  ])
+  expect stretches_of(route).is_empty()
+}
+
 test "a duct or a riser that lies in the wall doesn't cross it, though it shows on both faces" {
   box = each(
     cuboid((1000, 5000), (-100, 300), (2000, 2300)),

@@ -72,7 +72,7 @@ fn Route.has_end_joint(self, at: Size, axis: Axis) -> Bool {
 
 // Says whether the two neighbors reach beyond the segment's opposite ends, and their outlines
 // overlap as seen along `axis`.
-fn Route.is_in_line(self, at: Size, axis: Axis) -> Bool {
+pub fn Route.is_in_line(self, at: Size, axis: Axis) -> Bool {
   before = @segments.get(at - 1)?.bare else return false
   after = @segments.get(at + 1)?.bare else return false
   ends = @segments[at].bare.span(axis)
