@@ -66,17 +66,60 @@ fn thin_axis(wall: Wall) -> Int {
   if wall.box.x.high - wall.box.x.low <= 3 { 0 } else { 1 }
 }
 
+fn sideways(axis: Int) -> List<Int> { [0, 1, 2].filter(other => other != axis) }
+
+fn neighbors(route: Route, at: Int) -> List<Block> {
+  [at - 1, at + 1].filter_map(beside => block((try route.segments.get(beside)).bare))
+}
+
+fn in_line(route: Route, at: Int, axis: Int) -> Bool {
+  [one, other] = neighbors(route, at) else return false
+  own = block(route.segments[at].bare).millimeters(axis)
+  sideways(axis).all(side => not common(one, other, side).is_empty())
+    and [(one, other), (other, one)].any(((lower, upper)) => {
+      lower.millimeters(axis).any(place => own.all(inner => place < inner))
+        and upper.millimeters(axis).any(place => own.all(inner => place > inner))
+    })
+}
+
+fn directions(route: Route, at: Int) -> List<Int> {
+  if route.segments[at].along is some(given) { return [Int(given)] }
+  own = block(route.segments[at].bare)
+  joined = [0, 1, 2].filter(axis => {
+    in_line(route, at, axis) or neighbors(route, at).any(neighbor => {
+      sideways(axis).all(side => common(own, neighbor, side) == own.millimeters(side))
+    })
+  })
+
+  lengths = [0, 1, 2].map(axis => own.millimeters(axis).size)
+  if joined.is_empty() { [0, 1, 2].filter(axis => lengths[axis] == lengths.max()) } else { joined }
+}
+
 data Passage { route: Size, wall: Size, inside: List<Int>, approach: List<Int>, hole: Block }
 
-// Returns each longest run of segments that point through the wall and have `extent` in it.
-fn runs_in(route: Route, wall: Wall, extent: fn(Segment) -> Block) -> List<List<Int>> {
+// Returns the segments that point through the wall and have `extent` in it.
+fn pointing_into(route: Route, wall: Wall, extent: fn(Segment) -> Block) -> List<Int> {
+  positions(route).filter(at => {
+    meet(extent(route.segments[at]), block(wall.box)) and directions(route, at).has(thin_axis(wall))
+  })
+}
+
+fn fittings_in_front(route: Route, wall: Wall) -> List<Int> {
+  axis = thin_axis(wall)
+  positions(route).filter(at => {
+    common(block(route.segments[at].bare), block(wall.box), axis).is_empty()
+      and in_line(route, at, axis)
+      and directions(route, at).has(axis)
+  })
+}
+
+fn positions(route: Route) -> List<Int> { List.filled_by(route.segments.size, at => Int(at)) }
+
+// Returns each longest run of segments that are all `members`.
+fn runs_of(route: Route, members: [Int]) -> List<List<Int>> {
   var runs: List<List<Int>> = [[]]
-  for at, segment in route.segments {
-    if segment.along == Axis.all[thin_axis(wall)] and meet(extent(segment), block(wall.box)) {
-      runs[runs.size - 1].push(at)
-    } else {
-      runs.push([])
-    }
+  for at in positions(route) {
+    if members.has(at) { runs[runs.size - 1].push(at) } else { runs.push([]) }
   }
 
   runs.filter(run => not run.is_empty())
@@ -87,13 +130,17 @@ fn model_passages(site: Site) -> List<Passage> {
   for wall_id, wall in site.building.walls {
     (body, axis, gap) = (block(wall.box), thin_axis(wall), [Int(site.building.clearance); 3])
     for route_id, route in site.routes {
-      for inside in runs_in(route, wall, solid) {
+      entering = pointing_into(route, wall, solid)
+      for straight in runs_of(route, entering + fittings_in_front(route, wall)) {
+        inside = straight.filter(at => entering.has(at))
         drilled = inside.flat_map(at => block(route.segments[at].bare).millimeters(axis))
         if not body.millimeters(axis).all(layer => drilled.has(layer)) { continue }
         var hole = enclose(inside.map(at => solid(route.segments[at]))).padded(gap, gap)
         hole.low[axis] = body.low[axis]
         hole.high[axis] = body.high[axis]
-        approach = runs_in(route, wall, space).filter(run => run.has(inside[0]))[0]
+        listed = straight.filter(at => inside[0] <= at <= inside[inside.size - 1])
+        nearby = listed + pointing_into(route, wall, space)
+        approach = runs_of(route, nearby).filter(run => run.has(inside[0]))[0]
         passages.push(Passage { route: route_id, wall: wall_id, inside, approach, hole })
       }
     }
@@ -184,16 +231,44 @@ fn random_route(edit rng: Rng) -> Route {
   Route { trade: "air", name: "A", segments }
 }
 
+// Puts fittings of any size on the route's joints, and leaves most directions to be worked out.
+fn with_fittings(route: Route, edit rng: Rng) -> Route {
+  var segments = List<Segment>()
+  for at, segment in route.segments {
+    segments.push(Segment { ..segment, along: if rng.chance(0.2) { segment.along } else { none } })
+    next = route.segments.get(at + 1) else break
+    var joint = block(segment.bare)
+    for axis in 0..3 {
+      joint.low[axis] = max(joint.low[axis], block(next.bare).low[axis]) - rng.below(3)
+      joint.high[axis] = min(joint.high[axis], block(next.bare).high[axis]) + rng.below(3)
+    }
+
+    if rng.chance(0.7) { segments.push(Segment { bare: joint.to_cuboid() }) }
+  }
+
+  Route { ..route, segments }
+}
+
+const plain_site_count = 400
+const site_count = 700  // The others have fittings.
+
 fn random_site(seed: Int) -> Site {
   var rng = random.new(seed)
   walls = List.filled_by(rng.between(1, 3), _ => random_wall(edit rng))
   beams =
     List.filled_by(rng.below(16), _ => Beam { name: "B", box: random_block(edit rng).to_cuboid() })
-  routes = List.filled_by(rng.below(20), _ => random_route(edit rng))
+  var routes = List.filled_by(rng.below(20), _ => random_route(edit rng))
+  if seed >= plain_site_count { routes = routes.map(route => with_fittings(route, edit rng)) }
   Site(Building { walls, beams, clearance: rng.below(2), merge_distance: rng.below(5) }, routes)
 }
 
-const site_count = 400
+test "each box runs as the model says" {
+  for route in random_site(each(plain_site_count..site_count)).routes {
+    for at in 0..route.segments.size {
+      expect [0, 1, 2].filter(axis => route.runs_along(at, Axis.all[axis])) == directions(route, at)
+    }
+  }
+}
 
 test "the clashes are the model's" {
   site = random_site(each(0..site_count))
@@ -256,6 +331,20 @@ fn cuts_of(site: Site) -> List<List<Cuboid>> {
 test "the order in which routes are submitted doesn't move an opening" {
   site = random_site(each(0..site_count))
   expect cuts_of(Site(site.building, site.routes.reversed())) == cuts_of(site)
+}
+
+test "listing routes from their other ends doesn't move an opening" {
+  site = random_site(each(0..site_count))
+  turned = site.routes.map(route => Route { ..route, segments: route.segments.reversed() })
+  expect cuts_of(Site(site.building, turned)) == cuts_of(site)
+}
+
+test "some of the random crossings have a fitting in front of the wall" {
+  passages =
+    List.filled_by(site_count, seed => model_passages(random_site(seed))).flat_map(all => all)
+  expect passages.count(
+    passage => passage.inside.last() != passage.inside[0] + passage.inside.size - 1
+  ) >= 3
 }
 
 test "the random sites reach the rare outcomes" {
