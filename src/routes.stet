@@ -112,16 +112,4 @@ pub proof fn directions_are_the_same_from_either_end(
   claim if route.runs_along(at, axis) returns forward {
     if back.runs_along(route.segments.size - 1 - at, axis) returns backward { forward == backward }
   }
-
-  mirrored = route.segments.size - 1 - at
-  prove back.segments[mirrored] == route.segments[at]
-  prove back.segments.get(mirrored - 1) == route.segments.get(at + 1)
-  prove back.segments.get(mirrored + 1) == route.segments.get(at - 1)
-  prove every other: Axis {
-    back.has_end_joint(mirrored, other) == route.has_end_joint(at, other)
-  }
-
-  prove every other: Axis {
-    back.is_in_line(mirrored, other) == route.is_in_line(at, other)
-  }
 }
