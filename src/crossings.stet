@@ -60,10 +60,11 @@ fn only_fittings_between(route: Route, earlier: Size, later: Size, wall: Wall) -
   reach = route.segments[earlier].solid().hull(route.segments[later].solid()).span(axis)
   for at in earlier + 1..later {
     ends = route.segments[at].bare.span(axis)
-    is_in_front = ends.overlaps(reach) and not ends.overlaps(wall.box.span(axis))
-    if not (is_in_front and route.is_in_line(at, axis) and route.runs_along(at, axis)) {
-      return false
-    }
+
+    // Beyond their reach, the route has to turn to come back, so there's no need to follow it.
+    if not ends.overlaps(reach) { return false }
+    if ends.overlaps(wall.box.span(axis)) { return false }  // It's beside the wall, or turns in it.
+    if not (route.is_in_line(at, axis) and route.runs_along(at, axis)) { return false }
   }
 
   true
