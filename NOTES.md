@@ -1,7 +1,7 @@
 # Notes
 
 ## Open questions
-None.
+- Must a flange in front of a wall fit the opening, when its duct or the duct's insulation reaches past it into the wall? It's taken not to, since the flange never enters the wall.
 
 ## Rules that must always hold
 1. Boxes that merely touch never count as colliding.
@@ -23,7 +23,7 @@ None.
 - Findings are per box. A collision of two routes is listed once, under the route that was submitted first. Blocked access is listed under each route that needs the space, unless the same two boxes collide.
 - A route that ends, turns or runs lengthwise in a wall collides with it. A joint or a reducer in the wall is one crossing, whose opening fits all of its boxes.
 - A duct or its insulation may reach into a wall past fittings that are in line in front of it. That's still one crossing. Those fittings fall within its listed boxes, but the opening is sized only for the boxes that are in the wall.
-- At a crossing, maintenance space within the wall's thickness isn't needed, so neither that wall nor a beam hidden in it blocks access.
+- At a crossing, maintenance space within the wall's thickness isn't needed, so neither that wall nor a beam hidden in it blocks access. That goes as far along the route as the boxes run toward the wall and each one's maintenance space reaches it.
 - A wall's thickness is its shorter side in plan, and one that's square in plan is refused. Floors and roofs get no openings.
 - An opening may touch a beam, but the clearance is part of the opening, so a route that's closer than that to a beam in the wall is unresolved.
 - An opening stays off any wall that overlaps its own, or butts against it at a right angle. Each leaf of a double wall gets its own opening.

@@ -93,13 +93,18 @@ Proved, for every run that finishes:
 - Each crossing that's found is in exactly one opening, which it fits with its clearance, or else
   is in none and is listed as unresolved. It's unresolved only if an opening of its own isn't
   allowed, or would overlap one that's scheduled.
+- A box of any size that's in line, and has no `"along"`, runs along that line. Every box runs the
+  same way if its route is listed from the other end.
 
 Only tested:
-- Against a slow model, on random sites: adding insulation and maintenance space to a box, finding
-  the crossings and their outlines, blocked access at a crossing, a route that hits itself, and
-  that nearby openings are merged unless a beam is in the way, and are no larger than needed.
-- By examples: reading the files, which way a box runs and a wall faces, keeping openings off other
-  walls, the reasons for unresolved crossings, and the printed names and dimensions.
+- Against a slow model, on random sites: adding insulation and maintenance space to a box, the rest
+  of which way a box runs, finding the crossings and their outlines, blocked access at a crossing,
+  a route that hits itself, and that nearby openings are merged unless a beam is in the way, and
+  are no larger than needed.
+- On random routes: that a straight one with fittings in line makes exactly one crossing, and that
+  listing a route from its other end moves no opening.
+- By examples: reading the files, which way a wall faces, keeping openings off other walls, the
+  reasons for unresolved crossings, and the printed names and dimensions.
 
 Arithmetic and indexes are checked at run time.
 
