@@ -42,7 +42,8 @@ fn stretches_by_wall(site: Site, route: Route) -> Map<Size, List<Stretch>> {
 
       edit stretches = by_wall.get_or_insert(wall_id, [])
       if edit stretches.last() is some(latest)
-          and only_fittings_between(route, latest.last, at, wall) {
+          and only_fittings_between(route, latest.last, at, wall)
+          and not is_dogleg(route, at, wall) {
         latest.last = at
       } else {
         stretches.push(Stretch { first: at, last: at })
@@ -68,6 +69,17 @@ fn only_fittings_between(route: Route, earlier: Size, later: Size, wall: Wall) -
   }
 
   true
+}
+
+// Says whether the route steps aside within the wall's thickness to reach this segment. Such a turn
+// has no box of its own, so both segments may still run toward the wall.
+fn is_dogleg(route: Route, at: Size, wall: Wall) -> Bool {
+  before = route.segments.get(at - 1)?.bare else return false
+  (bare, axis) = (route.segments[at].bare, wall.across())
+  before.span(axis).overlaps(wall.box.span(axis))
+    and bare.span(axis).overlaps(wall.box.span(axis))
+    and not wall.hole_for(before).overlaps(wall.hole_for(bare))
+    and not (route.is_in_line(at - 1, axis) or route.is_in_line(at, axis))
 }
 
 fn as_crossing(site: Site, route_id: Size, wall_id: Size, inside: Stretch) -> Crossing? {

@@ -90,6 +90,28 @@ test "a duct that narrows to pass the wall's end doesn't cross it, though it den
   expect stretches_of(route).is_empty()
 }
 
+fn beside_duct(y: (Int, Int)) -> Cuboid { cuboid((1400, 1800), y, (2000, 2300)) }
+
+test "a dogleg in the wall doesn't cross it, even with no box for its bend" {
+  second = each(beside_duct((50, 1000)), cuboid((1000, 1400), (50, 1000), (2300, 2600)))
+  boxes = [duct((-1000, 150)), second]
+  expect stretches_of(bare_route(each(boxes[..], boxes.reversed()))).is_empty()
+}
+
+test "a joint that's off center is no dogleg" {
+  shifted = cuboid((1399, 1799), (50, 1000), (2000, 2300))
+  expect stretches_of(bare_route([duct((-1000, 150)), shifted])) == [(0, 1)]
+}
+
+test "nor is a fitting that's in line, though it's on the duct's side" {
+  boxes = [duct((-1000, 100)), beside_duct((50, 150)), duct((100, 1000))]
+  expect stretches_of(bare_route(boxes)) == [(0, 2)]
+}
+
+test "a leg that doubles back and ends in the wall isn't part of the crossing" {
+  expect stretches_of(bare_route([duct((-1000, 1000)), beside_duct((100, 1200))])) == [(0, 0)]
+}
+
 test "a duct or a riser that lies in the wall doesn't cross it, though it shows on both faces" {
   box = each(
     cuboid((1000, 5000), (-100, 300), (2000, 2300)),

@@ -115,10 +115,22 @@ fn fittings_in_front(route: Route, wall: Wall) -> List<Int> {
 
 fn positions(route: Route) -> List<Int> { List.filled_by(route.segments.size, at => Int(at)) }
 
-// Returns each longest run of segments that are all `members`.
-fn runs_of(route: Route, members: [Int]) -> List<List<Int>> {
+// Returns the segments that lie beside the one before them, within the wall's thickness.
+fn doglegs(route: Route, wall: Wall) -> List<Int> {
+  axis = thin_axis(wall)
+  positions(route)[1..].filter(at => {
+    pair = [at - 1, at].map(one => block(route.segments[one].bare))
+    sideways(axis).any(side => common(pair[0], pair[1], side).is_empty())
+      and pair.all(one => not common(one, block(wall.box), axis).is_empty())
+      and not [at - 1, at].any(one => in_line(route, one, axis))
+  })
+}
+
+// Returns each longest run of segments that are all `members`. Each of `breaks` begins a new run.
+fn runs_of(route: Route, members: [Int], breaks: [Int] = []) -> List<List<Int>> {
   var runs: List<List<Int>> = [[]]
   for at in positions(route) {
+    if breaks.has(at) { runs.push([]) }
     if members.has(at) { runs[runs.size - 1].push(at) } else { runs.push([]) }
   }
 
@@ -131,7 +143,8 @@ fn model_passages(site: Site) -> List<Passage> {
     (body, axis, gap) = (block(wall.box), thin_axis(wall), [Int(site.building.clearance); 3])
     for route_id, route in site.routes {
       entering = pointing_into(route, wall, solid)
-      for straight in runs_of(route, entering + fittings_in_front(route, wall)) {
+      members = entering + fittings_in_front(route, wall)
+      for straight in runs_of(route, members, doglegs(route, wall)) {
         inside = straight.filter(at => entering.has(at))
         drilled = inside.flat_map(at => block(route.segments[at].bare).millimeters(axis))
         if not body.millimeters(axis).all(layer => drilled.has(layer)) { continue }
@@ -208,10 +221,15 @@ fn random_block(edit rng: Rng) -> Block {
   ])
 }
 
-// Sweeps a small block along one axis after another.
-fn random_route(edit rng: Rng) -> Route {
+// Sweeps a small block along one axis after another. At a sidestep, it skips to just beside itself.
+fn random_route(edit rng: Rng, has_sidesteps: Bool) -> Route {
   var head = random_block(edit rng), segments = List<Segment>()
   for _ in 0..rng.between(1, 6) {
+    if has_sidesteps and rng.chance(0.5) {
+      side = rng.below(3)
+      (head.low[side], head.high[side]) = (head.high[side], 2 * head.high[side] - head.low[side])
+    }
+
     (axis, step, start) = (rng.below(5) / 2, rng.between(-14, 14), head)
     head.low[axis] += step
     head.high[axis] += step
@@ -250,15 +268,20 @@ fn with_fittings(route: Route, edit rng: Rng) -> Route {
 }
 
 const plain_site_count = 400
-const site_count = 700  // The others have fittings.
+const first_site_with_sidesteps = 700  // Those in between have fittings.
+const site_count = 900
 
 fn random_site(seed: Int) -> Site {
   var rng = random.new(seed)
   walls = List.filled_by(rng.between(1, 3), _ => random_wall(edit rng))
   beams =
     List.filled_by(rng.below(16), _ => Beam { name: "B", box: random_block(edit rng).to_cuboid() })
-  var routes = List.filled_by(rng.below(20), _ => random_route(edit rng))
-  if seed >= plain_site_count { routes = routes.map(route => with_fittings(route, edit rng)) }
+  has_sidesteps = seed >= first_site_with_sidesteps
+  var routes = List.filled_by(rng.below(20), _ => random_route(edit rng, has_sidesteps))
+  if seed >= plain_site_count and not has_sidesteps {
+    routes = routes.map(route => with_fittings(route, edit rng))
+  }
+
   Site(Building { walls, beams, clearance: rng.below(2), merge_distance: rng.below(5) }, routes)
 }
 
