@@ -11,6 +11,7 @@ pub type BoxIndex { pub readonly boxes: List<Cuboid>, tree: Tree }
   claim @tree.is_bounded()
   claim every entry in @tree.entries() { @boxes.get(entry.position) == entry.box }
   claim every position, box in @boxes { @tree.entries().has(Entry { position, box }) }
+  claim @tree.entries().all_distinct(entry => entry.position)
 
 pub fn BoxIndex.new(boxes: [Cuboid]) -> BoxIndex {
   claim result.boxes == boxes
@@ -25,6 +26,8 @@ pub fn BoxIndex.overlapping(self, region: Cuboid) -> List<Size> {
   claim every position, box in @boxes {
     if box.overlaps(region) { result.has(position) }
   }
+
+  claim result.all_distinct(position => position)
 
   var found = List<Size>()
   @tree.search(region, edit found)

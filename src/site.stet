@@ -15,6 +15,7 @@ pub type Site {
   solids: BoxIndex,
 }
   claim @parts.size == @solids.boxes.size
+  claim @parts.all_distinct(id => id)
   claim every at, id in @parts { solid_in(@building, @routes, id) == @solids.boxes[at] }
   claim every id: PartId {
     if solid_in(@building, @routes, id) is not none { @parts.has(id) }
@@ -33,6 +34,8 @@ fn all_parts(building: Building, routes: [Route]) -> List<PartId> {
     (solid_in(building, routes, id) is not none) == result.has(id)
   }
 
+  claim result.all_distinct(id => id)
+
   walls = List.filled_by(building.walls.size, wall => PartId.wall(wall))
   beams = List.filled_by(building.beams.size, beam => PartId.beam(beam))
   segments = segment_ids(routes).map(id => PartId.segment(id))
@@ -50,6 +53,7 @@ fn all_parts(building: Building, routes: [Route]) -> List<PartId> {
 
 pub fn segment_ids(routes: [Route]) -> List<SegmentId> {
   claim every id: SegmentId { result.has(id) == is_among(id, routes) }
+  claim result.all_distinct(id => id)
 
   var ids = List<SegmentId>()
   for route in 0..routes.size {
@@ -97,6 +101,8 @@ pub fn Site.parts_in(self, region: Cuboid) -> List<PartId> {
   claim every id: PartId {
     if @has(id) and @solid(id).overlaps(region) { result.has(id) }
   }
+
+  claim result.all_distinct(id => id)
 
   @solids.overlapping(region).map(position => @parts[position])
 }
