@@ -19,11 +19,18 @@ pub data Building {
 
 // Returns the axis that leads through the wall's thickness.
 pub fn Wall.across(self) -> Axis {
+  claim result != :z
+  claim every side in [@box.x, @box.y] {
+    @box.span(result).high - @box.span(result).low <= side.high - side.low
+  }
+
   if @box.x.length() < @box.y.length() { :x } else { :y }
 }
 
 // Returns the axis that leads from one end of the wall to the other.
 pub fn Wall.along(self) -> Axis {
+  claim result != :z and result != @across()
+
   if @across() == :x { :y } else { :x }
 }
 

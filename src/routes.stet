@@ -20,6 +20,10 @@ pub data Segment {
 // Returns the space that the segment fills, with its insulation.
 pub fn Segment.solid(self) -> Cuboid {
   claim result.contains(@bare)
+  claim every axis: Axis {
+    @bare.span(axis).low - result.span(axis).low == @insulation
+      and result.span(axis).high - @bare.span(axis).high == @insulation
+  }
 
   @bare.grown(@insulation)
 }
@@ -27,6 +31,12 @@ pub fn Segment.solid(self) -> Cuboid {
 // Returns the solid together with its maintenance space.
 pub fn Segment.envelope(self) -> Cuboid {
   claim result.contains(@solid())
+  claim @solid().x.low - result.x.low == @maintenance.west
+    and result.x.high - @solid().x.high == @maintenance.east
+    and @solid().y.low - result.y.low == @maintenance.south
+    and result.y.high - @solid().y.high == @maintenance.north
+    and @solid().z.low - result.z.low == @maintenance.below
+    and result.z.high - @solid().z.high == @maintenance.above
 
   solid = @solid()
   Cuboid {
