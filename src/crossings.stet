@@ -1,5 +1,6 @@
 // Finds where routes go straight through walls.
 import ./building { Wall }
+import ./crossing_rules as rules
 import ./geometry { Cuboid }
 import ./routes { Route }
 import ./site { Site }
@@ -19,44 +20,146 @@ pub data Crossing {
 
 // Returns a route's crossings. Those of each wall are in the order of its segments.
 pub fn find_crossings(site: Site, route: Size) -> List<Crossing> {
-  claim every crossing in result { crossing.route == route }
+  claim every crossing in result { crossing.route == route and rules.is_real(site, crossing) }
 
   var crossings = List<Crossing>()
-  for wall, stretches in stretches_by_wall(site, site.routes[route]) {
-    for inside in stretches {
-      if as_crossing(site, route, wall, inside) is some(crossing) { crossings.push(crossing) }
-    }
+  for wall, entering in entries_by_wall(site, site.routes[route]) {
+    crossings.append(crossings_of_wall(site, route, wall, entering))
   }
 
   crossings
 }
 
-// Returns the stretches in which the route runs straight into a wall, whether or not it comes out.
-fn stretches_by_wall(site: Site, route: Route) -> Map<Size, List<Stretch>> {
-  var by_wall = Map<Size, List<Stretch>>()
-  for at, segment in route.segments {
-    for part in site.parts_in(segment.solid()) {
-      :wall(wall_id) = part else continue
-      wall = site.building.walls[wall_id]
-      if not route.runs_along(at, wall.across()) { continue }
+// Returns the positions of the segments that run straight into each wall.
+fn entries_by_wall(site: Site, route: Route) -> Map<Size, List<Size>> {
+  claim every wall, entering in result {
+    wall < site.building.walls.size
+      and are_entries(entering, route, site.building.walls[wall], route.segments.size)
+  }
 
-      edit stretches = by_wall.get_or_insert(wall_id, [])
-      if edit stretches.last() is some(latest)
-          and only_fittings_between(route, latest.last, at, wall)
-          and not is_dogleg(route, at, wall) {
-        latest.last = at
-      } else {
-        stretches.push(Stretch { first: at, last: at })
-      }
+  var by_wall = Map<Size, List<Size>>()
+  for at in 0..route.segments.size {
+    invariant every wall, entering in by_wall {
+      wall < site.building.walls.size
+        and are_entries(entering, route, site.building.walls[wall], at)
     }
+
+    add_entry(edit by_wall, walls_entered(site, route, at), at)
   }
 
   by_wall
 }
 
+spec fn are_entries(entering: [Size], route: Route, wall: Wall, end: Int) -> Bool {
+  every i, at in entering {
+    at < end and rules.enters(route, wall, at) and every j in 0..i { entering[j] < at }
+  }
+}
+
+fn walls_entered(site: Site, route: Route, at: Size) -> List<Size> {
+  claim every wall in result { wall < site.building.walls.size }
+  claim every id, wall in site.building.walls { result.has(id) == rules.enters(route, wall, at) }
+  claim result.all_distinct(wall => wall)
+
+  parts = site.parts_in(route.segments[at].solid())
+  prove every id, wall in site.building.walls {
+    site.has(:wall(id)) and parts.has(:wall(id)) == rules.is_in_wall(route, wall, at)
+  }
+
+  var entered = List<Size>()
+  for done, part in parts {
+    invariant entered.all_distinct(wall => wall)
+    invariant every id: Size {
+      entered.has(id)
+        == (parts[..done].has(:wall(id))
+          and id < site.building.walls.size
+          and rules.enters(route, site.building.walls[id], at))
+    }
+
+    :wall(wall) = part else continue
+    if route.runs_along(at, site.building.walls[wall].across()) { entered.push(wall) }
+  }
+
+  entered
+}
+
+fn add_entry(edit by_wall: Map<Size, List<Size>>, walls: [Size], at: Size) {
+  proved require walls.all_distinct(wall => wall)
+  claim every wall: Size {
+    by_wall.has(wall) == ((old by_wall).has(wall) or walls.has(wall))
+  }
+
+  claim every wall: Size {
+    listed(by_wall, wall)
+      == if walls.has(wall) { listed(old by_wall, wall) + [at] } else { listed(old by_wall, wall) }
+  }
+
+  for i, one in walls {
+    invariant every wall: Size {
+      by_wall.has(wall) == ((old by_wall).has(wall) or walls[..i].has(wall))
+    }
+
+    invariant every wall: Size {
+      listed(by_wall, wall)
+        == if walls[..i].has(wall) {
+          listed(old by_wall, wall) + [at]
+        } else {
+          listed(old by_wall, wall)
+        }
+    }
+
+    by_wall.get_or_insert(one, []).push(at)
+  }
+}
+
+spec fn listed(by_wall: Map<Size, List<Size>>, wall: Size) -> [Size] { by_wall.get(wall) else [] }
+
+fn crossings_of_wall(site: Site, route: Size, wall: Size, entering: [Size]) -> List<Crossing> {
+  proved require route < site.routes.size, wall < site.building.walls.size
+  proved require are_entries(
+    entering,
+    site.routes[route],
+    site.building.walls[wall],
+    site.routes[route].segments.size,
+  )
+  claim every crossing in result {
+    crossing.route == route and crossing.wall == wall and rules.is_real(site, crossing)
+  }
+
+  straight_stretches(site.routes[route], site.building.walls[wall], entering)
+    .filter_map(inside => as_crossing(site, route, wall, inside))
+}
+
+// Returns the stretches in which the route runs straight into the wall, whether or not it comes
+// out.
+fn straight_stretches(route: Route, wall: Wall, entering: [Size]) -> List<Stretch> {
+  proved require are_entries(entering, route, wall, route.segments.size)
+  claim every stretch in result { rules.runs_straight(route, wall, stretch) }
+
+  var stretches = List<Stretch>()
+  for done, at in entering {
+    invariant every stretch in stretches { rules.runs_straight(route, wall, stretch) }
+    invariant stretches.last()?.last == entering[..done].last()
+
+    if edit stretches.last() is some(latest)
+        and only_fittings_between(route, latest.last, at, wall)
+        and not is_dogleg(route, at, wall) {
+      latest.last = at
+    } else {
+      stretches.push(Stretch { first: at, last: at })
+    }
+  }
+
+  stretches
+}
+
 // A duct or its insulation may reach into the wall past fittings that are in line in front of it,
 // such as flanges. Those don't divide a crossing.
 fn only_fittings_between(route: Route, earlier: Size, later: Size, wall: Wall) -> Bool {
+  claim if result {
+    every at in earlier + 1..later { rules.is_fitting_in_front(route, wall, at) }
+  }
+
   axis = wall.across()
   reach = route.segments[earlier].solid().hull(route.segments[later].solid()).span(axis)
   for at in earlier + 1..later {
@@ -74,6 +177,8 @@ fn only_fittings_between(route: Route, earlier: Size, later: Size, wall: Wall) -
 // Says whether the route steps aside within the wall's thickness to reach this segment. Such a turn
 // has no box of its own, so both segments may still run toward the wall.
 fn is_dogleg(route: Route, at: Size, wall: Wall) -> Bool {
+  claim result == rules.steps_aside(route, wall, at)
+
   before = route.segments.get(at - 1)?.bare else return false
   (bare, axis) = (route.segments[at].bare, wall.across())
   before.span(axis).overlaps(wall.box.span(axis))
@@ -83,10 +188,34 @@ fn is_dogleg(route: Route, at: Size, wall: Wall) -> Bool {
 }
 
 fn as_crossing(site: Site, route_id: Size, wall_id: Size, inside: Stretch) -> Crossing? {
+  proved require route_id < site.routes.size, wall_id < site.building.walls.size
+  proved require rules.runs_straight(site.routes[route_id], site.building.walls[wall_id], inside)
+  claim if result is some(crossing) {
+    crossing.route == route_id
+      and crossing.wall == wall_id
+      and crossing.inside == inside
+      and rules.is_real(site, crossing)
+  }
+
   route = site.routes[route_id]
   wall = site.building.walls[wall_id]
   var bare = route.segments[inside.first].bare, outline = route.segments[inside.first].solid()
-  for segment in route.segments[inside.first..inside.last + 1] {
+  for at in inside.first + 1..inside.last + 1 {
+    invariant every done in inside.first..at {
+      if rules.is_in_wall(route, wall, done) { outline.contains(route.segments[done].solid()) }
+    }
+
+    invariant any done in inside.first..at {
+      rules.is_in_wall(route, wall, done)
+        and route.segments[done].bare.span(wall.across()).low == bare.span(wall.across()).low
+    }
+
+    invariant any done in inside.first..at {
+      rules.is_in_wall(route, wall, done)
+        and route.segments[done].bare.span(wall.across()).high == bare.span(wall.across()).high
+    }
+
+    segment = route.segments[at]
     if not segment.solid().overlaps(wall.box) { continue }
     bare = bare.hull(segment.bare)
     outline = outline.hull(segment.solid())
