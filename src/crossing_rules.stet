@@ -72,11 +72,17 @@ pub spec fn encloses(outline: Cuboid, route: Route, wall: Wall, stretch: Stretch
   }
 }
 
+spec fn is_outline(outline: Cuboid, route: Route, wall: Wall, stretch: Stretch) -> Bool {
+  encloses(outline, route, wall, stretch) and every box: Cuboid {
+    if encloses(box, route, wall, stretch) { box.contains(outline) }
+  }
+}
+
 pub spec fn is_real(site: Site, crossing: Crossing) -> Bool {
   route = site.routes.get(crossing.route) else return false
   wall = site.building.walls.get(crossing.wall) else return false
   goes_through(route, wall, crossing.inside)
-    and encloses(crossing.outline, route, wall, crossing.inside)
+    and is_outline(crossing.outline, route, wall, crossing.inside)
     and every at in crossing.approach.first..crossing.approach.last + 1 {
       crossing.inside.first <= at <= crossing.inside.last or leads_to(route, wall, at)
     }
