@@ -1,9 +1,10 @@
 // What it means for a route to go straight through a wall. Only claims use this.
 import ./building { Wall }
-import ./crossings { Crossing, Stretch }
+import ./crossings { Crossing }
 import ./geometry { Axis, Cuboid }
 import ./routes { Route }
 import ./site { Site }
+import ./stretches { Stretch }
 
 // Says that the segment is in the wall, if only with its insulation.
 pub spec fn is_in_wall(route: Route, wall: Wall, at: Int) -> Bool {

@@ -1,18 +1,11 @@
 // Finds where routes go straight through walls.
 import ./building { Wall }
 import ./crossing_rules as rules
+import ./entries { are_entries, entries_by_wall, has_all_entries }
 import ./geometry { Cuboid }
-import ./routes { Route, fittings_lie_between_ends }
+import ./routes { Route }
 import ./site { Site }
-
-// Some segments in a row, by their positions in a route.
-pub data Stretch { first: Size, last: Size }
-
-pub fn Stretch.has(self, at: Size) -> Bool { @first <= at <= @last }
-
-pub spec fn Stretch.covers(self, other: Stretch) -> Bool {
-  @first <= other.first and other.last <= @last
-}
+import ./stretches { Stretch, straight_stretches }
 
 pub data Crossing {
   route: Size,
@@ -94,104 +87,6 @@ proof fn joining_loses_none(front: [Crossing], back: [Crossing], site: Site, rou
   }
 }
 
-// Returns the positions of the segments that run straight into each wall.
-fn entries_by_wall(site: Site, route: Route) -> Map<Size, List<Size>> {
-  claim every wall, entering in result {
-    wall < site.building.walls.size
-      and are_entries(entering, route, site.building.walls[wall], route.segments.size)
-  }
-
-  claim every id, wall in site.building.walls {
-    has_all_entries(listed(result, id), route, wall, route.segments.size)
-  }
-
-  var by_wall = Map<Size, List<Size>>()
-  for at in 0..route.segments.size {
-    invariant every id, wall in site.building.walls {
-      has_all_entries(listed(by_wall, id), route, wall, at)
-    }
-
-    invariant every wall, entering in by_wall {
-      wall < site.building.walls.size
-        and are_entries(entering, route, site.building.walls[wall], at)
-    }
-
-    add_entry(edit by_wall, walls_entered(site, route, at), at)
-  }
-
-  by_wall
-}
-
-spec fn are_entries(entering: [Size], route: Route, wall: Wall, end: Int) -> Bool {
-  every i, at in entering {
-    at < end and rules.enters(route, wall, at) and every j in 0..i { entering[j] < at }
-  }
-}
-
-spec fn has_all_entries(entering: [Size], route: Route, wall: Wall, end: Size) -> Bool {
-  every at in 0..end {
-    if rules.enters(route, wall, at) { entering.has(at) }
-  }
-}
-
-fn walls_entered(site: Site, route: Route, at: Size) -> List<Size> {
-  claim every wall in result { wall < site.building.walls.size }
-  claim every id, wall in site.building.walls { result.has(id) == rules.enters(route, wall, at) }
-  claim result.all_distinct(wall => wall)
-
-  parts = site.parts_in(route.segments[at].solid())
-  prove every id, wall in site.building.walls {
-    site.has(:wall(id)) and parts.has(:wall(id)) == rules.is_in_wall(route, wall, at)
-  }
-
-  var entered = List<Size>()
-  for done, part in parts {
-    invariant entered.all_distinct(wall => wall)
-    invariant every id: Size {
-      entered.has(id)
-        == (parts[..done].has(:wall(id))
-          and id < site.building.walls.size
-          and rules.enters(route, site.building.walls[id], at))
-    }
-
-    :wall(wall) = part else continue
-    if route.runs_along(at, site.building.walls[wall].across()) { entered.push(wall) }
-  }
-
-  entered
-}
-
-fn add_entry(edit by_wall: Map<Size, List<Size>>, walls: [Size], at: Size) {
-  proved require walls.all_distinct(wall => wall)
-  claim every wall: Size {
-    by_wall.has(wall) == ((old by_wall).has(wall) or walls.has(wall))
-  }
-
-  claim every wall: Size {
-    listed(by_wall, wall)
-      == if walls.has(wall) { listed(old by_wall, wall) + [at] } else { listed(old by_wall, wall) }
-  }
-
-  for i, one in walls {
-    invariant every wall: Size {
-      by_wall.has(wall) == ((old by_wall).has(wall) or walls[..i].has(wall))
-    }
-
-    invariant every wall: Size {
-      listed(by_wall, wall)
-        == if walls[..i].has(wall) {
-          listed(old by_wall, wall) + [at]
-        } else {
-          listed(old by_wall, wall)
-        }
-    }
-
-    by_wall.get_or_insert(one, []).push(at)
-  }
-}
-
-spec fn listed(by_wall: Map<Size, List<Size>>, wall: Size) -> [Size] { by_wall.get(wall) else [] }
-
 fn crossings_of_wall(site: Site, route: Size, wall: Size, entering: [Size]) -> List<Crossing> {
   proved require route < site.routes.size, wall < site.building.walls.size
   proved require are_entries(
@@ -244,89 +139,6 @@ fn crossings_of_wall(site: Site, route: Size, wall: Size, entering: [Size]) -> L
   }
 
   crossings
-}
-
-// Returns the stretches in which the route runs straight into the wall, whether or not it comes
-// out.
-fn straight_stretches(route: Route, wall: Wall, entering: [Size]) -> List<Stretch> {
-  proved require are_entries(entering, route, wall, route.segments.size)
-  proved require has_all_entries(entering, route, wall, route.segments.size)
-  claim every stretch in result { rules.runs_straight(route, wall, stretch) }
-  claim follow_each_other(result)
-  claim every run: Stretch {
-    if rules.runs_straight(route, wall, run) {
-      any stretch in result { stretch.covers(run) }
-    }
-  }
-
-  var stretches = List<Stretch>()
-  for done, at in entering {
-    invariant every stretch in stretches { rules.runs_straight(route, wall, stretch) }
-    invariant every stretch in stretches { begins_anew(route, wall, stretch.first) }
-    invariant follow_each_other(stretches)
-    invariant every entry in entering[..done] {
-      any stretch in stretches { stretch.has(entry) }
-    }
-
-    invariant stretches.last()?.last == entering[..done].last()
-
-    if edit stretches.last() is some(latest)
-        and only_fittings_between(route, latest.last, at, wall)
-        and not is_dogleg(route, at, wall) {
-      latest.last = at
-    } else {
-      prove begins_anew(route, wall, at)
-      stretches.push(Stretch { first: at, last: at })
-    }
-  }
-
-  stretches
-}
-
-spec fn follow_each_other(stretches: [Stretch]) -> Bool {
-  every at, later in stretches {
-    every before in 0..at { stretches[before].last < later.first }
-  }
-}
-
-// Says that no straight stretch leads up to this segment from an earlier one.
-spec fn begins_anew(route: Route, wall: Wall, at: Size) -> Bool {
-  every run: Stretch {
-    if run.first < at <= run.last { not rules.runs_straight(route, wall, run) }
-  }
-}
-
-// A duct or its insulation may reach into the wall past fittings that are in line in front of it,
-// such as flanges. Those don't divide a crossing.
-fn only_fittings_between(route: Route, earlier: Size, later: Size, wall: Wall) -> Bool {
-  claim result == every at in earlier + 1..later { rules.is_fitting_in_front(route, wall, at) }
-
-  axis = wall.across()
-  reach = route.segments[earlier].solid().hull(route.segments[later].solid()).span(axis)
-  for at in earlier + 1..later {
-    ends = route.segments[at].bare.span(axis)
-
-    // Beyond their reach, the route has to turn to come back, so there's no need to follow it.
-    proof fittings_lie_between_ends(route, earlier, at, later, axis)
-    if not ends.overlaps(reach) { return false }
-    if ends.overlaps(wall.box.span(axis)) { return false }  // It's beside the wall, or turns in it.
-    if not (route.is_in_line(at, axis) and route.runs_along(at, axis)) { return false }
-  }
-
-  true
-}
-
-// Says whether the route steps aside within the wall's thickness to reach this segment. Such a turn
-// has no box of its own, so both segments may still run toward the wall.
-fn is_dogleg(route: Route, at: Size, wall: Wall) -> Bool {
-  claim result == rules.steps_aside(route, wall, at)
-
-  before = route.segments.get(at - 1)?.bare else return false
-  (bare, axis) = (route.segments[at].bare, wall.across())
-  before.span(axis).overlaps(wall.box.span(axis))
-    and bare.span(axis).overlaps(wall.box.span(axis))
-    and not wall.hole_for(before).overlaps(wall.hole_for(bare))
-    and not (route.is_in_line(at - 1, axis) or route.is_in_line(at, axis))
 }
 
 fn as_crossing(site: Site, route_id: Size, wall_id: Size, inside: Stretch) -> Crossing? {
