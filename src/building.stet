@@ -24,7 +24,8 @@ pub fn Wall.across(self) -> Axis {
     @box.span(result).high - @box.span(result).low <= side.high - side.low
   }
 
-  if @box.x.length() < @box.y.length() { :x } else { :y }
+  // These lengths can't overflow, so the claims that depend on them cover every wall.
+  if i128(@box.x.high) - @box.x.low < i128(@box.y.high) - @box.y.low { :x } else { :y }
 }
 
 // Returns the axis that leads from one end of the wall to the other.

@@ -16,14 +16,40 @@ pub fn Limits.new(site: Site, wall_id: Size) -> Limits {
     }
   }
 
+  claim result.are_those_of(site, wall_id)
+
   wall = site.building.walls[wall_id]
 
   // The extra millimeter takes in the walls that only touch this one.
-  obstacles = site.parts_in(wall.box.grown(1)).filter_map(id => as_obstacle(site, wall_id, id))
+  nearby = site.parts_in(wall.box.grown(1))
+  obstacles = nearby.filter_map(id => as_obstacle(site, wall_id, id))
+  prove every id: PartId, cut: Cuboid {
+    if wall.box.contains(cut) and is_in_the_way(site, wall_id, id, cut) {
+      any obstacle in obstacles { obstacle.box.overlaps(cut) }
+    }
+  } by {
+    prove site.has(id) and site.solid(id).overlaps(wall.box.grown(1))
+    prove nearby.has(id)
+  }
+
+  prove every id, other in site.building.walls {
+    every cut: Cuboid {
+      is_in_the_way(site, wall_id, :wall(id), cut) == (id != wall_id and meets_at(wall, other, cut))
+    }
+  }
+
   Limits { wall, obstacles }
 }
 
 fn as_obstacle(site: Site, wall_id: Size, id: PartId) -> Obstacle? {
+  claim if result is some(obstacle) { obstacle.id == id }
+  claim every cut: Cuboid {
+    if site.building.walls.get(wall_id) is some(wall) and wall.box.contains(cut) {
+      is_in_the_way(site, wall_id, id, cut)
+        == (result is some(obstacle) and obstacle.box.overlaps(cut))
+    }
+  }
+
   walls = site.building.walls
   match id {
     :beam(_) => Obstacle { id, box: site.solid(id) }
@@ -46,21 +72,82 @@ fn forms_junction(wall: Wall, other: Wall) -> Bool {
 }
 
 pub spec fn Limits.allow(self, cut: Cuboid) -> Bool {
-  wall = @wall.box
-  (ends, sides) = (wall.span(@wall.along()), cut.span(@wall.along()))
   @wall.allows_openings
-    and wall.contains(cut)
-    and min(sides.low - ends.low, ends.high - sides.high) >= @wall.edge_distance
-    and min(cut.z.low - wall.z.low, wall.z.high - cut.z.high) >= @wall.edge_distance
+    and keeps_edge_distance(@wall, cut)
     and every obstacle in @obstacles { not obstacle.box.overlaps(cut) }
 }
 
 pub fn Limits.refusal(self, cut: Cuboid) -> Refusal? {
   claim (result is none) == @allow(cut)
+  claim every site: Site, wall_id: Size {
+    if @are_those_of(site, wall_id) and result is some(refusal) {
+      refusal.is_true(site, wall_id, cut)
+    }
+  }
 
   if not @wall.allows_openings { return :no_openings }
   with_border = @wall.hole_for(cut.grown(@wall.edge_distance))
   if not (@wall.box.contains(cut) and @wall.box.contains(with_border)) { return :near_edge }
   obstacle = try @obstacles.first_where(obstacle => obstacle.box.overlaps(cut))
   :obstructed(obstacle.id)
+}
+
+pub spec fn Limits.are_those_of(self, site: Site, wall_id: Size) -> Bool {
+  site.building.walls.get(wall_id) == @wall
+    and (every cut: Cuboid { @allow(cut) == is_safe_to_cut(site, wall_id, cut) })
+    and every obstacle in @obstacles, cut: Cuboid {
+      if @wall.box.contains(cut) and obstacle.box.overlaps(cut) {
+        is_in_the_way(site, wall_id, obstacle.id, cut)
+      }
+    }
+}
+
+pub spec fn is_safe_to_cut(site: Site, wall_id: Size, cut: Cuboid) -> Bool {
+  wall = site.building.walls.get(wall_id) else return false
+  wall.allows_openings
+    and keeps_edge_distance(wall, cut)
+    and (every beam in site.building.beams { not beam.box.overlaps(cut) })
+    and every id, other in site.building.walls { id == wall_id or not meets_at(wall, other, cut) }
+}
+
+spec fn keeps_edge_distance(wall: Wall, cut: Cuboid) -> Bool {
+  (ends, sides) = (wall.box.span(wall.along()), cut.span(wall.along()))
+  wall.box.contains(cut)
+    and min(sides.low - ends.low, ends.high - sides.high) >= wall.edge_distance
+    and min(cut.z.low - wall.box.z.low, wall.box.z.high - cut.z.high) >= wall.edge_distance
+}
+
+// Says that within the cut's outline, `other` is in the wall or butts against it at a right angle.
+spec fn meets_at(wall: Wall, other: Wall, cut: Cuboid) -> Bool {
+  (faces, depth) = (wall.box.span(wall.across()), other.box.span(wall.across()))
+  butts = other.across() != wall.across() and (depth.low == faces.high or depth.high == faces.low)
+  (depth.overlaps(faces) or butts)
+    and other.box.span(wall.along()).overlaps(cut.span(wall.along()))
+    and other.box.z.overlaps(cut.z)
+}
+
+spec fn is_in_the_way(site: Site, wall_id: Size, part: PartId, cut: Cuboid) -> Bool {
+  wall = site.building.walls.get(wall_id) else return false
+  match part {
+    :beam(id) => site.building.beams.get(id) is some(beam) and beam.box.overlaps(cut)
+    :wall(id) =>
+      id != wall_id and site.building.walls.get(id) is some(other) and meets_at(wall, other, cut)
+    :segment(_) => false
+  }
+}
+
+pub spec fn Refusal.is_true(self, site: Site, wall_id: Size, cut: Cuboid) -> Bool {
+  wall = site.building.walls.get(wall_id) else return false
+  match self {
+    :no_openings => not wall.allows_openings
+    :near_edge => not keeps_edge_distance(wall, cut)
+    :obstructed(part) => is_in_the_way(site, wall_id, part, cut)
+  }
+}
+
+// Whatever the rule on junctions, a cut takes nothing out of any other wall.
+pub proof fn cuts_spare_other_walls(site: Site, wall_id: Size, cut: Cuboid) {
+  claim if is_safe_to_cut(site, wall_id, cut) {
+    every id, other in site.building.walls { id == wall_id or not other.box.overlaps(cut) }
+  }
 }

@@ -1,7 +1,8 @@
 // Checks a whole site.
 import ./clashes { Clash, find_clashes, miss_nothing }
 import ./crossings { Crossing, find_crossings }
-import ./schedule { Schedule, is_safe_to_cut, schedule_wall }
+import ./limits { is_safe_to_cut }
+import ./schedule { Schedule, schedule_wall }
 import ./site { Site, segment_ids }
 
 // There's a schedule for every wall, in the building's order.

@@ -2,7 +2,7 @@
 import ./crossings { Crossing }
 import ./geometry { Cuboid }
 import ./layout { are_apart, choose_cuts, reaches }
-import ./limits { Limits, Refusal }
+import ./limits { Limits, Refusal, is_safe_to_cut }
 import ./site { Site }
 
 // The hole that a crossing would need if it were alone, with its clearance.
@@ -95,12 +95,6 @@ fn request_for(site: Site, wall: Size, crossing: Crossing) -> Request {
 fn reason_left_out(limits: Limits, cuts: [Cuboid], hole: Cuboid) -> Reason {
   if limits.refusal(hole) is some(refusal) { return :refused(refusal) }
   :crowded(cuts.find_where(cut => cut.overlaps(hole)) else panic("an allowed hole overlaps a cut"))
-}
-
-pub spec fn is_safe_to_cut(site: Site, wall_id: Size, cut: Cuboid) -> Bool {
-  wall = site.building.walls.get(wall_id) else return false
-  Limits { wall, obstacles: [] }.allow(cut)
-    and every beam in site.building.beams { not beam.box.overlaps(cut) }
 }
 
 pub spec fn fits_through(site: Site, wall_id: Size, crossing: Crossing, cut: Cuboid) -> Bool {
