@@ -1,17 +1,18 @@
 // Chooses the cuts in one wall, given the holes that its crossings need.
 import ./geometry { Cuboid, Distance }
+import ./layout_rules {
+  are_apart, are_merged, are_neighbors, has_no_room, is_settled, is_tight, reaches, straddles,
+}
 import ./limits { Limits }
 
-pub spec fn are_apart(cuts: [Cuboid]) -> Bool {
-  every i, cut in cuts {
-    every j, other in cuts { i == j or not cut.overlaps(other) }
-  }
-}
-
-// A hole is left without a cut only if it isn't allowed, or if another cut takes some of its room.
 pub fn choose_cuts(limits: Limits, holes: [Cuboid], merge_distance: Distance) -> List<Cuboid> {
   claim every cut in result { limits.allow(cut) }
+  claim every cut in result { is_tight(cut, holes) }
   claim are_apart(result)
+  claim every hole in holes { is_settled(limits, result, hole) }
+  claim are_merged(limits, result, merge_distance)
+
+  // A hole is left without a cut only if it isn't allowed, or if a cut takes some of its room.
   claim every hole in holes {
     if limits.allow(hole) { reaches(result, hole) }
   }
@@ -19,13 +20,12 @@ pub fn choose_cuts(limits: Limits, holes: [Cuboid], merge_distance: Distance) ->
   // Where two holes compete, the smaller one loses, since its route is the easier one to move.
   // Ties go by position, so that the order of the input makes no difference.
   ordered = holes.sorted_by(hole => (-(hole.x.length() + hole.y.length() + hole.z.length()), hole))
-  var layout = Layout { limits, cuts: [] }
+  var layout = Layout { limits, cuts: [], holes: proof_only(holes) }
   for at, hole in ordered {
-    invariant layout.limits == limits
-    invariant every done in ordered[..at] {
-      if limits.allow(done) { reaches(layout.cuts, done) }
-    }
+    invariant layout.limits == limits and layout.holes == holes
+    invariant every done in ordered[..at] { is_settled(limits, layout.cuts, done) }
 
+    prove holes.has(hole)
     _ = layout.cover(hole)
   }
 
@@ -34,72 +34,180 @@ pub fn choose_cuts(limits: Limits, holes: [Cuboid], merge_distance: Distance) ->
   layout.cuts
 }
 
-pub spec fn reaches(cuts: [Cuboid], hole: Cuboid) -> Bool {
-  any cut in cuts { cut.overlaps(hole) }
-}
-
-type Layout { limits: Limits, cuts: List<Cuboid> }
+type Layout { limits: Limits, cuts: List<Cuboid>, holes: ProofOnly<List<Cuboid>> }
   claim every cut in @cuts { @limits.allow(cut) }
+  claim every cut in @cuts { is_tight(cut, @holes) }
   claim are_apart(@cuts)
 
 // Cuts only grow, so a merge that's refused once would be refused again, and only a new cut needs
 // another look.
 fn Layout.merge_neighbors(edit self, distance: Distance) {
-  claim @limits == old @limits
+  claim @limits == old @limits and @holes == old @holes
   claim every hole: Cuboid {
-    if reaches(old @cuts, hole) { reaches(@cuts, hole) }
+    if is_settled(@limits, old @cuts, hole) { is_settled(@limits, @cuts, hole) }
   }
+
+  claim are_merged(@limits, @cuts, distance)
 
   var waiting = @cuts.reversed()
   while waiting.pop() is some(cut) {
+    invariant @limits == old @limits and @holes == old @holes
     invariant every hole: Cuboid {
-      if reaches(old @cuts, hole) { reaches(@cuts, hole) }
+      if is_settled(@limits, old @cuts, hole) { is_settled(@limits, @cuts, hole) }
     }
 
+    invariant are_merged_or_waiting(@limits, @cuts, distance, waiting)
+
     if not @cuts.has(cut) { continue }  // It has been merged since it began to wait.
-    for neighbor in @cuts.filter(other => other.is_near(cut, distance) and other != cut) {
-      if @cover(cut.hull(neighbor)) is some(merged) {
-        waiting.push(merged)
-        break
+    spec before = @cuts
+    prove are_merged_or_waiting(@limits, before, distance, waiting + [cut])
+    if @merge_with_a_neighbor(cut, distance) is some(merged) {
+      proof merged_cut_waits_instead(@limits, before, @cuts, distance, waiting, cut, merged)
+      waiting.push(merged)
+    } else {
+      prove are_merged_or_waiting(@limits, @cuts, distance, waiting)
+    }
+  }
+}
+
+fn Layout.merge_with_a_neighbor(edit self, cut: Cuboid, distance: Distance) -> Cuboid? {
+  proved require @cuts.has(cut)
+  claim @limits == old @limits and @holes == old @holes
+  claim only_adds(old @cuts, @cuts, result)
+  claim settles_as_much(@limits, old @cuts, @cuts)
+  claim if result is some(merged) { merged == cut or not @cuts.has(cut) }
+  claim if result is none {
+    every a in @cuts, b in @cuts {
+      if are_neighbors(a, b, distance) and (a == cut or b == cut) {
+        has_no_room(@limits, @cuts, a.hull(b))
       }
     }
   }
+
+  neighbors = @cuts.filter(other => other.is_near(cut, distance) and other != cut)
+  for at, neighbor in neighbors {
+    invariant @limits == old @limits and @holes == old @holes and @cuts == old @cuts
+    invariant every tried in neighbors[..at] { has_no_room(@limits, @cuts, cut.hull(tried)) }
+
+    proof hull_is_tight(cut, neighbor, @holes)
+    if @cover(cut.hull(neighbor)) is some(merged) { return merged }
+  }
+
+  prove every other in @cuts { other.hull(cut) == cut.hull(other) }
+  prove every other in @cuts { are_neighbors(cut, other, distance) == neighbors.has(other) }
+  prove every other in @cuts { are_neighbors(other, cut, distance) == neighbors.has(other) }
+
+  none
 }
 
 // Makes and returns a cut that contains `wanted`, and that replaces every cut it runs into. If that
 // isn't allowed, it changes nothing.
 fn Layout.cover(edit self, wanted: Cuboid) -> Cuboid? {
-  claim @limits == old @limits
-  claim every hole: Cuboid {
-    if reaches(old @cuts, hole) { reaches(@cuts, hole) }
+  proved require is_tight(wanted, @holes)
+  claim @limits == old @limits and @holes == old @holes
+  claim only_adds(old @cuts, @cuts, result)
+  claim settles_as_much(@limits, old @cuts, @cuts)
+  claim is_settled(@limits, @cuts, wanted)
+  claim if result is some(cut) {
+    @cuts.has(cut) and cut.contains(wanted)
+  } else {
+    has_no_room(@limits, @cuts, wanted)
   }
-
-  claim if @limits.allow(wanted) { reaches(@cuts, wanted) }
 
   cut = try @cut_around(wanted)
   @cuts.retain(other => not cut.overlaps(other))
   @cuts.push(cut)
+  proof growing_unsettles_nothing(@limits, old @cuts, @cuts)
   cut
 }
 
 // Widens `wanted` until each cut is wholly inside it or wholly outside.
 fn Layout.cut_around(self, wanted: Cuboid) -> Cuboid? {
+  proved require is_tight(wanted, @holes)
   claim if result is some(cut) {
     @limits.allow(cut)
       and cut.contains(wanted)
+      and is_tight(cut, @holes)
       and every other in @cuts { cut.contains(other) or not cut.overlaps(other) }
   } else {
-    not @limits.allow(wanted) or reaches(@cuts, wanted)
+    has_no_room(@limits, @cuts, wanted)
   }
 
   var cut = wanted
   while @limits.refusal(cut) is none {
-    invariant cut.contains(wanted) and (cut == wanted or reaches(@cuts, wanted))
+    invariant cut.contains(wanted) and is_tight(cut, @holes)
+    invariant every box: Cuboid {
+      if box.contains(wanted) and not straddles(box, @cuts) { box.contains(cut) }
+    }
 
     straddling =
       @cuts.first_where(other => cut.overlaps(other) and not cut.contains(other)) else return cut
+    proof hull_is_tight(cut, straddling, @holes)
     cut = cut.hull(straddling)
   }
 
+  prove every box: Cuboid {
+    if box.contains(cut) { not @limits.allow(box) }
+  }
+
   none
+}
+
+spec fn are_merged_or_waiting(
+  limits: Limits,
+  cuts: [Cuboid],
+  distance: Int,
+  waiting: [Cuboid],
+) -> Bool {
+  every a in cuts, b in cuts {
+    if are_neighbors(a, b, distance) {
+      waiting.has(a) or waiting.has(b) or has_no_room(limits, cuts, a.hull(b))
+    }
+  }
+}
+
+spec fn only_adds(before: [Cuboid], after: [Cuboid], added: Cuboid?) -> Bool {
+  new = added else return after == before
+  every cut in after { cut == new or before.has(cut) }
+}
+
+spec fn settles_as_much(limits: Limits, before: [Cuboid], after: [Cuboid]) -> Bool {
+  every hole: Cuboid {
+    (if has_no_room(limits, before, hole) { has_no_room(limits, after, hole) })
+      and (if is_settled(limits, before, hole) { is_settled(limits, after, hole) })
+  }
+}
+
+proof fn growing_unsettles_nothing(limits: Limits, before: [Cuboid], after: [Cuboid]) {
+  require every small in before {
+    any large in after { large.contains(small) }
+  }
+
+  claim settles_as_much(limits, before, after)
+
+  prove every box: Cuboid {
+    if straddles(box, before) { straddles(box, after) }
+  }
+}
+
+proof fn hull_is_tight(a: Cuboid, b: Cuboid, holes: [Cuboid]) {
+  require is_tight(a, holes), is_tight(b, holes)
+
+  claim is_tight(a.hull(b), holes)
+}
+
+proof fn merged_cut_waits_instead(
+  limits: Limits,
+  before: [Cuboid],
+  after: [Cuboid],
+  distance: Int,
+  waiting: [Cuboid],
+  cut: Cuboid,
+  merged: Cuboid,
+) {
+  require are_merged_or_waiting(limits, before, distance, waiting + [cut])
+  require only_adds(before, after, merged), settles_as_much(limits, before, after)
+  require merged == cut or not after.has(cut)
+
+  claim are_merged_or_waiting(limits, after, distance, waiting + [merged])
 }

@@ -1,7 +1,8 @@
 // Turns a wall's crossings into its schedule of openings.
 import ./crossings { Crossing }
 import ./geometry { Cuboid }
-import ./layout { are_apart, choose_cuts, reaches }
+import ./layout { choose_cuts }
+import ./layout_rules { are_apart, reaches }
 import ./limits { Limits, Refusal, is_safe_to_cut }
 import ./site { Site }
 
