@@ -79,17 +79,22 @@ pub spec fn Limits.allow(self, cut: Cuboid) -> Bool {
 
 pub fn Limits.refusal(self, cut: Cuboid) -> Refusal? {
   claim (result is none) == @allow(cut)
-  claim every site: Site, wall_id: Size {
-    if @are_those_of(site, wall_id) and result is some(refusal) {
-      refusal.is_true(site, wall_id, cut)
-    }
-  }
+  claim if result is some(refusal) { refusal.applies(self, cut) }
 
   if not @wall.allows_openings { return :no_openings }
   with_border = @wall.hole_for(cut.grown(@wall.edge_distance))
   if not (@wall.box.contains(cut) and @wall.box.contains(with_border)) { return :near_edge }
   obstacle = try @obstacles.first_where(obstacle => obstacle.box.overlaps(cut))
   :obstructed(obstacle.id)
+}
+
+pub spec fn Refusal.applies(self, limits: Limits, cut: Cuboid) -> Bool {
+  match self {
+    :no_openings => not limits.wall.allows_openings
+    :near_edge => not keeps_edge_distance(limits.wall, cut)
+    :obstructed(id) => limits.wall.box.contains(cut)
+      and any obstacle in limits.obstacles { obstacle.id == id and obstacle.box.overlaps(cut) }
+  }
 }
 
 pub spec fn Limits.are_those_of(self, site: Site, wall_id: Size) -> Bool {

@@ -1,8 +1,10 @@
 // Turns a wall's crossings into its schedule of openings.
 import ./crossings { Crossing }
-import ./geometry { Cuboid }
+import ./geometry { Cuboid, Distance }
 import ./layout { choose_cuts }
-import ./layout_rules { are_apart, reaches }
+import ./layout_rules {
+  are_apart, are_merged, are_neighbors, has_no_room, is_settled, is_tight, straddles,
+}
 import ./limits { Limits, Refusal, is_safe_to_cut }
 import ./site { Site }
 
@@ -20,28 +22,50 @@ pub data Schedule { wall: Size, openings: List<Opening>, unresolved: List<Unreso
 
 // `crossings` are those of this wall. Openings are listed along the wall, and then upward.
 pub fn schedule_wall(site: Site, wall: Size, crossings: [Crossing]) -> Schedule {
+  proved require wall < site.building.walls.size
   claim result.wall == wall
-  claim every opening in result.openings { is_safe_to_cut(site, wall, opening.cut) }
-  claim are_apart(result.openings.map(opening => opening.cut))
-  claim every opening in result.openings {
-    every request in opening.requests { fits_through(site, wall, request.crossing, opening.cut) }
-  }
-
+  claim every opening in result.openings { opening.is_right(site, wall) }
+  claim are_apart(result.cuts())
+  claim are_shared_where_possible(site, wall, result.cuts())
   claim every crossing in crossings { result.accounts_for(crossing) }
-
-  // No crossing is turned down without cause.
-  claim every unresolved in result.unresolved {
-    if Limits(site, wall).allow(unresolved.request.hole) {
-      reaches(result.openings.map(opening => opening.cut), unresolved.request.hole)
-    }
-  }
+  claim result.lists_only(crossings)
+  claim every unresolved in result.unresolved { unresolved.has_cause(site, wall, result.cuts()) }
 
   limits = Limits(site, wall)
   requests = crossings.map(crossing => request_for(site, wall, crossing))
   holes = requests.map(request => request.hole)
-  cuts = choose_cuts(limits, holes, site.building.merge_distance)
-    .sorted_by(cut => (cut.x.low, cut.y.low, cut.z.low))
-  assign(wall, limits, cuts, requests)
+  cuts = sorted_cuts(limits, holes, site.building.merge_distance)
+  schedule = assign(wall, limits, cuts, requests)
+
+  prove every request in requests {
+    request.is_right(site, wall) and crossings.has(request.crossing)
+  }
+
+  prove every opening in schedule.openings { opening.is_right(site, wall) } by {
+    prove cuts.has(opening.cut)
+    opening_is_right(site, wall, opening, requests)
+  }
+
+  prove every unresolved in schedule.unresolved { unresolved.has_cause(site, wall, cuts) } by {
+    prove holes.has(unresolved.request.hole)
+    left_out_with_cause(site, wall, limits, cuts, unresolved)
+  }
+
+  proof merged_cuts_are_shared(site, wall, limits, cuts)
+  schedule
+}
+
+fn sorted_cuts(limits: Limits, holes: [Cuboid], merge_distance: Distance) -> List<Cuboid> {
+  claim every cut in result { limits.allow(cut) and is_tight(cut, holes) }
+  claim are_apart(result)
+  claim every hole in holes { is_settled(limits, result, hole) }
+  claim are_merged(limits, result, merge_distance)
+
+  var cuts = choose_cuts(limits, holes, merge_distance)
+  spec chosen = cuts
+  cuts.sort_by(cut => (cut.x.low, cut.y.low, cut.z.low))
+  prove every box: Cuboid { straddles(box, cuts) == straddles(box, chosen) }
+  cuts
 }
 
 // Gives each request to the cut that contains its hole, if there is one.
@@ -51,7 +75,7 @@ fn assign(wall: Size, limits: Limits, cuts: [Cuboid], requests: [Request]) -> Sc
     every b in requests { a.crossing != b.crossing or a.hole == b.hole }
   }
 
-  claim result.wall == wall and result.openings.map(opening => opening.cut) == cuts
+  claim result.wall == wall and result.cuts() == cuts
   claim every opening in result.openings {
     every request in opening.requests {
       requests.has(request) and opening.cut.contains(request.hole)
@@ -59,7 +83,13 @@ fn assign(wall: Size, limits: Limits, cuts: [Cuboid], requests: [Request]) -> Sc
   }
 
   claim every request in requests { result.accounts_for(request.crossing) }
-  claim every unresolved in result.unresolved { requests.has(unresolved.request) }
+  claim every opening in result.openings, request in requests {
+    if opening.cut.contains(request.hole) { opening.requests.has(request) }
+  }
+
+  claim every unresolved in result.unresolved {
+    requests.has(unresolved.request) and unresolved.is_left_out(limits, cuts)
+  }
 
   openings = cuts.map(cut => Opening {
     cut,
@@ -87,6 +117,8 @@ fn assign(wall: Size, limits: Limits, cuts: [Cuboid], requests: [Request]) -> Sc
 }
 
 fn request_for(site: Site, wall: Size, crossing: Crossing) -> Request {
+  claim result.crossing == crossing and result.is_right(site, wall)
+
   Request {
     crossing,
     hole: site.building.walls[wall].hole_for(crossing.outline.grown(site.building.clearance)),
@@ -94,8 +126,62 @@ fn request_for(site: Site, wall: Size, crossing: Crossing) -> Request {
 }
 
 fn reason_left_out(limits: Limits, cuts: [Cuboid], hole: Cuboid) -> Reason {
+  claim result.applies(limits, cuts, hole)
+
   if limits.refusal(hole) is some(refusal) { return :refused(refusal) }
   :crowded(cuts.find_where(cut => cut.overlaps(hole)) else panic("an allowed hole overlaps a cut"))
+}
+
+pub spec fn Schedule.cuts(self) -> [Cuboid] { @openings.map(opening => opening.cut) }
+
+// Says that the hole goes from face to face, and leaves just the clearance around the crossing.
+pub spec fn Request.is_right(self, site: Site, wall_id: Size) -> Bool {
+  wall = site.building.walls.get(wall_id) else return false
+  @hole.span(wall.across()) == wall.box.span(wall.across()) and every axis in [wall.along(), :z] {
+    @crossing.outline.span(axis).low - @hole.span(axis).low == site.building.clearance
+      and @hole.span(axis).high - @crossing.outline.span(axis).high == site.building.clearance
+  }
+}
+
+pub spec fn Opening.is_right(self, site: Site, wall_id: Size) -> Bool {
+  wall = site.building.walls.get(wall_id) else return false
+  is_safe_to_cut(site, wall_id, @cut)
+    and @cut.span(wall.across()) == wall.box.span(wall.across())
+    and @requests.size > 0
+    and is_tight(@cut, @requests.map(request => request.hole))
+    and every request in @requests {
+      request.is_right(site, wall_id) and fits_through(site, wall_id, request.crossing, @cut)
+    }
+}
+
+// Says that any safe cut around `wanted` would take in only a part of one of `cuts`.
+spec fn cannot_be_cut(site: Site, wall: Size, cuts: [Cuboid], wanted: Cuboid) -> Bool {
+  every box: Cuboid {
+    if box.contains(wanted) and is_safe_to_cut(site, wall, box) { straddles(box, cuts) }
+  }
+}
+
+pub spec fn are_shared_where_possible(site: Site, wall: Size, cuts: [Cuboid]) -> Bool {
+  every a in cuts, b in cuts {
+    if are_neighbors(a, b, site.building.merge_distance) {
+      cannot_be_cut(site, wall, cuts, a.hull(b))
+    }
+  }
+}
+
+// Says that the crossing can't have an opening, even a shared one, and that its reason is true.
+pub spec fn Unresolved.has_cause(self, site: Site, wall: Size, cuts: [Cuboid]) -> Bool {
+  hole = @request.hole
+  @request.is_right(site, wall) and cannot_be_cut(site, wall, cuts, hole) and match @reason {
+    :refused(refusal) => refusal.is_true(site, wall, hole)
+    :crowded(opening) =>
+      is_safe_to_cut(site, wall, hole) and cuts.get(opening) is some(cut) and cut.overlaps(hole)
+  }
+}
+
+pub spec fn Schedule.lists_only(self, crossings: [Crossing]) -> Bool {
+  (every unresolved in @unresolved { crossings.has(unresolved.request.crossing) })
+    and every opening in @openings, request in opening.requests { crossings.has(request.crossing) }
 }
 
 pub spec fn fits_through(site: Site, wall_id: Size, crossing: Crossing, cut: Cuboid) -> Bool {
@@ -130,4 +216,63 @@ proof fn served_once(openings: [Opening], cuts: [Cuboid], request: Request) {
   if cuts.size > 0 {
     served_once(openings[..cuts.size - 1], cuts[..cuts.size - 1], request)
   }
+}
+
+spec fn Reason.applies(self, limits: Limits, cuts: [Cuboid], hole: Cuboid) -> Bool {
+  match self {
+    :refused(refusal) => refusal.applies(limits, hole)
+    :crowded(opening) =>
+      limits.allow(hole) and cuts.get(opening) is some(cut) and cut.overlaps(hole)
+  }
+}
+
+spec fn Unresolved.is_left_out(self, limits: Limits, cuts: [Cuboid]) -> Bool {
+  @reason.applies(limits, cuts, @request.hole)
+    and every cut in cuts { not cut.contains(@request.hole) }
+}
+
+proof fn opening_is_right(site: Site, wall: Size, opening: Opening, requests: [Request]) {
+  require is_safe_to_cut(site, wall, opening.cut)
+  require is_tight(opening.cut, requests.map(request => request.hole))
+  require every request in opening.requests {
+    request.is_right(site, wall) and opening.cut.contains(request.hole)
+  }
+
+  require every request in requests {
+    if opening.cut.contains(request.hole) { opening.requests.has(request) }
+  }
+
+  claim opening.is_right(site, wall)
+
+  holes = opening.requests.map(request => request.hole)
+  prove every hole in requests.map(request => request.hole) {
+    if opening.cut.contains(hole) { holes.has(hole) }
+  }
+
+  prove is_tight(opening.cut, holes)
+  across = site.building.walls[wall].across()
+  prove every hole in holes {
+    hole.span(across) == site.building.walls[wall].box.span(across)
+  }
+
+  prove opening.cut.span(across) == site.building.walls[wall].box.span(across)
+}
+
+proof fn left_out_with_cause(
+  site: Site,
+  wall: Size,
+  limits: Limits,
+  cuts: [Cuboid],
+  unresolved: Unresolved,
+) {
+  require limits.are_those_of(site, wall), unresolved.request.is_right(site, wall)
+  require unresolved.is_left_out(limits, cuts), is_settled(limits, cuts, unresolved.request.hole)
+
+  claim unresolved.has_cause(site, wall, cuts)
+}
+
+proof fn merged_cuts_are_shared(site: Site, wall: Size, limits: Limits, cuts: [Cuboid]) {
+  require limits.are_those_of(site, wall), are_merged(limits, cuts, site.building.merge_distance)
+
+  claim are_shared_where_possible(site, wall, cuts)
 }
