@@ -1,8 +1,8 @@
 // Checks a whole site.
 import ./clashes { Clash, find_clashes, miss_nothing }
 import ./crossings { Crossing, find_crossings }
-import ./limits { is_safe_to_cut }
-import ./schedule { Schedule, schedule_wall }
+import ./layout_rules { are_apart }
+import ./schedule { Schedule, are_shared_where_possible, schedule_wall }
 import ./site { Site, segment_ids }
 
 // There's a schedule for every wall, in the building's order.
@@ -14,8 +14,18 @@ pub fn Review.new(site: Site) -> Review {
     miss_nothing(result.clashes, site, id, find_crossings(site, id.route))
   }
 
+  claim result.schedules.size == site.building.walls.size
+  claim every wall, schedule in result.schedules { is_right(site, wall, schedule) }
+
+  // A wall's schedule lists its crossings, and nothing else.
   claim every wall, schedule in result.schedules {
-    every opening in schedule.openings { is_safe_to_cut(site, wall, opening.cut) }
+    every crossing: Crossing {
+      if schedule.lists(crossing) {
+        crossing.wall == wall
+          and crossing.route < site.routes.size
+          and find_crossings(site, crossing.route).has(crossing)
+      }
+    }
   }
 
   claim every route in 0..site.routes.size {
@@ -31,6 +41,16 @@ pub fn Review.new(site: Site) -> Review {
   }
 }
 
+pub spec fn is_right(site: Site, wall: Size, schedule: Schedule) -> Bool {
+  schedule.wall == wall
+    and (every opening in schedule.openings { opening.is_right(site, wall) })
+    and are_apart(schedule.cuts())
+    and are_shared_where_possible(site, wall, schedule.cuts())
+    and every unresolved in schedule.unresolved {
+      unresolved.has_cause(site, wall, schedule.cuts())
+    }
+}
+
 pub fn Review.is_clear(self) -> Bool {
   @clashes.is_empty() and @schedules.all(schedule => schedule.unresolved.is_empty())
 }
@@ -43,8 +63,12 @@ fn all_clashes(site: Site, by_route: [List<Crossing>]) -> List<Clash> {
 }
 
 fn all_schedules(site: Site, crossings: [Crossing]) -> List<Schedule> {
+  claim result.size == site.building.walls.size
+  claim every wall, schedule in result { is_right(site, wall, schedule) }
   claim every wall, schedule in result {
-    every opening in schedule.openings { is_safe_to_cut(site, wall, opening.cut) }
+    every crossing: Crossing {
+      if schedule.lists(crossing) { crossing.wall == wall and crossings.has(crossing) }
+    }
   }
 
   claim every crossing in crossings { result[crossing.wall].accounts_for(crossing) }
@@ -53,6 +77,11 @@ fn all_schedules(site: Site, crossings: [Crossing]) -> List<Schedule> {
   for at, crossing in crossings {
     invariant every done in crossings[..at] {
       done.wall < by_wall.size and by_wall[done.wall].has(done)
+    }
+
+    invariant by_wall.size == site.building.walls.size
+    invariant every wall, own in by_wall {
+      every done in own { done.wall == wall and crossings.has(done) }
     }
 
     by_wall[crossing.wall].push(crossing)

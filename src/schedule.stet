@@ -28,7 +28,7 @@ pub fn schedule_wall(site: Site, wall: Size, crossings: [Crossing]) -> Schedule 
   claim are_apart(result.cuts())
   claim are_shared_where_possible(site, wall, result.cuts())
   claim every crossing in crossings { result.accounts_for(crossing) }
-  claim result.lists_only(crossings)
+  claim every crossing: Crossing { result.lists(crossing) == crossings.has(crossing) }
   claim every unresolved in result.unresolved { unresolved.has_cause(site, wall, result.cuts()) }
 
   limits = Limits(site, wall)
@@ -179,9 +179,9 @@ pub spec fn Unresolved.has_cause(self, site: Site, wall: Size, cuts: [Cuboid]) -
   }
 }
 
-pub spec fn Schedule.lists_only(self, crossings: [Crossing]) -> Bool {
-  (every unresolved in @unresolved { crossings.has(unresolved.request.crossing) })
-    and every opening in @openings, request in opening.requests { crossings.has(request.crossing) }
+pub spec fn Schedule.lists(self, crossing: Crossing) -> Bool {
+  (any opening in @openings { opening.serves(crossing) })
+    or any unresolved in @unresolved { unresolved.request.crossing == crossing }
 }
 
 pub spec fn fits_through(site: Site, wall_id: Size, crossing: Crossing, cut: Cuboid) -> Bool {
