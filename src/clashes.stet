@@ -49,13 +49,36 @@ spec fn must_block_access(
 ) -> Bool {
   Clash { kind: :blocked_access, segment: id, obstacle }.is_real(site) and match obstacle {
     :segment(other) => id.route != other.route
-    :wall(_) | :beam(_) => every crossing in crossings { not crossing.approach.has(id.at) }
+    :wall(_) | :beam(_) => every crossing in crossings {
+      not (crossing.approach.has(id.at) and is_hidden_in_wall(site, id, obstacle, crossing.wall))
+    }
+  }
+}
+
+// Says that the obstacle meets the segment's maintenance space only within the wall's thickness.
+spec fn is_hidden_in_wall(site: Site, id: SegmentId, obstacle: PartId, wall_id: Size) -> Bool {
+  wall = site.building.walls.get(wall_id) else return false
+  faces = wall.box.span(wall.across())
+  space = site.segment(id).envelope().span(wall.across())
+  body = site.solid(obstacle).span(wall.across())
+  faces.low <= max(space.low, body.low) and min(space.high, body.high) <= faces.high
+}
+
+// Says that a clash isn't one that a crossing excuses, or that another route reports.
+pub spec fn Clash.is_due(self, site: Site, crossings: [Crossing]) -> Bool {
+  match @kind {
+    :collision => must_collide(site, @segment, @obstacle, crossings)
+      or (@obstacle is :segment(other)
+        and other.route == @segment.route
+        and other.at > @segment.at + 1)
+    :blocked_access => must_block_access(site, @segment, @obstacle, crossings)
   }
 }
 
 // Returns a segment's clashes. `crossings` are those of its route.
 pub fn find_clashes(site: Site, id: SegmentId, crossings: [Crossing]) -> List<Clash> {
   claim every clash in result { clash.segment == id and clash.is_real(site) }
+  claim every clash in result { clash.is_due(site, crossings) }
   claim miss_nothing(result, site, id, crossings)
 
   site.parts_in(site.segment(id).envelope()).filter_map(obstacle => {

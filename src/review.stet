@@ -10,6 +10,10 @@ pub data Review { clashes: List<Clash>, schedules: List<Schedule> }
 
 pub fn Review.new(site: Site) -> Review {
   claim every clash in result.clashes { clash.is_real(site) }
+  claim every clash in result.clashes {
+    clash.is_due(site, find_crossings(site, clash.segment.route))
+  }
+
   claim every id in segment_ids(site.routes) {
     miss_nothing(result.clashes, site, id, find_crossings(site, id.route))
   }
@@ -57,6 +61,10 @@ pub fn Review.is_clear(self) -> Bool {
 
 fn all_clashes(site: Site, by_route: [List<Crossing>]) -> List<Clash> {
   claim every clash in result { clash.is_real(site) }
+  claim every clash in result {
+    clash.segment.route < by_route.size and clash.is_due(site, by_route[clash.segment.route])
+  }
+
   claim every id in segment_ids(site.routes) { miss_nothing(result, site, id, by_route[id.route]) }
 
   segment_ids(site.routes).flat_map(id => find_clashes(site, id, by_route[id.route]))
