@@ -1,0 +1,67 @@
+// What the builder can count on when a review is clear. These claims don't mention crossings or
+// clashes, so they share none of the mistakes in those rules.
+import ./clashes { miss_nothing }
+import ./crossing_rules as rules
+import ./crossings { Crossing, find_crossings }
+import ./review { Review, is_right }
+import ./schedule { Schedule }
+import ./site { SegmentId, Site, is_among, segment_ids }
+
+pub proof fn no_route_is_in_a_beam(site: Site, id: SegmentId, beam: Size) {
+  require Review(site).is_clear(), is_among(id, site.routes), beam < site.building.beams.size
+
+  claim not site.segment(id).solid().overlaps(site.building.beams[beam].box)
+
+  has_no_clash(site, id)
+  prove site.has(:beam(beam))
+}
+
+pub proof fn no_route_is_in_anothers_space(site: Site, id: SegmentId, other: SegmentId) {
+  require Review(site).is_clear(), is_among(id, site.routes), is_among(other, site.routes)
+  require id.route != other.route
+
+  claim not site.segment(id).envelope().overlaps(site.segment(other).solid())
+
+  has_no_clash(site, id)
+  has_no_clash(site, other)
+  prove site.has(:segment(id)) and site.has(:segment(other))
+}
+
+// Whatever a route takes up of a wall is cut out of it.
+pub proof fn no_route_is_left_in_a_wall(site: Site, id: SegmentId, wall: Size) {
+  require Review(site).is_clear(), is_among(id, site.routes), wall < site.building.walls.size
+
+  claim if site.segment(id).solid().intersection(site.building.walls[wall].box) is some(common) {
+    any opening in Review(site).schedules[wall].openings { opening.cut.contains(common) }
+  }
+
+  has_no_clash(site, id)
+  prove site.has(:wall(wall))
+  crossings = find_crossings(site, id.route)
+  if crossings.first_where(one => one.wall == wall and one.inside.has(id.at)) is some(crossing) {
+    crossing_is_cut_out(site, Review(site).schedules[wall], crossing, id.at)
+  }
+}
+
+proof fn has_no_clash(site: Site, id: SegmentId) {
+  require Review(site).is_clear(), is_among(id, site.routes)
+
+  claim miss_nothing([], site, id, find_crossings(site, id.route))
+
+  prove segment_ids(site.routes).has(id)
+  prove miss_nothing(Review(site).clashes, site, id, find_crossings(site, id.route))
+}
+
+proof fn crossing_is_cut_out(site: Site, schedule: Schedule, crossing: Crossing, at: Size) {
+  require rules.is_real(site, crossing), crossing.inside.has(at)
+  require is_right(site, crossing.wall, schedule), schedule.unresolved.size == 0
+  require schedule.accounts_for(crossing)
+
+  claim if site.routes[crossing.route].segments[at].solid()
+        .intersection(site.building.walls[crossing.wall].box)
+      is some(common) {
+    any opening in schedule.openings { opening.cut.contains(common) }
+  }
+
+  prove any opening in schedule.openings { opening.serves(crossing) }
+}
