@@ -3,6 +3,7 @@ import json { Json }
 import ./building { Wall }
 import ./clashes { Clash, Kind }
 import ./geometry { Axis, Cuboid }
+import ./report_rules { lists_clashes, tells_schedule }
 import ./review { Review }
 import ./schedule { Opening, Reason, Request, Schedule }
 import ./site { PartId, Site }
@@ -42,6 +43,12 @@ pub data UnresolvedRow { crossing: Piece, dimensions: Dimensions, reason: Text }
 pub Report is Json
 
 pub fn Report.new(site: Site, review: Review) -> Report {
+  claim lists_clashes(result.collisions, site, review.clashes_of(:collision))
+  claim lists_clashes(result.blocked_access, site, review.clashes_of(:blocked_access))
+  claim result.walls.size == review.schedules.size
+  claim every at, schedule in review.schedules { tells_schedule(result.walls[at], site, schedule) }
+  claim result.has_no_findings() == review.is_clear()
+
   Report {
     collisions: clash_rows(site, review, :collision),
     blocked_access: clash_rows(site, review, :blocked_access),
@@ -49,7 +56,15 @@ pub fn Report.new(site: Site, review: Review) -> Report {
   }
 }
 
+pub spec fn Report.has_no_findings(self) -> Bool {
+  @collisions.size == 0
+    and @blocked_access.size == 0
+    and every sheet in @walls { sheet.unresolved.size == 0 }
+}
+
 fn clash_rows(site: Site, review: Review, kind: Kind) -> List<ClashRow> {
+  claim lists_clashes(result, site, review.clashes_of(kind))
+
   review.clashes.filter(clash => clash.kind == kind).map(clash => ClashRow {
     piece: piece_of(site, clash.segment.route, clash.segment.at, clash.segment.at),
     obstacle: obstacle_of(site, clash.obstacle),
@@ -82,6 +97,8 @@ fn region_of(site: Site, clash: Clash) -> Region {
 }
 
 fn wall_sheet(site: Site, schedule: Schedule) -> WallSheet {
+  claim tells_schedule(result, site, schedule)
+
   wall = site.building.walls[schedule.wall]
   WallSheet {
     name: wall.name,

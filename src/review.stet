@@ -1,5 +1,5 @@
 // Checks a whole site.
-import ./clashes { Clash, find_clashes, miss_nothing }
+import ./clashes { Clash, Kind, find_clashes, miss_nothing }
 import ./crossings { Crossing, find_crossings }
 import ./layout_rules { are_apart }
 import ./schedule { Schedule, are_shared_where_possible, schedule_wall }
@@ -53,6 +53,10 @@ pub spec fn is_right(site: Site, wall: Size, schedule: Schedule) -> Bool {
     and every unresolved in schedule.unresolved {
       unresolved.has_cause(site, wall, schedule.cuts())
     }
+}
+
+pub spec fn Review.clashes_of(self, kind: Kind) -> [Clash] {
+  @clashes.filter(clash => clash.kind == kind)
 }
 
 pub fn Review.is_clear(self) -> Bool {

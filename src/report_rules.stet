@@ -1,0 +1,92 @@
+// What a report has to say, read back as the builder would read it. Only claims use this.
+import ./building { Wall }
+import ./clashes { Clash }
+import ./crossings { Crossing }
+import ./geometry { Cuboid, Span }
+import ./report {
+  ClashRow, Dimensions, Obstacle, OpeningRow, Piece, Region, UnresolvedRow, WallSheet,
+}
+import ./schedule { Opening, Schedule }
+import ./site { PartId, Site }
+
+// Says that there's one row for each clash.
+pub spec fn lists_clashes(rows: [ClashRow], site: Site, clashes: [Clash]) -> Bool {
+  rows.size == clashes.size and every at, clash in clashes { tells_clash(rows[at], site, clash) }
+}
+
+pub spec fn tells_clash(row: ClashRow, site: Site, clash: Clash) -> Bool {
+  segment = site.segment(clash.segment)
+  space = if clash.kind == :collision { segment.solid() } else { segment.envelope() }
+  names_boxes(row.piece, site, clash.segment.route, clash.segment.at, clash.segment.at)
+    and names_part(row.obstacle, site, clash.obstacle)
+    and is_overlap(row.region.x, space.x, site.solid(clash.obstacle).x)
+    and is_overlap(row.region.y, space.y, site.solid(clash.obstacle).y)
+    and is_overlap(row.region.z, space.z, site.solid(clash.obstacle).z)
+}
+
+spec fn is_overlap(ends: (Int, Int), a: Span, b: Span) -> Bool {
+  ends.0 == max(a.low, b.low) and ends.1 == min(a.high, b.high)
+}
+
+spec fn names_boxes(piece: Piece, site: Site, route_id: Size, first: Size, last: Size) -> Bool {
+  route = site.routes.get(route_id) else return false
+  piece.trade == route.trade
+    and piece.route == route.name
+    and piece.first_box - 1 == first
+    and piece.last_box - 1 == last
+}
+
+spec fn names_part(obstacle: Obstacle, site: Site, id: PartId) -> Bool {
+  match obstacle {
+    :wall(name) =>
+      id is :wall(at) and site.building.walls.get(at) is some(wall) and wall.name == name
+    :beam(name) =>
+      id is :beam(at) and site.building.beams.get(at) is some(beam) and beam.name == name
+    :piece(piece) => id is :segment(box) and names_boxes(piece, site, box.route, box.at, box.at)
+  }
+}
+
+spec fn names_crossing(piece: Piece, site: Site, crossing: Crossing) -> Bool {
+  names_boxes(piece, site, crossing.route, crossing.inside.first, crossing.inside.last)
+}
+
+// Says that the sheet has one row for each opening, and one for each unresolved crossing.
+pub spec fn tells_schedule(sheet: WallSheet, site: Site, schedule: Schedule) -> Bool {
+  wall = site.building.walls.get(schedule.wall) else return false
+  is_sheet_of(sheet, wall)
+    and sheet.openings.size == schedule.openings.size
+    and (every at, opening in schedule.openings {
+      tells_opening(sheet, sheet.openings[at], site, opening)
+    })
+    and sheet.unresolved.size == schedule.unresolved.size
+    and every at, unresolved in schedule.unresolved {
+      names_crossing(sheet.unresolved[at].crossing, site, unresolved.request.crossing)
+        and marks_out(sheet, sheet.unresolved[at].dimensions, unresolved.request.hole)
+    }
+}
+
+spec fn is_sheet_of(sheet: WallSheet, wall: Wall) -> Bool {
+  faces = wall.box.span(wall.across())
+  sheet.name == wall.name
+    and sheet.along == wall.along()
+    and sheet.start == wall.box.span(sheet.along).low
+    and sheet.foot == wall.box.z.low
+    and faces.low + sheet.thickness == faces.high
+}
+
+spec fn tells_opening(sheet: WallSheet, row: OpeningRow, site: Site, opening: Opening) -> Bool {
+  marks_out(sheet, row.dimensions, opening.cut)
+    and row.crossings.size == opening.requests.size
+    and every at, request in opening.requests {
+      names_crossing(row.crossings[at], site, request.crossing)
+    }
+}
+
+// Says that measuring these dimensions from the sheet's start and foot gives the cut's outline.
+spec fn marks_out(sheet: WallSheet, dimensions: Dimensions, cut: Cuboid) -> Bool {
+  (left, bottom) = (sheet.start + dimensions.offset, sheet.foot + dimensions.sill)
+  left == cut.span(sheet.along).low
+    and left + dimensions.width == cut.span(sheet.along).high
+    and bottom == cut.z.low
+    and bottom + dimensions.height == cut.z.high
+}
