@@ -34,16 +34,42 @@ fn load_site(options: Options) -> Site {
   Site(building, routes)
 }
 
+fn render(report: Report, as_json: Bool) -> Text {
+  claim if as_json {
+    result.bytes.last() == '\n' and json.spells(result.bytes[..result.size - 1], report)
+  }
+
+  if as_json { json.encode(report) + "\n" } else { plain_text.render(report) }
+}
+
+fn print(output: Str) fails io.Error {
+  claim if succeeds { io.printed() == output.bytes }
+
+  io.with_stdout(add => add(output))
+}
+
 fn main() -> u8 {
+  // Unless the output is lost, the exit code says whether the site is clear, and all that's printed
+  // is its report.
+  claim every load_site(options) returned site {
+    if print failed _ {
+      result == 3
+    } else {
+      result == (if Review(site).is_clear() { 0 } else { 1 })
+        and io.printed() == render(Report(site, Review(site)), options.json).bytes
+    }
+  }
+
+  claim if load_site failed _ { result == 2 and print never called }
+  claim load_site called or cli.report called
+
   options = cli.read<Options>("ducts") catch e { return cli.report(e) }
   site = load_site(options) catch e {
     return io.report(2, "ducts: {system.unquoted_line(e.message)}")
   }
 
   review = Review(site)
-  report = Report(site, review)
-  output = if options.json { json.encode(report) + "\n" } else { plain_text.render(report) }
-  io.with_stdout(print => print(output)) catch e {
+  print(render(Report(site, review), options.json)) catch e {
     return io.report(3, "ducts: the output is incomplete: {e}")
   }
 

@@ -39,3 +39,9 @@ expect_text err 'no such file or folder'
 
 expect_exit 0 "$PROGRAM" --help
 expect_text out usage
+
+# A clear site whose report is lost mustn't look clear.
+if [ -w /dev/full ]; then
+  expect_exit 3 sh -c '"$PROGRAM" hall water > /dev/full'
+  expect_text err 'the output is incomplete'
+fi
