@@ -199,13 +199,13 @@ fn model_kind(site: Site, id: SegmentId, part: PartId, body: Block, passages: [P
   if is_excused { none } else if collides { :collision } else { :blocked_access }
 }
 
-fn random_wall(edit rng: Rng) -> Wall {
+fn random_wall(edit rng: Rng, name: Str) -> Wall {
   var body = Block { low: [rng.between(-8, 4), rng.between(-8, 4), -8], high: [28, 28, 20] }
   axis = rng.below(2)
   body.low[axis] = rng.between(4, 14)
   body.high[axis] = body.low[axis] + rng.between(1, 3)
   Wall {
-    name: "W",
+    name,
     box: body.to_cuboid(),
     edge_distance: rng.below(4),
     allows_openings: rng.chance(0.9),
@@ -222,7 +222,7 @@ fn random_block(edit rng: Rng) -> Block {
 }
 
 // Sweeps a small block along one axis after another. At a sidestep, it skips to just beside itself.
-fn random_route(edit rng: Rng, has_sidesteps: Bool) -> Route {
+fn random_route(edit rng: Rng, name: Str, has_sidesteps: Bool) -> Route {
   var head = random_block(edit rng), segments = List<Segment>()
   for _ in 0..rng.between(1, 6) {
     if has_sidesteps and rng.chance(0.5) {
@@ -246,7 +246,7 @@ fn random_route(edit rng: Rng, has_sidesteps: Bool) -> Route {
     segments.push(Segment { bare, insulation: rng.below(2), maintenance, along: Axis.all[axis] })
   }
 
-  Route { trade: "air", name: "A", segments }
+  Route { trade: "air", name, segments }
 }
 
 // Puts fittings of any size on the route's joints, and leaves most directions to be worked out.
@@ -269,15 +269,19 @@ fn with_fittings(route: Route, edit rng: Rng) -> Route {
 
 const plain_site_count = 400
 const first_site_with_sidesteps = 700  // Those in between have fittings.
-const site_count = 900
+pub const site_count = 900
 
-fn random_site(seed: Int) -> Site {
+// Walls, beams and routes are named by their positions, as W0, B0 and R0.
+pub fn random_site(seed: Int) -> Site {
   var rng = random.new(seed)
-  walls = List.filled_by(rng.between(1, 3), _ => random_wall(edit rng))
-  beams =
-    List.filled_by(rng.below(16), _ => Beam { name: "B", box: random_block(edit rng).to_cuboid() })
+  walls = List.filled_by(rng.between(1, 3), at => random_wall(edit rng, "W{at}"))
+  beams = List.filled_by(rng.below(16), at => Beam {
+    name: "B{at}",
+    box: random_block(edit rng).to_cuboid(),
+  })
+
   has_sidesteps = seed >= first_site_with_sidesteps
-  var routes = List.filled_by(rng.below(20), _ => random_route(edit rng, has_sidesteps))
+  var routes = List.filled_by(rng.below(20), at => random_route(edit rng, "R{at}", has_sidesteps))
   if seed >= plain_site_count and not has_sidesteps {
     routes = routes.map(route => with_fittings(route, edit rng))
   }
