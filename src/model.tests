@@ -355,6 +355,35 @@ fn cuts_of(site: Site) -> List<List<Cuboid>> {
   Review(site).schedules.map(schedule => schedule.openings.map(opening => opening.cut))
 }
 
+// Merges any two holes that are within `distance` of each other, until no two are.
+fn model_merge(holes: [Block], distance: Int) -> List<Block> {
+  reach = [distance + 1; 3]
+  for hole in holes {
+    near = holes.filter(other => meet(hole.padded(reach, reach), other))
+    if near.size > 1 {
+      return model_merge(holes.filter(other => not near.has(other)) + [enclose(near)], distance)
+    }
+  }
+
+  holes
+}
+
+test "with nothing in the way, holes share an opening just where they're near" {
+  crowded = random_site(each(0..site_count))
+  wall = Wall { ..crowded.building.walls[0], allows_openings: true }
+  site = Site(Building { ..crowded.building, walls: [wall], beams: [] }, crowded.routes)
+  border = [Int(wall.edge_distance); 3]
+  holes = model_passages(site).map(passage => passage.hole).filter(hole => {
+    needed = hole.padded(border, border)
+    sideways(thin_axis(wall))
+      .all(side => common(needed, block(wall.box), side) == needed.millimeters(side))
+  })
+
+  merged = model_merge(holes, site.building.merge_distance)
+    .sorted_by(cut => (cut.low[1 - thin_axis(wall)], cut.low[2]))
+  expect cuts_of(site)[0].map(block) == merged
+}
+
 test "the order in which routes are submitted doesn't move an opening" {
   site = random_site(each(0..site_count))
   expect cuts_of(Site(site.building, site.routes.reversed())) == cuts_of(site)
