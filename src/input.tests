@@ -1,3 +1,4 @@
+import ./model { random_site, site_count }
 import ./samples { cuboid }
 
 const building_text = `{"clearance": 1, "merge_distance": 2, "edge_distance": 3, "walls": [`
@@ -82,4 +83,63 @@ test "mistakes in a route are refused" {
   expect read_routes(`{"trade": "air", "routes": [{"name": "A", "boxes": []}]}`, []) fails Invalid {
     message: `"routes[0].boxes": can't be empty`,
   }
+}
+
+fn object(fields: [(Text, Text)]) -> Text {
+  `{` + fields.map(((name, value)) => `"` + name + `": ` + value).join(", ") + `}`
+}
+
+fn array(items: [Text]) -> Text { "[" + items.join(", ") + "]" }
+
+fn box_object(box: Cuboid, take fields: List<(Text, Text)>) -> Text {
+  for (name, span) in [("x", box.x), ("y", box.y), ("z", box.z)] {
+    fields.push((name, "[{span.low}, {span.high}]"))
+  }
+
+  object(fields)
+}
+
+fn building_object(building: Building) -> Text {
+  walls = building.walls.map(wall => box_object(wall.box, [
+    ("name", json.encode(wall.name)),
+    ("edge_distance", "{wall.edge_distance}"),
+    ("allows_openings", "{wall.allows_openings}"),
+  ]))
+  beams = building.beams.map(beam => box_object(beam.box, [("name", json.encode(beam.name))]))
+  object([
+    ("clearance", "{building.clearance}"),
+    ("merge_distance", "{building.merge_distance}"),
+    ("edge_distance", "99"),
+    ("walls", array(walls)),
+    ("beams", array(beams)),
+  ])
+}
+
+fn segment_object(segment: Segment) -> Text {
+  Margins { west, east, south, north, below, above } = segment.maintenance
+  maintenance = object([
+    ("west", "{west}"),
+    ("east", "{east}"),
+    ("south", "{south}"),
+    ("north", "{north}"),
+    ("below", "{below}"),
+    ("above", "{above}"),
+  ])
+  var fields: List<(Text, Text)> = [
+    ("insulation", "{segment.insulation}"),
+    ("maintenance", maintenance),
+  ]
+  if segment.along is some(axis) { fields.push(("along", `"` + axis.name + `"`)) }
+  box_object(segment.bare, fields)
+}
+
+test "a random site that's written out reads back the same" {
+  site = random_site(each(0..site_count))
+  expect read_building(building_object(site.building)) == site.building
+
+  routes = site.routes.map(route => object([
+    ("name", json.encode(route.name)),
+    ("boxes", array(route.segments.map(segment_object))),
+  ]))
+  expect read_routes(object([("trade", `"air"`), ("routes", array(routes))]), []) == site.routes
 }

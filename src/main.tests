@@ -214,3 +214,18 @@ test "a damper that's said to run along the wall collides with it" with scenario
     expect run_on(north_wall, [supply]) == CommandResult { exit_code: 1, stdout }
   })
 }
+
+test "the largest numbers that are accepted overflow nothing" with scenarios {
+  building = `{"clearance": M, "merge_distance": M, "edge_distance": M,`
+    + ` "walls": [{"name": "W", "x": [-M, M], "y": [0, M], "z": [-M, M]}]}`
+  trade = `{"trade": "air", "routes": [{"name": "A", "insulation": M, "maintenance": {"all": M},`
+    + ` "boxes": [{"x": [-M, M], "y": [-M, M], "z": [-M, M]}]}]}`
+  dimensions = `{"offset":-2000000000000000,"sill":-2000000000000000,`
+    + `"width":6000000000000000,"height":6000000000000000}`
+  with_tool(() => {
+    write_file("hall", building.replace("M", "1000000000000000"))
+    write_file("air", trade.replace("M", "1000000000000000"))
+    outcome = run_command("--json hall air")
+    expect outcome.exit_code == 1 and outcome.stdout.contains(dimensions)
+  })
+}
