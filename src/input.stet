@@ -82,6 +82,11 @@ pub fn read_building(text: Str) -> Building {
 
 // A trade may submit several files, so a name is also checked against the `earlier` files' routes.
 pub fn read_routes(text: Str, earlier: [Route]) -> List<Route> {
+  // A route with a gap could reach both faces of a wall without going through it.
+  claim if succeeds {
+    every route in result { route.is_chain() }
+  }
+
   file = decode<TradeFile>(text)
   taken: List<Text> =
     earlier.filter_map(route => if route.trade == file.trade { route.name } else { none })

@@ -48,8 +48,22 @@ pub fn Segment.envelope(self) -> Cuboid {
 
 pub data Route { trade: Text, name: Text, segments: List<Segment> }
 
+// Says that each segment overlaps the one before it, or shares part of a face with it.
+pub spec fn Route.is_chain(self) -> Bool {
+  every at in 1..@segments.size { are_joined(@segments[at - 1].bare, @segments[at].bare) }
+}
+
+spec fn are_joined(a: Cuboid, b: Cuboid) -> Bool {
+  Int(a.x.overlaps(b.x)) + Int(a.y.overlaps(b.y)) + Int(a.z.overlaps(b.z)) >= 2
+    and every axis: Axis {
+      a.span(axis).low <= b.span(axis).high and b.span(axis).low <= a.span(axis).high
+    }
+}
+
 // Returns the position of the first segment that isn't joined to the one before it.
 pub fn Route.first_break(self) -> Size? {
+  claim (result is none) == @is_chain()
+
   for at in 1..@segments.size {
     if not @segments[at].bare.joins(@segments[at - 1].bare) { return at }
   }
