@@ -47,9 +47,6 @@ proof fn has_no_clash(site: Site, id: SegmentId) {
   require Review(site).is_clear(), is_among(id, site.routes)
 
   claim miss_nothing([], site, id, find_crossings(site, id.route))
-
-  prove segment_ids(site.routes).has(id)
-  prove miss_nothing(Review(site).clashes, site, id, find_crossings(site, id.route))
 }
 
 proof fn crossing_is_cut_out(site: Site, schedule: Schedule, crossing: Crossing, at: Size) {

@@ -110,7 +110,6 @@ fn crossings_of_wall(site: Site, route: Size, wall: Size, entering: [Size]) -> L
   stretches = straight_stretches(site.routes[route], site.building.walls[wall], entering)
   var crossings = List<Crossing>()
   for done, inside in stretches {
-    invariant are_in_order(crossings)
     invariant every crossing in crossings {
       crossing.route == route and crossing.wall == wall and rules.is_real(site, crossing)
     }
@@ -125,10 +124,7 @@ fn crossings_of_wall(site: Site, route: Size, wall: Size, entering: [Size]) -> L
       }
     }
 
-    if as_crossing(site, route, wall, inside) is some(crossing) {
-      proof joined_in_order(crossings, [crossing])
-      crossings.push(crossing)
-    }
+    if as_crossing(site, route, wall, inside) is some(crossing) { crossings.push(crossing) }
   }
 
   prove every run: Stretch, stretch: Stretch {

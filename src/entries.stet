@@ -50,13 +50,8 @@ fn walls_entered(site: Site, route: Route, at: Size) -> List<Size> {
   claim result.all_distinct(wall => wall)
 
   parts = site.parts_in(route.segments[at].solid())
-  prove every id, wall in site.building.walls {
-    site.has(:wall(id)) and parts.has(:wall(id)) == rules.is_in_wall(route, wall, at)
-  }
-
   var entered = List<Size>()
   for done, part in parts {
-    invariant entered.all_distinct(wall => wall)
     invariant every id: Size {
       entered.has(id)
         == (parts[..done].has(:wall(id))

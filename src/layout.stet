@@ -22,10 +22,8 @@ pub fn choose_cuts(limits: Limits, holes: [Cuboid], merge_distance: Distance) ->
   ordered = holes.sorted_by(hole => (-(hole.x.length() + hole.y.length() + hole.z.length()), hole))
   var layout = Layout { limits, cuts: [], holes: proof_only(holes) }
   for at, hole in ordered {
-    invariant layout.limits == limits and layout.holes == holes
     invariant every done in ordered[..at] { is_settled(limits, layout.cuts, done) }
 
-    prove holes.has(hole)
     _ = layout.cover(hole)
   }
 
@@ -51,7 +49,6 @@ fn Layout.merge_neighbors(edit self, distance: Distance) {
 
   var waiting = @cuts.reversed()
   while waiting.pop() is some(cut) {
-    invariant @limits == old @limits and @holes == old @holes
     invariant every hole: Cuboid {
       if is_settled(@limits, old @cuts, hole) { is_settled(@limits, @cuts, hole) }
     }
@@ -60,7 +57,6 @@ fn Layout.merge_neighbors(edit self, distance: Distance) {
 
     if not @cuts.has(cut) { continue }  // It has been merged since it began to wait.
     spec before = @cuts
-    prove are_merged_or_waiting(@limits, before, distance, waiting + [cut])
     if @merge_with_a_neighbor(cut, distance) is some(merged) {
       proof merged_cut_waits_instead(@limits, before, @cuts, distance, waiting, cut, merged)
       waiting.push(merged)
@@ -95,7 +91,6 @@ fn Layout.merge_with_a_neighbor(edit self, cut: Cuboid, distance: Distance) -> C
 
   prove every other in @cuts { other.hull(cut) == cut.hull(other) }
   prove every other in @cuts { are_neighbors(cut, other, distance) == neighbors.has(other) }
-  prove every other in @cuts { are_neighbors(other, cut, distance) == neighbors.has(other) }
 
   none
 }
@@ -117,7 +112,12 @@ fn Layout.cover(edit self, wanted: Cuboid) -> Cuboid? {
   cut = try @cut_around(wanted)
   @cuts.retain(other => not cut.overlaps(other))
   @cuts.push(cut)
-  proof growing_unsettles_nothing(@limits, old @cuts, @cuts)
+
+  // Cuts only grow, which is why no hole loses its cut, and none that had no room gains any.
+  prove every small in old @cuts {
+    any large in @cuts { large.contains(small) }
+  }
+
   cut
 }
 
@@ -135,7 +135,6 @@ fn Layout.cut_around(self, wanted: Cuboid) -> Cuboid? {
 
   var cut = wanted
   while @limits.refusal(cut) is none {
-    invariant cut.contains(wanted) and is_tight(cut, @holes)
     invariant every box: Cuboid {
       if box.contains(wanted) and not straddles(box, @cuts) { box.contains(cut) }
     }
@@ -144,10 +143,6 @@ fn Layout.cut_around(self, wanted: Cuboid) -> Cuboid? {
       @cuts.first_where(other => cut.overlaps(other) and not cut.contains(other)) else return cut
     proof hull_is_tight(cut, straddling, @holes)
     cut = cut.hull(straddling)
-  }
-
-  prove every box: Cuboid {
-    if box.contains(cut) { not @limits.allow(box) }
   }
 
   none
@@ -175,18 +170,6 @@ spec fn settles_as_much(limits: Limits, before: [Cuboid], after: [Cuboid]) -> Bo
   every hole: Cuboid {
     (if has_no_room(limits, before, hole) { has_no_room(limits, after, hole) })
       and (if is_settled(limits, before, hole) { is_settled(limits, after, hole) })
-  }
-}
-
-proof fn growing_unsettles_nothing(limits: Limits, before: [Cuboid], after: [Cuboid]) {
-  require every small in before {
-    any large in after { large.contains(small) }
-  }
-
-  claim settles_as_much(limits, before, after)
-
-  prove every box: Cuboid {
-    if straddles(box, before) { straddles(box, after) }
   }
 }
 

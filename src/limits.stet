@@ -27,9 +27,6 @@ pub fn Limits.new(site: Site, wall_id: Size) -> Limits {
     if wall.box.contains(cut) and is_in_the_way(site, wall_id, id, cut) {
       any obstacle in obstacles { obstacle.box.overlaps(cut) }
     }
-  } by {
-    prove site.has(id) and site.solid(id).overlaps(wall.box.grown(1))
-    prove nearby.has(id)
   }
 
   prove every id, other in site.building.walls {

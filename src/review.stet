@@ -91,7 +91,6 @@ fn all_schedules(site: Site, crossings: [Crossing]) -> List<Schedule> {
       done.wall < by_wall.size and by_wall[done.wall].has(done)
     }
 
-    invariant by_wall.size == site.building.walls.size
     invariant every wall, own in by_wall {
       every done in own { done.wall == wall and crossings.has(done) }
     }

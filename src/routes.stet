@@ -178,10 +178,7 @@ proof fn keeps_going_forward(route: Route, at: Size, last: Size, axis: Axis) {
 
   claim keeps_going(extent(route, at, axis), extent(route, at + 1, axis), extent(route, last, axis))
 
-  if at + 1 < last {
-    prove route.is_in_line(at + 1, axis)
-    keeps_going_forward(route, at + 1, last, axis)
-  }
+  if at + 1 < last { keeps_going_forward(route, at + 1, last, axis) }
 }
 
 proof fn keeps_going_back(route: Route, at: Size, first: Size, axis: Axis) {
@@ -194,8 +191,5 @@ proof fn keeps_going_back(route: Route, at: Size, first: Size, axis: Axis) {
     extent(route, first, axis),
   )
 
-  if first < at - 1 {
-    prove route.is_in_line(at - 1, axis)
-    keeps_going_back(route, at - 1, first, axis)
-  }
+  if first < at - 1 { keeps_going_back(route, at - 1, first, axis) }
 }

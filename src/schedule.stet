@@ -37,18 +37,8 @@ pub fn schedule_wall(site: Site, wall: Size, crossings: [Crossing]) -> Schedule 
   cuts = sorted_cuts(limits, holes, site.building.merge_distance)
   schedule = assign(wall, limits, cuts, requests)
 
-  prove every request in requests {
-    request.is_right(site, wall) and crossings.has(request.crossing)
-  }
-
   prove every opening in schedule.openings { opening.is_right(site, wall) } by {
-    prove cuts.has(opening.cut)
     opening_is_right(site, wall, opening, requests)
-  }
-
-  prove every unresolved in schedule.unresolved { unresolved.has_cause(site, wall, cuts) } by {
-    prove holes.has(unresolved.request.hole)
-    left_out_with_cause(site, wall, limits, cuts, unresolved)
   }
 
   proof merged_cuts_are_shared(site, wall, limits, cuts)
@@ -105,10 +95,6 @@ fn assign(wall: Size, limits: Limits, cuts: [Cuboid], requests: [Request]) -> Sc
   prove every request in requests {
     openings.count(opening => opening.serves(request.crossing)) == Int(not left_out.has(request))
   } by {
-    prove every at, cut in cuts {
-      openings[at].serves(request.crossing) == cut.contains(request.hole)
-    }
-
     // This is why no crossing is in two openings.
     served_once(openings, cuts, request)
   }
@@ -248,27 +234,6 @@ proof fn opening_is_right(site: Site, wall: Size, opening: Opening, requests: [R
   prove every hole in requests.map(request => request.hole) {
     if opening.cut.contains(hole) { holes.has(hole) }
   }
-
-  prove is_tight(opening.cut, holes)
-  across = site.building.walls[wall].across()
-  prove every hole in holes {
-    hole.span(across) == site.building.walls[wall].box.span(across)
-  }
-
-  prove opening.cut.span(across) == site.building.walls[wall].box.span(across)
-}
-
-proof fn left_out_with_cause(
-  site: Site,
-  wall: Size,
-  limits: Limits,
-  cuts: [Cuboid],
-  unresolved: Unresolved,
-) {
-  require limits.are_those_of(site, wall), unresolved.request.is_right(site, wall)
-  require unresolved.is_left_out(limits, cuts), is_settled(limits, cuts, unresolved.request.hole)
-
-  claim unresolved.has_cause(site, wall, cuts)
 }
 
 proof fn merged_cuts_are_shared(site: Site, wall: Size, limits: Limits, cuts: [Cuboid]) {

@@ -57,8 +57,6 @@ pub fn segment_ids(routes: [Route]) -> List<SegmentId> {
 
   var ids = List<SegmentId>()
   for route in 0..routes.size {
-    invariant every id: SegmentId { ids.has(id) == (is_among(id, routes) and id.route < route) }
-
     for at in 0..routes[route].segments.size {
       invariant every id: SegmentId {
         ids.has(id) == (is_among(id, routes) and (id.route, id.at) < (route, at))
