@@ -1,7 +1,7 @@
 // What it means for a route to go straight through a wall. Only claims use this.
 import ./building { Wall }
 import ./crossings { Crossing }
-import ./geometry { Axis, Cuboid }
+import ./geometry { Cuboid }
 import ./routes { Route }
 import ./site { Site }
 import ./stretches { Stretch }

@@ -1,4 +1,6 @@
 // Finds where routes go straight through walls.
+part proofs/crossings
+
 import ./building { Wall }
 import ./crossing_rules as rules
 import ./entries { are_entries, entries_by_wall, has_all_entries }
@@ -53,6 +55,7 @@ pub fn find_crossings(site: Site, route: Size) -> List<Crossing> {
   crossings
 }
 
+// Says that each stretch that goes through the wall is part of one of the crossings.
 pub spec fn has_all_of_wall(crossings: [Crossing], site: Site, route: Size, wall: Size) -> Bool {
   every stretch: Stretch {
     if rules.goes_through(site.routes[route], site.building.walls[wall], stretch) {
@@ -65,25 +68,6 @@ pub spec fn are_in_order(crossings: [Crossing]) -> Bool {
   every later in 0..crossings.size, earlier in 0..later {
     crossings[earlier].wall != crossings[later].wall
       or crossings[earlier].inside.last < crossings[later].inside.first
-  }
-}
-
-proof fn joined_in_order(front: [Crossing], back: [Crossing]) {
-  require are_in_order(front), are_in_order(back)
-  require every earlier in front, later in back {
-    earlier.wall != later.wall or earlier.inside.last < later.inside.first
-  }
-
-  claim are_in_order(front + back)
-}
-
-proof fn joining_loses_none(front: [Crossing], back: [Crossing], site: Site, route: Size) {
-  require route < site.routes.size
-
-  claim every wall in 0..site.building.walls.size {
-    if has_all_of_wall(front, site, route, wall) or has_all_of_wall(back, site, route, wall) {
-      has_all_of_wall(front + back, site, route, wall)
-    }
   }
 }
 
