@@ -2,6 +2,7 @@
 
 ## Open questions
 - Must a flange in front of a wall fit the opening, when its duct or the duct's insulation reaches past it into the wall? It's taken not to, since the flange never enters the wall.
+- How far off center may a joint in a wall be, before it's a dogleg? It's taken to be a joint as long as the two boxes' outlines overlap at all, and its opening then fits both.
 
 ## Rules that must always hold
 1. Boxes that merely touch never count as colliding.
@@ -12,6 +13,8 @@
 6. What's assigned to an opening fits through it, with its insulation and clearance, and no two openings in a wall overlap.
 7. A route that goes straight through a wall, with fittings of any size in line between its ends, makes one crossing there.
 8. Listing a route's boxes from its other end never moves an opening.
+9. Each opening goes from face to face and serves a crossing, and its printed dimensions are those of the cut.
+10. The report leaves out no finding or crossing, and a site gets exit code 0 only if all is clear.
 
 ## Other rules
 - Every edge of a box runs along x, y or z, so a skewed wall or a sloping pipe can't be described.

@@ -80,33 +80,62 @@ seems to lie in the wall that it crosses, and is reported as a collision.
 
 ## How far it's checked
 
-Proved, for every run that finishes:
+The proofs cover every run that finishes, from the site as it was read to the report's rows and the
+exit code.
+
+Proved, of collisions and access:
 - Two boxes overlap exactly when they share a cubic millimeter. Every reported collision is such an
   overlap, so boxes that merely touch never collide. Blocked access is reported only where the
-  maintenance space is overlapped and the route and its insulation aren't.
-- No collision with a beam or another route is missed, and a box that's in a wall is either a
-  collision or part of a crossing.
-- No blocked access by another route is missed, nor by a wall or a beam for a box that isn't at a
-  crossing.
-- No opening cuts a beam, comes closer to its wall's edge than allowed, is in a wall that allows
-  none, or overlaps another opening in its wall.
-- Each crossing that's found is in exactly one opening, which it fits with its clearance, or else
-  is in none and is listed as unresolved. It's unresolved only if an opening of its own isn't
-  allowed, or would overlap one that's scheduled.
+  maintenance space is overlapped and the route and its insulation aren't. Insulation and
+  maintenance space have just the sizes that were given.
+- No collision with a beam or another route is missed. A box that's in a wall is a collision
+  exactly when it isn't part of a crossing there.
+- No blocked access by a wall, a beam or another route is missed. All that's let off is a wall or a
+  beam within the thickness of a crossed wall, for the boxes that are in that crossing or lead to it.
+
+Proved, of crossings:
+- Each route is an unbroken chain, and a wall's thickness is its shorter side in plan.
+- A crossing is a row of boxes that run toward the wall, make no dogleg in it, and reach both of its
+  faces without their insulation. Each is in the wall, or is a fitting in line in front of it. Every
+  such row is found, and no box is in two crossings of one wall.
 - A box of any size that's in line, and has no `"along"`, runs along that line. Every box runs the
-  same way if its route is listed from the other end.
+  same way if its route is listed from the other end. The rest of which way a box runs, and of
+  whether it's in line, is only tested, and the proofs about crossings take it as given.
+- Each crossing is in exactly one opening, which it fits with its insulation and clearance, or else
+  is in none and is listed as unresolved. Nothing else is listed.
+- A crossing is unresolved only if no opening around it is allowed, either beside the scheduled
+  ones or merged with them. Its reason is true, down to which beam, wall or opening is in the way.
+
+Proved, of openings:
+- No opening cuts a beam or another wall, is behind the end of a wall that butts against its own,
+  comes closer to its wall's edge than allowed, is in a wall that allows none, or overlaps another
+  opening in its wall.
+- Each goes from face to face, serves a crossing, and is no larger than its crossings need together.
+- Two that are within the merge distance stay apart only if a shared one isn't allowed.
+
+Proved, of the report and the exit code:
+- The report has a row for each finding, opening and unresolved crossing, with the right route,
+  boxes and place. An opening's offset, sill, width and height, measured from the start and foot
+  that are given for its wall, mark out exactly that opening.
+- Once the input is accepted, all that's printed is that report, and with `--json` it's exactly its
+  JSON. The exit code is 3 if writing fails, and otherwise 0 exactly when there's no collision,
+  blocked access or unresolved crossing. A refused file gives 2 and no report.
+- When a site gets exit code 0, no route or its insulation is in a beam, in another route or in
+  another's maintenance space, and all that it takes up of a wall is inside an opening. That holds
+  however the crossings were found.
 
 Only tested:
-- Against a slow model, on random sites: adding insulation and maintenance space to a box, the rest
-  of which way a box runs, finding the crossings and their outlines, blocked access at a crossing,
-  a route that hits itself, and that nearby openings are merged unless a beam is in the way, and
-  are no larger than needed.
+- Against a slow model, on random sites: the rest of which way a box runs, that every box that leads
+  to a crossing is let off, a route that hits itself, that no row is repeated, that distant openings
+  aren't merged in a wall with no obstacles, and the order of the openings.
+- On random sites: reading the files, and every cell of the plain text, including the marks, the
+  wording of the reasons and the totals.
 - On random routes: that a straight one with fittings in line makes exactly one crossing, and that
-  listing a route from its other end moves no opening.
-- By examples: reading the files, which way a wall faces, keeping openings off other walls, the
-  reasons for unresolved crossings, and the printed names and dimensions.
+  neither the order of the routes nor listing one from its other end moves an opening.
+- By examples: the input's defaults and other refusals, lining up the columns, and which of two
+  competing crossings gets the opening.
 
-Arithmetic and indexes are checked at run time.
+Arithmetic and indexes are checked at run time, and one test runs on the largest numbers allowed.
 
 A million boxes took about 4 seconds and 650 MB. The time grows with the square of the number of
 openings in a single wall, and 40,000 of those took 16 seconds.
