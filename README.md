@@ -34,7 +34,7 @@ The first file is the building, and the others are the trades' routes. That prin
 end and from its foot. `--json` prints the same report as JSON.
 
 The exit code is 0 if all is clear, 1 for any collision, blocked access or unresolved crossing,
-2 if the input is refused, and 3 if the report couldn't be written.
+2 if the input is refused, and 3 if the report couldn't be written. A closed pipe ends it with 141.
 
 ## Input
 
