@@ -98,6 +98,17 @@ test "a dogleg in the wall doesn't cross it, even with no box for its bend" {
   expect stretches_of(bare_route(each(boxes[..], boxes.reversed()))).is_empty()
 }
 
+test "nor does a dogleg whose legs both go from face to face" {
+  with_elbows = [
+    duct((-2000, -100)),
+    duct((-100, 300)),
+    beside_duct((-100, 300)),
+    beside_duct((300, 2000)),
+  ]
+  without = [duct((-2000, 300)), beside_duct((-100, 2000))]
+  expect stretches_of(bare_route(each(with_elbows[..], without[..]))).is_empty()
+}
+
 test "a joint that's off center is no dogleg" {
   shifted = cuboid((1399, 1799), (50, 1000), (2000, 2300))
   expect stretches_of(bare_route([duct((-1000, 150)), shifted])) == [(0, 1)]
