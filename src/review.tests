@@ -1,7 +1,7 @@
 import random { Rng }
 import ./building { Wall }
 import ./clashes { Clash }
-import ./geometry { Cuboid }
+import ./geometry { Cuboid, Span }
 import ./routes { Margins, Segment }
 import ./samples { bare_route, cuboid, duct, hall, long_wall, route_of }
 
@@ -82,4 +82,45 @@ test "it crosses once even if ducts or insulation reach past some of the fitting
 
   // A duct that comes back into an earlier fitting collides with its own route.
   expect check_one_crossing(segments, edit rng).all(clash => clash.obstacle is :segment(_))
+}
+
+// Cuts a box into up to three, at random places along y.
+fn in_pieces(box: Cuboid, edit rng: Rng) -> List<Cuboid> {
+  places = List.filled_by(21, step => -400 + 50 * step).filter(y => box.y.low < y < box.y.high)
+  ends = (rng.sample(places, rng.below(3)) + [box.y.low, box.y.high]).sorted()
+  List.filled_by(ends.size - 1, at => Cuboid { ..box, y: Span(ends[at], ends[at + 1]) })
+}
+
+// A duct that steps sideways or upward, by a joint that's at least partly in `long_wall`. Each of
+// its two elbows may have a box of its own.
+fn random_dogleg(edit rng: Rng) -> List<Cuboid> {
+  (start, end) = (50 - 50 * rng.below(10), 150 + 50 * rng.below(10))
+  incoming = if rng.chance(0.5) {
+    [duct((-3000, end))][..]
+  } else {
+    in_pieces(duct((-3000, start)), edit rng) + [duct((start, end))]
+  }
+
+  outgoing = if rng.chance(0.5) {
+    [duct((start, 3000))][..]
+  } else {
+    [duct((start, end))] + in_pieces(duct((end, 3000)), edit rng)
+  }
+
+  (x, z) = if rng.chance(0.5) { ((1400, 1800), (2000, 2300)) } else { ((1000, 1400), (2300, 2600)) }
+  incoming + outgoing.map(box => cuboid(x, (box.y.low, box.y.high), z))
+}
+
+test "a dogleg collides with the wall and gets no opening, however it's cut into boxes" {
+  var rng = random.new(each(0..500))
+  var boxes = random_dogleg(edit rng), wall = long_wall()
+  if rng.chance(0.5) { boxes.reverse() }
+  if rng.chance(0.5) {
+    wall.box = swap_x_and_y(wall.box)
+    boxes = boxes.map(swap_x_and_y)
+  }
+
+  review = Review(hall([bare_route(boxes)], walls: [wall]))
+  expect review.clashes.any(clash => clash.kind == :collision and clash.obstacle == :wall(0))
+  expect review.schedules[0].openings.is_empty() and review.schedules[0].unresolved.is_empty()
 }
