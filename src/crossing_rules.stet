@@ -12,7 +12,10 @@ pub spec fn is_in_wall(route: Route, wall: Wall, at: Int) -> Bool {
 }
 
 pub spec fn enters(route: Route, wall: Wall, at: Int) -> Bool {
-  is_in_wall(route, wall, at) and route.runs_along(at, wall.across())
+  is_in_wall(route, wall, at)
+    and route.runs_along(at, wall.across())
+    and not steps_aside(route, wall, at)
+    and not steps_aside(route, wall, at + 1)
 }
 
 spec fn is_in_plane(box: Cuboid, wall: Wall) -> Bool {
@@ -26,13 +29,16 @@ pub spec fn is_fitting_in_front(route: Route, wall: Wall, at: Int) -> Bool {
     and route.runs_along(at, wall.across())
 }
 
-// Says that the segment lies beside the one before it in the wall's plane, and neither is in line.
+// Says that the segment lies beside the one before it in the wall's plane, that both run toward the
+// wall, and that neither is in line.
 pub spec fn steps_aside(route: Route, wall: Wall, at: Int) -> Bool {
   if not (0 < at < route.segments.size) { return false }
   (from, to) = (route.segments[at - 1].bare, route.segments[at].bare)
   is_in_plane(from, wall)
     and is_in_plane(to, wall)
     and not (from.span(wall.along()).overlaps(to.span(wall.along())) and from.z.overlaps(to.z))
+    and route.runs_along(at - 1, wall.across())
+    and route.runs_along(at, wall.across())
     and not route.is_in_line(at - 1, wall.across())
     and not route.is_in_line(at, wall.across())
 }
@@ -46,8 +52,7 @@ pub spec fn runs_straight(route: Route, wall: Wall, stretch: Stretch) -> Bool {
 }
 
 pub spec fn carries_on(route: Route, wall: Wall, at: Int) -> Bool {
-  is_fitting_in_front(route, wall, at)
-    or (enters(route, wall, at) and not steps_aside(route, wall, at))
+  is_fitting_in_front(route, wall, at) or enters(route, wall, at)
 }
 
 // Insulation doesn't count toward reaching a face.

@@ -120,7 +120,22 @@ test "nor is a fitting that's in line, though it's on the duct's side" {
 }
 
 test "a leg that doubles back and ends in the wall isn't part of the crossing" {
-  expect stretches_of(bare_route([duct((-1000, 1000)), beside_duct((100, 1200))])) == [(0, 0)]
+  boxes = [duct((-1000, 600)), duct((600, 1000)), beside_duct((100, 1200))]
+  expect stretches_of(bare_route(boxes)) == [(0, 0)]
+}
+
+test "if it's joined to the first leg within the wall, neither crosses" {
+  expect stretches_of(bare_route([duct((-1000, 1000)), beside_duct((100, 1200))])).is_empty()
+}
+
+test "two legs may lie side by side in the wall, if their elbows are outside it" {
+  boxes = [
+    duct((-1000, 600)),
+    duct((600, 1000)),
+    beside_duct((600, 1000)),
+    beside_duct((-1000, 600)),
+  ]
+  expect stretches_of(bare_route(boxes)) == [(0, 0), (3, 3)]
 }
 
 test "a duct or a riser that lies in the wall doesn't cross it, though it shows on both faces" {

@@ -1,6 +1,7 @@
 // Finds the segments of a route that run straight into each wall.
 import ./building { Wall }
 import ./crossing_rules as rules
+import ./doglegs { is_leg_of_dogleg }
 import ./routes { Route }
 import ./site { Site }
 
@@ -59,8 +60,11 @@ fn walls_entered(site: Site, route: Route, at: Size) -> List<Size> {
           and rules.enters(route, site.building.walls[id], at))
     }
 
-    :wall(wall) = part else continue
-    if route.runs_along(at, site.building.walls[wall].across()) { entered.push(wall) }
+    :wall(wall_id) = part else continue
+    wall = site.building.walls[wall_id]
+    if route.runs_along(at, wall.across()) and not is_leg_of_dogleg(route, wall, at) {
+      entered.push(wall_id)
+    }
   }
 
   entered

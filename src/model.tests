@@ -115,22 +115,25 @@ fn fittings_in_front(route: Route, wall: Wall) -> List<Int> {
 
 fn positions(route: Route) -> List<Int> { List.filled_by(route.segments.size, at => Int(at)) }
 
-// Returns the segments that lie beside the one before them, within the wall's thickness.
+// Returns the segments that run toward the wall beside a neighbor that does too, within its
+// thickness.
 fn doglegs(route: Route, wall: Wall) -> List<Int> {
   axis = thin_axis(wall)
-  positions(route)[1..].filter(at => {
+  second_legs = positions(route)[1..].filter(at => {
     pair = [at - 1, at].map(one => block(route.segments[one].bare))
     sideways(axis).any(side => common(pair[0], pair[1], side).is_empty())
       and pair.all(one => not common(one, block(wall.box), axis).is_empty())
+      and [at - 1, at].all(one => directions(route, one).has(axis))
       and not [at - 1, at].any(one => in_line(route, one, axis))
   })
+
+  second_legs + second_legs.map(at => at - 1)
 }
 
-// Returns each longest run of segments that are all `members`. Each of `breaks` begins a new run.
-fn runs_of(route: Route, members: [Int], breaks: [Int] = []) -> List<List<Int>> {
+// Returns each longest run of segments that are all `members`.
+fn runs_of(route: Route, members: [Int]) -> List<List<Int>> {
   var runs: List<List<Int>> = [[]]
   for at in positions(route) {
-    if breaks.has(at) { runs.push([]) }
     if members.has(at) { runs[runs.size - 1].push(at) } else { runs.push([]) }
   }
 
@@ -142,9 +145,10 @@ fn model_passages(site: Site) -> List<Passage> {
   for wall_id, wall in site.building.walls {
     (body, axis, gap) = (block(wall.box), thin_axis(wall), [Int(site.building.clearance); 3])
     for route_id, route in site.routes {
-      entering = pointing_into(route, wall, solid)
+      legs = doglegs(route, wall)
+      entering = pointing_into(route, wall, solid).filter(at => not legs.has(at))
       members = entering + fittings_in_front(route, wall)
-      for straight in runs_of(route, members, doglegs(route, wall)) {
+      for straight in runs_of(route, members) {
         inside = straight.filter(at => entering.has(at))
         drilled = inside.flat_map(at => block(route.segments[at].bare).millimeters(axis))
         if not body.millimeters(axis).all(layer => drilled.has(layer)) { continue }

@@ -37,8 +37,7 @@ pub fn straight_stretches(route: Route, wall: Wall, entering: [Size]) -> List<St
     invariant stretches.last()?.last == entering[..done].last()
 
     if edit stretches.last() is some(latest)
-        and only_fittings_between(route, latest.last, at, wall)
-        and not is_dogleg(route, at, wall) {
+        and only_fittings_between(route, latest.last, at, wall) {
       latest.last = at
     } else {
       prove begins_anew(route, wall, at)
@@ -80,17 +79,4 @@ fn only_fittings_between(route: Route, earlier: Size, later: Size, wall: Wall) -
   }
 
   true
-}
-
-// Says whether the route steps aside within the wall's thickness to reach this segment. Such a turn
-// has no box of its own, so both segments may still run toward the wall.
-fn is_dogleg(route: Route, at: Size, wall: Wall) -> Bool {
-  claim result == rules.steps_aside(route, wall, at)
-
-  before = route.segments.get(at - 1)?.bare else return false
-  (bare, axis) = (route.segments[at].bare, wall.across())
-  before.span(axis).overlaps(wall.box.span(axis))
-    and bare.span(axis).overlaps(wall.box.span(axis))
-    and not wall.hole_for(before).overlaps(wall.hole_for(bare))
-    and not (route.is_in_line(at - 1, axis) or route.is_in_line(at, axis))
 }
