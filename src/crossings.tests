@@ -109,6 +109,12 @@ test "nor does a dogleg whose legs both go from face to face" {
   expect stretches_of(bare_route(each(with_elbows[..], without[..]))).is_empty()
 }
 
+test "a flange three meters away doesn't turn a dogleg into a crossing" {
+  far_flange = cuboid((960, 1440), (-3030, -3000), (1960, 2340))
+  expect stretches_of(bare_route([far_flange, duct((-3000, 150)), beside_duct((50, 1000))]))
+    .is_empty()
+}
+
 test "a joint that's off center is no dogleg" {
   shifted = cuboid((1399, 1799), (50, 1000), (2000, 2300))
   expect stretches_of(bare_route([duct((-1000, 150)), shifted])) == [(0, 1)]
