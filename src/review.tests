@@ -111,9 +111,21 @@ fn random_dogleg(edit rng: Rng) -> List<Cuboid> {
   incoming + outgoing.map(box => cuboid(x, (box.y.low, box.y.high), z))
 }
 
+fn random_flange(leg: Cuboid, y: Span, edit rng: Rng) -> Cuboid {
+  Cuboid { ..leg.grown(rng.below(800)), y }
+}
+
 test "a dogleg collides with the wall and gets no opening, however it's cut into boxes" {
   var rng = random.new(each(0..500))
   var boxes = random_dogleg(edit rng), wall = long_wall()
+  if rng.chance(0.5) {
+    boxes.insert(0, random_flange(boxes[0], Span(-3030, -3000), edit rng))
+  }
+
+  if rng.chance(0.5) {
+    boxes.push(random_flange(boxes[boxes.size - 1], Span(3000, 3030), edit rng))
+  }
+
   if rng.chance(0.5) { boxes.reverse() }
   if rng.chance(0.5) {
     wall.box = swap_x_and_y(wall.box)
