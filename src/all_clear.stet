@@ -39,6 +39,7 @@ pub proof fn no_route_is_left_in_a_wall(site: Site, id: SegmentId, wall: Size) {
   prove site.has(:wall(wall))
   crossings = find_crossings(site, id.route)
   if crossings.first_where(one => one.wall == wall and one.inside.has(id.at)) is some(crossing) {
+    is_found_only_if_real(site, id.route, crossing)
     crossing_is_cut_out(site, Review(site).schedules[wall], crossing, id.at)
   }
 }
@@ -47,6 +48,12 @@ proof fn has_no_clash(site: Site, id: SegmentId) {
   require Review(site).is_clear(), is_among(id, site.routes)
 
   claim miss_nothing([], site, id, find_crossings(site, id.route))
+}
+
+proof fn is_found_only_if_real(site: Site, route: Size, crossing: Crossing) {
+  require find_crossings(site, route).has(crossing)
+
+  claim crossing.route == route and rules.is_real(site, crossing)
 }
 
 proof fn crossing_is_cut_out(site: Site, schedule: Schedule, crossing: Crossing, at: Size) {

@@ -30,7 +30,7 @@ pub spec fn is_fitting_in_front(route: Route, wall: Wall, at: Int) -> Bool {
 }
 
 // Says that the segment lies beside the one before it in the wall's plane, that both run toward the
-// wall, and that neither is in line.
+// wall, and that the route goes straight past neither.
 pub spec fn steps_aside(route: Route, wall: Wall, at: Int) -> Bool {
   if not (0 < at < route.segments.size) { return false }
   (from, to) = (route.segments[at - 1].bare, route.segments[at].bare)
@@ -39,8 +39,8 @@ pub spec fn steps_aside(route: Route, wall: Wall, at: Int) -> Bool {
     and not (from.span(wall.along()).overlaps(to.span(wall.along())) and from.z.overlaps(to.z))
     and route.runs_along(at - 1, wall.across())
     and route.runs_along(at, wall.across())
-    and not route.is_in_line(at - 1, wall.across())
-    and not route.is_in_line(at, wall.across())
+    and not route.goes_straight_past(at - 1, wall.across())
+    and not route.goes_straight_past(at, wall.across())
 }
 
 // Says that the stretch begins and ends in the wall, and doesn't turn.

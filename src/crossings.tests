@@ -121,7 +121,9 @@ test "a joint that's off center is no dogleg" {
 }
 
 test "nor is a fitting that's in line, though it's on the duct's side" {
-  boxes = [duct((-1000, 100)), beside_duct((50, 150)), duct((100, 1000))]
+  first =
+    each(duct((-1000, 100)), duct((-1000, 60)), cuboid((1000, 1800), (-1000, 100), (2000, 2300)))
+  boxes = [first, beside_duct((50, 150)), duct((100, 1000))]
   expect stretches_of(bare_route(boxes)) == [(0, 2)]
 }
 

@@ -19,8 +19,8 @@ fn is_dogleg(route: Route, wall: Wall, at: Int) -> Bool {
   axis = wall.across()
   before.span(axis).overlaps(wall.box.span(axis))
     and bare.span(axis).overlaps(wall.box.span(axis))
-    and not wall.hole_for(before).overlaps(wall.hole_for(bare))
+    and not before.lines_up_with(bare, axis)
     and route.runs_along(at - 1, axis)
     and route.runs_along(at, axis)
-    and not (route.is_in_line(at - 1, axis) or route.is_in_line(at, axis))
+    and not (route.goes_straight_past(at - 1, axis) or route.goes_straight_past(at, axis))
 }

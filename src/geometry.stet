@@ -67,6 +67,11 @@ pub proof fn overlapping_is_sharing_volume(a: Cuboid, b: Cuboid) {
   prove if a.overlaps(b) { a.fills(east, north, up) and b.fills(east, north, up) }
 }
 
+// Says whether the boxes' outlines overlap, as seen along `axis`.
+pub fn Cuboid.lines_up_with(self, other: Cuboid, axis: Axis) -> Bool {
+  Axis.all.all(side => side == axis or @span(side).overlaps(other.span(side)))
+}
+
 pub fn Cuboid.contains(self, other: Cuboid) -> Bool {
   @x.contains(other.x) and @y.contains(other.y) and @z.contains(other.z)
 }

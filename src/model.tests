@@ -115,6 +115,14 @@ fn fittings_in_front(route: Route, wall: Wall) -> List<Int> {
 
 fn positions(route: Route) -> List<Int> { List.filled_by(route.segments.size, at => Int(at)) }
 
+fn is_side_fitting(route: Route, at: Int, axis: Int) -> Bool {
+  [one, other] = neighbors(route, at) else return false
+  own = block(route.segments[at].bare)
+  is_beside_both =
+    [one, other].all(next => sideways(axis).any(side => common(own, next, side).is_empty()))
+  in_line(route, at, axis) and (is_beside_both or meet(one.padded([1; 3], [1; 3]), other))
+}
+
 // Returns the segments that run toward the wall beside a neighbor that does too, within its
 // thickness.
 fn doglegs(route: Route, wall: Wall) -> List<Int> {
@@ -124,7 +132,7 @@ fn doglegs(route: Route, wall: Wall) -> List<Int> {
     sideways(axis).any(side => common(pair[0], pair[1], side).is_empty())
       and pair.all(one => not common(one, block(wall.box), axis).is_empty())
       and [at - 1, at].all(one => directions(route, one).has(axis))
-      and not [at - 1, at].any(one => in_line(route, one, axis))
+      and not [at - 1, at].any(one => is_side_fitting(route, one, axis))
   })
 
   second_legs + second_legs.map(at => at - 1)

@@ -104,8 +104,14 @@ pub fn Route.is_in_line(self, at: Size, axis: Axis) -> Bool {
   ends = @segments[at].bare.span(axis)
   rises = before.span(axis).low < ends.low and ends.high < after.span(axis).high
   falls = after.span(axis).low < ends.low and ends.high < before.span(axis).high
-  (rises or falls)
-    and Axis.all.all(other => other == axis or before.span(other).overlaps(after.span(other)))
+  (rises or falls) and before.lines_up_with(after, axis)
+}
+
+// Says whether the route goes straight on past the segment, as it does past a box on a duct's side.
+pub fn Route.goes_straight_past(self, at: Size, axis: Axis) -> Bool {
+  if not @is_in_line(at, axis) { return false }
+  (before, bare, after) = (@segments[at - 1].bare, @segments[at].bare, @segments[at + 1].bare)
+  before.joins(after) or not (bare.lines_up_with(before, axis) or bare.lines_up_with(after, axis))
 }
 
 // If a straight line leads from a point in one neighbor, past the whole segment, to a point in the
