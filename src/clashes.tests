@@ -49,6 +49,13 @@ test "a wall is no obstacle to a duct that crosses it, but is to one that stops 
   expect clashes_at(hall([serviced_duct((-1000, 100))])) == [(:collision, :wall(0))]
 }
 
+test "a duct that passes a wall collides with it, if only its insulation is in it" {
+  over_the_top = cuboid((1000, 1400), (-1000, 1000), (4020, 4320))
+  past_the_end = cuboid((-400, 0), (-1000, 1000), (2000, 2300))
+  route = route_of([Segment { bare: each(over_the_top, past_the_end), insulation: 50 }])
+  expect clashes_at(hall([route])) == [(:collision, :wall(0))]
+}
+
 test "a beam blocks access at a crossing only if it stands out from the wall" {
   routes = [serviced_duct((-1000, 1000))]
   expect clashes_at(hall(routes, beams: [cuboid((0, 5000), (0, 200), (2500, 3000))])).is_empty()
