@@ -11,6 +11,10 @@ pub spec fn is_in_wall(route: Route, wall: Wall, at: Int) -> Bool {
   0 <= at < route.segments.size and route.segments[at].solid().overlaps(wall.box)
 }
 
+spec fn is_bare_in_wall(route: Route, wall: Wall, at: Int) -> Bool {
+  0 <= at < route.segments.size and route.segments[at].bare.overlaps(wall.box)
+}
+
 pub spec fn enters(route: Route, wall: Wall, at: Int) -> Bool {
   is_in_wall(route, wall, at)
     and route.runs_along(at, wall.across())
@@ -59,11 +63,11 @@ pub spec fn carries_on(route: Route, wall: Wall, at: Int) -> Bool {
 pub spec fn reaches_both_faces(route: Route, wall: Wall, stretch: Stretch) -> Bool {
   (axis, faces) = (wall.across(), wall.box.span(wall.across()))
   reaches_low = any at in stretch.first..stretch.last + 1 {
-    is_in_wall(route, wall, at) and route.segments[at].bare.span(axis).low <= faces.low
+    is_bare_in_wall(route, wall, at) and route.segments[at].bare.span(axis).low <= faces.low
   }
 
   reaches_low and any at in stretch.first..stretch.last + 1 {
-    is_in_wall(route, wall, at) and route.segments[at].bare.span(axis).high >= faces.high
+    is_bare_in_wall(route, wall, at) and route.segments[at].bare.span(axis).high >= faces.high
   }
 }
 

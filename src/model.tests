@@ -158,7 +158,8 @@ fn model_passages(site: Site) -> List<Passage> {
       members = entering + fittings_in_front(route, wall)
       for straight in runs_of(route, members) {
         inside = straight.filter(at => entering.has(at))
-        drilled = inside.flat_map(at => block(route.segments[at].bare).millimeters(axis))
+        ducts = inside.map(at => block(route.segments[at].bare)).filter(bare => meet(bare, body))
+        drilled = ducts.flat_map(bare => bare.millimeters(axis))
         if not body.millimeters(axis).all(layer => drilled.has(layer)) { continue }
         var hole = enclose(inside.map(at => solid(route.segments[at]))).padded(gap, gap)
         hole.low[axis] = body.low[axis]
