@@ -24,7 +24,7 @@
 - Maintenance spaces may overlap each other, and a route never blocks its own access.
 - A route collides with itself only where it leaves a box and later comes back into it, not counting insulation.
 - Findings are per box. A collision of two routes is listed once, under the route that was submitted first. Blocked access is listed under each route that needs the space, unless the same two boxes collide.
-- A route that ends, turns or runs lengthwise in a wall collides with it. A joint or a reducer in the wall is one crossing, whose opening fits all of its boxes.
+- A route that ends, turns or runs lengthwise in a wall collides with it, and so does one that passes its edge with only the insulation in it. A joint or a reducer in the wall is one crossing, whose opening fits all of its boxes.
 - Two boxes that run toward a wall and are joined side by side within its thickness are a dogleg. Both collide with the wall, even if they go from face to face. So a hairpin bend beyond a wall needs a box of its own.
 - A fitting on a duct's side makes no dogleg. That's a box in line that lies beside both of its neighbors, or whose neighbors are joined to each other.
 - A duct or its insulation may reach into a wall past fittings that are in line in front of it. That's still one crossing. Those fittings fall within its listed boxes, but the opening is sized only for the boxes that are in the wall.

@@ -135,39 +135,34 @@ fn as_crossing(site: Site, route_id: Size, wall_id: Size, inside: Stretch) -> Cr
 
   route = site.routes[route_id]
   wall = site.building.walls[wall_id]
-  var bare = route.segments[inside.first].bare, outline = route.segments[inside.first].solid()
+  if not reaches_both_faces(route, wall, inside) { return none }
+
+  var outline = route.segments[inside.first].solid()
   for at in inside.first + 1..inside.last + 1 {
     invariant every done in inside.first..at {
-      if rules.is_in_wall(route, wall, done) {
-        outline.contains(route.segments[done].solid()) and bare.contains(route.segments[done].bare)
-      }
+      if rules.is_in_wall(route, wall, done) { outline.contains(route.segments[done].solid()) }
     }
 
     invariant every box: Cuboid {
       if rules.encloses(box, route, wall, inside) { box.contains(outline) }
     }
 
-    invariant any done in inside.first..at {
-      rules.is_in_wall(route, wall, done)
-        and route.segments[done].bare.span(wall.across()).low == bare.span(wall.across()).low
-    }
-
-    invariant any done in inside.first..at {
-      rules.is_in_wall(route, wall, done)
-        and route.segments[done].bare.span(wall.across()).high == bare.span(wall.across()).high
-    }
-
-    segment = route.segments[at]
-    if not segment.solid().overlaps(wall.box) { continue }
-    bare = bare.hull(segment.bare)
-    outline = outline.hull(segment.solid())
+    solid = route.segments[at].solid()
+    if solid.overlaps(wall.box) { outline = outline.hull(solid) }
   }
-
-  // A duct that stops inside the wall hasn't crossed it, even if its insulation comes out.
-  if not bare.span(wall.across()).contains(wall.box.span(wall.across())) { return none }
 
   approach = stretch_around(route, inside, at => approaches(route, at, wall))
   Crossing { route: route_id, wall: wall_id, inside, approach, outline }
+}
+
+// A duct that stops in the wall or passes its edge hasn't crossed it, wherever its insulation goes.
+fn reaches_both_faces(route: Route, wall: Wall, stretch: Stretch) -> Bool {
+  claim result == rules.reaches_both_faces(route, wall, stretch)
+
+  (axis, faces) = (wall.across(), wall.box.span(wall.across()))
+  segments = route.segments[stretch.first..stretch.last + 1]
+  segments.any(one => one.bare.overlaps(wall.box) and one.bare.span(axis).low <= faces.low)
+    and segments.any(one => one.bare.overlaps(wall.box) and one.bare.span(axis).high >= faces.high)
 }
 
 fn approaches(route: Route, at: Size, wall: Wall) -> Bool {
