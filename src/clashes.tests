@@ -86,3 +86,24 @@ test "a route collides with itself in a loop, but not at its bends" {
   expect clashes_at(site, at: 0) == [(:collision, segment_part(0, 3))]
   expect clashes_at(site, at: each(1, 2, 3)).is_empty()
 }
+
+fn clash_count(boxes: [Cuboid]) -> Int {
+  site = hall([bare_route(boxes)])
+  List.filled_by(boxes.size, at => clashes_at(site, at: at).size).sum()
+}
+
+test "a tight loop is a collision, from whichever end it's listed" {
+  boxes = [
+    cuboid((0, 3000), (1000, 1100), (0, 100)),
+    cuboid((2900, 3000), (1000, 1200), (0, 100)),
+    cuboid((1000, 3000), (1100, 1200), (0, 100)),
+    cuboid((1000, 1100), (500, 1200), (0, 100)),
+  ]
+  expect clash_count(each(boxes[..], boxes.reversed())) == 1
+}
+
+test "a duct that reaches through two flanges into its sleeve is none, from either end" {
+  fittings = [(-80, -50), (-50, -20), (-20, 300)].map(y => cuboid((960, 1440), y, (1960, 2340)))
+  boxes = [duct((-1000, 100))] + fittings + [duct((300, 1000))]
+  expect clash_count(each(boxes[..], boxes.reversed())) == 0
+}
