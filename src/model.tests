@@ -408,6 +408,22 @@ test "listing routes from their other ends doesn't move an opening" {
   expect cuts_of(Site(site.building, turned)) == cuts_of(site)
 }
 
+// Gives each clash by its two solids, since their positions depend on how the routes are listed.
+fn findings_of(site: Site) -> List<(Bool, List<Cuboid>)> {
+  findings = Review(site).clashes.map(clash => {
+    solids = [site.segment(clash.segment).solid(), site.solid(clash.obstacle)]
+    (clash.kind == :collision, solids.sorted())
+  })
+
+  findings.sorted()
+}
+
+test "neither the order of the routes nor the end that they're listed from changes a finding" {
+  site = random_site(each(0..site_count))
+  turned = site.routes.map(route => Route { ..route, segments: route.segments.reversed() })
+  expect findings_of(Site(site.building, each(turned, site.routes.reversed()))) == findings_of(site)
+}
+
 test "some of the random crossings have a fitting in front of the wall" {
   passages =
     List.filled_by(site_count, seed => model_passages(random_site(seed))).flat_map(all => all)

@@ -79,9 +79,7 @@ test "it crosses once even if ducts or insulation reach past some of the fitting
   last = segments.size - 1
   segments[0].bare.y.high += 200 * rng.below(4)
   segments[last].bare.y.low -= 200 * rng.below(4)
-
-  // A duct that comes back into an earlier fitting collides with its own route.
-  expect check_one_crossing(segments, edit rng).all(clash => clash.obstacle is :segment(_))
+  expect check_one_crossing(segments, edit rng).is_empty()
 }
 
 // Cuts a box into up to three, at random places along y.
