@@ -12,7 +12,7 @@
 5. Each wall crossing belongs to exactly one opening or is listed as unresolved.
 6. What's assigned to an opening fits through it, with its insulation and clearance, and no two openings in a wall overlap.
 7. A route that goes straight through a wall, with fittings of any size in line between its ends, makes one crossing there.
-8. Listing a route's boxes from its other end never moves an opening.
+8. Listing a route's boxes from its other end never moves an opening or changes a finding.
 9. Each opening goes from face to face and serves a crossing, and its printed dimensions are those of the cut.
 10. The report leaves out no finding or crossing, and a site gets exit code 0 only if all is clear.
 
@@ -22,7 +22,7 @@
 - Insulation covers a route's ends, so an insulated duct that ends flush against a wall collides with it. Its last box can be given no insulation.
 - Walls and beams may overlap each other, as they do at joints. That's never reported.
 - Maintenance spaces may overlap each other, and a route never blocks its own access.
-- A route collides with itself only where it leaves a box and later comes back into it, not counting insulation.
+- A route collides with itself where two of its bare boxes overlap, and a box between them is clear of either one. A straight run doesn't: that's one whose boxes in between are all in line on one axis, and overlap the outlines of those two.
 - Findings are per box. A collision of two routes is listed once, under the route that was submitted first. Blocked access is listed under each route that needs the space, unless the same two boxes collide.
 - A route that ends, turns or runs lengthwise in a wall collides with it, and so does one that passes its edge with only the insulation in it. A joint or a reducer in the wall is one crossing, whose opening fits all of its boxes.
 - Two boxes that run toward a wall and are joined side by side within its thickness are a dogleg. Both collide with the wall, even if they go from face to face. So a hairpin bend beyond a wall needs a box of its own.

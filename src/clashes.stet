@@ -1,6 +1,6 @@
 // Finds what's in the way of a route, and tells solid collisions from blocked access.
 import ./crossings { Crossing }
-import ./geometry { Cuboid }
+import ./geometry { Axis, Cuboid }
 import ./routes { Route }
 import ./site { PartId, SegmentId, Site }
 
@@ -108,11 +108,26 @@ fn is_collision(site: Site, id: SegmentId, obstacle: PartId, crossings: [Crossin
   }
 }
 
-// The boxes at a bend may overlap, so a route only hits itself if it leaves a box and comes back.
+// The boxes at a bend may overlap, and a duct may reach through its fittings. So two boxes of a
+// route only collide if it turns between them, and leaves one of them on the way.
 fn loops_back(route: Route, earlier: Size, later: Size) -> Bool {
-  start = route.segments[earlier].bare
-  start.overlaps(route.segments[later].bare)
-    and route.segments[earlier..later].any(between => not between.bare.is_near(start, 0))
+  (start, end) = (route.segments[earlier].bare, route.segments[later].bare)
+  between = route.segments[earlier + 1..later]
+  start.overlaps(end)
+    and between.any(one => not one.bare.is_near(start, 0) or not one.bare.is_near(end, 0))
+    and not Axis.all.any(axis => is_straight(route, earlier, later, axis))
+}
+
+fn is_straight(route: Route, earlier: Size, later: Size, axis: Axis) -> Bool {
+  ends = [route.segments[earlier].bare, route.segments[later].bare]
+  for at in earlier + 1..later {
+    if not route.is_in_line(at, axis) { return false }
+
+    // Boxes that are each in line could still drift sideways, into a loop.
+    if not ends.all(end => end.lines_up_with(route.segments[at].bare, axis)) { return false }
+  }
+
+  true
 }
 
 // Says whether an obstacle counts, given the region of the maintenance space that it fills.

@@ -188,18 +188,29 @@ fn model_parts(site: Site) -> List<(PartId, Block)> {
   parts
 }
 
+fn hits_itself(route: Route, first: Int, last: Int) -> Bool {
+  boxes = route.segments.map(segment => block(segment.bare))
+  between = positions(route).filter(at => first < at < last)
+  pairs = between.flat_map(at => [first, last].map(end => (boxes[at], boxes[end])))
+  is_straight = [0, 1, 2].any(axis => {
+    between.all(at => in_line(route, at, axis))
+      and pairs.all(
+        ((box, end)) => sideways(axis).all(side => not common(box, end, side).is_empty())
+      )
+  })
+
+  leaves = pairs.any(((box, end)) => not meet(box.padded([1; 3], [1; 3]), end))
+  meet(boxes[first], boxes[last]) and leaves and not is_straight
+}
+
 // `passages` are those that the segment is in, or on the approach to.
 fn model_kind(site: Site, id: SegmentId, part: PartId, body: Block, passages: [Passage]) -> Kind? {
   chain = site.routes[id.route].segments
   if not meet(space(chain[id.at]), body) { return none }
   collides = meet(solid(chain[id.at]), body)
   is_excused = match part {
-    :segment(other) if other.route == id.route => {
-      start = block(chain[id.at].bare)
-      other.at <= id.at
-        or not meet(start, block(chain[other.at].bare))
-        or chain[id.at..other.at].all(next => meet(start.padded([1; 3], [1; 3]), block(next.bare)))
-    }
+    :segment(other) if other.route == id.route =>
+      not hits_itself(site.routes[id.route], id.at, other.at)
     :segment(other) => collides and other.route < id.route
     _ if collides =>
       passages.any(passage => part == :wall(passage.wall) and passage.inside.has(id.at))
