@@ -63,6 +63,13 @@ test "a beam blocks access at a crossing only if it stands out from the wall" {
     == [(:blocked_access, :beam(0))]
 }
 
+test "a crossed wall doesn't block access past a flange that needs none" {
+  serviced = Segment { bare: duct((-2000, -100)), maintenance: Margins { north: 400 } }
+  flange = Segment { bare: cuboid((960, 1440), (-100, -50), (1960, 2340)) }
+  expect clashes_at(hall([route_of([serviced, flange, Segment { bare: duct((-50, 1000)) }])]))
+    .is_empty()
+}
+
 test "a wall blocks access to a leg beside it, though the route crosses it later" {
   beside = Segment {
     bare: cuboid((1400, 5000), (-500, -100), (2000, 2300)),
