@@ -82,6 +82,17 @@ test "it crosses once even if ducts or insulation reach past some of the fitting
   expect check_one_crossing(segments, edit rng).is_empty()
 }
 
+test "the wall never blocks access to it, whatever space each of its boxes needs" {
+  var rng = random.new(each(0..500))
+  var segments = random_straight_run(edit rng)
+  for edit segment in segments {
+    side = 200 * rng.below(4)
+    segment.maintenance = Margins { west: side, east: side, south: side, north: side }
+  }
+
+  expect check_one_crossing(segments, edit rng).is_empty()
+}
+
 // Cuts a box into up to three, at random places along y.
 fn in_pieces(box: Cuboid, edit rng: Rng) -> List<Cuboid> {
   places = List.filled_by(21, step => -400 + 50 * step).filter(y => box.y.low < y < box.y.high)
