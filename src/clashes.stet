@@ -1,5 +1,6 @@
 // Finds what's in the way of a route, and tells solid collisions from blocked access.
-import ./crossings { Crossing }
+import ./crossing_rules as rules
+import ./crossings { Crossing, is_at_crossing }
 import ./geometry { Axis, Cuboid }
 import ./routes { Route }
 import ./site { PartId, SegmentId, Site }
@@ -49,19 +50,16 @@ spec fn must_block_access(
 ) -> Bool {
   Clash { kind: :blocked_access, segment: id, obstacle }.is_real(site) and match obstacle {
     :segment(other) => id.route != other.route
-    :wall(_) | :beam(_) => every crossing in crossings {
-      not (crossing.approach.has(id.at) and is_hidden_in_wall(site, id, obstacle, crossing.wall))
-    }
+    :wall(_) | :beam(_) => site.segment(id).envelope().intersection(site.solid(obstacle))
+        is some(region)
+      and not is_walled_in(site, id.at, region, crossings)
   }
 }
 
-// Says that the obstacle meets the segment's maintenance space only within the wall's thickness.
-spec fn is_hidden_in_wall(site: Site, id: SegmentId, obstacle: PartId, wall_id: Size) -> Bool {
+spec fn is_hidden_in_wall(site: Site, region: Cuboid, wall_id: Size) -> Bool {
   wall = site.building.walls.get(wall_id) else return false
-  faces = wall.box.span(wall.across())
-  space = site.segment(id).envelope().span(wall.across())
-  body = site.solid(obstacle).span(wall.across())
-  faces.low <= max(space.low, body.low) and min(space.high, body.high) <= faces.high
+  (faces, depth) = (wall.box.span(wall.across()), region.span(wall.across()))
+  faces.low <= depth.low and depth.high <= faces.high
 }
 
 // Says that a clash isn't one that a crossing excuses, or that another route reports.
@@ -140,9 +138,18 @@ fn blocks_access(
 ) -> Bool {
   match obstacle {
     :segment(other) => other.route != id.route
-    // Nobody needs to reach a route within the thickness of a wall that it crosses.
-    :wall(_) | :beam(_) => not crossings.any(crossing => {
-      crossing.approach.has(id.at) and site.building.walls[crossing.wall].has_between_faces(region)
-    })
+    :wall(_) | :beam(_) => not is_walled_in(site, id.at, region, crossings)
   }
+}
+
+// Nobody needs to reach a route within the thickness of a wall that it crosses.
+fn is_walled_in(site: Site, at: Size, region: Cuboid, crossings: [Crossing]) -> Bool {
+  claim result == any crossing in crossings {
+    rules.is_at_crossing(site, crossing, at) and is_hidden_in_wall(site, region, crossing.wall)
+  }
+
+  crossings.any(crossing => {
+    site.building.walls[crossing.wall].has_between_faces(region)
+      and is_at_crossing(site, crossing, at)
+  })
 }

@@ -93,14 +93,21 @@ pub spec fn is_real(site: Site, crossing: Crossing) -> Bool {
   wall = site.building.walls.get(crossing.wall) else return false
   goes_through(route, wall, crossing.inside)
     and is_outline(crossing.outline, route, wall, crossing.inside)
-    and every at in crossing.approach.first..crossing.approach.last + 1 {
-      crossing.inside.first <= at <= crossing.inside.last or leads_to(route, wall, at)
-    }
 }
 
-// Says that the segment runs toward the wall, and its maintenance space reaches into it.
+// Says that the segment is in the crossing, or that it needs space in the wall and leads there.
+pub spec fn is_at_crossing(site: Site, crossing: Crossing, at: Size) -> Bool {
+  route = site.routes.get(crossing.route) else return false
+  wall = site.building.walls.get(crossing.wall) else return false
+  segment = route.segments.get(at) else return false
+  crossing.inside.first <= at <= crossing.inside.last
+    or (segment.envelope().overlaps(wall.box)
+      and (every step in at..crossing.inside.first { leads_to(route, wall, step) })
+      and every step in crossing.inside.last + 1..at + 1 { leads_to(route, wall, step) })
+}
+
 pub spec fn leads_to(route: Route, wall: Wall, at: Int) -> Bool {
   0 <= at < route.segments.size
-    and route.segments[at].envelope().overlaps(wall.box)
     and route.runs_along(at, wall.across())
+    and (route.segments[at].envelope().overlaps(wall.box) or route.is_in_line(at, wall.across()))
 }

@@ -12,9 +12,8 @@ import ./stretches { Stretch, straight_stretches }
 pub data Crossing {
   route: Size,
   wall: Size,
-  inside: Stretch,    // From the first segment in the wall, if only with insulation, to the last.
-  approach: Stretch,  // Those, and the ones that lead to them whose maintenance space is in it.
-  outline: Cuboid,    // This encloses the solids of the segments that are in the wall.
+  inside: Stretch,  // From the first segment in the wall, if only with insulation, to the last.
+  outline: Cuboid,  // This encloses the solids of the segments that are in the wall.
 }
 
 // Returns a route's crossings. Those of each wall are in the order of its segments.
@@ -151,8 +150,7 @@ fn as_crossing(site: Site, route_id: Size, wall_id: Size, inside: Stretch) -> Cr
     if solid.overlaps(wall.box) { outline = outline.hull(solid) }
   }
 
-  approach = stretch_around(route, inside, at => approaches(route, at, wall))
-  Crossing { route: route_id, wall: wall_id, inside, approach, outline }
+  Crossing { route: route_id, wall: wall_id, inside, outline }
 }
 
 // A duct that stops in the wall or passes its edge hasn't crossed it, wherever its insulation goes.
@@ -165,14 +163,29 @@ fn reaches_both_faces(route: Route, wall: Wall, stretch: Stretch) -> Bool {
     and segments.any(one => one.bare.overlaps(wall.box) and one.bare.span(axis).high >= faces.high)
 }
 
-fn approaches(route: Route, at: Size, wall: Wall) -> Bool {
-  route.segments[at].envelope().overlaps(wall.box) and route.runs_along(at, wall.across())
+// Says whether the segment can do without its maintenance space in the crossed wall.
+pub fn is_at_crossing(site: Site, crossing: Crossing, at: Size) -> Bool {
+  claim result == rules.is_at_crossing(site, crossing, at)
+
+  route = site.routes[crossing.route]
+  wall = site.building.walls[crossing.wall]
+  needs_space_in_wall = route.segments[at].envelope().overlaps(wall.box)
+  crossing.inside.has(at)
+    or (needs_space_in_wall
+      and all_lead_to(route, wall, at, crossing.inside.first)
+      and all_lead_to(route, wall, crossing.inside.last + 1, at + 1))
 }
 
-// Goes both ways from `start`, for as long as the segments belong.
-fn stretch_around(route: Route, start: Stretch, belongs: fn(Size) -> Bool) -> Stretch {
-  var first = start.first, last = start.last
-  while first > 0 and belongs(first - 1) { first -= 1 }
-  while last + 1 < route.segments.size and belongs(last + 1) { last += 1 }
-  Stretch { first, last }
+fn all_lead_to(route: Route, wall: Wall, start: Size, end: Size) -> Bool {
+  claim result == every at in start..end { rules.leads_to(route, wall, at) }
+
+  axis = wall.across()
+  for at in start..end {
+    if not route.runs_along(at, axis) { return false }
+    if not (route.segments[at].envelope().overlaps(wall.box) or route.is_in_line(at, axis)) {
+      return false
+    }
+  }
+
+  true
 }

@@ -157,6 +157,8 @@ test "a duct or a riser that lies in the wall doesn't cross it, though it shows 
 test "the approach takes in the segments whose maintenance space reaches the wall" {
   maintenance = Margins { south: 300, north: 300 }
   spans = [(-2000, -300), (-300, -100), (-100, 300), (300, 500), (500, 2000)]
-  crossings = crossings_of(route_of(spans.map(y => Segment { bare: duct(y), maintenance })))
-  expect crossings.map(crossing => crossing.approach) == [Stretch { first: 1, last: 3 }]
+  site = hall([route_of(spans.map(y => Segment { bare: duct(y), maintenance }))])
+  approaches = find_crossings(site, 0)
+    .map(crossing => [0, 1, 2, 3, 4].filter(at => is_at_crossing(site, crossing, at)))
+  expect approaches == [[1, 2, 3]]
 }

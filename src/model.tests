@@ -166,7 +166,11 @@ fn model_passages(site: Site) -> List<Passage> {
         hole.high[axis] = body.high[axis]
         listed = straight.filter(at => inside[0] <= at <= inside[inside.size - 1])
         nearby = listed + pointing_into(route, wall, space)
-        approach = runs_of(route, nearby).filter(run => run.has(inside[0]))[0]
+        fittings = positions(route)
+          .filter(at => in_line(route, at, axis) and directions(route, at).has(axis))
+        approach = runs_of(route, nearby + fittings)
+          .filter(run => run.has(inside[0]))[0]
+          .filter(at => nearby.has(at))
         passages.push(Passage { route: route_id, wall: wall_id, inside, approach, hole })
       }
     }
