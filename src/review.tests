@@ -22,6 +22,13 @@ test "a duct gets an opening in each leaf of a double wall" {
     == [cuboid((980, 1420), (0, 200), (1980, 2320)), cuboid((980, 1420), (200, 300), (1980, 2320))]
 }
 
+test "a beam that's hidden in both leaves of a double wall doesn't block access" {
+  leaf = Wall { ..long_wall(), box: cuboid((0, 10_000), (200, 300), (0, 4000)) }
+  ring = cuboid((0, 10_000), (0, 300), (2500, 2800))
+  serviced = route_of([Segment { bare: duct((-1000, 1000)), maintenance: Margins { above: 400 } }])
+  expect Review(hall([serviced], [ring], [long_wall(), leaf])).clashes.is_empty()
+}
+
 // Two long ducts with up to eight fittings between them, in or near `long_wall`. One line goes
 // through every box, but each has a size of its own, and may reach into its neighbors.
 fn random_straight_run(edit rng: Rng) -> List<Segment> {
