@@ -152,3 +152,25 @@ test "a dogleg collides with the wall and gets no opening, however it's cut into
   expect review.clashes.any(clash => clash.kind == :collision and clash.obstacle == :wall(0))
   expect review.schedules[0].openings.is_empty() and review.schedules[0].unresolved.is_empty()
 }
+
+test "a beam blocks access just where it shows, however many leaves the wall has" {
+  var rng = random.new(each(0..500))
+  var leaves = in_pieces(cuboid((0, 10_000), (-100, 300), (0, 4000)), edit rng)
+  rng.shuffle(edit leaves)
+  if rng.chance(0.3) { _ = leaves.pop() }  // This may leave a cavity.
+
+  (start, end) = (50 - 50 * rng.below(5), 100 + 50 * rng.below(6))
+  shows = List
+    .filled_by(end - start, step => start + step)
+    .any(y => not leaves.any(leaf => leaf.y.low <= y < leaf.y.high))
+
+  var beam = cuboid((0, 10_000), (start, end), (2500, 2800)), bare = duct((-1000, 1000))
+  if rng.chance(0.5) {
+    (beam, bare) = (swap_x_and_y(beam), swap_x_and_y(bare))
+    leaves = leaves.map(swap_x_and_y)
+  }
+
+  serviced = route_of([Segment { bare, maintenance: Margins { above: 400 } }])
+  site = hall([serviced], [beam], leaves.map(box => Wall { ..long_wall(), box }))
+  expect Review(site).clashes.size == Int(shows)
+}
