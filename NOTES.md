@@ -28,7 +28,7 @@
 - Two boxes that run toward a wall and are joined side by side within its thickness are a dogleg. Both collide with the wall, even if they go from face to face. So a hairpin bend beyond a wall needs a box of its own.
 - A fitting on a duct's side makes no dogleg. That's a box in line that lies beside both of its neighbors, or whose neighbors are joined to each other.
 - A duct or its insulation may reach into a wall past fittings that are in line in front of it. That's still one crossing. Those fittings fall within its listed boxes, but the opening is sized only for the boxes that are in the wall.
-- At a crossing, maintenance space within the wall's thickness isn't needed, so neither that wall nor a beam hidden in it blocks access. That goes for the crossing's boxes, and for those that run toward the wall and whose maintenance space reaches it. Any box between those has to be one of them, or run toward the wall in line.
+- At a crossing, maintenance space within the wall's thickness isn't needed, so no wall or beam blocks access between the planes of its faces. The leaves of a double wall count together, but a cavity between them doesn't. That goes for the crossing's boxes, and for those that run toward the wall and whose maintenance space reaches it. Any box between those has to be one of them, or run toward the wall in line.
 - A wall's thickness is its shorter side in plan, and one that's square in plan is refused. Floors and roofs get no openings.
 - An opening may touch a beam, but the clearance is part of the opening, so a route that's closer than that to a beam in the wall is unresolved.
 - An opening stays off any wall that overlaps its own, or butts against it at a right angle. Each leaf of a double wall gets its own opening.

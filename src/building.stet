@@ -40,7 +40,7 @@ pub fn Wall.hole_for(self, box: Cuboid) -> Cuboid {
   if @across() == :x { Cuboid { ..box, x: @box.x } } else { Cuboid { ..box, y: @box.y } }
 }
 
-// Says whether `box` lies between the planes of the wall's two faces.
-pub fn Wall.has_between_faces(self, box: Cuboid) -> Bool {
-  @box.span(@across()).contains(box.span(@across()))
+// Says whether the millimeter at `depth` on `axis` lies between the planes of the wall's two faces.
+pub fn Wall.has_between_faces(self, axis: Axis, depth: Int) -> Bool {
+  @across() == axis and @box.span(axis).low <= depth < @box.span(axis).high
 }

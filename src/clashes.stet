@@ -56,12 +56,6 @@ spec fn must_block_access(
   }
 }
 
-spec fn is_hidden_in_wall(site: Site, region: Cuboid, wall_id: Size) -> Bool {
-  wall = site.building.walls.get(wall_id) else return false
-  (faces, depth) = (wall.box.span(wall.across()), region.span(wall.across()))
-  faces.low <= depth.low and depth.high <= faces.high
-}
-
 // Says that a clash isn't one that a crossing excuses, or that another route reports.
 pub spec fn Clash.is_due(self, site: Site, crossings: [Crossing]) -> Bool {
   match @kind {
@@ -142,14 +136,62 @@ fn blocks_access(
   }
 }
 
-// Nobody needs to reach a route within the thickness of a wall that it crosses.
+// Nobody needs to reach a route within the thickness of the walls that it crosses. It may take
+// several to hide a region, as the leaves of a double wall do.
 fn is_walled_in(site: Site, at: Size, region: Cuboid, crossings: [Crossing]) -> Bool {
-  claim result == any crossing in crossings {
-    rules.is_at_crossing(site, crossing, at) and is_hidden_in_wall(site, region, crossing.wall)
+  claim result
+    == (is_hidden(site, at, region, :x, crossings) or is_hidden(site, at, region, :y, crossings))
+
+  is_walled_in_along(site, at, region, :x, crossings)
+    or is_walled_in_along(site, at, region, :y, crossings)
+}
+
+fn is_walled_in_along(
+  site: Site,
+  at: Size,
+  region: Cuboid,
+  axis: Axis,
+  crossings: [Crossing],
+) -> Bool {
+  claim result == is_hidden(site, at, region, axis, crossings)
+
+  var depth = region.span(axis).low
+  while depth < region.span(axis).high {
+    invariant every passed in region.span(axis).low..depth {
+      is_in_crossed_wall(site, at, axis, passed, crossings)
+    }
+
+    leaf = crossings.first_where(crossing => {
+      site.building.walls[crossing.wall].has_between_faces(axis, depth)
+        and is_at_crossing(site, crossing, at)
+    }) else {
+      prove not is_in_crossed_wall(site, at, axis, depth, crossings)
+      return false
+    }
+
+    depth = site.building.walls[leaf.wall].box.span(axis).high
   }
 
-  crossings.any(crossing => {
-    site.building.walls[crossing.wall].has_between_faces(region)
-      and is_at_crossing(site, crossing, at)
-  })
+  true
+}
+
+spec fn is_hidden(site: Site, at: Size, region: Cuboid, axis: Axis, crossings: [Crossing]) -> Bool {
+  every depth in region.span(axis).low..region.span(axis).high {
+    is_in_crossed_wall(site, at, axis, depth, crossings)
+  }
+}
+
+spec fn is_in_crossed_wall(
+  site: Site,
+  at: Size,
+  axis: Axis,
+  depth: Int,
+  crossings: [Crossing],
+) -> Bool {
+  any crossing in crossings {
+    site.building.walls.get(crossing.wall) is some(wall)
+      and wall.across() == axis
+      and wall.box.span(axis).low <= depth < wall.box.span(axis).high
+      and rules.is_at_crossing(site, crossing, at)
+  }
 }

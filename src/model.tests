@@ -218,9 +218,10 @@ fn model_kind(site: Site, id: SegmentId, part: PartId, body: Block, passages: [P
     :segment(other) => collides and other.route < id.route
     _ if collides =>
       passages.any(passage => part == :wall(passage.wall) and passage.inside.has(id.at))
-    _ => passages.any(passage => {
-      axis = thin_axis(site.building.walls[passage.wall])
-      common(space(chain[id.at]), body, axis).all(at => passage.hole.millimeters(axis).has(at))
+    _ => [0, 1].any(axis => {
+      leaves = passages.filter(passage => thin_axis(site.building.walls[passage.wall]) == axis)
+      hidden = leaves.flat_map(passage => passage.hole.millimeters(axis))
+      common(space(chain[id.at]), body, axis).all(at => hidden.has(at))
     })
   }
 
