@@ -1,4 +1,5 @@
 import ./crossings { find_crossings }
+import ./geometry { Span }
 import ./routes { Margins, Segment }
 import ./samples { bare_route, cuboid, duct, hall, route_of }
 
@@ -113,4 +114,16 @@ test "a duct that reaches through two flanges into its sleeve is none, from eith
   fittings = [(-80, -50), (-50, -20), (-20, 300)].map(y => cuboid((960, 1440), y, (1960, 2340)))
   boxes = [duct((-1000, 100))] + fittings + [duct((300, 1000))]
   expect clash_count(each(boxes[..], boxes.reversed())) == 0
+}
+
+test "a loop is still a collision if it rises a little with each box, so that all are in line" {
+  legs = [
+    cuboid((0, 3000), (1000, 1100), (0, 100)),
+    cuboid((2900, 3000), (1000, 2000), (0, 100)),
+    cuboid((1000, 3000), (1900, 2000), (0, 100)),
+    cuboid((1000, 1100), (500, 2000), (0, 100)),
+  ]
+  boxes = List.filled_by(6, at => Cuboid { ..legs[(at + 1) / 2], z: Span(at, at + 100) })
+  expect bare_route(boxes).is_in_line(each(1..5), :z)
+  expect clash_count(boxes) == 1
 }
