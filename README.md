@@ -72,7 +72,7 @@ seems to lie in the wall that it crosses, and is reported as a collision.
 ## Findings
 
 - **Collision:** a route or its insulation overlaps another route, a beam, or a wall that it
-  doesn't go straight through.
+  doesn't go straight through. A route that loops back into itself collides too.
 - **Blocked access:** one of those is only in a route's maintenance space.
 - **Crossing:** a route goes straight through a wall, from face to face. It's **unresolved** if the
   wall allows no openings, or its opening would be too near an edge, run into a beam or another
@@ -90,14 +90,16 @@ Proved, of collisions and access:
   maintenance space have just the sizes that were given.
 - No collision with a beam or another route is missed. A box that's in a wall is a collision
   exactly when it isn't part of a crossing there.
-- No blocked access by a wall, a beam or another route is missed. All that's let off is a wall or a
-  beam within the thickness of a crossed wall, for the boxes that are in that crossing or lead to it.
+- No blocked access by a wall, a beam or another route is missed. A wall or a beam is let off just
+  where all that it takes of the space is between the planes of crossed walls' faces, even beyond
+  their edges, and the box is in those crossings or leads to them.
 
 Proved, of crossings:
 - Each route is an unbroken chain, and a wall's thickness is its shorter side in plan.
-- A crossing is a row of boxes that run toward the wall, make no dogleg in it, and reach both of its
-  faces without their insulation. Each is in the wall, or is a fitting in line in front of it. Every
-  such row is found, and no box is in two crossings of one wall.
+- A crossing is a row of boxes that run toward the wall, and reach both of its faces without their
+  insulation. Each is in the wall, or is a fitting in line in front of it, and none is a leg of a
+  dogleg in it. Every such row is found, and no box is in two crossings of one wall. Telling a dogleg
+  from a fitting on a duct's side is only tested.
 - A box of any size that's in line, and has no `"along"`, runs along that line. Every box runs the
   same way if its route is listed from the other end. The rest of which way a box runs, and of
   whether it's in line, is only tested, and the proofs about crossings take it as given.
@@ -125,17 +127,20 @@ Proved, of the report and the exit code:
   however the crossings were found.
 
 Only tested:
-- Against a slow model, on random sites: the rest of which way a box runs, that every box that leads
-  to a crossing is let off, a route that hits itself, that no row is repeated, that distant openings
-  aren't merged in a wall with no obstacles, and the order of the openings.
+- Against a slow model, on random sites: the rest of which way a box runs, fittings on a duct's side,
+  a route that hits itself, that no row is repeated, that distant openings aren't merged in a wall
+  with no obstacles, and the order of the openings.
 - On random sites: reading the files, and every cell of the plain text, including the marks, the
   wording of the reasons and the totals.
-- On random routes: that a straight one with fittings in line makes exactly one crossing, and that
-  neither the order of the routes nor listing one from its other end moves an opening.
-- By examples: the input's defaults and other refusals, lining up the columns, and which of two
-  competing crossings gets the opening.
+- On random routes: that a straight one with fittings in line makes exactly one crossing and has no
+  finding, that a dogleg in a wall collides with it, and that neither the order of the routes nor
+  listing one from its other end moves an opening or changes a finding.
+- By examples: that every file's routes are reviewed, the input's defaults and other refusals, lining
+  up the columns, and which of two competing crossings gets the opening.
 
 Arithmetic and indexes are checked at run time, and one test runs on the largest numbers allowed.
 
 A million boxes took about 4 seconds and 650 MB. The time grows with the square of the number of
-openings in a single wall, and 40,000 of those took 16 seconds.
+openings in a single wall, and 40,000 of those took 16 seconds. It grows with the cube of the number
+of a route's boxes that all overlap each other, and of openings that are all within the merge distance
+but can't be merged. 2,000 of those took 9 seconds and 2 seconds.
