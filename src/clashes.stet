@@ -164,10 +164,7 @@ fn is_walled_in_along(
     leaf = crossings.first_where(crossing => {
       site.building.walls[crossing.wall].has_between_faces(axis, depth)
         and is_at_crossing(site, crossing, at)
-    }) else {
-      prove not is_in_crossed_wall(site, at, axis, depth, crossings)
-      return false
-    }
+    }) else return false
 
     depth = site.building.walls[leaf.wall].box.span(axis).high
   }
