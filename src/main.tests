@@ -215,6 +215,44 @@ test "a damper that's said to run along the wall collides with it" with scenario
   })
 }
 
+const duct_in_wall = `{"x": [1000, 15000], "y": [9950, 10350], "z": [3000, 3400]}`
+
+test "a duct that lies in a wall and is listed twice is refused" with scenarios {
+  with_tool(() => {
+    expect run_on(north_wall, [route_json([duct_in_wall, duct_in_wall])])
+      == refused("air: route Supply: box 2 repeats box 1")
+  })
+}
+
+test "so is a dogleg whose middle box is listed twice, with or without --json" with scenarios {
+  supply = route_json([
+    `{"x": [1000, 1400], "y": [5000, 9950], "z": [3000, 3400]}`,
+    duct_in_wall,
+    duct_in_wall,
+    `{"x": [14600, 15000], "y": [10350, 15000], "z": [3000, 3400]}`,
+  ])
+  refusal = refused("air: route Supply: box 3 repeats box 2")
+  with_tool(() => {
+    expect run_on(north_wall, [supply]) == refusal
+    expect run_command("--json hall air") == refusal
+  })
+}
+
+test "a repeat is refused far from any wall, in any file, whatever else it's given" with scenarios {
+  flow = route_json(
+    [
+      `{"x": [6000, 6100], "y": [1000, 4000], "z": [500, 600]}`,
+      `{"x": [6000, 6100], "y": [1000, 4000], "z": [500, 600],`
+        + ` "insulation": 40, "maintenance": {"above": 300}, "along": "y"}`,
+    ],
+    `"name": "Flow"`,
+  )
+  with_tool(() => {
+    write_file("water", `{"trade": "water", "routes": [` + flow + `]}`)
+    expect run_command("hall air water") == refused("water: route Flow: box 2 repeats box 1")
+  })
+}
+
 test "the largest numbers that are accepted overflow nothing" with scenarios {
   building = `{"clearance": M, "merge_distance": M, "edge_distance": M,`
     + ` "walls": [{"name": "W", "x": [-M, M], "y": [0, M], "z": [-M, M]}]}`
