@@ -87,6 +87,10 @@ pub fn read_routes(text: Str, earlier: [Route]) -> List<Route> {
     every route in result { route.is_chain() }
   }
 
+  claim if succeeds {
+    every route in result { route.has_no_repeats() }
+  }
+
   file = decode<TradeFile>(text)
   taken: List<Text> =
     earlier.filter_map(route => if route.trade == file.trade { route.name } else { none })

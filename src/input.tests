@@ -1,5 +1,7 @@
+import random { Rng }
 import ./model { random_site, site_count }
-import ./samples { cuboid }
+import ./review { Review }
+import ./samples { bare_route, cuboid, hall, route_of }
 
 const building_text = `{"clearance": 1, "merge_distance": 2, "edge_distance": 3, "walls": [`
   + `{"name": "W1", "x": [0, 90], "y": [0, 2], "z": [0, 30]},`
@@ -133,13 +135,77 @@ fn segment_object(segment: Segment) -> Text {
   box_object(segment.bare, fields)
 }
 
-test "a random site that's written out reads back the same" {
-  site = random_site(each(0..site_count))
-  expect read_building(building_object(site.building)) == site.building
-
-  routes = site.routes.map(route => object([
+fn trade_object(routes: [Route]) -> Text {
+  entries = routes.map(route => object([
     ("name", json.encode(route.name)),
     ("boxes", array(route.segments.map(segment_object))),
   ]))
-  expect read_routes(object([("trade", `"air"`), ("routes", array(routes))]), []) == site.routes
+  object([("trade", `"air"`), ("routes", array(entries))])
+}
+
+test "a random site that's written out reads back the same" {
+  site = random_site(each(0..site_count))
+  expect read_building(building_object(site.building)) == site.building
+  expect read_routes(trade_object(site.routes), []) == site.routes
+}
+
+test "a duct that lies in a wall never passes, however often each of its boxes is listed" {
+  var rng = random.new(each(0..300))
+  joints = rng.sample([1000, 3000, 5000, 7000, 9000], rng.between(2, 4)).sorted()
+  (start, end) = (joints[0], joints[joints.size - 1])
+  var boxes = List.filled_by(joints.size - 1, at => {
+    cuboid((joints[at], joints[at + 1]), (-100, 300), (2000, 2300))
+  })
+
+  // With both of these legs, it's a dogleg.
+  if rng.chance(0.5) {
+    boxes.insert(0, cuboid((start, start + 400), (-3000, -100), (2000, 2300)))
+  }
+
+  if rng.chance(0.5) {
+    boxes.push(cuboid((end - 400, end), (300, 3000), (2000, 2300)))
+  }
+
+  listed = boxes.flat_map(box => List.filled(rng.between(1, 3), box))
+  routes = read_routes(trade_object([bare_route(listed)]), []) catch _ {
+    expect listed != boxes
+    return
+  }
+
+  expect not Review(hall(routes)).is_clear()
+}
+
+// Only its `ends` on `axis` tell its box from another's. The rest of it is drawn at random.
+fn random_piece(axis: Axis, ends: (Int, Int), edit rng: Rng) -> Segment {
+  sides = Axis.all.map(side => if side == axis { ends } else { (0, 9) })
+  Segment {
+    bare: cuboid(sides[0], sides[1], sides[2]),
+    insulation: rng.below(2),
+    maintenance: Margins { above: rng.below(2) },
+    along: if rng.chance(0.5) { rng.choice(Axis.all) } else { none },
+  }
+}
+
+// With so few places, boxes often repeat, nearly repeat, repeat one farther back or leave a gap.
+test "a route is refused at its earliest repeat or gap, and is otherwise read as it is" {
+  var rng = random.new(each(0..1000))
+  axis = Axis.all[rng.below(3)]
+  places = [(0, 1), (0, 2), (0, 3), (1, 2), (1, 3), (2, 3)]
+  ends = List.filled_by(rng.between(1, 7), _ => places[rng.below(places.size)])
+  route = route_of(ends.map(pair => random_piece(axis, pair, edit rng)))
+
+  var faults = List<Text>()
+  for at in 1..ends.size {
+    if ends[at] == ends[at - 1] { faults.push("box {at + 1} repeats box {at}") }
+    if ends[at].0 > ends[at - 1].1 or ends[at].1 < ends[at - 1].0 {
+      faults.push("box {at + 1} isn't joined to box {at}")
+    }
+  }
+
+  routes = read_routes(trade_object([route]), []) catch e {
+    expect faults.first() is some(earliest) and e.message == "route A: {earliest}"
+    return
+  }
+
+  expect faults.is_empty() and routes == [route]
 }

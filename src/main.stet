@@ -28,6 +28,10 @@ fn load<T: Owned>(file: cli.File, parse: fn(Str) -> T fails Invalid) -> T {
 }
 
 fn load_site(options: Options) -> Site {
+  claim if succeeds {
+    every route in result.routes { route.is_chain() and route.has_no_repeats() }
+  }
+
   building = load(options.building, text => read_building(text))
   var routes = List<Route>()
   for file in options.routes { routes.append(load(file, text => read_routes(text, routes))) }

@@ -62,6 +62,14 @@ spec fn are_joined(a: Cuboid, b: Cuboid) -> Bool {
     }
 }
 
+// Says that no box is listed twice in a row. Each copy would cover all of the other's ends, so both
+// would run every way, even through a wall that they lie in.
+pub spec fn Route.has_no_repeats(self) -> Bool {
+  every at in 1..@segments.size {
+    any axis: Axis { @segments[at].bare.span(axis) != @segments[at - 1].bare.span(axis) }
+  }
+}
+
 // Returns the position of the first segment that isn't joined to the one before it.
 pub fn Route.first_break(self) -> Size? {
   claim (result is none) == @is_chain()
