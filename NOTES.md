@@ -4,7 +4,6 @@
 - Must a flange in front of a wall fit the opening, when its duct or the duct's insulation reaches past it into the wall? It's taken not to, since the flange never enters the wall.
 - How far off center may a joint in a wall be, before it's a dogleg? It's taken to be a joint as long as the two boxes' outlines overlap at all, and its opening then fits both. So two 400 mm ducts that share 1 mm pass as straight.
 - Should a flange count toward being in line? It does, so a dogleg of three boxes passes as a straight crossing if a flange next to its middle box overlaps the other leg's outline. Comparing the ducts beyond the fittings would make it a collision.
-- Should a box that repeats the one before it be refused? It's accepted, and each then covers the other's ends, so both run every way. A duct that lies lengthwise in a wall and is listed twice passes as a crossing, with an opening as long as itself.
 - Does a beam block access at a crossing if it's in the wall's plane but outside the wall, as above a low one? It's taken not to, since a taller wall wouldn't.
 - Does a route collide with itself where only its insulation overlaps? It's taken not to, since that happens at every bend. So two legs of one route may be too close to be insulated.
 - May a route end between two leaves that lie against each other? It's taken to cross the first, which gets an opening, and only to touch the second.
@@ -21,6 +20,7 @@
 9. Each opening goes from face to face and serves a crossing, and its printed dimensions are those of the cut.
 10. The report leaves out no finding or crossing, and a site gets exit code 0 only if all is clear.
 11. A dogleg in a wall is a collision.
+12. No route that's accepted has the same box twice in a row.
 
 ## Other rules
 - Every edge of a box runs along x, y or z, so a skewed wall or a sloping pipe can't be described.

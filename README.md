@@ -60,6 +60,10 @@ A trade's file has the name of the `trade`, and its `routes`.
 
 A box may have its own `insulation` or `maintenance`, which replaces the route's.
 
+A route is refused if a box has the same `x`, `y` and `z` as the one just before it, whatever else
+either is given. The message names its earliest repeat or broken joint, as in
+`route Supply: box 3 repeats box 2`.
+
 A box is taken to run toward a neighbor that covers its whole end, and along any axis on which it's
 **in line**, as a damper or a sleeve is. That means that one neighbor reaches beyond its low end and
 the other beyond its high end, and that their outlines overlap as seen along the axis. Touching

@@ -129,12 +129,16 @@ fn WallEntry.to_wall(self, usual_edge_distance: Distance) -> Wall {
 }
 
 fn RouteEntry.to_route(self, trade: Str) -> Route {
+  claim if succeeds { result.is_chain() and result.has_no_repeats() }
+
   route = Route { trade, name: @name, segments: @boxes.map(box => box.to_segment(self)) }
-  if route.first_break() is some(at) {
-    fail Invalid { message: "route {@name}: box {at + 1} isn't joined to box {at}" }
+  flaw = route.first_flaw() else return route
+  message = match flaw {
+    :gap(at) => "route {@name}: box {at + 1} isn't joined to box {at}"
+    :repeat(at) => "route {@name}: box {at + 1} repeats box {at}"
   }
 
-  route
+  fail Invalid { message }
 }
 
 fn SegmentEntry.to_segment(self, route: RouteEntry) -> Segment {

@@ -20,10 +20,12 @@ fn building_error(from: Str, to: Str) -> Text {
   "accepted"
 }
 
-fn trade_error(from: Str, to: Str) -> Text {
-  _ = read_routes(trade_text.replace(from, to), []) catch e { return e.message }
+fn routes_error(text: Str) -> Text {
+  _ = read_routes(text, []) catch e { return e.message }
   "accepted"
 }
+
+fn trade_error(from: Str, to: Str) -> Text { routes_error(trade_text.replace(from, to)) }
 
 test "a wall takes the building's edge distance, unless it has its own" {
   expect read_building(building_text) == Building {
@@ -143,10 +145,21 @@ fn trade_object(routes: [Route]) -> Text {
   object([("trade", `"air"`), ("routes", array(entries))])
 }
 
-test "a random site that's written out reads back the same" {
+test "a random site that's written out reads back the same, once its repeats are taken out" {
   site = random_site(each(0..site_count))
   expect read_building(building_object(site.building)) == site.building
-  expect read_routes(trade_object(site.routes), []) == site.routes
+
+  var routes = copy site.routes
+  for edit route in routes {
+    while route.first_flaw() is some(:repeat(at)) {
+      expect route.segments[at].bare == route.segments[at - 1].bare
+      expect routes_error(trade_object([route]))
+        == "route {route.name}: box {at + 1} repeats box {at}"
+      route.segments.remove(at)
+    }
+  }
+
+  expect read_routes(trade_object(routes), []) == routes
 }
 
 test "a duct that lies in a wall never passes, however often each of its boxes is listed" {

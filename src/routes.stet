@@ -66,16 +66,22 @@ spec fn are_joined(a: Cuboid, b: Cuboid) -> Bool {
 // would run every way, even through a wall that they lie in.
 pub spec fn Route.has_no_repeats(self) -> Bool {
   every at in 1..@segments.size {
-    any axis: Axis { @segments[at].bare.span(axis) != @segments[at - 1].bare.span(axis) }
+    any axis: Axis {
+      @segments[at].bare.span(axis) != @segments[at - 1].bare.span(axis)
+    }
   }
 }
 
-// Returns the position of the first segment that isn't joined to the one before it.
-pub fn Route.first_break(self) -> Size? {
-  claim (result is none) == @is_chain()
+// Each holds the position of a segment that isn't joined to the one before it, or has the same box.
+pub type Flaw = gap(Size) | repeat(Size)
+
+pub fn Route.first_flaw(self) -> Flaw? {
+  claim (result is none) == (@is_chain() and @has_no_repeats())
 
   for at in 1..@segments.size {
-    if not @segments[at].bare.joins(@segments[at - 1].bare) { return at }
+    (before, bare) = (@segments[at - 1].bare, @segments[at].bare)
+    if not bare.joins(before) { return :gap(at) }
+    if bare == before { return :repeat(at) }
   }
 
   none

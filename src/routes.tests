@@ -11,9 +11,17 @@ test "maintenance space lies outside the insulation, on the sides that ask for i
 
 test "a chain breaks at a gap, or where only an edge is shared" {
   first = cuboid((0, 100), (0, 10), (0, 10))
-  expect bare_route([first, cuboid((100, 200), (9, 19), (0, 10))]).first_break() is none
-  expect bare_route([first, cuboid((100, 200), (10, 20), (0, 10))]).first_break() == 1
-  expect bare_route([first, first, cuboid((101, 200), (0, 10), (0, 10))]).first_break() == 2
+  expect bare_route([first, cuboid((100, 200), (9, 19), (0, 10))]).first_flaw() is none
+  expect bare_route([first, cuboid((100, 200), (10, 20), (0, 10))]).first_flaw() == :gap(1)
+
+  (inner, beyond) = (cuboid((1, 100), (0, 10), (0, 10)), cuboid((101, 200), (0, 10), (0, 10)))
+  expect bare_route([first, inner, beyond]).first_flaw() == :gap(2)
+}
+
+test "of a repeat and a gap, the earlier one is found" {
+  (first, beyond) = (cuboid((0, 100), (0, 10), (0, 10)), cuboid((101, 200), (0, 10), (0, 10)))
+  expect bare_route([first, first, beyond]).first_flaw() == :repeat(1)
+  expect bare_route([first, beyond, beyond]).first_flaw() == :gap(1)
 }
 
 test "a lone box runs along its longest side, unless it says otherwise" {
