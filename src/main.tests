@@ -253,6 +253,87 @@ test "a repeat is refused far from any wall, in any file, whatever else it's giv
   })
 }
 
+test "a box may lie within its neighbor" with scenarios {
+  supply = route_json([
+    `{"x": [1000, 1400], "y": [5000, 15000], "z": [3000, 3400]}`,
+    `{"x": [1000, 1400], "y": [14000, 15000], "z": [3000, 3400], "maintenance": {"above": 500}}`,
+  ])
+  stdout = """
+    Wall North: 300 mm thick, offsets from x = 0, sills from z = 0
+      opening  offset  sill  width  height  for
+      North-1     975  2975    450     450  air/Supply box 1
+
+    0 collisions, 0 cases of blocked access, 1 opening, 0 unresolved crossings
+
+    """
+  with_tool(() => {
+    expect run_on(north_wall, [supply]) == CommandResult { stdout }
+  })
+}
+
+test "equal boxes in two routes collide" with scenarios {
+  boxes: List<Text> = [`{"x": [1000, 1400], "y": [1000, 4000], "z": [3000, 3400]}`]
+  stdout = """
+    Collisions
+      route             collides with     where
+      air/Supply box 1  air/Return box 1  x 1000..1400, y 1000..4000, z 3000..3400
+
+    Wall North: 300 mm thick, offsets from x = 0, sills from z = 0
+      no openings
+
+    1 collision, 0 cases of blocked access, 0 openings, 0 unresolved crossings
+
+    """
+  with_tool(() => {
+    expect run_on(north_wall, [route_json(boxes), route_json(boxes, `"name": "Return"`)])
+      == CommandResult { exit_code: 1, stdout }
+  })
+}
+
+// The two ducts' outlines only touch, but their flanges' outlines overlap.
+fn flanged_step(middle: Str) -> Text {
+  route_json([
+    `{"x": [1000, 1400], "y": [5000, 9900], "z": [3000, 3400]}`,
+    `{"x": [960, 1440], "y": [9900, 9950], "z": [2960, 3440]}`,
+    middle,
+    `{"x": [1360, 1840], "y": [10350, 10400], "z": [2960, 3440]}`,
+    `{"x": [1400, 1800], "y": [10400, 15000], "z": [3000, 3400]}`,
+  ])
+}
+
+test "a step aside is a crossing if flanges put it in line" with scenarios {
+  supply = flanged_step(`{"x": [1000, 1800], "y": [9950, 10350], "z": [3000, 3400]}`)
+  stdout = """
+    Wall North: 300 mm thick, offsets from x = 0, sills from z = 0
+      opening  offset  sill  width  height  for
+      North-1     975  2975    850     450  air/Supply box 3
+
+    0 collisions, 0 cases of blocked access, 1 opening, 0 unresolved crossings
+
+    """
+  with_tool(() => {
+    expect run_on(north_wall, [supply]) == CommandResult { stdout }
+  })
+}
+
+test "that step is a collision once its middle box says how it runs" with scenarios {
+  supply = flanged_step(`{"x": [1000, 1800], "y": [9950, 10350], "z": [3000, 3400], "along": "x"}`)
+  stdout = """
+    Collisions
+      route             collides with  where
+      air/Supply box 3  wall North     x 1000..1800, y 10000..10300, z 3000..3400
+
+    Wall North: 300 mm thick, offsets from x = 0, sills from z = 0
+      no openings
+
+    1 collision, 0 cases of blocked access, 0 openings, 0 unresolved crossings
+
+    """
+  with_tool(() => {
+    expect run_on(north_wall, [supply]) == CommandResult { exit_code: 1, stdout }
+  })
+}
+
 test "the largest numbers that are accepted overflow nothing" with scenarios {
   building = `{"clearance": M, "merge_distance": M, "edge_distance": M,`
     + ` "walls": [{"name": "W", "x": [-M, M], "y": [0, M], "z": [-M, M]}]}`
