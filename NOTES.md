@@ -1,14 +1,11 @@
 # Notes
 
 ## Open questions
-- Must a flange in front of a wall fit the opening, when its duct or the duct's insulation reaches past it into the wall? It's taken not to, since the flange never enters the wall.
-- How far off center may a joint in a wall be, before it's a dogleg? It's taken to be a joint as long as the two boxes' outlines overlap at all, and its opening then fits both. So two 400 mm ducts that share 1 mm pass as straight.
-- Should a flange count toward being in line? It does, so a dogleg of three boxes passes as a straight crossing if a flange next to its middle box overlaps the other leg's outline. Comparing the ducts beyond the fittings would make it a collision.
-- Does a beam block access at a crossing if it's in the wall's plane but outside the wall, as above a low one? It's taken not to, since a taller wall wouldn't.
-- Does a route collide with itself where only its insulation overlaps? It's taken not to, since that happens at every bend. So two legs of one route may be too close to be insulated.
-- May a route end between two leaves that lie against each other? It's taken to cross the first, which gets an opening, and only to touch the second.
+- Should a neighbor that covers a box's long side make it run that way? It does, just as when two boxes nearly repeat each other. So a route of two long boxes that lie side by side in a wall, and together reach both faces, passes as a crossing, with an opening as long as itself.
 
 ## Rules that must always hold
+The limits under "What exit code 0 doesn't rule out" in README.md are rules too. They settle what counts here as a collision, blocked access, a fit or a dogleg.
+
 1. Boxes that merely touch never count as colliding.
 2. No collision is missed, and blocked access is never passed off as a collision, nor the other way around.
 3. No proposed opening cuts a beam.

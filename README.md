@@ -82,6 +82,25 @@ seems to lie in the wall that it crosses, and is reported as a collision.
   wall allows no openings, or its opening would be too near an edge, run into a beam or another
   wall, or overlap an opening that it can't share.
 
+## What exit code 0 doesn't rule out
+
+1. A flange that never enters the wall needn't fit the opening.
+2. A joint in a wall is straight as long as the two outlines overlap at all, even by 1 mm. The
+   opening fits both.
+3. Being in line goes by a box's two neighbors, even if they're flanges. So a step aside that's small
+   enough for their outlines to overlap is no dogleg. It's a crossing, whose opening fits all that's
+   in the wall. Giving the middle box its `"along"`, the axis of the step, makes it a collision.
+4. At a crossing, a beam between the planes of the wall's faces blocks no access, even above a low
+   wall.
+5. A route doesn't collide with itself where only its insulation overlaps. Flow and return pipes
+   have to be two routes to be checked against each other.
+6. A route may end between two leaves that lie against each other. It crosses the first, and only
+   touches the second.
+
+Also, only an exact repeat is refused. Two boxes that nearly repeat each other, or lie side by side,
+can still seem to run through a wall that they lie in, unless they're both given `"along"`. The sign
+of that is an opening as long as they are.
+
 ## How far it's checked
 
 The proofs cover every run that finishes, from the site as it was read to the report's rows and the
@@ -99,7 +118,8 @@ Proved, of collisions and access:
   their edges, and the box is in those crossings or leads to them.
 
 Proved, of crossings:
-- Each route is an unbroken chain, and a wall's thickness is its shorter side in plan.
+- Each route that's accepted is an unbroken chain, and never has the same box twice in a row.
+- A wall's thickness is its shorter side in plan.
 - A crossing is a row of boxes that run toward the wall, and reach both of its faces without their
   insulation. Each is in the wall, or is a fitting in line in front of it, and none is a leg of a
   dogleg in it. Every such row is found, and no box is in two crossings of one wall. Telling a dogleg
@@ -139,8 +159,11 @@ Only tested:
 - On random routes: that a straight one with fittings in line makes exactly one crossing and has no
   finding, that a dogleg in a wall collides with it, and that neither the order of the routes nor
   listing one from its other end moves an opening or changes a finding.
+- On random chains: that the earliest repeat or broken joint is the one named, and that a route with
+  neither is accepted.
 - By examples: that every file's routes are reviewed, the input's defaults and other refusals, lining
-  up the columns, and which of two competing crossings gets the opening.
+  up the columns, which of two competing crossings gets the opening, and what exit code 0 doesn't
+  rule out.
 
 Arithmetic and indexes are checked at run time, and one test runs on the largest numbers allowed.
 

@@ -70,8 +70,9 @@ test "a route that ends between two leaves crosses the first, and only touches t
   expect_clear(site, [hole((980, 1420), (1980, 2320))])
 }
 
-test "two boxes that nearly repeat seem to cross a wall that they lie in, unless given `along`" {
-  boxes = [300, 301].map(north => cuboid((1000, 5000), (-100, north), (2000, 2300)))
+test "two boxes that lie in a wall together seem to cross it, unless they're given `along`" {
+  (nearly_equal, side_by_side) = ([(-100, 300), (-100, 301)], [(-300, 100), (100, 500)])
+  boxes = each(nearly_equal, side_by_side).map(y => cuboid((1000, 5000), y, (2000, 2300)))
   expect_clear(hall([bare_route(boxes)]), [hole((980, 5020), (1980, 2320))])
 
   review = Review(hall([route_of(boxes.map(bare => Segment { bare, along: :x }))]))
