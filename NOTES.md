@@ -1,7 +1,7 @@
 # Notes
 
 ## Open questions
-- Should a neighbor that covers a box's long side make it run that way? It does, just as when two boxes nearly repeat each other. So a route of two long boxes that lie side by side in a wall, and together reach both faces, passes as a crossing, with an opening as long as itself.
+- May two routes join each other, as the halves of a ring main do? They may. Each is then both a branch and the main of the other, and counts as a branch. So a third route's joint with one half concerns the other half too, though that's its main's main.
 
 ## Rules that must always hold
 The limits under "What exit code 0 doesn't rule out" in README.md are rules too. They settle what counts here as a collision, blocked access, a fit or a dogleg.
@@ -18,6 +18,9 @@ The limits under "What exit code 0 doesn't rule out" in README.md are rules too.
 10. The report leaves out no finding or crossing, and a site gets exit code 0 only if all is clear.
 11. A dogleg in a wall is a collision.
 12. No route that's accepted has the same box twice in a row.
+13. `joins` only ever removes findings, and only those that lie wholly inside a listed zone, between two routes that its joint concerns.
+14. Two routes whose bare boxes overlap always collide, unless those boxes are the two sides of a listed joint.
+15. Input without `joins` gets the answer that it got before routes could branch, apart from the empty `joints` in JSON.
 
 ## Other rules
 - Every edge of a box runs along x, y or z, so a skewed wall or a sloping pipe can't be described.
@@ -27,6 +30,9 @@ The limits under "What exit code 0 doesn't rule out" in README.md are rules too.
 - Maintenance spaces may overlap each other, and a route never blocks its own access.
 - A route collides with itself where two of its bare boxes overlap, and a box between them is clear of either one. A straight run doesn't: that's one whose boxes in between are all in line on one axis, and overlap the outlines of those two.
 - Findings are per box. A collision of two routes is listed once, under the route that was submitted first. Blocked access is listed under each route that needs the space, unless the same two boxes collide.
+- A branch of one box has one end box, and not two. An end box has a joint for each unbroken row of a main's boxes that it ends at, so it can have several with one main.
+- A zone is flat, as in `x 6000..6000`, if its boxes only share a face and have no insulation or maintenance space.
+- An empty `joins` is the same as none, and a name in it that's blank or has control characters is refused as any such name is.
 - A route that ends, turns or runs lengthwise in a wall collides with it, and so does one that passes its edge with only the insulation in it. A joint or a reducer in the wall is one crossing, whose opening fits all of its boxes.
 - Two boxes that run toward a wall and are joined side by side within its thickness are a dogleg. Both collide with the wall, even if they go from face to face. So a hairpin bend beyond a wall needs a box of its own.
 - A fitting on a duct's side makes no dogleg. That's a box in line that lies beside both of its neighbors, or whose neighbors are joined to each other.
