@@ -12,6 +12,10 @@ pub data Margins {
   above: Distance = 0,
 }
 
+pub fn Margins.largest(self) -> Distance {
+  max(max(max(@west, @east), max(@south, @north)), max(@below, @above))
+}
+
 pub data Segment {
   bare: Cuboid,
   insulation: Distance = 0,
@@ -48,7 +52,16 @@ pub fn Segment.envelope(self) -> Cuboid {
   }
 }
 
-pub data Route { trade: Text, name: Text, segments: List<Segment> }
+pub data Route {
+  trade: Text,
+  name: Text,
+  segments: List<Segment>,
+  joins: List<Text> = [],  // The names of its mains, which are routes of the same trade.
+}
+
+pub fn Route.is_branch_of(self, main: Route) -> Bool {
+  @trade == main.trade and @joins.has(main.name)
+}
 
 // Says that each segment overlaps the one before it, or shares part of a face with it.
 pub spec fn Route.is_chain(self) -> Bool {

@@ -11,6 +11,10 @@ pub fn cuboid(x: (Int, Int), y: (Int, Int), z: (Int, Int)) -> Cuboid {
 pub fn route_of(segments: [Segment]) -> Route { Route { trade: "air", name: "A", segments } }
 pub fn bare_route(boxes: [Cuboid]) -> Route { route_of(boxes.map(bare => Segment { bare })) }
 
+pub fn named(name: Str, segments: [Segment], joins: [Text] = []) -> Route {
+  Route { trade: "air", name, segments, joins }
+}
+
 // This is 10 m long, 200 mm thick and 4 m high, and routes cross it along y.
 pub fn long_wall() -> Wall {
   Wall { name: "W", box: cuboid((0, 10_000), (0, 200), (0, 4000)), edge_distance: 100 }

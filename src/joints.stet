@@ -1,0 +1,67 @@
+// Finds where branches end at their mains.
+import ./geometry { Axis }
+import ./routes { Route, Segment }
+import ./site { SegmentId, Site }
+import ./stretches { Stretch }
+import ./zones { Zone }
+
+pub data Joint {
+  end: SegmentId,  // The branch's first or last segment.
+  main: Size,
+  row: Stretch,  // A whole unbroken row of the main's segments that it ends at.
+  zone: Zone,
+}
+
+// Returns a branch's joints, in the order of its segments, its mains and their segments.
+pub fn find_joints(site: Site, branch: Size) -> List<Joint> {
+  route = site.routes[branch]
+  if route.joins.is_empty() { return [] }
+
+  last = route.segments.size - 1
+  at_first = joints_at(site, SegmentId { route: branch, at: 0 })
+  if last == 0 {
+    at_first
+  } else {
+    at_first + joints_at(site, SegmentId { route: branch, at: last })
+  }
+}
+
+fn joints_at(site: Site, end: SegmentId) -> List<Joint> {
+  // The extra millimeter takes in the boxes that only touch it.
+  site.parts_in(site.segment(end).bare.grown(1)).filter_map(part => {
+    :segment(first) = part else return none
+    joint_from(site, end, first)
+  })
+}
+
+// Returns the joint whose row begins with `first`, if there is one.
+fn joint_from(site: Site, end: SegmentId, first: SegmentId) -> Joint? {
+  (branch, main) = (site.routes[end.route], site.routes[first.route])
+  if first.route == end.route or not branch.is_branch_of(main) { return none }
+  if not ends_at(branch, end.at, main.segments[first.at]) { return none }
+  if first.at > 0 and ends_at(branch, end.at, main.segments[first.at - 1]) { return none }
+
+  var last = first.at, zone = zone_of(site.segment(end), main.segments[first.at])
+  while last + 1 < main.segments.size and ends_at(branch, end.at, main.segments[last + 1]) {
+    last += 1
+    zone = zone.hull(zone_of(site.segment(end), main.segments[last]))
+  }
+
+  Joint { end, main: first.route, row: Stretch { first: first.at, last }, zone }
+}
+
+// A box that sticks out at both ends goes through the main, and one at neither is lost inside it.
+fn ends_at(branch: Route, at: Size, main: Segment) -> Bool {
+  bare = branch.segments[at].bare
+  bare.joins(main.bare) and Axis.all.any(axis => {
+    (own, mains) = (bare.span(axis), main.bare.span(axis))
+    branch.runs_along(at, axis)
+      and bare.lines_up_with(main.bare, axis)
+      and (own.low < mains.low) != (own.high > mains.high)
+  })
+}
+
+fn zone_of(end: Segment, main: Segment) -> Zone {
+  margin = end.insulation + main.insulation + end.maintenance.largest() + main.maintenance.largest()
+  Zone.around(end.bare, main.bare, margin)
+}
