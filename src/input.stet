@@ -2,7 +2,9 @@
 import json { Json }
 import ./building { Beam, Building, Wall }
 import ./geometry { Axis, Cuboid, Distance, Span, max_millimeters }
+import ./joints { find_joints }
 import ./routes { Margins, Route, Segment }
+import ./site { Site }
 
 pub data Invalid { message: Text }
 
@@ -37,6 +39,7 @@ data TradeFile { trade: Name, routes: List<RouteEntry> }
 
 data RouteEntry {
   name: Name,
+  joins: List<Name> = [],
   insulation: Distance = 0,
   maintenance: MarginsEntry = MarginsEntry {},
   boxes: Chain,
@@ -98,6 +101,30 @@ pub fn read_routes(text: Str, earlier: [Route]) -> List<Route> {
   file.routes.map(route => route.to_route(file.trade))
 }
 
+// A main may be in a later file, so this has to wait until they're all read.
+pub fn check_joins(site: Site, branch: Size) {
+  route = site.routes[branch]
+  reached = Set.of(find_joints(site, branch).map(joint => site.routes[joint.main].name))
+  var seen = Set<Text>()
+  for name in route.joins {
+    if seen.has(name) {
+      fail Invalid { message: "route {route.name}: joins {name} twice" }
+    }
+
+    if not reached.has(name) {
+      fail Invalid { message: "route {route.name}: {why_no_joint(site, route, name)}" }
+    }
+
+    seen.add(name)
+  }
+}
+
+fn why_no_joint(site: Site, branch: Route, main: Str) -> Text {
+  if main == branch.name { return "joins itself" }
+  exists = site.routes.any(route => route.trade == branch.trade and route.name == main)
+  if exists { "doesn't end at {main}" } else { "{branch.trade} has no route {main}" }
+}
+
 fn decode<T: Json + Owned>(text: Str) -> T {
   json.decode_strict<T>(text) catch e { fail Invalid { message: "{e}" } }
 }
@@ -131,7 +158,8 @@ fn WallEntry.to_wall(self, usual_edge_distance: Distance) -> Wall {
 fn RouteEntry.to_route(self, trade: Str) -> Route {
   claim if succeeds { result.is_chain() and result.has_no_repeats() }
 
-  route = Route { trade, name: @name, segments: @boxes.map(box => box.to_segment(self)) }
+  segments = @boxes.map(box => box.to_segment(self))
+  route = Route { trade, name: @name, segments, joins: @joins.map(name => name) }
   flaw = route.first_flaw() else return route
   message = match flaw {
     :gap(at) => "route {@name}: box {at + 1} isn't joined to box {at}"

@@ -89,6 +89,14 @@ test "mistakes in a route are refused" {
   }
 }
 
+test "`joins` is a list of names, which may be empty" {
+  joining = trade_text.replace(`"boxes"`, `"joins": NAMES, "boxes"`)
+  expect read_routes(joining.replace("NAMES", `["C", "B"]`), [])[0].joins == ["C", "B"]
+  expect read_routes(joining.replace("NAMES", "[]"), []) == read_routes(trade_text, [])
+  expect routes_error(joining.replace("NAMES", `["B", " "]`))
+    == `"routes[0].joins[1]": can't be blank or have control characters`
+}
+
 fn object(fields: [(Text, Text)]) -> Text {
   `{` + fields.map(((name, value)) => `"` + name + `": ` + value).join(", ") + `}`
 }

@@ -3,7 +3,7 @@ import cli
 import io
 import json
 import system
-import ./input { Invalid, read_building, read_routes }
+import ./input { Invalid, check_joins, read_building, read_routes }
 import ./plain_text
 import ./report { Report }
 import ./review { Review }
@@ -24,7 +24,11 @@ Options is cli.Cli { building as "BUILDING", routes as "ROUTES" }
 
 fn load<T: Owned>(file: cli.File, parse: fn(Str) -> T fails Invalid) -> T {
   text = io.read_text(file.path()) catch e { fail Invalid { message: "{e.unquoted()}" } }
-  parse(text) catch e { fail Invalid { message: "{file.text()}: {e.message}" } }
+  parse(text) catch e { fail in_file(file, e) }
+}
+
+fn in_file(file: cli.File, fault: Invalid) -> Invalid {
+  Invalid { message: "{file.text()}: {fault.message}" }
 }
 
 fn load_site(options: Options) -> Site {
@@ -33,9 +37,18 @@ fn load_site(options: Options) -> Site {
   }
 
   building = load(options.building, text => read_building(text))
-  var routes = List<Route>()
-  for file in options.routes { routes.append(load(file, text => read_routes(text, routes))) }
-  Site(building, routes)
+  var routes = List<Route>(), file_of_route = List<Size>()
+  for at, file in options.routes {
+    routes.append(load(file, text => read_routes(text, routes)))
+    file_of_route.grow_to(routes.size, at)
+  }
+
+  site = Site(building, routes)
+  for route in 0..site.routes.size {
+    check_joins(site, route) catch e { fail in_file(options.routes[file_of_route[route]], e) }
+  }
+
+  site
 }
 
 fn render(report: Report, as_json: Bool) -> Text {

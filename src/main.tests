@@ -89,12 +89,16 @@ fn route_json(boxes: [Text], fields: Str = `"name": "Supply"`) -> Text {
   `{` + fields + `, "boxes": [` + boxes.join(", ") + `]}`
 }
 
+fn write_trade(file: Str, trade: Str, routes: [Text]) {
+  write_file(file, `{"trade": "` + trade + `", "routes": [` + routes.join(", ") + `]}`)
+}
+
 // `structure` is the building's "walls" and "beams".
-fn run_on(structure: Str, routes: [Text]) -> CommandResult {
+fn run_on(structure: Str, routes: [Text], arguments: Str = "hall air") -> CommandResult {
   distances = `"clearance": 25, "merge_distance": 200, "edge_distance": 300`
   write_file("hall", `{` + distances + ", " + structure + `}`)
-  write_file("air", `{"trade": "air", "routes": [` + routes.join(", ") + `]}`)
-  run_command("hall air")
+  write_trade("air", "air", routes)
+  run_command(arguments)
 }
 
 test "a duct with a fire damper in the wall gets one opening" with scenarios {
@@ -346,5 +350,71 @@ test "the largest numbers that are accepted overflow nothing" with scenarios {
     write_file("air", trade.replace("M", "1000000000000000"))
     outcome = run_command("--json hall air")
     expect outcome.exit_code == 1 and outcome.stdout.contains(dimensions)
+  })
+}
+
+const serviced_main = route_json(
+  [`{"x": [5000, 6000], "y": [0, 15000], "z": [4000, 4600]}`],
+  `"name": "Main", "insulation": 50, "maintenance": {"all": 300}`,
+)
+
+// It ends at `serviced_main`, and at nothing else.
+fn branch_json(name: Str, joins: List<Text>) -> Text {
+  route_json(
+    [`{"x": [6000, 9000], "y": [3000, 3400], "z": [4150, 4450]}`],
+    `"name": ` + json.encode(name) + `, "joins": ` + json.encode(joins),
+  )
+}
+
+test "a branch that goes right through its main doesn't end at it" with scenarios {
+  drop = route_json(
+    [`{"x": [4000, 9000], "y": [3000, 3400], "z": [4150, 4450]}`],
+    `"name": "Drop", "joins": ["Main"], "insulation": 30`,
+  )
+  with_tool(() => {
+    expect run_on(north_wall, [serviced_main, drop])
+      == refused("air: route Drop: doesn't end at Main")
+  })
+}
+
+test "a route can't join another trade's" with scenarios {
+  drain = route_json(
+    [`{"x": [5400, 5450], "y": [3000, 3050], "z": [500, 4000]}`],
+    `"name": "Drain", "joins": ["Main"]`,
+  )
+  with_tool(() => {
+    write_trade("water", "water", [drain])
+    expect run_on(north_wall, [serviced_main], "hall air water")
+      == refused("water: route Drain: water has no route Main")
+  })
+}
+
+test "the first faulty entry of `joins` is named" with scenarios {
+  far = route_json([`{"x": [0, 100], "y": [0, 900], "z": [0, 100]}`], `"name": "Far"`)
+  cases: List<(List<Text>, Text)> = [
+    (["Main", "Drop", "Main"], "joins itself"),
+    (["Drop", "Drop"], "joins itself"),
+    (["Main", "Main", "Drop"], "joins Main twice"),
+    (["Main", "Gone", "Gone", "Far"], "air has no route Gone"),
+    (["Main", "Far", "Far", "Gone"], "doesn't end at Far"),
+  ]
+  with_tool(() => {
+    for (joins, fault) in cases {
+      expect run_on(north_wall, [serviced_main, branch_json("Drop", joins), far])
+        == refused("air: route Drop: {fault}")
+    }
+  })
+}
+
+test "the first faulty branch is named with its file, after any other refusal" with scenarios {
+  with_tool(() => {
+    write_trade("empty", "air", [])
+    write_trade("one", "air", [branch_json("Sound", ["Main"]), branch_json("A", ["Gone"])])
+    write_trade("two", "air", [branch_json("B", ["B"])])
+    expect run_on(north_wall, [serviced_main], "hall empty one two air")
+      == refused("one: route A: air has no route Gone")
+    expect run_command("hall air empty two one") == refused("two: route B: joins itself")
+    expect run_command("hall two air air") == refused("air: two routes of air are named Main")
+    expect run_command("hall two gas") == refused("gas: no such file or folder")
   })
 }
