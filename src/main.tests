@@ -31,7 +31,7 @@ test "the example has each kind of finding, and exits with 1" with scenarios {
 }
 
 test "a clear site exits with 0, and its report can be JSON" with scenarios {
-  expected = `{"collisions":[],"blocked_access":[],"walls":[`
+  expected = `{"collisions":[],"blocked_access":[],"joints":[],"walls":[`
     + `{"name":"North","along":"x","start":0,"foot":0,"thickness":300,"openings":[`
     + `{"mark":"North-1","dimensions":{"offset":475,"sill":375,"width":150,"height":200},`
     + `"crossings":[{"trade":"water","route":"Drain","first_box":1,"last_box":1}]}],`
@@ -416,5 +416,45 @@ test "the first faulty branch is named with its file, after any other refusal" w
     expect run_command("hall air empty two one") == refused("two: route B: joins itself")
     expect run_command("hall two air air") == refused("air: two routes of air are named Main")
     expect run_command("hall two gas") == refused("gas: no such file or folder")
+  })
+}
+
+test "joints are listed by the branch, its box, the main and its boxes" with scenarios {
+  rung = route_json(
+    [`{"x": [100, 900], "y": [900, 1100], "z": [0, 100]}`],
+    `"name": "Rung", "joins": ["West", "East"]`,
+  )
+  east = route_json([`{"x": [900, 1000], "y": [0, 5000], "z": [0, 100]}`], `"name": "East"`)
+  west = route_json(
+    [
+      `{"x": [0, 100], "y": [0, 1000], "z": [0, 100]}`,
+      `{"x": [0, 100], "y": [1000, 5000], "z": [0, 100]}`,
+    ],
+    `"name": "West"`,
+  )
+  arch = route_json(
+    [
+      `{"x": [0, 100], "y": [3000, 3100], "z": [100, 900]}`,
+      `{"x": [0, 1000], "y": [3000, 3100], "z": [900, 1000]}`,
+      `{"x": [900, 1000], "y": [3000, 3100], "z": [100, 900]}`,
+    ],
+    `"name": "Arch", "joins": ["East", "West"]`,
+  )
+  stdout = """
+    Joints
+      branch          main                zone
+      air/Rung box 1  air/East box 1      x 900..900, y 900..1100, z 0..100
+      air/Rung box 1  air/West boxes 1-2  x 100..100, y 900..1100, z 0..100
+      air/Arch box 1  air/West box 2      x 0..100, y 3000..3100, z 100..100
+      air/Arch box 3  air/East box 1      x 900..1000, y 3000..3100, z 100..100
+
+    Wall North: 300 mm thick, offsets from x = 0, sills from z = 0
+      no openings
+
+    0 collisions, 0 cases of blocked access, 0 openings, 0 unresolved crossings
+
+    """
+  with_tool(() => {
+    expect run_on(north_wall, [rung, east, west, arch]) == CommandResult { stdout }
   })
 }

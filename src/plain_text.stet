@@ -1,6 +1,6 @@
 // Lays a report out for people to read.
 import unicode { Align, format_table }
-import ./report { ClashRow, Dimensions, Region, Report, WallSheet }
+import ./report { ClashRow, Dimensions, JointRow, Region, Report, WallSheet }
 
 pub fn render(report: Report) -> Text {
   var sections = List<Text>()
@@ -11,6 +11,8 @@ pub fn render(report: Report) -> Text {
   if not report.blocked_access.is_empty() {
     sections.push("Blocked access\n" + clash_table(report.blocked_access, "blocked by"))
   }
+
+  if not report.joints.is_empty() { sections.push("Joints\n" + joint_table(report.joints)) }
 
   for wall in report.walls {
     sections.push(opening_section(wall))
@@ -25,6 +27,15 @@ fn clash_table(clashes: [ClashRow], relation: Str) -> Text {
   var rows: List<List<Text>> = [["route", relation, "where"]]
   for clash in clashes {
     rows.push([clash.piece.label(), clash.obstacle.label(), region_text(clash.region)])
+  }
+
+  indented_table(rows, [])
+}
+
+fn joint_table(joints: [JointRow]) -> Text {
+  var rows: List<List<Text>> = [["branch", "main", "zone"]]
+  for joint in joints {
+    rows.push([joint.branch.label(), joint.main.label(), region_text(joint.zone)])
   }
 
   indented_table(rows, [])

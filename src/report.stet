@@ -3,6 +3,7 @@ import json { Json }
 import ./building { Wall }
 import ./clashes { Clash, Kind }
 import ./geometry { Axis, Cuboid }
+import ./joints { Joint }
 import ./report_rules { lists_clashes, tells_schedule }
 import ./review { Review }
 import ./schedule { Opening, Reason, Request, Schedule }
@@ -11,6 +12,7 @@ import ./site { PartId, Site }
 pub data Report {
   collisions: List<ClashRow>,
   blocked_access: List<ClashRow>,
+  joints: List<JointRow>,
   walls: List<WallSheet>,
 }
 
@@ -22,6 +24,7 @@ pub data Piece { trade: Text, route: Text, first_box: Int, last_box: Int }
 
 pub type Obstacle = wall(Text) | beam(Text) | piece(Piece)
 pub data ClashRow { piece: Piece, obstacle: Obstacle, region: Region }
+pub data JointRow { branch: Piece, main: Piece, zone: Region }
 
 // `start` is the wall's lowest coordinate on the axis `along`, and `foot` is its lowest z.
 pub data WallSheet {
@@ -52,6 +55,7 @@ pub fn Report.new(site: Site, review: Review) -> Report {
   Report {
     collisions: clash_rows(site, review, :collision),
     blocked_access: clash_rows(site, review, :blocked_access),
+    joints: review.joints.map(joint => joint_row(site, joint)),
     walls: review.schedules.map(schedule => wall_sheet(site, schedule)),
   }
 }
@@ -94,6 +98,14 @@ fn region_of(site: Site, clash: Clash) -> Region {
 
   box = needed.intersection(site.solid(clash.obstacle)) else panic("a clash is an overlap")
   Region { x: (box.x.low, box.x.high), y: (box.y.low, box.y.high), z: (box.z.low, box.z.high) }
+}
+
+fn joint_row(site: Site, joint: Joint) -> JointRow {
+  JointRow {
+    branch: piece_of(site, joint.end.route, joint.end.at, joint.end.at),
+    main: piece_of(site, joint.main, joint.row.first, joint.row.last),
+    zone: Region { x: joint.zone.x, y: joint.zone.y, z: joint.zone.z },
+  }
 }
 
 fn wall_sheet(site: Site, schedule: Schedule) -> WallSheet {

@@ -1,12 +1,13 @@
 // Checks a whole site.
 import ./clashes { Clash, Kind, find_clashes, miss_nothing }
 import ./crossings { Crossing, find_crossings }
+import ./joints { Joint, find_joints }
 import ./layout_rules { are_apart }
 import ./schedule { Schedule, are_shared_where_possible, schedule_wall }
 import ./site { Site, segment_ids }
 
 // There's a schedule for every wall, in the building's order.
-pub data Review { clashes: List<Clash>, schedules: List<Schedule> }
+pub data Review { clashes: List<Clash>, joints: List<Joint>, schedules: List<Schedule> }
 
 pub fn Review.new(site: Site) -> Review {
   claim every clash in result.clashes { clash.is_real(site) }
@@ -39,8 +40,10 @@ pub fn Review.new(site: Site) -> Review {
   }
 
   by_route = List.filled_by(site.routes.size, route => find_crossings(site, route))
+  joints = List.filled_by(site.routes.size, branch => find_joints(site, branch))
   Review {
     clashes: all_clashes(site, by_route),
+    joints: joints.flat_map(own => own),
     schedules: all_schedules(site, by_route.flat_map(crossings => crossings)),
   }
 }
