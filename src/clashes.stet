@@ -2,6 +2,7 @@
 import ./crossing_rules as rules
 import ./crossings { Crossing, is_at_crossing }
 import ./geometry { Axis, Cuboid }
+import ./joints { Joint, are_excused }
 import ./routes { Route }
 import ./site { PartId, SegmentId, Site }
 
@@ -67,14 +68,27 @@ pub spec fn Clash.is_due(self, site: Site, crossings: [Crossing]) -> Bool {
   }
 }
 
-// Returns a segment's clashes. `crossings` are those of its route.
-pub fn find_clashes(site: Site, id: SegmentId, crossings: [Crossing]) -> List<Clash> {
+// Returns a segment's clashes. `crossings` are those of its route, and `joints` has a list for each
+// route.
+pub fn find_clashes(
+  site: Site,
+  id: SegmentId,
+  crossings: [Crossing],
+  joints: [List<Joint>],
+) -> List<Clash> {
   claim every clash in result { clash.segment == id and clash.is_real(site) }
   claim every clash in result { clash.is_due(site, crossings) }
   claim miss_nothing(result, site, id, crossings)
 
   site.parts_in(site.segment(id).envelope()).filter_map(obstacle => {
-    Clash { kind: try judge(site, id, obstacle, crossings), segment: id, obstacle }
+    kind = try judge(site, id, obstacle, crossings)
+    if obstacle is :segment(other)
+        and other.route != id.route
+        and are_excused(site, id, other, joints) {
+      return none
+    }
+
+    Clash { kind, segment: id, obstacle }
   })
 }
 

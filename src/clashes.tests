@@ -1,10 +1,12 @@
 import ./crossings { find_crossings }
 import ./geometry { Span }
+import ./joints { find_joints }
 import ./routes { Margins, Segment }
 import ./samples { bare_route, cuboid, duct, hall, route_of }
 
 fn clashes_at(site: Site, route: Size = 0, at: Size = 0) -> List<(Kind, PartId)> {
-  find_clashes(site, SegmentId { route, at }, find_crossings(site, route))
+  joints = List.filled_by(site.routes.size, branch => find_joints(site, branch))
+  find_clashes(site, SegmentId { route, at }, find_crossings(site, route), joints)
     .map(clash => (clash.kind, clash.obstacle))
 }
 

@@ -1,4 +1,4 @@
-// Finds where branches end at their mains.
+// Finds where branches end at their mains, and what those joints excuse.
 import ./geometry { Axis }
 import ./routes { Route, Segment }
 import ./site { SegmentId, Site }
@@ -64,4 +64,30 @@ fn ends_at(branch: Route, at: Size, main: Segment) -> Bool {
 fn zone_of(end: Segment, main: Segment) -> Zone {
   margin = end.insulation + main.insulation + end.maintenance.largest() + main.maintenance.largest()
   Zone.around(end.bare, main.bare, margin)
+}
+
+// Says whether two routes' segments have no finding, however close they are. `joints` has a list
+// for each route.
+pub fn are_excused(site: Site, a: SegmentId, b: SegmentId, joints: [List<Joint>]) -> Bool {
+  (of_a, of_b) = (joints[a.route], joints[b.route])
+  if not (of_a.any(one => one.covers(site, a, b)) or of_b.any(one => one.covers(site, b, a))) {
+    return false
+  }
+
+  not site.segment(a).bare.overlaps(site.segment(b).bare)
+    or of_a.any(one => one.has_sides(a, b))
+    or of_b.any(one => one.has_sides(b, a))
+}
+
+// Says whether the joint concerns the other route, and its zone holds all that either segment takes
+// of the other's space. `own` is a segment of the joint's branch.
+fn Joint.covers(self, site: Site, own: SegmentId, other: SegmentId) -> Bool {
+  (a, b) = (site.segment(own), site.segment(other))
+  @zone.holds_overlap(a.solid(), b.envelope())
+    and @zone.holds_overlap(b.solid(), a.envelope())
+    and (other.route == @main or site.routes[other.route].is_branch_of(site.routes[@main]))
+}
+
+fn Joint.has_sides(self, end: SegmentId, other: SegmentId) -> Bool {
+  end == @end and other.route == @main and @row.has(other.at)
 }

@@ -42,7 +42,7 @@ pub fn Review.new(site: Site) -> Review {
   by_route = List.filled_by(site.routes.size, route => find_crossings(site, route))
   joints = List.filled_by(site.routes.size, branch => find_joints(site, branch))
   Review {
-    clashes: all_clashes(site, by_route),
+    clashes: all_clashes(site, by_route, joints),
     joints: joints.flat_map(own => own),
     schedules: all_schedules(site, by_route.flat_map(crossings => crossings)),
   }
@@ -66,7 +66,7 @@ pub fn Review.is_clear(self) -> Bool {
   @clashes.is_empty() and @schedules.all(schedule => schedule.unresolved.is_empty())
 }
 
-fn all_clashes(site: Site, by_route: [List<Crossing>]) -> List<Clash> {
+fn all_clashes(site: Site, by_route: [List<Crossing>], joints: [List<Joint>]) -> List<Clash> {
   claim every clash in result { clash.is_real(site) }
   claim every clash in result {
     clash.segment.route < by_route.size and clash.is_due(site, by_route[clash.segment.route])
@@ -74,7 +74,7 @@ fn all_clashes(site: Site, by_route: [List<Crossing>]) -> List<Clash> {
 
   claim every id in segment_ids(site.routes) { miss_nothing(result, site, id, by_route[id.route]) }
 
-  segment_ids(site.routes).flat_map(id => find_clashes(site, id, by_route[id.route]))
+  segment_ids(site.routes).flat_map(id => find_clashes(site, id, by_route[id.route], joints))
 }
 
 fn all_schedules(site: Site, crossings: [Crossing]) -> List<Schedule> {

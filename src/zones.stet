@@ -24,3 +24,11 @@ pub fn Zone.hull(self, other: Zone) -> Zone {
 }
 
 fn outer_ends(a: (Int, Int), b: (Int, Int)) -> (Int, Int) { (min(a.0, b.0), max(a.1, b.1)) }
+
+// Says whether all that the boxes share, if anything, is in the zone.
+pub fn Zone.holds_overlap(self, a: Cuboid, b: Cuboid) -> Bool {
+  common = a.intersection(b) else return true
+  is_between(common.x, @x) and is_between(common.y, @y) and is_between(common.z, @z)
+}
+
+fn is_between(span: Span, ends: (Int, Int)) -> Bool { ends.0 <= span.low and span.high <= ends.1 }
