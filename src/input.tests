@@ -148,6 +148,7 @@ fn segment_object(segment: Segment) -> Text {
 fn trade_object(routes: [Route]) -> Text {
   entries = routes.map(route => object([
     ("name", json.encode(route.name)),
+    ("joins", json.encode(route.joins)),
     ("boxes", array(route.segments.map(segment_object))),
   ]))
   object([("trade", `"air"`), ("routes", array(entries))])

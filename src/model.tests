@@ -4,10 +4,12 @@ import random { Rng }
 import ./building { Beam, Building, Wall }
 import ./clashes { Clash, Kind }
 import ./geometry { Axis, Cuboid }
+import ./input { Invalid, check_joins }
 import ./review { Review }
 import ./routes { Margins, Route, Segment }
 import ./samples { cuboid }
 import ./site { PartId, SegmentId, Site }
+import ./zones { Zone }
 
 // The lowest and highest coordinates on x, y and z.
 data Block { low: [Int; 3], high: [Int; 3] }
@@ -207,6 +209,98 @@ fn hits_itself(route: Route, first: Int, last: Int) -> Bool {
   meet(boxes[first], boxes[last]) and leaves and not is_straight
 }
 
+data Tee { end: SegmentId, main: Size, row: List<Int>, zone: Block }
+
+fn model_ends_at(branch: Route, at: Int, main: Block) -> Bool {
+  end = block(branch.segments[at].bare)
+  shares_a_face = [0, 1, 2].any(axis => {
+    var step = [0; 3]
+    step[axis] = 1
+    meet(end.padded(step, step), main)
+  })
+
+  shares_a_face and directions(branch, at).any(axis => {
+    sticks_out = [
+      end.millimeters(axis).any(place => place < main.low[axis]),
+      end.millimeters(axis).any(place => place >= main.high[axis]),
+    ]
+    sideways(axis).all(side => not common(end, main, side).is_empty())
+      and sticks_out.count(out => out) == 1
+  })
+}
+
+fn model_zone(end: Segment, main: Segment) -> Block {
+  var place = block(end.bare)
+  for axis in 0..3 {
+    // Where two boxes meet, they go from the second of their four faces to the third.
+    faces = [end, main].flat_map(one => [block(one.bare).low[axis], block(one.bare).high[axis]])
+    (place.low[axis], place.high[axis]) = (faces.sorted()[1], faces.sorted()[2])
+  }
+
+  for one in [end, main] {
+    Margins { west, east, south, north, below, above } = one.maintenance
+    margin = one.insulation + [west, east, south, north, below, above].sorted()[5]
+    place = place.padded([margin; 3], [margin; 3])
+  }
+
+  place
+}
+
+fn names(branch: Route, main: Route) -> Bool {
+  branch.joins.any(name => (branch.trade, name) == (main.trade, main.name))
+}
+
+fn model_tees(site: Site) -> List<Tee> {
+  var tees = List<Tee>()
+  for route, branch in site.routes {
+    for at, end in branch.segments {
+      if 0 < at < branch.segments.size - 1 { continue }
+      for main_id, main in site.routes {
+        if main_id == route or not names(branch, main) { continue }
+        met = positions(main)
+          .filter(one => model_ends_at(branch, at, block(main.segments[one].bare)))
+        for row in runs_of(main, met) {
+          zone = enclose(row.map(one => model_zone(end, main.segments[one])))
+          tees.push(Tee { end: SegmentId { route, at }, main: main_id, row, zone })
+        }
+      }
+    }
+  }
+
+  tees
+}
+
+fn Tee.concerns(self, site: Site, one: Size, other: Size) -> Bool {
+  one != other and [(one, other), (other, one)].any(((branch, second)) => {
+    branch == @end.route and (second == @main or names(site.routes[second], site.routes[@main]))
+  })
+}
+
+fn Tee.holds(self, filler: Block, filled: Block) -> Bool {
+  not meet(filler, filled)
+    or [0, 1, 2].all(
+      axis => common(filler, filled, axis).all(at => @zone.millimeters(axis).has(at))
+    )
+}
+
+fn are_sides(tees: [Tee], one: SegmentId, other: SegmentId) -> Bool {
+  [(one, other), (other, one)].any(((end, met)) => {
+    tees.any(tee => tee.end == end and tee.main == met.route and tee.row.has(met.at))
+  })
+}
+
+fn model_excuses(site: Site, tees: [Tee], id: SegmentId, part: PartId) -> Bool {
+  :segment(other) = part else return false
+  (a, b) = (site.segment(id), site.segment(other))
+  is_in_a_zone = tees.any(tee => {
+    tee.concerns(site, id.route, other.route)
+      and tee.holds(solid(a), space(b))
+      and tee.holds(solid(b), space(a))
+  })
+
+  is_in_a_zone and (not meet(block(a.bare), block(b.bare)) or are_sides(tees, id, other))
+}
+
 // `passages` are those that the segment is in, or on the approach to.
 fn model_kind(site: Site, id: SegmentId, part: PartId, body: Block, passages: [Passage]) -> Kind? {
   chain = site.routes[id.route].segments
@@ -251,8 +345,8 @@ fn random_block(edit rng: Rng) -> Block {
 }
 
 // Sweeps a small block along one axis after another. At a sidestep, it skips to just beside itself.
-fn random_route(edit rng: Rng, name: Str, has_sidesteps: Bool) -> Route {
-  var head = random_block(edit rng), segments = List<Segment>()
+fn random_route(edit rng: Rng, name: Str, take head: Block, has_sidesteps: Bool) -> Route {
+  var segments = List<Segment>()
   for _ in 0..rng.between(1, 6) {
     if has_sidesteps and rng.chance(0.5) {
       side = rng.below(3)
@@ -296,9 +390,32 @@ fn with_fittings(route: Route, edit rng: Rng) -> Route {
   Route { ..route, segments }
 }
 
+// Begins in or near a box of one of the `routes`, and joins that one. It may name any other route
+// too, itself and later ones included, whether or not it ends there.
+fn random_branch(edit rng: Rng, routes: [Route], route_count: Int) -> Route {
+  main = routes[rng.below(routes.size)]
+  near = block(main.segments[rng.below(main.segments.size)].bare)
+  var head = near
+  for axis in 0..3 {
+    head.low[axis] = rng.between(near.low[axis] - 1, near.high[axis])
+    head.high[axis] = head.low[axis] + rng.between(1, 3)
+  }
+
+  var branch = random_route(edit rng, "R{routes.size}", head, false)
+  branch.joins.push(main.name)
+  while rng.chance(0.3) { branch.joins.push("R{rng.below(route_count)}") }
+  for edit segment in branch.segments {
+    if rng.chance(0.3) { segment = Segment { bare: segment.bare } }
+  }
+
+  if rng.chance(0.5) { branch.segments.reverse() }
+  branch
+}
+
 const plain_site_count = 400
 const first_site_with_sidesteps = 700  // Those in between have fittings.
-pub const site_count = 900
+const first_site_with_branches = 900
+pub const site_count = 1300
 
 // Walls, beams and routes are named by their positions, as W0, B0 and R0.
 pub fn random_site(seed: Int) -> Site {
@@ -310,9 +427,18 @@ pub fn random_site(seed: Int) -> Site {
   })
 
   has_sidesteps = seed >= first_site_with_sidesteps
-  var routes = List.filled_by(rng.below(20), at => random_route(edit rng, "R{at}", has_sidesteps))
+  has_branches = seed >= first_site_with_branches
+  var routes = List.filled_by(if has_branches { rng.between(1, 2) } else { rng.below(20) }, at => {
+    random_route(edit rng, "R{at}", random_block(edit rng), has_sidesteps)
+  })
+
   if seed >= plain_site_count and not has_sidesteps {
     routes = routes.map(route => with_fittings(route, edit rng))
+  }
+
+  if has_branches {
+    route_count = rng.between(3, 12)
+    while routes.size < route_count { routes.push(random_branch(edit rng, routes, route_count)) }
   }
 
   Site(Building { walls, beams, clearance: rng.below(2), merge_distance: rng.below(5) }, routes)
@@ -328,19 +454,99 @@ test "each box runs as the model says" {
 
 test "the clashes are the model's" {
   site = random_site(each(0..site_count))
-  (parts, passages) = (model_parts(site), model_passages(site))
+  (parts, passages, tees) = (model_parts(site), model_passages(site), model_tees(site))
   var expected = List<Clash>()
   for (part, _) in parts {
     :segment(id) = part else continue
     own = passages.filter(passage => passage.route == id.route and passage.approach.has(id.at))
     for (obstacle, body) in parts {
-      if model_kind(site, id, obstacle, body, own) is some(kind) {
+      if model_kind(site, id, obstacle, body, own) is some(kind)
+          and not model_excuses(site, tees, id, obstacle) {
         expected.push(Clash { kind, segment: id, obstacle })
       }
     }
   }
 
   expect Review(site).clashes == expected
+}
+
+test "the joints are the model's" {
+  site = random_site(each(first_site_with_branches..site_count))
+  found = Review(site).joints.map(joint => {
+    Zone { x, y, z } = joint.zone
+    row = positions(site.routes[joint.main]).filter(at => joint.row.first <= at <= joint.row.last)
+    Tee {
+      end: joint.end,
+      main: joint.main,
+      row,
+      zone: Block { low: [x.0, y.0, z.0], high: [x.1, y.1, z.1] },
+    }
+  })
+
+  expect found == model_tees(site)
+}
+
+fn model_fault(site: Site, tees: [Tee], route: Size) -> Text? {
+  branch = site.routes[route]
+  for at, name in branch.joins {
+    if name == branch.name { return "joins itself" }
+    if branch.joins[..at].has(name) { return "joins {name} twice" }
+    main = site.routes.find_where(one => one.name == name) else return "air has no route {name}"
+    if not tees.any(tee => tee.end.route == route and tee.main == main) {
+      return "doesn't end at {name}"
+    }
+  }
+
+  none
+}
+
+test "a branch is refused just where the model finds a fault" {
+  whole = random_site(each(first_site_with_branches..site_count))
+  site = Site(whole.building, whole.routes[1..])  // So some mains are missing.
+  tees = model_tees(site)
+  for at, route in site.routes {
+    if model_fault(site, tees, at) is some(fault) {
+      expect check_joins(site, at) fails Invalid { message: "route {route.name}: {fault}" }
+    } else {
+      check_joins(site, at)
+    }
+  }
+}
+
+fn without_joins(site: Site) -> Site {
+  Site(site.building, site.routes.map(route => Route { ..route, joins: [] }))
+}
+
+test "`joins` only removes findings, and leaves the openings as they are" {
+  site = random_site(each(first_site_with_branches..site_count))
+  (joined, apart) = (Review(site), Review(without_joins(site)))
+  expect joined.clashes == apart.clashes.filter(clash => joined.clashes.has(clash))
+  expect joined.schedules == apart.schedules and apart.joints.is_empty()
+}
+
+test "the random branches reach the rare outcomes" {
+  var of_siblings = 0, of_bare_overlaps = 0, long_rows = 0, broken_rows = 0, flat_zones = 0
+  for seed in first_site_with_branches..site_count {
+    site = random_site(seed)
+    tees = model_tees(site)
+    long_rows += tees.count(tee => tee.row.size > 2)
+    broken_rows += tees.count(
+      tee => tees.count(one => (one.end, one.main) == (tee.end, tee.main)) > 1
+    )
+    flat_zones += tees.count(tee => not meet(tee.zone, tee.zone))
+    for clash in Review(without_joins(site)).clashes {
+      :segment(other) = clash.obstacle else continue
+      if not model_excuses(site, tees, clash.segment, clash.obstacle) { continue }
+      (a, b) = (site.routes[clash.segment.route], site.routes[other.route])
+      of_siblings += Int(not names(a, b) and not names(b, a))
+      of_bare_overlaps += Int(
+        meet(block(site.segment(clash.segment).bare), block(site.segment(other).bare))
+      )
+    }
+  }
+
+  expect of_siblings >= 100 and of_bare_overlaps >= 100
+  expect long_rows >= 20 and broken_rows >= 20 and flat_zones >= 5
 }
 
 test "each of the model's crossings is listed once, and nothing else is" {

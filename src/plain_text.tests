@@ -5,6 +5,8 @@ import ./model { random_site, site_count }
 import ./review { Review }
 import ./schedule { Reason, Request, Schedule }
 import ./site { PartId, Site }
+import ./stretches { Stretch }
+import ./zones { Zone }
 
 // Returns the cells of each line. Two or more spaces divide them.
 fn read_cells(text: Str) -> List<List<Text>> {
@@ -21,10 +23,13 @@ fn part_name(part: PartId) -> Text {
   }
 }
 
+fn row_name(route: Size, row: Stretch) -> Text {
+  (first, last) = (row.first + 1, row.last + 1)
+  "air/R{route} " + if first < last { "boxes {first}-{last}" } else { "box {last}" }
+}
+
 fn crossing_name(request: Request) -> Text {
-  (first, last) = (request.crossing.inside.first + 1, request.crossing.inside.last + 1)
-  "air/R{request.crossing.route} "
-    + if first < last { "boxes {first}-{last}" } else { "box {last}" }
+  row_name(request.crossing.route, request.crossing.inside)
 }
 
 fn clash_lines(
@@ -44,6 +49,19 @@ fn clash_lines(
     Cuboid { x, y, z } = space.intersection(site.solid(clash.obstacle)) else panic("they overlap")
     place = "x {x.low}..{x.high}, y {y.low}..{y.high}, z {z.low}..{z.high}"
     lines.push([part_name(:segment(clash.segment)), part_name(clash.obstacle), place])
+  }
+
+  lines
+}
+
+fn joint_lines(review: Review) -> List<List<Text>> {
+  if review.joints.is_empty() { return [] }
+
+  var lines: List<List<Text>> = [["Joints"], ["branch", "main", "zone"]]
+  for joint in review.joints {
+    Zone { x, y, z } = joint.zone
+    place = "x {x.0}..{x.1}, y {y.0}..{y.1}, z {z.0}..{z.1}"
+    lines.push([part_name(:segment(joint.end)), row_name(joint.main, joint.row), place])
   }
 
   lines
@@ -96,7 +114,7 @@ fn wall_lines(site: Site, schedule: Schedule) -> List<List<Text>> {
   lines
 }
 
-test "the printed report has each clash, opening and unresolved crossing, and counts them" {
+test "the printed report has each clash, joint, opening and unresolved crossing, and the totals" {
   site = random_site(each(0..site_count))
   review = Review(site)
   var printed = read_cells(render(Report(site, review)))
@@ -104,6 +122,7 @@ test "the printed report has each clash, opening and unresolved crossing, and co
   expect printed
     == clash_lines(site, review, :collision, "Collisions", "collides with")
       + clash_lines(site, review, :blocked_access, "Blocked access", "blocked by")
+      + joint_lines(review)
       + review.schedules.flat_map(schedule => wall_lines(site, schedule))
   expect last_line[0].words().filter_map(word => word.to_int()) == [
     review.clashes.count(clash => clash.kind == :collision),
