@@ -2,6 +2,7 @@
 import ./crossing_rules as rules
 import ./crossings { Crossing, is_at_crossing }
 import ./geometry { Axis, Cuboid }
+import ./joint_rules
 import ./joints { Joint, are_excused }
 import ./routes { Route }
 import ./site { PartId, SegmentId, Site }
@@ -23,20 +24,28 @@ pub spec fn miss_nothing(
   site: Site,
   id: SegmentId,
   crossings: [Crossing],
+  joints: [Joint],
 ) -> Bool {
   every obstacle: PartId {
-    if site.has(obstacle) and must_collide(site, id, obstacle, crossings) {
+    if site.has(obstacle) and must_collide(site, id, obstacle, crossings, joints) {
       clashes.has(Clash { kind: :collision, segment: id, obstacle })
-    } else if site.has(obstacle) and must_block_access(site, id, obstacle, crossings) {
+    } else if site.has(obstacle) and must_block_access(site, id, obstacle, crossings, joints) {
       clashes.has(Clash { kind: :blocked_access, segment: id, obstacle })
     }
   }
 }
 
-spec fn must_collide(site: Site, id: SegmentId, obstacle: PartId, crossings: [Crossing]) -> Bool {
+spec fn must_collide(
+  site: Site,
+  id: SegmentId,
+  obstacle: PartId,
+  crossings: [Crossing],
+  joints: [Joint],
+) -> Bool {
   site.segment(id).solid().overlaps(site.solid(obstacle)) and match obstacle {
     :beam(_) => true
-    :segment(other) => id.route < other.route
+    :segment(other) =>
+      id.route < other.route and not joint_rules.are_excused(site, id, other, joints)
     :wall(wall) => every crossing in crossings {
       crossing.wall != wall or not crossing.inside.has(id.at)
     }
@@ -48,23 +57,25 @@ spec fn must_block_access(
   id: SegmentId,
   obstacle: PartId,
   crossings: [Crossing],
+  joints: [Joint],
 ) -> Bool {
   Clash { kind: :blocked_access, segment: id, obstacle }.is_real(site) and match obstacle {
-    :segment(other) => id.route != other.route
+    :segment(other) =>
+      id.route != other.route and not joint_rules.are_excused(site, id, other, joints)
     :wall(_) | :beam(_) => site.segment(id).envelope().intersection(site.solid(obstacle))
         is some(region)
       and not is_walled_in(site, id.at, region, crossings)
   }
 }
 
-// Says that a clash isn't one that a crossing excuses, or that another route reports.
-pub spec fn Clash.is_due(self, site: Site, crossings: [Crossing]) -> Bool {
+// Says that a clash isn't one that a crossing or a joint excuses, or that another route reports.
+pub spec fn Clash.is_due(self, site: Site, crossings: [Crossing], joints: [Joint]) -> Bool {
   match @kind {
-    :collision => must_collide(site, @segment, @obstacle, crossings)
+    :collision => must_collide(site, @segment, @obstacle, crossings, joints)
       or (@obstacle is :segment(other)
         and other.route == @segment.route
         and other.at > @segment.at + 1)
-    :blocked_access => must_block_access(site, @segment, @obstacle, crossings)
+    :blocked_access => must_block_access(site, @segment, @obstacle, crossings, joints)
   }
 }
 
@@ -77,22 +88,32 @@ pub fn find_clashes(
   joints: [List<Joint>],
 ) -> List<Clash> {
   claim every clash in result { clash.segment == id and clash.is_real(site) }
-  claim every clash in result { clash.is_due(site, crossings) }
-  claim miss_nothing(result, site, id, crossings)
+  claim if joint_rules.are_by_branch(joints, site) {
+    every clash in result { clash.is_due(site, crossings, joint_rules.all_of(joints)) }
+  }
+
+  claim if joint_rules.are_by_branch(joints, site) {
+    miss_nothing(result, site, id, crossings, joint_rules.all_of(joints))
+  }
 
   site.parts_in(site.segment(id).envelope()).filter_map(obstacle => {
-    kind = try judge(site, id, obstacle, crossings)
-    if obstacle is :segment(other)
-        and other.route != id.route
-        and are_excused(site, id, other, joints) {
-      return none
-    }
-
-    Clash { kind, segment: id, obstacle }
+    Clash { kind: try judge(site, id, obstacle, crossings, joints), segment: id, obstacle }
   })
 }
 
-fn judge(site: Site, id: SegmentId, obstacle: PartId, crossings: [Crossing]) -> Kind? {
+fn judge(
+  site: Site,
+  id: SegmentId,
+  obstacle: PartId,
+  crossings: [Crossing],
+  joints: [List<Joint>],
+) -> Kind? {
+  if obstacle is :segment(other)
+      and other.route != id.route
+      and are_excused(site, id, other, joints) {
+    return none
+  }
+
   segment = site.segment(id)
   if segment.solid().overlaps(site.solid(obstacle)) {
     if is_collision(site, id, obstacle, crossings) { return :collision }

@@ -2,6 +2,7 @@
 import json { Json }
 import ./building { Beam, Building, Wall }
 import ./geometry { Axis, Cuboid, Distance, Span, max_millimeters }
+import ./joint_rules
 import ./joints { find_joints }
 import ./routes { Margins, Route, Segment }
 import ./site { Site }
@@ -103,10 +104,16 @@ pub fn read_routes(text: Str, earlier: [Route]) -> List<Route> {
 
 // A main may be in a later file, so this has to wait until they're all read.
 pub fn check_joins(site: Site, branch: Size) {
+  claim succeeds == joint_rules.has_sound_joins(site, branch)
+
   route = site.routes[branch]
   reached = Set.of(find_joints(site, branch).map(joint => site.routes[joint.main].name))
   var seen = Set<Text>()
-  for name in route.joins {
+  for at, name in route.joins {
+    invariant every one: Text { seen.has(one) == route.joins[..at].has(one) }
+    invariant route.joins[..at].all_distinct(one => one)
+    invariant every one in route.joins[..at] { reached.has(one) }
+
     if seen.has(name) {
       fail Invalid { message: "route {route.name}: joins {name} twice" }
     }

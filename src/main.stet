@@ -4,6 +4,7 @@ import io
 import json
 import system
 import ./input { Invalid, check_joins, read_building, read_routes }
+import ./joint_rules { has_sound_joins }
 import ./plain_text
 import ./report { Report }
 import ./review { Review }
@@ -34,6 +35,10 @@ fn in_file(file: cli.File, fault: Invalid) -> Invalid {
 fn load_site(options: Options) -> Site {
   claim if succeeds {
     every route in result.routes { route.is_chain() and route.has_no_repeats() }
+  }
+
+  claim if succeeds {
+    every route in 0..result.routes.size { has_sound_joins(result, route) }
   }
 
   building = load(options.building, text => read_building(text))

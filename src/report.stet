@@ -4,7 +4,7 @@ import ./building { Wall }
 import ./clashes { Clash, Kind }
 import ./geometry { Axis, Cuboid }
 import ./joints { Joint }
-import ./report_rules { lists_clashes, tells_schedule }
+import ./report_rules { lists_clashes, lists_joints, tells_schedule }
 import ./review { Review }
 import ./schedule { Opening, Reason, Request, Schedule }
 import ./site { PartId, Site }
@@ -48,6 +48,7 @@ pub Report is Json
 pub fn Report.new(site: Site, review: Review) -> Report {
   claim lists_clashes(result.collisions, site, review.clashes_of(:collision))
   claim lists_clashes(result.blocked_access, site, review.clashes_of(:blocked_access))
+  claim lists_joints(result.joints, site, review.joints)
   claim result.walls.size == review.schedules.size
   claim every at, schedule in review.schedules { tells_schedule(result.walls[at], site, schedule) }
   claim result.has_no_findings() == review.is_clear()

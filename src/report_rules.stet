@@ -3,8 +3,9 @@ import ./building { Wall }
 import ./clashes { Clash }
 import ./crossings { Crossing }
 import ./geometry { Cuboid, Span }
+import ./joints { Joint }
 import ./report {
-  ClashRow, Dimensions, Obstacle, OpeningRow, Piece, Region, UnresolvedRow, WallSheet,
+  ClashRow, Dimensions, JointRow, Obstacle, OpeningRow, Piece, Region, UnresolvedRow, WallSheet,
 }
 import ./schedule { Opening, Schedule }
 import ./site { PartId, Site }
@@ -44,6 +45,17 @@ spec fn names_part(obstacle: Obstacle, site: Site, id: PartId) -> Bool {
       id is :beam(at) and site.building.beams.get(at) is some(beam) and beam.name == name
     :piece(piece) => id is :segment(box) and names_boxes(piece, site, box.route, box.at, box.at)
   }
+}
+
+// Says that there's one row for each joint.
+pub spec fn lists_joints(rows: [JointRow], site: Site, joints: [Joint]) -> Bool {
+  rows.size == joints.size and every at, joint in joints { tells_joint(rows[at], site, joint) }
+}
+
+spec fn tells_joint(row: JointRow, site: Site, joint: Joint) -> Bool {
+  names_boxes(row.branch, site, joint.end.route, joint.end.at, joint.end.at)
+    and names_boxes(row.main, site, joint.main, joint.row.first, joint.row.last)
+    and (row.zone.x, row.zone.y, row.zone.z) == (joint.zone.x, joint.zone.y, joint.zone.z)
 }
 
 spec fn names_crossing(piece: Piece, site: Site, crossing: Crossing) -> Bool {

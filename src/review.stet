@@ -1,6 +1,7 @@
 // Checks a whole site.
 import ./clashes { Clash, Kind, find_clashes, miss_nothing }
 import ./crossings { Crossing, find_crossings }
+import ./joint_rules
 import ./joints { Joint, find_joints }
 import ./layout_rules { are_apart }
 import ./schedule { Schedule, are_shared_where_possible, schedule_wall }
@@ -12,13 +13,14 @@ pub data Review { clashes: List<Clash>, joints: List<Joint>, schedules: List<Sch
 pub fn Review.new(site: Site) -> Review {
   claim every clash in result.clashes { clash.is_real(site) }
   claim every clash in result.clashes {
-    clash.is_due(site, find_crossings(site, clash.segment.route))
+    clash.is_due(site, find_crossings(site, clash.segment.route), result.joints)
   }
 
   claim every id in segment_ids(site.routes) {
-    miss_nothing(result.clashes, site, id, find_crossings(site, id.route))
+    miss_nothing(result.clashes, site, id, find_crossings(site, id.route), result.joints)
   }
 
+  claim every joint: Joint { result.joints.has(joint) == joint_rules.is_real(site, joint) }
   claim result.schedules.size == site.building.walls.size
   claim every wall, schedule in result.schedules { is_right(site, wall, schedule) }
 
@@ -43,7 +45,7 @@ pub fn Review.new(site: Site) -> Review {
   joints = List.filled_by(site.routes.size, branch => find_joints(site, branch))
   Review {
     clashes: all_clashes(site, by_route, joints),
-    joints: joints.flat_map(own => own),
+    joints: joints.flatten(),
     schedules: all_schedules(site, by_route.flat_map(crossings => crossings)),
   }
 }
@@ -67,12 +69,16 @@ pub fn Review.is_clear(self) -> Bool {
 }
 
 fn all_clashes(site: Site, by_route: [List<Crossing>], joints: [List<Joint>]) -> List<Clash> {
+  proved require joint_rules.are_by_branch(joints, site)
   claim every clash in result { clash.is_real(site) }
   claim every clash in result {
-    clash.segment.route < by_route.size and clash.is_due(site, by_route[clash.segment.route])
+    clash.segment.route < by_route.size
+      and clash.is_due(site, by_route[clash.segment.route], joint_rules.all_of(joints))
   }
 
-  claim every id in segment_ids(site.routes) { miss_nothing(result, site, id, by_route[id.route]) }
+  claim every id in segment_ids(site.routes) {
+    miss_nothing(result, site, id, by_route[id.route], joint_rules.all_of(joints))
+  }
 
   segment_ids(site.routes).flat_map(id => find_clashes(site, id, by_route[id.route], joints))
 }

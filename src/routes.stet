@@ -13,6 +13,8 @@ pub data Margins {
 }
 
 pub fn Margins.largest(self) -> Distance {
+  claim [@west, @east, @south, @north, @below, @above].max() == result
+
   max(max(max(@west, @east), max(@south, @north)), max(@below, @above))
 }
 
@@ -68,7 +70,7 @@ pub spec fn Route.is_chain(self) -> Bool {
   every at in 1..@segments.size { are_joined(@segments[at - 1].bare, @segments[at].bare) }
 }
 
-spec fn are_joined(a: Cuboid, b: Cuboid) -> Bool {
+pub spec fn are_joined(a: Cuboid, b: Cuboid) -> Bool {
   Int(a.x.overlaps(b.x)) + Int(a.y.overlaps(b.y)) + Int(a.z.overlaps(b.z)) >= 2
     and every axis: Axis {
       a.span(axis).low <= b.span(axis).high and b.span(axis).low <= a.span(axis).high

@@ -20,6 +20,9 @@ pub type Site {
   claim every id: PartId {
     if solid_in(@building, @routes, id) is not none { @parts.has(id) }
   }
+  claim every id: SegmentId {
+    if is_among(id, @routes) { @parts.has(:segment(id)) }
+  }
 
 pub fn Site.new(take building: Building, take routes: List<Route>) -> Site {
   claim result.building == old building and result.routes == old routes
@@ -32,6 +35,10 @@ pub fn Site.new(take building: Building, take routes: List<Route>) -> Site {
 fn all_parts(building: Building, routes: [Route]) -> List<PartId> {
   claim every id: PartId {
     (solid_in(building, routes, id) is not none) == result.has(id)
+  }
+
+  claim every id: SegmentId {
+    if is_among(id, routes) { result.has(:segment(id)) }
   }
 
   claim result.all_distinct(id => id)
@@ -85,6 +92,12 @@ fn solid_in(building: Building, routes: [Route], id: PartId) -> Cuboid? {
 }
 
 pub spec fn Site.has(self, id: PartId) -> Bool { solid_in(@building, @routes, id) is not none }
+
+pub proof fn every_segment_is_a_part(site: Site) {
+  claim every id: SegmentId {
+    if is_among(id, site.routes) { site.has(:segment(id)) }
+  }
+}
 
 // Returns the space that the part fills, with any insulation.
 pub fn Site.solid(self, id: PartId) -> Cuboid {

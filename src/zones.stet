@@ -1,9 +1,17 @@
 // The space around a joint, in which a branch may come close to its main.
-import ./geometry { Cuboid, Span }
+import ./geometry { Axis, Cuboid, Span }
 
 // The lowest and highest coordinate on each axis. Unlike a Cuboid it can be flat, as it is where
 // two bare boxes share only a face.
 pub data Zone { x: (Int, Int), y: (Int, Int), z: (Int, Int) }
+
+pub spec fn Zone.ends(self, axis: Axis) -> (Int, Int) {
+  match axis {
+    :x => @x
+    :y => @y
+    :z => @z
+  }
+}
 
 // Returns the place where two joined boxes meet, grown by `margin` on all six sides.
 pub fn Zone.around(a: Cuboid, b: Cuboid, margin: Int) -> Zone {
