@@ -5,7 +5,7 @@ import ./joint_rules
 import ./joints { Joint, find_joints }
 import ./layout_rules { are_apart }
 import ./schedule { Schedule, are_shared_where_possible, schedule_wall }
-import ./site { Site, segment_ids }
+import ./site { SegmentId, Site, every_segment_is_a_part, is_among, segment_ids }
 
 // There's a schedule for every wall, in the building's order.
 pub data Review { clashes: List<Clash>, joints: List<Joint>, schedules: List<Schedule> }
@@ -48,6 +48,20 @@ pub fn Review.new(site: Site) -> Review {
     joints: joints.flatten(),
     schedules: all_schedules(site, by_route.flat_map(crossings => crossings)),
   }
+}
+
+// No zone hides a route that's really in another, whether or not the rest of the site is clear.
+pub proof fn bare_overlaps_collide(site: Site, review: Review, id: SegmentId, other: SegmentId) {
+  require review == Review(site), is_among(id, site.routes), is_among(other, site.routes)
+  require id.route < other.route, site.segment(id).bare.overlaps(site.segment(other).bare)
+
+  claim review.clashes.has(Clash { kind: :collision, segment: id, obstacle: :segment(other) })
+    or any joint in review.joints { joint_rules.are_sides(joint, id, other) }
+
+  every_segment_is_a_part(site)
+  prove site.has(:segment(id)) and site.has(:segment(other))
+  prove miss_nothing(review.clashes, site, id, find_crossings(site, id.route), review.joints)
+  prove site.segment(id).solid().overlaps(site.solid(:segment(other)))
 }
 
 pub spec fn is_right(site: Site, wall: Size, schedule: Schedule) -> Bool {
