@@ -669,3 +669,17 @@ test "a joint excuses nothing with its main's main, or with a wall" with scenari
     expect run_on(north_wall, [trunk, feed, tap]) == CommandResult { exit_code: 1, stdout }
   })
 }
+
+test "the largest numbers that are accepted don't overflow a zone" with scenarios {
+  sizes = `"insulation": L, "maintenance": {"all": L}`
+  trunk = route_json([`{"x": [-L, 0], "y": [-L, L], "z": [-L, L]}`], `"name": "A", ` + sizes)
+  drop = route_json(
+    [`{"x": [0, L], "y": [-L, L], "z": [-L, L], "along": "x"}`],
+    `"name": "B", "joins": ["A"], ` + sizes,
+  )
+  with_tool(() => {
+    outcome = run_on(`"walls": []`, [trunk, drop].map(one => one.replace("L", "1000000000000000")))
+    expect outcome.exit_code == 0
+    expect outcome.stdout.contains("y -5000000000000000..5000000000000000")
+  })
+}

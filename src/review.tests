@@ -1,9 +1,9 @@
 import random { Rng }
 import ./building { Wall }
 import ./clashes { Clash }
-import ./geometry { Cuboid, Span }
-import ./routes { Margins, Segment }
-import ./samples { bare_route, cuboid, duct, hall, hole, long_wall, route_of }
+import ./geometry { Cuboid, Distance, Span }
+import ./routes { Margins, Route, Segment }
+import ./samples { bare_route, cuboid, duct, hall, hole, long_wall, named, route_of }
 
 test "a site is clear only if it has no clash and no unresolved crossing" {
   through = bare_route([duct((-1000, 1000))])
@@ -79,6 +79,46 @@ test "two boxes that lie in a wall together seem to cross it, unless they're giv
   expect review.clashes.map(clash => (clash.kind, clash.obstacle))
     == [(:collision, :wall(0)), (:collision, :wall(0))]
   expect review.schedules[0].openings.is_empty()
+}
+
+// Its east side is at x = 1400.
+fn serviced_main(maintenance: Margins) -> Route {
+  named("Main", [Segment { bare: duct((1000, 9000)), maintenance }])
+}
+
+fn pipe(x: (Int, Int), y: (Int, Int), insulation: Distance = 0) -> Segment {
+  Segment { bare: cuboid(x, y, (2100, 2200)), insulation }
+}
+
+test "a branch may run along its main as far as the zone's face, which any margin sets" {
+  main = serviced_main(Margins { east: 200, above: 900 })
+  end = each(5000, 5001)
+  turning =
+    named("Drop", [pipe((1400, 1600), (4000, 4100)), pipe((1500, 1600), (4100, end))], ["Main"])
+  expect Review(hall([main, turning])).is_clear() == (end == 5000)
+}
+
+test "two branches' insulation may overlap in a zone, but not the branches themselves" {
+  start = each(4100, 4099)
+  one = named("One", [pipe((1400, 1700), (4000, 4100), 50)], ["Main"])
+  other = named("Other", [pipe((1400, 3000), (start, 4200), 50)], ["Main"])
+  site = hall([serviced_main(Margins { east: 500 }), one, other])
+  expect Review(site).is_clear() == (start == 4100)
+}
+
+test "two zones don't add up to excuse what neither holds alone" {
+  (out, back) = (pipe((1400, 1600), (4000, 4100)), pipe((1400, 1600), (4600, 4700)))
+  bypass = named("Bypass", [out, pipe((1500, 1600), (4100, 4600)), back], ["Main"])
+  review = Review(hall([serviced_main(Margins { east: 300 }), bypass]))
+  expect review.joints.map(joint => joint.zone.y) == [(3700, 4400), (4300, 5000)]
+  expect review.clashes.map(clash => (clash.kind, clash.obstacle))
+    == [(:blocked_access, :segment(SegmentId { route: 1, at: 1 }))]
+}
+
+test "an end box may lie lengthwise in its main, and its zone is then as long" {
+  inner = named("Inner", [pipe((1100, 1200), (2000, 9500))], ["Main"])
+  review = Review(hall([serviced_main(Margins {}), inner]))
+  expect review.is_clear() and review.joints.map(joint => joint.zone.y) == [(2000, 9000)]
 }
 
 // Two long ducts with up to eight fittings between them, in or near `long_wall`. One line goes
