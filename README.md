@@ -55,6 +55,7 @@ A trade's file has the name of the `trade`, and its `routes`.
 |-|-|
 | `name` | Unique within the trade. |
 | `boxes` | The chain, in order. Each box overlaps the one before it, or shares part of a face with it. |
+| `joins` | Optional. The names of its mains, if it's a [branch](#branches). |
 | `insulation` | Optional. Its thickness on all six sides of each box. |
 | `maintenance` | Optional. The space to keep free outside the insulation, on the sides `west`, `east`, `south`, `north`, `below` and `above`. `all` sets those that aren't named, as in `{"all": 300, "below": 0}`. |
 
@@ -82,6 +83,48 @@ seems to lie in the wall that it crosses, and is reported as a collision.
   wall allows no openings, or its opening would be too near an edge, run into a beam or another
   wall, or overlap an opening that it can't share.
 
+## Branches
+
+A route that `joins` other routes is a branch of each, and they're its mains. They're routes of its
+own trade, from any of that trade's files. A branch may have branches.
+
+    {"trade": "air", "routes": [
+      {"name": "Main", "insulation": 50, "maintenance": {"all": 300}, "boxes": [
+        {"x": [5000, 6000], "y": [0, 15000], "z": [4000, 4600]}
+      ]},
+      {"name": "Drop", "joins": ["Main"], "insulation": 30, "boxes": [
+        {"x": [6000, 6200], "y": [3000, 3400], "z": [4150, 4450]},
+        {"x": [6200, 9000], "y": [3000, 3400], "z": [4150, 4450]},
+        {"x": [8600, 9000], "y": [3000, 3400], "z": [2500, 4150]}
+      ]}
+    ]}
+
+Drop neither collides with Main nor blocks its access. The report lists their joint, after any
+findings and before the walls. A joint isn't a finding, and isn't counted in the totals.
+
+    Joints
+      branch          main            zone
+      air/Drop box 1  air/Main box 1  x 5620..6380, y 2620..3780, z 3770..4830
+
+- A branch's first or last box **ends at** a box of its main if, without insulation, they overlap or
+  share part of a face, and on some axis that the branch's box runs along, their outlines overlap
+  and it sticks out at exactly one end. So a short, wide box may need `"along"`.
+- A **joint** is such an end box, with a whole unbroken row of one main's boxes that it ends at.
+- Its **zone** is the smallest box around the places where the end box meets those boxes, bare. Each
+  place is first grown on all six sides by both boxes' insulation and each one's largest maintenance
+  margin, all added up.
+
+A joint concerns its branch and its main, and also its branch and any other branch of that main. Two
+boxes of two such routes have no finding if all that each insulated box fills of the other, with its
+insulation and maintenance space, is inside that one zone. Their bare boxes mustn't overlap, unless
+they're the two sides of a joint. Otherwise they keep all their findings, so a branch that turns and
+runs along its main still blocks its access. A joint excuses nothing with its main's main, other
+routes, beams or walls, and changes no crossing or opening.
+
+A branch is refused if it joins itself, joins a route twice, names one that its trade doesn't have,
+or has no joint with one, as in `route Drop: doesn't end at Main`. Any other refusal comes first,
+and then the first faulty entry of the first faulty branch.
+
 ## What exit code 0 doesn't rule out
 
 1. A flange that never enters the wall needn't fit the opening.
@@ -96,6 +139,12 @@ seems to lie in the wall that it crosses, and is reported as a collision.
    have to be two routes to be checked against each other.
 6. A route may end between two leaves that lie against each other. It crosses the first, and only
    touches the second.
+7. Inside a zone, any box of the branch may take up the main's maintenance space, even in front of a
+   hatch. The same goes the other way around, and between the branch and the main's other branches.
+   Their insulation may overlap there too, so check that the joint can be built and reached.
+8. A zone grows by the largest margins on all six sides, so one wide margin makes it large every way.
+9. An end box may reach any depth into its main, as far as the opposite face. It may even lie
+   lengthwise in it, or be wider than it. The sign of a long overlap is a zone that's just as long.
 
 Also, only an exact repeat is refused. Two boxes that nearly repeat each other, or lie side by side,
 can still seem to run through a wall that they lie in, unless they're both given `"along"`. The sign
@@ -111,11 +160,21 @@ Proved, of collisions and access:
   overlap, so boxes that merely touch never collide. Blocked access is reported only where the
   maintenance space is overlapped and the route and its insulation aren't. Insulation and
   maintenance space have just the sizes that were given.
-- No collision with a beam or another route is missed. A box that's in a wall is a collision
-  exactly when it isn't part of a crossing there.
-- No blocked access by a wall, a beam or another route is missed. A wall or a beam is let off just
-  where all that it takes of the space is between the planes of crossed walls' faces, even beyond
-  their edges, and the box is in those crossings or leads to them.
+- No collision with a beam or another route is missed, unless a listed joint excuses it. A box
+  that's in a wall is a collision exactly when it isn't part of a crossing there.
+- No blocked access by a wall, a beam or another route is missed, unless a listed joint excuses it.
+  A wall or a beam is let off just where all that it takes of the space is between the planes of
+  crossed walls' faces, even beyond their edges, and the box is in those crossings or leads to them.
+
+Proved, of branches:
+- The joints that are listed are just those that "Branches" describes, each with its whole row and
+  exactly its zone. Which way the end box runs is taken as given.
+- Two routes' boxes are let off just where "Branches" says. So a finding is dropped only if it's
+  wholly inside a listed zone, between two routes that its joint concerns.
+- Two routes whose bare boxes overlap collide, unless those boxes are the two sides of a listed
+  joint.
+- A route's `joins` passes its check exactly when it names no route twice, and the route has a joint
+  with each one that it names. Every route that's accepted has passed.
 
 Proved, of crossings:
 - Each route that's accepted is an unbroken chain, and never has the same box twice in a row.
@@ -140,34 +199,38 @@ Proved, of openings:
 - Two that are within the merge distance stay apart only if a shared one isn't allowed.
 
 Proved, of the report and the exit code:
-- The report has a row for each finding, opening and unresolved crossing, with the right route,
-  boxes and place. An opening's offset, sill, width and height, measured from the start and foot
-  that are given for its wall, mark out exactly that opening.
+- The report has a row for each finding, joint, opening and unresolved crossing, with the right
+  route, boxes and place. An opening's offset, sill, width and height, measured from the start and
+  foot that are given for its wall, mark out exactly that opening.
 - Once the input is accepted, all that's printed is that report, and with `--json` it's exactly its
   JSON. The exit code is 3 if writing fails, and otherwise 0 exactly when there's no collision,
   blocked access or unresolved crossing. A refused file gives 2 and no report.
-- When a site gets exit code 0, no route or its insulation is in a beam, in another route or in
-  another's maintenance space, and all that it takes up of a wall is inside an opening. That holds
-  however the crossings were found.
+- When a site gets exit code 0, no route or its insulation is in a beam, and all that it takes up of
+  a wall is inside an opening. That holds however the crossings were found. Nor is it in another
+  route or another's maintenance space, except inside the zone of a listed joint that concerns them.
 
 Only tested:
 - Against a slow model, on random sites: the rest of which way a box runs, fittings on a duct's side,
   a route that hits itself, that no row is repeated, that distant openings aren't merged in a wall
-  with no obstacles, and the order of the openings.
+  with no obstacles, the order of the openings and of the joints, and which entry of `joins` is
+  refused, and why.
 - On random sites: reading the files, and every cell of the plain text, including the marks, the
-  wording of the reasons and the totals.
+  wording of the reasons and the totals. Also that `joins` adds no finding and moves no opening.
 - On random routes: that a straight one with fittings in line makes exactly one crossing and has no
   finding, that a dogleg in a wall collides with it, and that neither the order of the routes nor
   listing one from its other end moves an opening or changes a finding.
 - On random chains: that the earliest repeat or broken joint is the one named, and that a route with
   neither is accepted.
-- By examples: that every file's routes are reviewed, the input's defaults and other refusals, lining
-  up the columns, which of two competing crossings gets the opening, and what exit code 0 doesn't
-  rule out.
+- By examples: that every file's routes are reviewed, the input's defaults and other refusals, which
+  refusal comes first, lining up the columns, which of two competing crossings gets the opening, and
+  what exit code 0 doesn't rule out.
 
-Arithmetic and indexes are checked at run time, and one test runs on the largest numbers allowed.
+Arithmetic and indexes are checked at run time, and two tests run on the largest numbers allowed.
 
 A million boxes took about 4 seconds and 650 MB. The time grows with the square of the number of
 openings in a single wall, and 40,000 of those took 16 seconds. It grows with the cube of the number
 of a route's boxes that all overlap each other, and of openings that are all within the merge distance
 but can't be merged. 2,000 of those took 9 seconds and 2 seconds.
+
+A main of 50,000 boxes with a branch on each took 0.3 seconds and 100 MB. The time grows with the
+square of the number of joints that a single branch has, and one with 50,000 mains took 12 seconds.
