@@ -2,7 +2,7 @@
 import ./geometry { Axis }
 import ./joint_rules as rules
 import ./routes { Route, Segment }
-import ./site { SegmentId, Site, every_segment_is_a_part, is_among }
+import ./site { SegmentId, Site, is_among }
 import ./stretches { Stretch }
 import ./zones { Zone }
 
@@ -45,7 +45,6 @@ fn joints_at(site: Site, end: SegmentId) -> List<Joint> {
 
   // The extra millimeter takes in the boxes that only touch it.
   nearby = site.parts_in(site.segment(end).bare.grown(1))
-  proof every_segment_is_a_part(site)
   prove every joint: Joint {
     if joint.end == end and rules.is_real(site, joint) {
       site.has(:segment(SegmentId { route: joint.main, at: joint.row.first }))
@@ -93,6 +92,19 @@ fn joint_from(site: Site, end: SegmentId, first: SegmentId) -> Joint? {
 
     last += 1
     zone = zone.hull(zone_of(site.segment(end), main.segments[last]))
+  }
+
+  // No other row begins here, and no other zone fits it.
+  prove every row: Stretch {
+    if row.first == first.at and rules.is_whole_row(site, end, first.route, row) {
+      row.last == last
+    }
+  }
+
+  prove every other: Zone {
+    if rules.is_zone_of(other, site, end, first.route, Stretch { first: first.at, last }) {
+      every axis: Axis { other.ends(axis) == zone.ends(axis) }
+    }
   }
 
   Joint { end, main: first.route, row: Stretch { first: first.at, last }, zone }

@@ -5,7 +5,7 @@ import ./joint_rules
 import ./joints { Joint, find_joints }
 import ./layout_rules { are_apart }
 import ./schedule { Schedule, are_shared_where_possible, schedule_wall }
-import ./site { SegmentId, Site, every_segment_is_a_part, is_among, segment_ids }
+import ./site { SegmentId, Site, is_among, segment_ids }
 
 // There's a schedule for every wall, in the building's order.
 pub data Review { clashes: List<Clash>, joints: List<Joint>, schedules: List<Schedule> }
@@ -58,10 +58,8 @@ pub proof fn bare_overlaps_collide(site: Site, review: Review, id: SegmentId, ot
   claim review.clashes.has(Clash { kind: :collision, segment: id, obstacle: :segment(other) })
     or any joint in review.joints { joint_rules.are_sides(joint, id, other) }
 
-  every_segment_is_a_part(site)
   prove site.has(:segment(id)) and site.has(:segment(other))
   prove miss_nothing(review.clashes, site, id, find_crossings(site, id.route), review.joints)
-  prove site.segment(id).solid().overlaps(site.solid(:segment(other)))
 }
 
 pub spec fn is_right(site: Site, wall: Size, schedule: Schedule) -> Bool {

@@ -93,12 +93,6 @@ fn solid_in(building: Building, routes: [Route], id: PartId) -> Cuboid? {
 
 pub spec fn Site.has(self, id: PartId) -> Bool { solid_in(@building, @routes, id) is not none }
 
-pub proof fn every_segment_is_a_part(site: Site) {
-  claim every id: SegmentId {
-    if is_among(id, site.routes) { site.has(:segment(id)) }
-  }
-}
-
 // Returns the space that the part fills, with any insulation.
 pub fn Site.solid(self, id: PartId) -> Cuboid {
   solid_in(@building, @routes, id) else panic("an id comes from this site")
