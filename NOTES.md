@@ -1,7 +1,7 @@
 # Notes
 
 ## Open questions
-- May two routes join each other, as the halves of a ring main do? They may. Each is then both a branch and the main of the other, and counts as a branch. So a third route's joint with one half concerns the other half too, though that's its main's main.
+- Is a hole's perimeter taken before or after it's rounded to the grid, where two holes compete? After, as the merge distance is, and as the report prints it. So a grid can change which of the two is unresolved.
 
 ## Rules that must always hold
 The limits under "What exit code 0 doesn't rule out" in README.md are rules too. They settle what counts here as a collision, blocked access, a fit or a dogleg.
@@ -20,7 +20,10 @@ The limits under "What exit code 0 doesn't rule out" in README.md are rules too.
 12. No route that's accepted has the same box twice in a row.
 13. `joins` only ever removes findings, and only those that lie wholly inside a listed zone, between two routes that its joint concerns.
 14. Two routes whose bare boxes overlap always collide, unless those boxes are the two sides of a listed joint.
-15. Input without `joins` gets the answer that it got before routes could branch, apart from the empty `joints` in JSON.
+15. Input without `joins` or `grid` gets the answer that it got before routes could branch, apart from the empty `joints` in JSON.
+16. Every opening's offset, sill, width and height are multiples of its wall's grid.
+17. A grid changes no collision, blocked access or joint.
+18. Input without `grid` gets the answer that it got before there were grids.
 
 ## Other rules
 - Every edge of a box runs along x, y or z, so a skewed wall or a sloping pipe can't be described.
@@ -39,9 +42,11 @@ The limits under "What exit code 0 doesn't rule out" in README.md are rules too.
 - A duct or its insulation may reach into a wall past fittings that are in line in front of it. That's still one crossing. Those fittings fall within its listed boxes, but the opening is sized only for the boxes that are in the wall.
 - At a crossing, maintenance space within the wall's thickness isn't needed, so no wall or beam blocks access between the planes of its faces. The leaves of a double wall count together, but a cavity between them doesn't. That goes for the crossing's boxes, and for those that run toward the wall and whose maintenance space reaches it. Any box between those has to be one of them, or run toward the wall in line.
 - A wall's thickness is its shorter side in plan, and one that's square in plan is refused. Floors and roofs get no openings.
-- An opening may touch a beam, but the clearance is part of the opening, so a route that's closer than that to a beam in the wall is unresolved.
+- An opening may touch a beam, but the clearance and the rounding to the grid are part of the opening, so a route whose rounded hole reaches into a beam in the wall is unresolved.
 - An opening stays off any wall that overlaps its own, or butts against it at a right angle. Each leaf of a double wall gets its own opening.
-- If two crossings' holes overlap and can't share an opening, the one with the smaller perimeter is unresolved. In a tie, it's the one farther along the wall, and then the higher one. The order of the routes never moves an opening.
+- If two crossings' rounded holes overlap and can't share an opening, the one with the smaller perimeter is unresolved. In a tie, it's the one farther along the wall, and then the higher one. The order of the routes never moves an opening.
 - A crossing gets its opening even if its route has a collision.
 - Openings are numbered along the wall and then upward, so their marks can change when the routes do.
+- Grid lines carry on beyond a wall's edges, so an unresolved row's offset or sill may be a negative multiple of the grid.
+- A `grid` that's `null`, in quotes, or written with a point or an exponent is refused. So is a faulty one that no wall uses.
 - Unknown fields, repeated names, boxes with no volume and numbers beyond 10^15 mm are refused.
