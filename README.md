@@ -121,6 +121,10 @@ they're the two sides of a joint. Otherwise they keep all their findings, so a b
 runs along its main still blocks its access. A joint excuses nothing with its main's main, other
 routes, beams or walls, and changes no crossing or opening.
 
+Two routes may join each other, as the halves of a ring main do. Each is then both a branch and the
+main of the other, and counts as a branch. So a third route's joint with one half concerns the other
+half too, though that's its main's main.
+
 A branch is refused if it joins itself, joins a route twice, names one that its trade doesn't have,
 or has no joint with one, as in `route Drop: doesn't end at Main`. Any other refusal comes first,
 and then the first faulty entry of the first faulty branch.

@@ -121,6 +121,19 @@ test "an end box may lie lengthwise in its main, and its zone is then as long" {
   expect review.is_clear() and review.joints.map(joint => joint.zone.y) == [(2000, 9000)]
 }
 
+test "two routes may join each other, and a joint with one then concerns the other too" {
+  main = serviced_main(Margins { east: 200 })
+  half = named("Half", [Segment { ..main.segments[0], bare: duct((9000, 15_000)) }], ["Main"])
+  drop = named("Drop", [pipe((1400, 3000), (9010, 9110), 50)], ["Half"])
+  ring = Review(hall([Route { ..main, joins: ["Half"] }, half, drop]))
+  expect ring.is_clear()
+  expect ring.joints.map(joint => (joint.end.route, joint.main)) == [(0, 1), (1, 0), (2, 1)]
+
+  // Otherwise Main is only Drop's main's main.
+  expect Review(hall([main, half, drop])).clashes.map(clash => (clash.kind, clash.segment.route))
+    == [(:collision, 0)]
+}
+
 // Two long ducts with up to eight fittings between them, in or near `long_wall`. One line goes
 // through every box, but each has a size of its own, and may reach into its neighbors.
 fn random_straight_run(edit rng: Rng) -> List<Segment> {
