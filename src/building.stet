@@ -1,11 +1,15 @@
 // The structure that the routes have to fit into, and its rules for openings.
-import ./geometry { Axis, Cuboid, Distance }
+import ./geometry { Axis, Cuboid, Distance, max_millimeters }
+
+// The distance between grid lines. A grid of 1 rounds nothing.
+pub type Grid = Int where 1 <= it <= max_millimeters
 
 pub data Wall {
   name: Text,
   box: Cuboid,
   edge_distance: Distance,  // How close an opening may come to the wall's ends, top and bottom.
   allows_openings: Bool = true,
+  grid: Grid = 1,  // Its lines are counted from the wall's start and from its foot.
 }
 
 pub data Beam { name: Text, box: Cuboid }
@@ -38,6 +42,16 @@ pub fn Wall.along(self) -> Axis {
 // Returns the hole, from face to face, that has the outline of `box` as seen through the wall.
 pub fn Wall.hole_for(self, box: Cuboid) -> Cuboid {
   if @across() == :x { Cuboid { ..box, x: @box.x } } else { Cuboid { ..box, y: @box.y } }
+}
+
+// Moves each of the hole's four sides outward to the nearest grid line, unless it's on one.
+pub fn Wall.round_out(self, hole: Cuboid) -> Cuboid {
+  z = hole.z.rounded_out(@box.z.low, @grid)
+  if @across() == :x {
+    Cuboid { x: hole.x, y: hole.y.rounded_out(@box.y.low, @grid), z }
+  } else {
+    Cuboid { x: hole.x.rounded_out(@box.x.low, @grid), y: hole.y, z }
+  }
 }
 
 // Says whether the millimeter at `depth` on `axis` lies between the planes of the wall's two faces.

@@ -29,6 +29,13 @@ pub fn Span.grown(self, before: Int, after: Int) -> Span {
   Span(@low - before, @high + after)
 }
 
+// Returns the smallest span around this one whose ends are whole steps away from `origin`.
+pub fn Span.rounded_out(self, origin: Int, step: Int) -> Span {
+  require step > 0
+
+  @grown((@low - origin).floor_mod(step), (origin - @high).floor_mod(step))
+}
+
 fn Span.hull(self, other: Span) -> Span { Span(min(@low, other.low), max(@high, other.high)) }
 
 fn Span.intersection(self, other: Span) -> Span {

@@ -23,3 +23,10 @@ test "nearness goes by the widest gap on any axis" {
   expect cube().is_near(other, 5) and not cube().is_near(other, 4)
   expect not cube().grown(5).overlaps(other) and cube().grown(6).overlaps(other)
 }
+
+test "a span is rounded outward on either side of the origin" {
+  expect Span(-94, -5).rounded_out(5, 100) == Span(-95, 5)
+  expect Span(-96, 6).rounded_out(5, 100) == Span(-195, 105)
+  expect Span(-95, 105).rounded_out(5, 100) == Span(-95, 105)
+  expect Span(-96, 6).rounded_out(5, 1) == Span(-96, 6)
+}

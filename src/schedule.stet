@@ -10,7 +10,8 @@ import ./layout_rules {
 import ./limits { Limits, Refusal, is_safe_to_cut }
 import ./site { Site }
 
-// The hole that a crossing would need if it were alone, with its clearance.
+// The hole that a crossing would need if it were alone, with its clearance, rounded to the grid.
+// Merging and the wall's limits only ever see this hole, so rounding can't break their rules.
 pub data Request { crossing: Crossing, hole: Cuboid }
 
 pub data Opening { cut: Cuboid, requests: List<Request> }
@@ -107,10 +108,9 @@ fn assign(wall: Size, limits: Limits, cuts: [Cuboid], requests: [Request]) -> Sc
 fn request_for(site: Site, wall: Size, crossing: Crossing) -> Request {
   claim result.crossing == crossing and result.is_right(site, wall)
 
-  Request {
-    crossing,
-    hole: site.building.walls[wall].hole_for(crossing.outline.grown(site.building.clearance)),
-  }
+  crossed = site.building.walls[wall]
+  needed = crossed.hole_for(crossing.outline.grown(site.building.clearance))
+  Request { crossing, hole: crossed.round_out(needed) }
 }
 
 fn reason_left_out(limits: Limits, cuts: [Cuboid], hole: Cuboid) -> Reason {

@@ -1,10 +1,11 @@
+import ./building { Grid, Wall }
 import ./crossings { find_crossings }
-import ./samples { bare_route, cuboid, hall, hole }
+import ./samples { bare_route, cuboid, hall, hole, long_wall }
 
 // Each pipe is 100 mm square, and is given by its lower left corner.
-fn schedule_for(pipes: [(Int, Int)], beams: [Cuboid] = []) -> Schedule {
+fn schedule_for(pipes: [(Int, Int)], beams: [Cuboid] = [], grid: Grid = 1) -> Schedule {
   routes = pipes.map(((x, z)) => bare_route([cuboid((x, x + 100), (-900, 900), (z, z + 100))]))
-  site = hall(routes, beams)
+  site = hall(routes, beams, [Wall { ..long_wall(), grid }])
   var crossings = List<Crossing>()
   for route in 0..routes.size { crossings.append(find_crossings(site, route)) }
   schedule_wall(site, 0, crossings)
@@ -36,4 +37,30 @@ test "a crowded crossing names the opening that's in its way" {
     hole((1150, 5000), (700, 1050)),
   ])
   expect schedule.reasons() == [(1, :crowded(1))]
+}
+
+test "the merge distance is measured between the rounded holes" {
+  pipes = [(1040, 1040), (1360, 1040)]
+  expect schedule_for(pipes).openings.size == 2
+  expect schedule_for(pipes, grid: 100).assignments()
+    == [(hole((1000, 1500), (1000, 1200)), [0, 1])]
+}
+
+test "a hole that's rounded into a beam or too near an edge is unresolved" {
+  (pipes, beams) = ([(1000, 1000), (3000, 150)], [hole((0, 2000), (1150, 1400))])
+  expect schedule_for(pipes, beams).unresolved.is_empty()
+
+  schedule = schedule_for(pipes, beams, grid: 200)
+  expect schedule.reasons() == [(0, :refused(:obstructed(:beam(0)))), (1, :refused(:near_edge))]
+  expect schedule.unresolved.map(left => left.request.hole)
+    == [hole((800, 1200), (800, 1200)), hole((2800, 3200), (0, 400))]
+}
+
+test "of two holes that compete once they're rounded, the larger rounded one is cut" {
+  (pipes, beams) = ([(1040, 1040), (1200, 1200)], [hole((1200, 5000), (700, 1100))])
+  expect schedule_for(pipes, beams).openings.size == 2
+
+  schedule = schedule_for(pipes, beams, grid: 100)
+  expect schedule.assignments() == [(hole((1100, 1400), (1100, 1400)), [1])]
+  expect schedule.reasons() == [(0, :crowded(0))]
 }
