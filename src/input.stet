@@ -1,6 +1,6 @@
 // Reads the building's file and the trades' files, and refuses what doesn't make sense.
 import json { Json }
-import ./building { Beam, Building, Wall }
+import ./building { Beam, Building, Grid, Wall }
 import ./geometry { Axis, Cuboid, Distance, Span, max_millimeters }
 import ./joint_rules
 import ./joints { find_joints }
@@ -21,6 +21,7 @@ data BuildingFile {
   clearance: Distance,
   merge_distance: Distance,
   edge_distance: Distance,
+  grid: Grid = 1,
   walls: List<WallEntry>,
   beams: List<BeamEntry> = [],
 }
@@ -32,6 +33,7 @@ data WallEntry {
   z: Ends,
   edge_distance: Distance?,
   allows_openings: Bool = true,
+  grid: Grid??,  // This tells a null, which is refused, from a missing field.
 }
 
 data BeamEntry { name: Name, x: Ends, y: Ends, z: Ends }
@@ -77,7 +79,7 @@ pub fn read_building(text: Str) -> Building {
   check_names("walls", file.walls.map(wall => wall.name))
   check_names("beams", file.beams.map(beam => beam.name))
   Building {
-    walls: file.walls.map(wall => wall.to_wall(file.edge_distance)),
+    walls: file.walls.map(wall => wall.to_wall(file.edge_distance, file.grid)),
     beams: file.beams.map(beam => Beam { name: beam.name, box: to_cuboid(beam.x, beam.y, beam.z) }),
     clearance: file.clearance,
     merge_distance: file.merge_distance,
@@ -148,10 +150,15 @@ fn to_cuboid(x: Ends, y: Ends, z: Ends) -> Cuboid {
   Cuboid { x: Span(x.0, x.1), y: Span(y.0, y.1), z: Span(z.0, z.1) }
 }
 
-fn WallEntry.to_wall(self, usual_edge_distance: Distance) -> Wall {
+fn WallEntry.to_wall(self, usual_edge_distance: Distance, usual_grid: Grid) -> Wall {
   box = to_cuboid(@x, @y, @z)
   if box.x.length() == box.y.length() {
     fail Invalid { message: "wall {@name} is as thick as it's long. List a column among the beams" }
+  }
+
+  grid = match @grid {
+    none => usual_grid
+    some(given) => given else fail Invalid { message: "wall {@name}: grid can't be null" }
   }
 
   Wall {
@@ -159,6 +166,7 @@ fn WallEntry.to_wall(self, usual_edge_distance: Distance) -> Wall {
     box,
     edge_distance: @edge_distance else usual_edge_distance,
     allows_openings: @allows_openings,
+    grid,
   }
 }
 

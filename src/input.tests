@@ -44,6 +44,47 @@ test "a wall takes the building's edge distance, unless it has its own" {
   }
 }
 
+fn with_grids(of_building: Str?, of_wall: Str?) -> Text {
+  var text = copy building_text
+  if of_building is some(grid) {
+    text = text.replace(`"walls"`, `"grid": ` + grid + `, "walls"`)
+  }
+
+  if of_wall is some(grid) { text = text.replace(`"W2"`, `"W2", "grid": ` + grid) }
+  text
+}
+
+fn grids_in(text: Str) -> List<Int> { read_building(text).walls.map(wall => Int(wall.grid)) }
+
+test "a wall takes its own grid, or else the building's, or else 1" {
+  expect grids_in(with_grids(none, none)) == [1, 1]
+  expect grids_in(with_grids("100", none)) == [100, 100]
+  expect grids_in(with_grids("100", "1")) == [100, 1]
+  expect grids_in(with_grids(none, "1000000000000000")) == [1, 1_000_000_000_000_000]
+}
+
+test "a grid that isn't a whole number from 1 to 10^15 is refused by its name" {
+  (grid, why) = each(
+    ("0", "must be 1 to 1000000000000000"),
+    ("-100", "must be 1 to 1000000000000000"),
+    ("1000000000000001", "must be 1 to 1000000000000000"),
+    ("99999999999999999999", "is out of range"),
+    ("12.5", "must be a whole number"),
+    (`"100"`, "must be a whole number"),
+    ("100.0", "must be a whole number, without a point"),
+    ("1e2", "can't have an exponent"),
+  )
+  expect read_building(with_grids(grid, "100")) fails Invalid { message: `"grid": ` + why }
+  expect read_building(with_grids("100", grid)) fails Invalid { message: `"walls[1].grid": ` + why }
+}
+
+test "so is a null" {
+  expect read_building(with_grids("null", none)) fails Invalid { message: `"grid": is null` }
+  expect read_building(with_grids("100", "null")) fails Invalid {
+    message: "wall W2: grid can't be null",
+  }
+}
+
 test "a box takes its route's insulation and maintenance space, unless it has its own" {
   plain = Segment {
     bare: cuboid((0, 10), (0, 2), (0, 3)),

@@ -683,3 +683,174 @@ test "the largest numbers that are accepted don't overflow a zone" with scenario
     expect outcome.stdout.contains("y -5000000000000000..5000000000000000")
   })
 }
+
+const insulated_main = route_json(
+  [`{"x": [5000, 6000], "y": [0, 15000], "z": [4000, 4600]}`],
+  `"name": "Main", "insulation": 50`,
+)
+
+const north_wall_on_grid = `"grid": 100, ` + north_wall
+
+fn one_box(name: Str, box: Str) -> Text { route_json([box], `"name": ` + json.encode(name)) }
+
+test "an opening is rounded out to the building's grid" with scenarios {
+  stdout = """
+    Wall North: 300 mm thick, offsets from x = 0, sills from z = 0
+      opening  offset  sill  width  height  for
+      North-1    4900  3900   1200     800  air/Main box 1
+
+    0 collisions, 0 cases of blocked access, 1 opening, 0 unresolved crossings
+
+    """
+  with_tool(() => {
+    expect run_on(north_wall_on_grid, [insulated_main]) == CommandResult { stdout }
+  })
+}
+
+test "a side that's on a grid line stays, and one that's 1 mm past it moves on" with scenarios {
+  exact = one_box("Exact", `{"x": [2025, 2475], "y": [0, 15000], "z": [3025, 3275]}`)
+  over = one_box("Over", `{"x": [8024, 8476], "y": [0, 15000], "z": [3024, 3276]}`)
+  stdout = """
+    Wall North: 300 mm thick, offsets from x = 0, sills from z = 0
+      opening  offset  sill  width  height  for
+      North-1    2000  3000    500     300  air/Exact box 1
+      North-2    7900  2900    700     500  air/Over box 1
+
+    0 collisions, 0 cases of blocked access, 2 openings, 0 unresolved crossings
+
+    """
+  with_tool(() => {
+    expect run_on(north_wall_on_grid, [exact, over]) == CommandResult { stdout }
+  })
+}
+
+test "grid lines are counted from the wall's start and foot" with scenarios {
+  west_wall = `"grid": 250, "walls": [`
+    + `{"name": "West", "x": [-4240, -4000], "y": [-6130, 6000], "z": [-470, 5000]}]`
+  supply = route_json(
+    [`{"x": [-9000, 0], "y": [-2000, -1400], "z": [2000, 2400]}`],
+    `"name": "Supply", "insulation": 30`,
+  )
+  stdout = `{"collisions":[],"blocked_access":[],"joints":[],"walls":[`
+    + `{"name":"West","along":"y","start":-6130,"foot":-470,"thickness":240,"openings":[`
+    + `{"mark":"West-1","dimensions":{"offset":4000,"sill":2250,"width":1000,"height":750},`
+    + `"crossings":[{"trade":"air","route":"Supply","first_box":1,"last_box":1}]}],`
+    + `"unresolved":[]}]}`
+    + "\n"
+  with_tool(() => {
+    expect run_on(west_wall, [supply], "--json hall air") == CommandResult { stdout }
+  })
+}
+
+test "a wall's own grid replaces the building's" with scenarios {
+  walls = `"grid": 100, "walls": [`
+    + `{"name": "North", "x": [0, 20000], "y": [10000, 10300], "z": [0, 8000]},`
+    + `{"name": "Block", "x": [0, 20000], "y": [12000, 12215], "z": [0, 8000], "grid": 225},`
+    + `{"name": "Stud", "x": [0, 20000], "y": [14000, 14100], "z": [0, 8000], "grid": 1}]`
+  stdout = """
+    Wall North: 300 mm thick, offsets from x = 0, sills from z = 0
+      opening  offset  sill  width  height  for
+      North-1    4900  3900   1200     800  air/Main box 1
+
+    Wall Block: 215 mm thick, offsets from x = 0, sills from z = 0
+      opening  offset  sill  width  height  for
+      Block-1    4725  3825   1350     900  air/Main box 1
+
+    Wall Stud: 100 mm thick, offsets from x = 0, sills from z = 0
+      opening  offset  sill  width  height  for
+      Stud-1     4925  3925   1150     750  air/Main box 1
+
+    0 collisions, 0 cases of blocked access, 3 openings, 0 unresolved crossings
+
+    """
+  with_tool(() => {
+    expect run_on(walls, [insulated_main]) == CommandResult { stdout }
+  })
+}
+
+test "a wall may have a grid where the building has none" with scenarios {
+  walls = `"walls": [`
+    + `{"name": "North", "x": [0, 20000], "y": [10000, 10300], "z": [0, 8000], "grid": 50},`
+    + `{"name": "Stud", "x": [0, 20000], "y": [14000, 14100], "z": [0, 8000]}]`
+  stdout = """
+    Wall North: 300 mm thick, offsets from x = 0, sills from z = 0
+      opening  offset  sill  width  height  for
+      North-1    4900  3900   1200     800  air/Main box 1
+
+    Wall Stud: 100 mm thick, offsets from x = 0, sills from z = 0
+      opening  offset  sill  width  height  for
+      Stud-1     4925  3925   1150     750  air/Main box 1
+
+    0 collisions, 0 cases of blocked access, 2 openings, 0 unresolved crossings
+
+    """
+  with_tool(() => {
+    expect run_on(walls, [insulated_main]) == CommandResult { stdout }
+  })
+}
+
+test "openings merge if they're near once they're rounded" with scenarios {
+  pipes = [
+    one_box("Flow", `{"x": [3040, 3140], "y": [0, 15000], "z": [2040, 2140]}`),
+    one_box("Return", `{"x": [3460, 3560], "y": [0, 15000], "z": [2040, 2140]}`),
+    one_box("Drain", `{"x": [3940, 4040], "y": [0, 15000], "z": [2040, 2140]}`),
+  ]
+  stdout = """
+    Wall North: 300 mm thick, offsets from x = 0, sills from z = 0
+      opening  offset  sill  width  height  for
+      North-1    3000  2000    600     200  water/Flow box 1, water/Return box 1
+      North-2    3900  2000    200     200  water/Drain box 1
+
+    0 collisions, 0 cases of blocked access, 2 openings, 0 unresolved crossings
+
+    """
+  with_tool(() => {
+    write_trade("water", "water", pipes)
+    expect run_on(north_wall_on_grid, [], "hall water") == CommandResult { stdout }
+  })
+}
+
+test "an unresolved row is rounded, and a collision isn't" with scenarios {
+  closed_wall = north_wall_on_grid.replace(`}`, `, "allows_openings": false}`)
+  exhaust = one_box("Exhaust", `{"x": [5990, 9010], "y": [3010, 3420], "z": [4130, 4440]}`)
+  stdout = """
+    Collisions
+      route           collides with      where
+      air/Main box 1  air/Exhaust box 1  x 5990..6050, y 3010..3420, z 4130..4440
+
+    Wall North: 300 mm thick, offsets from x = 0, sills from z = 0
+      no openings
+
+    Unresolved in wall North (do not cut)
+      crossing        offset  sill  width  height  why
+      air/Main box 1    4900  3900   1200     800  the wall allows no openings
+
+    1 collision, 0 cases of blocked access, 0 openings, 1 unresolved crossing
+
+    """
+  with_tool(() => {
+    expect run_on(closed_wall, [insulated_main, exhaust]) == CommandResult { exit_code: 1, stdout }
+  })
+}
+
+test "a grid of 0 is refused" with scenarios {
+  with_tool(() => {
+    expect run_on(north_wall_on_grid.replace(`}`, `, "grid": 0}`), [insulated_main])
+      == refused(`hall: "walls[0].grid": must be 1 to 1000000000000000`)
+  })
+}
+
+test "the largest numbers that are accepted don't overflow on a grid" with scenarios {
+  building = `{"clearance": M, "merge_distance": M, "edge_distance": M, "grid": M,`
+    + ` "walls": [{"name": "W", "x": [-999999999999999, M], "y": [0, M], "z": [-M, M]}]}`
+  trade = `{"trade": "air", "routes": [{"name": "A", "insulation": M,`
+    + ` "boxes": [{"x": [-M, M], "y": [-M, M], "z": [-M, M]}]}]}`
+  dimensions = `{"offset":-3000000000000000,"sill":-2000000000000000,`
+    + `"width":7000000000000000,"height":6000000000000000}`
+  with_tool(() => {
+    write_file("hall", building.replace("M", "1000000000000000"))
+    write_file("air", trade.replace("M", "1000000000000000"))
+    outcome = run_command("--json hall air")
+    expect outcome.exit_code == 1 and outcome.stdout.contains(dimensions)
+  })
+}
