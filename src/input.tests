@@ -157,6 +157,7 @@ fn building_object(building: Building) -> Text {
     ("name", json.encode(wall.name)),
     ("edge_distance", "{wall.edge_distance}"),
     ("allows_openings", "{wall.allows_openings}"),
+    ("grid", "{wall.grid}"),
   ]))
   beams = building.beams.map(beam => box_object(beam.box, [("name", json.encode(beam.name))]))
   object([

@@ -8,6 +8,7 @@ import ./input { Invalid, check_joins }
 import ./review { Review }
 import ./routes { Margins, Route, Segment }
 import ./samples { cuboid }
+import ./schedule { Reason }
 import ./site { PartId, SegmentId, Site }
 import ./zones { Zone }
 
@@ -150,6 +151,17 @@ fn runs_of(route: Route, members: [Int]) -> List<List<Int>> {
   runs.filter(run => not run.is_empty())
 }
 
+// Moves each side outward a millimeter at a time, until it's on one of the wall's grid lines.
+fn on_grid_lines(take hole: Block, wall: Wall) -> Block {
+  for side in sideways(thin_axis(wall)) {
+    start = block(wall.box).low[side]
+    while (hole.low[side] - start) % wall.grid != 0 { hole.low[side] -= 1 }
+    while (hole.high[side] - start) % wall.grid != 0 { hole.high[side] += 1 }
+  }
+
+  hole
+}
+
 fn model_passages(site: Site) -> List<Passage> {
   var passages = List<Passage>()
   for wall_id, wall in site.building.walls {
@@ -163,7 +175,8 @@ fn model_passages(site: Site) -> List<Passage> {
         ducts = inside.map(at => block(route.segments[at].bare)).filter(bare => meet(bare, body))
         drilled = ducts.flat_map(bare => bare.millimeters(axis))
         if not body.millimeters(axis).all(layer => drilled.has(layer)) { continue }
-        var hole = enclose(inside.map(at => solid(route.segments[at]))).padded(gap, gap)
+        needed = enclose(inside.map(at => solid(route.segments[at]))).padded(gap, gap)
+        var hole = on_grid_lines(needed, wall)
         hole.low[axis] = body.low[axis]
         hole.high[axis] = body.high[axis]
         listed = straight.filter(at => inside[0] <= at <= inside[inside.size - 1])
@@ -415,11 +428,21 @@ fn random_branch(edit rng: Rng, routes: [Route], route_count: Int) -> Route {
 const plain_site_count = 400
 const first_site_with_sidesteps = 700  // Those in between have fittings.
 const first_site_with_branches = 900
-pub const site_count = 1300
+const first_site_with_grids = 1300  // These are every third of the others, with grids added.
+pub const site_count = 1733
+
+fn with_grids(site: Site, grid: fn() -> Int) -> Site {
+  walls = site.building.walls.map(wall => Wall { ..wall, grid: grid() })
+  Site(Building { ..site.building, walls }, site.routes)
+}
 
 // Walls, beams and routes are named by their positions, as W0, B0 and R0.
 pub fn random_site(seed: Int) -> Site {
   var rng = random.new(seed)
+  if seed >= first_site_with_grids {
+    return with_grids(random_site(3 * (seed - first_site_with_grids)), () => rng.between(1, 6))
+  }
+
   walls = List.filled_by(rng.between(1, 3), at => random_wall(edit rng, "W{at}"))
   beams = List.filled_by(rng.below(16), at => Beam {
     name: "B{at}",
@@ -471,7 +494,7 @@ test "the clashes are the model's" {
 }
 
 test "the joints are the model's" {
-  site = random_site(each(first_site_with_branches..site_count))
+  site = random_site(each(first_site_with_branches..first_site_with_grids))
   found = Review(site).joints.map(joint => {
     Zone { x, y, z } = joint.zone
     row = positions(site.routes[joint.main]).filter(at => joint.row.first <= at <= joint.row.last)
@@ -501,7 +524,7 @@ fn model_fault(site: Site, tees: [Tee], route: Size) -> Text? {
 }
 
 test "a branch is refused just where the model finds a fault" {
-  whole = random_site(each(first_site_with_branches..site_count))
+  whole = random_site(each(first_site_with_branches..first_site_with_grids))
   site = Site(whole.building, whole.routes[1..])  // So some mains are missing.
   tees = model_tees(site)
   for at, route in site.routes {
@@ -518,15 +541,40 @@ fn without_joins(site: Site) -> Site {
 }
 
 test "`joins` only removes findings, and leaves the openings as they are" {
-  site = random_site(each(first_site_with_branches..site_count))
+  site = random_site(each(first_site_with_branches..first_site_with_grids))
   (joined, apart) = (Review(site), Review(without_joins(site)))
   expect joined.clashes == apart.clashes.filter(clash => joined.clashes.has(clash))
   expect joined.schedules == apart.schedules and apart.joints.is_empty()
 }
 
+test "a grid changes no collision, blocked access or joint" {
+  site = random_site(each(0..first_site_with_grids))
+  grid = each(2, 7, 1_000_000_000_000_000)
+  (plain, rounded) = (Review(site), Review(with_grids(site, () => grid)))
+  expect rounded.clashes == plain.clashes and rounded.joints == plain.joints
+}
+
+test "the random grids merge openings, and leave crossings unresolved for each reason" {
+  var merges = 0, reasons = List<Reason>()
+  for seed in first_site_with_grids..site_count {
+    site = random_site(seed)
+    before = Review(with_grids(site, () => 1)).schedules
+    for wall, schedule in Review(site).schedules {
+      was_left = before[wall].unresolved.map(left => left.request.crossing)
+      newly_left = schedule.unresolved.filter(left => not was_left.has(left.request.crossing))
+      reasons.append(newly_left.map(left => left.reason))
+      merges += Int(newly_left.is_empty() and schedule.openings.size < before[wall].openings.size)
+    }
+  }
+
+  expect merges >= 10 and reasons.count(reason => reason is :crowded(_)) >= 1
+  expect reasons.count(reason => reason is :refused(:near_edge)) >= 10
+  expect reasons.count(reason => reason is :refused(:obstructed(_))) >= 10
+}
+
 test "the random branches reach the rare outcomes" {
   var of_siblings = 0, of_bare_overlaps = 0, long_rows = 0, broken_rows = 0, flat_zones = 0
-  for seed in first_site_with_branches..site_count {
+  for seed in first_site_with_branches..first_site_with_grids {
     site = random_site(seed)
     tees = model_tees(site)
     long_rows += tees.count(tee => tee.row.size > 2)

@@ -1,3 +1,4 @@
+import ./model { random_site, site_count }
 import ./routes { Margins, Segment }
 import ./samples { bare_route, cuboid, duct, hall, long_wall, route_of }
 
@@ -34,4 +35,13 @@ test "each unresolved crossing says why" {
     "would run into beam B",
     "overlaps W-1, and a shared opening would run into a beam or a wall",
   ]
+}
+
+test "every row's dimensions are multiples of its wall's grid" {
+  site = random_site(each(0..site_count))
+  for at, sheet in report_on(site).walls {
+    rows = sheet.openings.map(row => row.dimensions) + sheet.unresolved.map(row => row.dimensions)
+    lengths = rows.flat_map(row => [row.offset, row.sill, row.width, row.height])
+    expect lengths.all(length => length % site.building.walls[at].grid == 0)
+  }
 }
