@@ -54,6 +54,17 @@ pub fn Wall.round_out(self, hole: Cuboid) -> Cuboid {
   }
 }
 
+pub spec fn Wall.has_grid_line(self, axis: Axis, place: Int) -> Bool {
+  (place - @box.span(axis).low) % @grid == 0
+}
+
+// Says that each of the hole's four sides is on a grid line.
+pub spec fn Wall.has_on_grid(self, hole: Cuboid) -> Bool {
+  every axis in [@along(), :z] {
+    @has_grid_line(axis, hole.span(axis).low) and @has_grid_line(axis, hole.span(axis).high)
+  }
+}
+
 // Says whether the millimeter at `depth` on `axis` lies between the planes of the wall's two faces.
 pub fn Wall.has_between_faces(self, axis: Axis, depth: Int) -> Bool {
   @across() == axis and @box.span(axis).low <= depth < @box.span(axis).high

@@ -33,6 +33,9 @@ pub fn Span.grown(self, before: Int, after: Int) -> Span {
 pub fn Span.rounded_out(self, origin: Int, step: Int) -> Span {
   require step > 0
 
+  claim (result.low - origin) % step == 0 and 0 <= @low - result.low < step
+  claim (result.high - origin) % step == 0 and 0 <= result.high - @high < step
+
   @grown((@low - origin).floor_mod(step), (origin - @high).floor_mod(step))
 }
 

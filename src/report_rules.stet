@@ -1,12 +1,14 @@
 // What a report has to say, read back as the builder would read it. Only claims use this.
-import ./building { Wall }
+import ./building { Grid, Wall }
 import ./clashes { Clash }
 import ./crossings { Crossing }
 import ./geometry { Cuboid, Span }
 import ./joints { Joint }
 import ./report {
-  ClashRow, Dimensions, JointRow, Obstacle, OpeningRow, Piece, Region, UnresolvedRow, WallSheet,
+  ClashRow, Dimensions, JointRow, Obstacle, OpeningRow, Piece, Region, Report, UnresolvedRow,
+  WallSheet,
 }
+import ./review { Review, is_right }
 import ./schedule { Opening, Schedule }
 import ./site { PartId, Site }
 
@@ -101,4 +103,58 @@ spec fn marks_out(sheet: WallSheet, dimensions: Dimensions, cut: Cuboid) -> Bool
     and left + dimensions.width == cut.span(sheet.along).high
     and bottom == cut.z.low
     and bottom + dimensions.height == cut.z.high
+}
+
+// The builder never has to round a figure by hand.
+pub proof fn figures_are_round(site: Site, report: Report, wall: Size) {
+  require report == Report(site, Review(site)), wall < site.building.walls.size
+
+  claim has_round_figures(report.walls[wall], site.building.walls[wall].grid)
+
+  sheet_is_round(report.walls[wall], site, wall, Review(site).schedules[wall])
+}
+
+spec fn has_round_figures(sheet: WallSheet, grid: Grid) -> Bool {
+  (every row in sheet.openings { are_round(row.dimensions, grid) })
+    and every row in sheet.unresolved { are_round(row.dimensions, grid) }
+}
+
+spec fn are_round(dimensions: Dimensions, grid: Grid) -> Bool {
+  dimensions.offset % grid == 0
+    and dimensions.sill % grid == 0
+    and dimensions.width % grid == 0
+    and dimensions.height % grid == 0
+}
+
+proof fn sheet_is_round(sheet: WallSheet, site: Site, wall_id: Size, schedule: Schedule) {
+  require wall_id < site.building.walls.size
+  require is_right(site, wall_id, schedule), tells_schedule(sheet, site, schedule)
+
+  claim has_round_figures(sheet, site.building.walls[wall_id].grid)
+
+  wall = site.building.walls[wall_id]
+  prove every at, row in sheet.openings { are_round(row.dimensions, wall.grid) } by {
+    row_is_round(sheet, row.dimensions, wall, schedule.openings[at].cut)
+  }
+
+  prove every at, row in sheet.unresolved { are_round(row.dimensions, wall.grid) } by {
+    row_is_round(sheet, row.dimensions, wall, schedule.unresolved[at].request.hole)
+  }
+}
+
+proof fn row_is_round(sheet: WallSheet, dimensions: Dimensions, wall: Wall, cut: Cuboid) {
+  require is_sheet_of(sheet, wall), marks_out(sheet, dimensions, cut), wall.has_on_grid(cut)
+
+  claim are_round(dimensions, wall.grid)
+
+  difference_is_multiple(dimensions.offset, dimensions.width, wall.grid)
+  difference_is_multiple(dimensions.sill, dimensions.height, wall.grid)
+}
+
+proof fn difference_is_multiple(start: Int, length: Int, grid: Int) {
+  require grid > 0, start % grid == 0, (start + length) % grid == 0
+
+  claim length % grid == 0
+
+  prove length == ((start + length) / grid - start / grid) * grid
 }

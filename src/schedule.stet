@@ -122,19 +122,24 @@ fn reason_left_out(limits: Limits, cuts: [Cuboid], hole: Cuboid) -> Reason {
 
 pub spec fn Schedule.cuts(self) -> [Cuboid] { @openings.map(opening => opening.cut) }
 
-// Says that the hole goes from face to face, and leaves just the clearance around the crossing.
+// Says that the hole goes from face to face, and that each side is on the nearest grid line that
+// leaves the clearance around the crossing. On a grid of 1, it leaves just the clearance.
 pub spec fn Request.is_right(self, site: Site, wall_id: Size) -> Bool {
   wall = site.building.walls.get(wall_id) else return false
-  @hole.span(wall.across()) == wall.box.span(wall.across()) and every axis in [wall.along(), :z] {
-    @crossing.outline.span(axis).low - @hole.span(axis).low == site.building.clearance
-      and @hole.span(axis).high - @crossing.outline.span(axis).high == site.building.clearance
-  }
+  @hole.span(wall.across()) == wall.box.span(wall.across())
+    and wall.has_on_grid(@hole)
+    and every axis in [wall.along(), :z] {
+      (sides, outline) = (@hole.span(axis), @crossing.outline.span(axis))
+      0 <= outline.low - sides.low - site.building.clearance < wall.grid
+        and 0 <= sides.high - outline.high - site.building.clearance < wall.grid
+    }
 }
 
 pub spec fn Opening.is_right(self, site: Site, wall_id: Size) -> Bool {
   wall = site.building.walls.get(wall_id) else return false
   is_safe_to_cut(site, wall_id, @cut)
     and @cut.span(wall.across()) == wall.box.span(wall.across())
+    and wall.has_on_grid(@cut)
     and @requests.size > 0
     and is_tight(@cut, @requests.map(request => request.hole))
     and every request in @requests {
