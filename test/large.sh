@@ -28,3 +28,10 @@ awk 'BEGIN {
 "$PROGRAM" hall water > out
 echo '0 collisions, 0 cases of blocked access, 250 openings, 0 unresolved crossings' > expected
 tail -n 1 out | diff expected -
+
+# On a grid of 100, the rows are close enough too.
+sed '1s/"walls"/"grid": 100, "walls"/' hall > grid
+"$PROGRAM" grid water > out
+echo '0 collisions, 0 cases of blocked access, 10 openings, 0 unresolved crossings' > expected
+tail -n 1 out | diff expected -
+grep -Eq '^  W9-1 +400 +400 +8100 +9900  water/P0 ' out
