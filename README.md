@@ -46,7 +46,8 @@ y to the north and z up. A box is written `"x": [from, to], "y": [from, to], "z"
 | `clearance` | The gap between a route's insulation and each side of its opening. |
 | `merge_distance` | Openings at most this far apart, both sideways and in height, are merged where the merged one is allowed. |
 | `edge_distance` | How close an opening may come to a wall's ends, top and bottom. |
-| `walls` | Boxes with a `name`. A wall may have its own `edge_distance`, or `"allows_openings": false`. |
+| `grid` | Optional. Openings are rounded outward to this [grid](#the-grid), from 1 to 10^15. Without one, nothing is rounded. |
+| `walls` | Boxes with a `name`. A wall may have its own `edge_distance` or `grid`, or `"allows_openings": false`. |
 | `beams` | Optional. Boxes with a `name`. Columns go here too. |
 
 A trade's file has the name of the `trade`, and its `routes`.
@@ -82,6 +83,26 @@ seems to lie in the wall that it crosses, and is reported as a collision.
 - **Crossing:** a route goes straight through a wall, from face to face. It's **unresolved** if the
   wall allows no openings, or its opening would be too near an edge, run into a beam or another
   wall, or overlap an opening that it can't share.
+
+## The grid
+
+With `"grid": 100`, every opening's offset, sill, width and height are multiples of 100. A wall's own
+`grid` replaces the building's, or stands alone if the building has none. With neither, the grid is
+1, which rounds nothing.
+
+A wall's grid lines lie at the multiples of its grid, counted from where its offsets and sills are
+measured. Each of an opening's four sides moves outward to the nearest line, unless it's already on
+one. The depth is still the wall's thickness.
+
+| grid | offset | sill | width | height |
+|-|-|-|-|-|
+| 1 | 4925 | 3925 | 1150 | 750 |
+| 100 | 4900 | 3900 | 1200 | 800 |
+
+The merge distance is measured between the rounded openings, and it's the rounded opening that has to
+keep clear of the wall's edges, beams and other walls. So a grid can leave a crossing unresolved that
+would fit without one, and a finer `grid` on that wall may settle it. A row under Unresolved is
+rounded too. A grid changes no collision, blocked access or joint.
 
 ## Branches
 
@@ -192,20 +213,23 @@ Proved, of crossings:
   whether it's in line, is only tested, and the proofs about crossings take it as given.
 - Each crossing is in exactly one opening, which it fits with its insulation and clearance, or else
   is in none and is listed as unresolved. Nothing else is listed.
-- A crossing is unresolved only if no opening around it is allowed, either beside the scheduled
-  ones or merged with them. Its reason is true, down to which beam, wall or opening is in the way.
+- A crossing is unresolved only if no opening around its rounded hole is allowed, either beside the
+  scheduled ones or merged with them. Its reason is true, down to which beam, wall or opening is in
+  the way.
 
 Proved, of openings:
 - No opening cuts a beam or another wall, is behind the end of a wall that butts against its own,
   comes closer to its wall's edge than allowed, is in a wall that allows none, or overlaps another
   opening in its wall.
-- Each goes from face to face, serves a crossing, and is no larger than its crossings need together.
-- Two that are within the merge distance stay apart only if a shared one isn't allowed.
+- Each goes from face to face, serves a crossing, and is no larger than its crossings need together,
+  rounded out to the nearest grid lines. On a grid of 1, that adds nothing to the clearance.
+- Two that are within the merge distance, as rounded, stay apart only if a shared one isn't allowed.
 
 Proved, of the report and the exit code:
 - The report has a row for each finding, joint, opening and unresolved crossing, with the right
   route, boxes and place. An opening's offset, sill, width and height, measured from the start and
   foot that are given for its wall, mark out exactly that opening.
+- Those four figures are multiples of the wall's grid, for openings and unresolved crossings alike.
 - Once the input is accepted, all that's printed is that report, and with `--json` it's exactly its
   JSON. The exit code is 3 if writing fails, and otherwise 0 exactly when there's no collision,
   blocked access or unresolved crossing. A refused file gives 2 and no report.
@@ -219,17 +243,18 @@ Only tested:
   with no obstacles, the order of the openings and of the joints, and which entry of `joins` is
   refused, and why.
 - On random sites: reading the files, and every cell of the plain text, including the marks, the
-  wording of the reasons and the totals. Also that `joins` adds no finding and moves no opening.
+  wording of the reasons and the totals. Also that `joins` adds no finding and moves no opening, and
+  that a grid changes no collision, blocked access or joint.
 - On random routes: that a straight one with fittings in line makes exactly one crossing and has no
   finding, that a dogleg in a wall collides with it, and that neither the order of the routes nor
   listing one from its other end moves an opening or changes a finding.
 - On random chains: that the earliest repeat or broken joint is the one named, and that a route with
   neither is accepted.
-- By examples: that every file's routes are reviewed, the input's defaults and other refusals, which
-  refusal comes first, lining up the columns, which of two competing crossings gets the opening, and
-  what exit code 0 doesn't rule out.
+- By examples: that every file's routes are reviewed, which grid a wall takes, the input's other
+  defaults and refusals, which refusal comes first, lining up the columns, which of two competing
+  crossings gets the opening, and what exit code 0 doesn't rule out.
 
-Arithmetic and indexes are checked at run time, and two tests run on the largest numbers allowed.
+Arithmetic and indexes are checked at run time, and three tests run on the largest numbers allowed.
 
 A million boxes took about 4 seconds and 650 MB. The time grows with the square of the number of
 openings in a single wall, and 40,000 of those took 16 seconds. It grows with the cube of the number
