@@ -137,6 +137,7 @@ proof fn sheet_is_round(sheet: WallSheet, site: Site, wall_id: Size, schedule: S
     row_is_round(sheet, row.dimensions, wall, schedule.openings[at].cut)
   }
 
+  // An unresolved row marks out its crossing's own hole, which is on the grid too.
   prove every at, row in sheet.unresolved { are_round(row.dimensions, wall.grid) } by {
     row_is_round(sheet, row.dimensions, wall, schedule.unresolved[at].request.hole)
   }
@@ -146,15 +147,4 @@ proof fn row_is_round(sheet: WallSheet, dimensions: Dimensions, wall: Wall, cut:
   require is_sheet_of(sheet, wall), marks_out(sheet, dimensions, cut), wall.has_on_grid(cut)
 
   claim are_round(dimensions, wall.grid)
-
-  difference_is_multiple(dimensions.offset, dimensions.width, wall.grid)
-  difference_is_multiple(dimensions.sill, dimensions.height, wall.grid)
-}
-
-proof fn difference_is_multiple(start: Int, length: Int, grid: Int) {
-  require grid > 0, start % grid == 0, (start + length) % grid == 0
-
-  claim length % grid == 0
-
-  prove length == ((start + length) / grid - start / grid) * grid
 }
