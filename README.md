@@ -178,81 +178,86 @@ of that is an opening as long as they are.
 ## How far it's checked
 
 The proofs cover every run that finishes, from the site as it was read to the report's rows and the
-exit code.
+exit code. They leave out three jobs, which are only tested:
+- **Reading the files,** with their defaults, such as which grid a wall takes.
+- **Deciding which way a box runs,** and whether it's in line or a fitting on a duct's side. Crossings
+  and joints depend on that. Just two things are proved of it: a box that's in line and has no
+  `"along"` runs along that line, and each box runs the same way from either end of its route.
+- **Writing the report's text.** That's all of the plain report, including its figures. In JSON, it's
+  only the openings' marks and the reasons, with the beam, wall or opening that a reason names.
 
 Proved, of collisions and access:
-- Two boxes overlap exactly when they share a cubic millimeter. Every reported collision is such an
-  overlap, so boxes that merely touch never collide. Blocked access is reported only where the
-  maintenance space is overlapped and the route and its insulation aren't. Insulation and
-  maintenance space have just the sizes that were given.
-- No collision with a beam or another route is missed, unless a listed joint excuses it. A box
-  that's in a wall is a collision exactly when it isn't part of a crossing there.
-- No blocked access by a wall, a beam or another route is missed, unless a listed joint excuses it.
-  A wall or a beam is let off just where all that it takes of the space is between the planes of
-  crossed walls' faces, even beyond their edges, and the box is in those crossings or leads to them.
+- Every reported collision is an overlap of at least a cubic millimeter, so boxes that merely touch
+  never collide.
+- Blocked access is reported only for something that's in a box's maintenance space, and not in the
+  box or its insulation. Insulation and maintenance space have just the sizes that were given.
+- No collision with a beam or another route is missed, unless a listed joint excuses it. Finding a
+  route's collisions with itself is only tested, and a tight hairpin's aren't reported.
+- A box that's in a wall collides with it exactly when it isn't part of a crossing there.
+- No blocked access by a wall, a beam or another route is missed, unless a listed joint or a crossing
+  excuses it. A crossing excuses a wall or a beam that's in the way only between the planes of the
+  crossed walls' faces, even beyond their edges. That holds just for its own boxes and those that
+  lead to it.
 
 Proved, of branches:
-- The joints that are listed are just those that "Branches" describes, each with its whole row and
-  exactly its zone. Which way the end box runs is taken as given.
-- Two routes' boxes are let off just where "Branches" says. So a finding is dropped only if it's
-  wholly inside a listed zone, between two routes that its joint concerns.
+- The listed joints are just those that "Branches" describes, each with its whole row and its exact
+  zone.
+- A joint excuses just what "Branches" says. So a finding is dropped only if it's wholly inside a
+  listed zone, between two routes that its joint concerns.
 - Two routes whose bare boxes overlap collide, unless those boxes are the two sides of a listed
   joint.
-- A route's `joins` passes its check exactly when it names no route twice, and the route has a joint
-  with each one that it names. Every route that's accepted has passed.
+- A route's `joins` is accepted exactly when it names no route twice, and the route has a joint with
+  each one that it names.
 
 Proved, of crossings:
 - Each route that's accepted is an unbroken chain, and never has the same box twice in a row.
 - A wall's thickness is its shorter side in plan.
-- A crossing is a row of boxes that run toward the wall, and reach both of its faces without their
-  insulation. Each is in the wall, or is a fitting in line in front of it, and none is a leg of a
-  dogleg in it. Every such row is found, and no box is in two crossings of one wall. Telling a dogleg
-  from a fitting on a duct's side is only tested.
-- A box of any size that's in line, and has no `"along"`, runs along that line. Every box runs the
-  same way if its route is listed from the other end. The rest of which way a box runs, and of
-  whether it's in line, is only tested, and the proofs about crossings take it as given.
-- Each crossing is in exactly one opening, which it fits with its insulation and clearance, or else
-  is in none and is listed as unresolved. Nothing else is listed.
-- A crossing is unresolved only if no opening around its rounded hole is allowed, either beside the
-  scheduled ones or merged with them. Its reason is true, down to which beam, wall or opening is in
-  the way.
+- A crossing is a row of boxes that run toward the wall, and together reach both of its faces without
+  their insulation. Each is in the wall, or is a fitting in line in front of it. Every such row is
+  found, unless it has a leg of a dogleg, and no box is in two crossings of one wall.
+- A dogleg in a wall is a collision. That's proved where its two legs follow each other in the route,
+  side by side, and neither is taken for a fitting. With a short box between them, outside the wall,
+  a dogleg can pass as clear. That's a bug, which [REVIEWS.md](REVIEWS.md) describes.
+- Each crossing is in exactly one opening, or else is in none and is listed as unresolved. Nothing
+  else is listed. Its boxes that are in the wall fit the opening, with their insulation and clearance.
+- A crossing is unresolved only if no allowed opening could take it, either on its own beside the
+  scheduled ones or merged with them. The reason that's found for it is true.
 
 Proved, of openings:
-- No opening cuts a beam or another wall, is behind the end of a wall that butts against its own,
-  comes closer to its wall's edge than allowed, is in a wall that allows none, or overlaps another
-  opening in its wall.
-- Each goes from face to face, serves a crossing, and is no larger than its crossings need together,
-  rounded out to the nearest grid lines. On a grid of 1, that adds nothing to the clearance.
+- No opening cuts a beam or another wall, or overlaps another opening in its wall. None is too near
+  its wall's edge, in a wall that allows none, or behind the end of a wall that butts against its own.
+- Each goes from face to face and serves a crossing. It's the smallest rectangle on the grid that
+  holds its crossings with their clearance.
 - Two that are within the merge distance, as rounded, stay apart only if a shared one isn't allowed.
+  That distant ones stay apart is only tested.
 
 Proved, of the report and the exit code:
 - The report has a row for each finding, joint, opening and unresolved crossing, with the right
-  route, boxes and place. An opening's offset, sill, width and height, measured from the start and
-  foot that are given for its wall, mark out exactly that opening.
-- Those four figures are multiples of the wall's grid, for openings and unresolved crossings alike.
-- Once the input is accepted, all that's printed is that report, and with `--json` it's exactly its
-  JSON. The exit code is 3 if writing fails, and otherwise 0 exactly when there's no collision,
-  blocked access or unresolved crossing. A refused file gives 2 and no report.
+  route, boxes and place. With `--json`, exactly those rows are printed.
+- An opening's offset, sill, width and height mark out exactly that opening, from the start and foot
+  that are given for its wall. They're multiples of the wall's grid, as an unresolved crossing's are.
+- A refused file gives exit code 2 and no report, and a failed write gives 3. Otherwise the code is 0
+  exactly when there's no collision, blocked access or unresolved crossing.
 - When a site gets exit code 0, no route or its insulation is in a beam, and all that it takes up of
-  a wall is inside an opening. That holds however the crossings were found. Nor is it in another
-  route or another's maintenance space, except inside the zone of a listed joint that concerns them.
+  a wall is inside an opening, however the crossings were found. Nor is it in another route or
+  another's maintenance space, except inside the zone of a listed joint that concerns them.
 
 Only tested:
-- Against a slow model, on random sites: the rest of which way a box runs, fittings on a duct's side,
-  a route that hits itself, that no row is repeated, that distant openings aren't merged in a wall
-  with no obstacles, the order of the openings and of the joints, and which entry of `joins` is
-  refused, and why.
+- Against a slow model, on random sites: which way a box runs, fittings on a duct's side, a route
+  that hits itself, that no row is repeated, that distant openings aren't merged in a wall with no
+  obstacles, the order of the openings and of the joints, and which entry of `joins` is refused, and
+  why.
 - On random sites: reading the files, and every cell of the plain text, including the marks, the
-  wording of the reasons and the totals. Also that `joins` adds no finding and moves no opening, and
-  that a grid changes no collision, blocked access or joint.
+  reasons and the totals. Also that `joins` adds no finding and moves no opening, and that a grid
+  changes no collision, blocked access or joint.
 - On random routes: that a straight one with fittings in line makes exactly one crossing and has no
-  finding, that a dogleg in a wall collides with it, and that neither the order of the routes nor
-  listing one from its other end moves an opening or changes a finding.
+  finding, and that a dogleg whose legs follow each other gets no opening. Also that neither the order
+  of the routes nor listing one from its other end moves an opening or changes a finding.
 - On random chains: that the earliest repeat or broken joint is the one named, and that a route with
   neither is accepted.
-- By examples: that every file's routes are reviewed, which grid a wall takes, the input's other
-  defaults and refusals, which refusal comes first, lining up the columns, which of two competing
-  crossings gets the opening, and what exit code 0 doesn't rule out.
+- By examples: that every file's routes are reviewed, the input's defaults and refusals, which
+  refusal comes first, lining up the columns, which of two competing crossings gets the opening, and
+  what exit code 0 doesn't rule out.
 
 Arithmetic and indexes are checked at run time, and three tests run on the largest numbers allowed.
 
