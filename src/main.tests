@@ -854,3 +854,47 @@ test "the largest numbers that are accepted don't overflow on a grid" with scena
     expect outcome.exit_code == 1 and outcome.stdout.contains(dimensions)
   })
 }
+
+fn with_beams(beams: [Text]) -> Text { north_wall + `, "beams": [` + beams.join(", ") + `]` }
+
+test "two pipes share no opening behind the end of a beam" with scenarios {
+  beams: List<Text> = [`{"name": "B1", "x": [1150, 1300], "y": [2000, 10000], "z": [3000, 3500]}`]
+  p = route_json([`{"x": [1000, 1100], "y": [5000, 15000], "z": [3000, 3500]}`], `"name": "P"`)
+  q = route_json([`{"x": [1350, 1450], "y": [5000, 15000], "z": [3000, 3500]}`], `"name": "Q"`)
+  stdout = """
+    Wall North: 300 mm thick, offsets from x = 0, sills from z = 0
+      opening  offset  sill  width  height  for
+      North-1     975  2975    150     550  air/P box 1
+      North-2    1325  2975    150     550  air/Q box 1
+
+    0 collisions, 0 cases of blocked access, 2 openings, 0 unresolved crossings
+
+    """
+  with_tool(() => {
+    expect run_on(with_beams(beams), [p, q]) == CommandResult { stdout }
+  })
+}
+
+test "a beam that butts against the far face is in the way, but a ledger isn't" with scenarios {
+  beams: List<Text> = [
+    `{"name": "B1", "x": [1150, 1300], "y": [10300, 18000], "z": [3000, 3500]}`,
+    `{"name": "Ledger", "x": [4000, 9000], "y": [9800, 10000], "z": [3500, 3900]}`,
+  ]
+  p = route_json([`{"x": [1040, 1140], "y": [5000, 15000], "z": [3000, 3500]}`], `"name": "P"`)
+  q = route_json([`{"x": [5000, 5400], "y": [5000, 15000], "z": [3000, 3500]}`], `"name": "Q"`)
+  stdout = """
+    Wall North: 300 mm thick, offsets from x = 0, sills from z = 0
+      opening  offset  sill  width  height  for
+      North-1    4975  2975    450     550  air/Q box 1
+
+    Unresolved in wall North (do not cut)
+      crossing     offset  sill  width  height  why
+      air/P box 1    1015  2975    150     550  would run into beam B1
+
+    0 collisions, 0 cases of blocked access, 1 opening, 1 unresolved crossing
+
+    """
+  with_tool(() => {
+    expect run_on(with_beams(beams), [p, q]) == CommandResult { exit_code: 1, stdout }
+  })
+}
