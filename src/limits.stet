@@ -1,6 +1,6 @@
 // Decides where a wall may be cut.
-import ./building { Wall }
-import ./geometry { Cuboid }
+import ./building { Beam, Wall }
+import ./geometry { Axis, Cuboid }
 import ./site { PartId, Site }
 
 pub type Refusal = no_openings | near_edge | obstructed(PartId)
@@ -108,7 +108,7 @@ pub spec fn is_safe_to_cut(site: Site, wall_id: Size, cut: Cuboid) -> Bool {
   wall = site.building.walls.get(wall_id) else return false
   wall.allows_openings
     and keeps_edge_distance(wall, cut)
-    and (every beam in site.building.beams { not beam.box.overlaps(cut) })
+    and (every beam in site.building.beams { not undermines(cut, wall, beam) })
     and every id, other in site.building.walls { id == wall_id or not meets_at(wall, other, cut) }
 }
 
@@ -117,6 +117,16 @@ spec fn keeps_edge_distance(wall: Wall, cut: Cuboid) -> Bool {
   wall.box.contains(cut)
     and min(sides.low - ends.low, ends.high - sides.high) >= wall.edge_distance
     and min(cut.z.low - wall.box.z.low, wall.box.z.high - cut.z.high) >= wall.edge_distance
+}
+
+// Says that the cut takes out part of the beam, or of the wall behind the beam's end.
+spec fn undermines(cut: Cuboid, wall: Wall, beam: Beam) -> Bool {
+  (faces, depth) = (wall.box.span(wall.across()), beam.box.span(wall.across()))
+  butts = (depth.low == faces.high or depth.high == faces.low) and every axis: Axis {
+    beam.box.span(axis).high - beam.box.span(axis).low <= depth.high - depth.low
+  }
+
+  beam.box.overlaps(cut) or (butts and beam.box.lines_up_with(cut, wall.across()))
 }
 
 // Says that within the cut's outline, `other` is in the wall or butts against it at a right angle.
@@ -131,7 +141,7 @@ spec fn meets_at(wall: Wall, other: Wall, cut: Cuboid) -> Bool {
 spec fn is_in_the_way(site: Site, wall_id: Size, part: PartId, cut: Cuboid) -> Bool {
   wall = site.building.walls.get(wall_id) else return false
   match part {
-    :beam(id) => site.building.beams.get(id) is some(beam) and beam.box.overlaps(cut)
+    :beam(id) => site.building.beams.get(id) is some(beam) and undermines(cut, wall, beam)
     :wall(id) =>
       id != wall_id and site.building.walls.get(id) is some(other) and meets_at(wall, other, cut)
     :segment(_) => false
