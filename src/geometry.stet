@@ -60,6 +60,11 @@ pub fn Cuboid.span(self, axis: Axis) -> Span {
   }
 }
 
+// Several sides may tie for longest.
+pub fn Cuboid.is_longest_along(self, axis: Axis) -> Bool {
+  Axis.all.all(other => @span(other).length() <= @span(axis).length())
+}
+
 // Says whether the box fills the cubic millimeter whose lowest corner is at x, y and z.
 pub spec fn Cuboid.fills(self, x: Int, y: Int, z: Int) -> Bool {
   @x.low <= x < @x.high and @y.low <= y < @y.high and @z.low <= z < @z.high

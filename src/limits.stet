@@ -20,7 +20,7 @@ pub fn Limits.new(site: Site, wall_id: Size) -> Limits {
 
   wall = site.building.walls[wall_id]
 
-  // The extra millimeter takes in the walls that only touch this one.
+  // The extra millimeter takes in the walls and beams that only touch this one.
   nearby = site.parts_in(wall.box.grown(1))
   obstacles = nearby.filter_map(id => as_obstacle(site, wall_id, id))
   prove every id: PartId, cut: Cuboid {
@@ -49,6 +49,10 @@ fn as_obstacle(site: Site, wall_id: Size, id: PartId) -> Obstacle? {
 
   walls = site.building.walls
   match id {
+    :beam(_) if butts_against(site.solid(id), walls[wall_id]) => Obstacle {
+      id,
+      box: walls[wall_id].hole_for(site.solid(id)),
+    }
     :beam(_) => Obstacle { id, box: site.solid(id) }
     :wall(other) if other != wall_id and forms_junction(walls[wall_id], walls[other]) => Obstacle {
       id,
@@ -56,6 +60,14 @@ fn as_obstacle(site: Site, wall_id: Size, id: PartId) -> Obstacle? {
     }
     :wall(_) | :segment(_) => none
   }
+}
+
+// The wall behind a beam's end carries it. A ledger or a column only lies along the face.
+fn butts_against(beam: Cuboid, wall: Wall) -> Bool {
+  axis = wall.across()
+  beam.span(axis).gap_to(wall.box.span(axis)) == 0
+    and beam.lines_up_with(wall.box, axis)
+    and beam.is_longest_along(axis)
 }
 
 // An opening behind the end of a partition would connect the rooms on its two sides. The leaves of

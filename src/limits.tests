@@ -22,6 +22,21 @@ test "an opening may touch a beam, but not cut it" {
     == :obstructed(:beam(0))
 }
 
+fn refusal_beside_beam(box: Cuboid) -> Refusal? { refusal_in(hall([], beams: [box])) }
+
+test "an opening stays off a beam's end at either face, if no other side of the beam is longer" {
+  y = each((200, 600), (-400, 0))
+  expect refusal_beside_beam(cuboid((1999, 2399), y, (1500, 1900))) == :obstructed(:beam(0))
+  expect refusal_beside_beam(cuboid((1999, 2400), y, (1500, 1900))) is none
+  expect refusal_beside_beam(cuboid((1999, 2399), y, (1500, 1901))) is none
+}
+
+test "it may touch the outline of that end, or lie behind a beam that stops short" {
+  expect refusal_beside_beam(cuboid((2000, 2200), (200, 5000), (1500, 1900))) is none
+  expect refusal_beside_beam(cuboid((1400, 1600), (200, 5000), (2000, 2400))) is none
+  expect refusal_beside_beam(cuboid((1400, 1600), (201, 5000), (1500, 1900))) is none
+}
+
 test "a wall can forbid openings" {
   expect refusal_in(hall([], walls: [Wall { ..long_wall(), allows_openings: false }]))
     == :no_openings

@@ -619,6 +619,28 @@ test "each opening serves a crossing, and is no larger than its crossings need" 
   }
 }
 
+// Returns the beam as if it went on through the wall, if it butts against it.
+fn carried_through(beam: Beam, wall: Wall) -> Block {
+  (own, body, axis) = (block(beam.box), block(wall.box), thin_axis(wall))
+  var step = [0; 3]
+  step[axis] = 1
+  butts = meet(own.padded(step, step), body)
+    and not meet(own, body)
+    and [0, 1, 2].all(side => own.millimeters(side).size <= own.millimeters(axis).size)
+  if butts { step[axis] = body.millimeters(axis).size } else { step[axis] = 0 }
+  own.padded(step, step)
+}
+
+test "no opening cuts a beam, or the wall behind its end" {
+  site = random_site(each(0..site_count))
+  for at, schedule in Review(site).schedules {
+    beams = site.building.beams.map(beam => carried_through(beam, site.building.walls[at]))
+    for opening in schedule.openings {
+      expect not beams.any(beam => meet(block(opening.cut), beam))
+    }
+  }
+}
+
 test "in a lone wall, nearby openings stay apart only if merging them would cut a beam" {
   crowded = random_site(each(0..site_count))
   building = Building { ..crowded.building, walls: crowded.building.walls[..1] }
@@ -629,7 +651,7 @@ test "in a lone wall, nearby openings stay apart only if merging them would cut 
     for neighbor in cuts[..at].filter(other => meet(cut.padded(reach, reach), other)) {
       var merged = enclose([cut, neighbor])
       for _ in cuts { merged = enclose(cuts.filter(other => meet(merged, other))) }
-      expect building.beams.any(beam => meet(merged, block(beam.box)))
+      expect building.beams.any(beam => meet(merged, carried_through(beam, building.walls[0])))
     }
   }
 }

@@ -109,7 +109,7 @@ pub fn Route.runs_along(self, at: Size, axis: Axis) -> Bool {
   if segment.along is some(given) { return given == axis }
   if @is_joined_along(at, axis) { return true }
   if Axis.all.any(other => @is_joined_along(at, other)) { return false }
-  Axis.all.all(other => segment.bare.span(other).length() <= segment.bare.span(axis).length())
+  segment.bare.is_longest_along(axis)
 }
 
 fn Route.is_joined_along(self, at: Size, axis: Axis) -> Bool {
