@@ -898,3 +898,77 @@ test "a beam that butts against the far face is in the way, but a ledger isn't" 
     expect run_on(with_beams(beams), [p, q]) == CommandResult { exit_code: 1, stdout }
   })
 }
+
+test "an insulated duct that turns back and ends in the wall collides with it" with scenarios {
+  supply = route_json(
+    [
+      `{"x": [1000, 1400], "y": [5000, 10320], "z": [3000, 3500]}`,
+      `{"x": [1000, 1400], "y": [10320, 10720], "z": [3000, 3500]}`,
+      `{"x": [1400, 1800], "y": [10150, 10720], "z": [3000, 3500]}`,
+    ],
+    `"name": "S", "insulation": 50`,
+  )
+  stdout = """
+    Collisions
+      route        collides with  where
+      air/S box 3  wall North     x 1350..1850, y 10100..10300, z 2950..3550
+
+    Wall North: 300 mm thick, offsets from x = 0, sills from z = 0
+      opening  offset  sill  width  height  for
+      North-1     925  2925    550     650  air/S boxes 1-2
+
+    1 collision, 0 cases of blocked access, 1 opening, 0 unresolved crossings
+
+    """
+  with_tool(() => {
+    expect run_on(north_wall, [supply]) == CommandResult { exit_code: 1, stdout }
+  })
+}
+
+test "so does the second leg of an insulated offset just beyond the wall" with scenarios {
+  supply = route_json(
+    [
+      `{"x": [1000, 1800], "y": [5000, 11120], "z": [3000, 3500]}`,
+      `{"x": [1800, 2600], "y": [10320, 15000], "z": [3000, 3500]}`,
+    ],
+    `"name": "S", "insulation": 50`,
+  )
+  stdout = """
+    Collisions
+      route        collides with  where
+      air/S box 2  wall North     x 1750..2650, y 10270..10300, z 2950..3550
+
+    Wall North: 300 mm thick, offsets from x = 0, sills from z = 0
+      opening  offset  sill  width  height  for
+      North-1     925  2925    950     650  air/S box 1
+
+    1 collision, 0 cases of blocked access, 1 opening, 0 unresolved crossings
+
+    """
+  with_tool(() => {
+    expect run_on(north_wall, [supply]) == CommandResult { exit_code: 1, stdout }
+  })
+}
+
+test "an insulated hairpin with a box for each corner crosses twice" with scenarios {
+  supply = route_json(
+    [
+      `{"x": [1000, 1400], "y": [5000, 10320], "z": [3000, 3500]}`,
+      `{"x": [1000, 1400], "y": [10320, 10720], "z": [3000, 3500]}`,
+      `{"x": [1400, 1800], "y": [10320, 10720], "z": [3000, 3500]}`,
+      `{"x": [1400, 1800], "y": [5000, 10320], "z": [3000, 3500]}`,
+    ],
+    `"name": "S", "insulation": 50`,
+  )
+  stdout = """
+    Wall North: 300 mm thick, offsets from x = 0, sills from z = 0
+      opening  offset  sill  width  height  for
+      North-1     925  2925    950     650  air/S boxes 1-2, air/S boxes 3-4
+
+    0 collisions, 0 cases of blocked access, 1 opening, 0 unresolved crossings
+
+    """
+  with_tool(() => {
+    expect run_on(north_wall, [supply]) == CommandResult { stdout }
+  })
+}
