@@ -33,18 +33,25 @@ pub spec fn is_fitting_in_front(route: Route, wall: Wall, at: Int) -> Bool {
     and route.runs_along(at, wall.across())
 }
 
-// Says that the segment lies beside the one before it in the wall's plane, that both run toward the
-// wall, and that the route goes straight past neither.
-pub spec fn steps_aside(route: Route, wall: Wall, at: Int) -> Bool {
+// Says that the segment lies beside the one before it, as seen through the wall, and that neither
+// is a fitting on a duct's side.
+pub spec fn turns_aside(route: Route, wall: Wall, at: Int) -> Bool {
   if not (0 < at < route.segments.size) { return false }
   (from, to) = (route.segments[at - 1].bare, route.segments[at].bare)
-  is_in_plane(from, wall)
-    and is_in_plane(to, wall)
-    and not (from.span(wall.along()).overlaps(to.span(wall.along())) and from.z.overlaps(to.z))
-    and route.runs_along(at - 1, wall.across())
-    and route.runs_along(at, wall.across())
+  not (from.span(wall.along()).overlaps(to.span(wall.along())) and from.z.overlaps(to.z))
     and not route.goes_straight_past(at - 1, wall.across())
     and not route.goes_straight_past(at, wall.across())
+}
+
+// Says that the route turns aside in the wall's plane, between two segments that run toward it.
+pub spec fn steps_aside(route: Route, wall: Wall, at: Int) -> Bool {
+  turns_aside(route, wall, at) and is_leg(route, wall, at - 1) and is_leg(route, wall, at)
+}
+
+spec fn is_leg(route: Route, wall: Wall, at: Int) -> Bool {
+  0 <= at < route.segments.size
+    and is_in_plane(route.segments[at].bare, wall)
+    and route.runs_along(at, wall.across())
 }
 
 // Says that the stretch begins and ends in the wall, and doesn't turn.
@@ -56,7 +63,8 @@ pub spec fn runs_straight(route: Route, wall: Wall, stretch: Stretch) -> Bool {
 }
 
 pub spec fn carries_on(route: Route, wall: Wall, at: Int) -> Bool {
-  is_fitting_in_front(route, wall, at) or enters(route, wall, at)
+  (is_fitting_in_front(route, wall, at) or enters(route, wall, at))
+    and not turns_aside(route, wall, at)
 }
 
 // Insulation doesn't count toward reaching a face.

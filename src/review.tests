@@ -258,6 +258,67 @@ test "a dogleg collides with the wall and gets no opening, however it's cut into
   expect review.schedules[0].openings.is_empty() and review.schedules[0].unresolved.is_empty()
 }
 
+// Moves a piece of `duct` sideways or upward, by just its own width or height.
+fn moved_aside(box: Cuboid, is_upward: Bool) -> Cuboid {
+  if is_upward {
+    Cuboid { ..box, z: Span(2300, 2600) }
+  } else {
+    Cuboid { ..box, x: Span(1400, 1800) }
+  }
+}
+
+// Reviews the boxes at `long_wall`, from either end and facing any way. Returns the boxes that
+// collide with the wall, and the boxes of each crossing, all as they were given.
+fn meeting_the_wall(
+  boxes: [Cuboid],
+  insulation: Distance,
+  edit rng: Rng,
+) -> (List<Cuboid>, List<List<Cuboid>>) {
+  var listed = copy boxes, wall = long_wall()
+  if rng.chance(0.5) { listed.reverse() }
+  var placed = copy listed
+  if rng.chance(0.5) {
+    for edit box in placed { box.y = Span(200 - box.y.high, 200 - box.y.low) }
+  }
+
+  if rng.chance(0.5) {
+    (wall.box, placed) = (swap_x_and_y(wall.box), placed.map(swap_x_and_y))
+  }
+
+  review = Review(hall([route_of(placed.map(bare => Segment { bare, insulation }))], walls: [wall]))
+  expect review.clashes.all(clash => clash.kind == :collision and clash.obstacle == :wall(0))
+  expect review.schedules[0].unresolved.is_empty()
+  crossings = review.schedules[0].openings.flat_map(opening => opening.requests).map(request => {
+    listed[request.crossing.inside.first..request.crossing.inside.last + 1].sorted()
+  })
+
+  (review.clashes.map(clash => listed[clash.segment.at]).sorted(), crossings.sorted())
+}
+
+fn in_the_wall(boxes: [Cuboid], insulation: Distance) -> List<Cuboid> {
+  boxes.filter(box => box.grown(insulation).overlaps(long_wall().box)).sorted()
+}
+
+test "past a bend just beyond the wall, a leg crosses only if it goes all the way back" {
+  var rng = random.new(each(0..500))
+  (start, insulation, is_upward) = (200 + 25 * rng.below(4), 25 * rng.below(20), rng.chance(0.5))
+  corner = duct((start, start + 400))
+  first = in_pieces(duct((-3000, start)), edit rng) + [corner]
+
+  // The second leg goes on, or ends in the wall, or goes back through it.
+  end = rng.choice([3000, 150, 1, 0, -3000]) else panic("there are some")
+  rest = if end > start {
+    in_pieces(duct((start + 400, end)), edit rng)
+  } else {
+    in_pieces(duct((end, start)), edit rng).reversed()
+  }
+
+  second = ([corner] + rest).map(box => moved_aside(box, is_upward))
+  (one, other) = (in_the_wall(first, insulation), in_the_wall(second, insulation))
+  expect meeting_the_wall(first + second, insulation, edit rng)
+    == if end <= 0 { ([], [one, other].sorted()) } else { (other, [one]) }
+}
+
 test "a beam blocks access just where it shows, however many leaves the wall has" {
   var rng = random.new(each(0..500))
   var leaves = in_pieces(cuboid((0, 10_000), (-100, 300), (0, 4000)), edit rng)
