@@ -38,6 +38,7 @@ The limits under "What exit code 0 doesn't rule out" in README.md are rules too.
 - An empty `joins` is the same as none, and a name in it that's blank or has control characters is refused as any such name is.
 - A route that ends, turns or runs lengthwise in a wall collides with it, and so does one that passes its edge with only the insulation in it. A joint or a reducer in the wall is one crossing, whose opening fits all of its boxes.
 - Two boxes that run toward a wall and are joined side by side within its thickness are a dogleg. Both collide with the wall, even if they go from face to face. So a hairpin bend beyond a wall needs a box of its own.
+- Two boxes that follow each other side by side are never in the same crossing, unless one is a fitting on a duct's side. So a hairpin with a box for each corner makes two crossings, and the second leg of an offset collides with a wall that its insulation reaches back into.
 - A fitting on a duct's side makes no dogleg. That's a box in line that lies beside both of its neighbors, or whose neighbors are joined to each other.
 - A duct or its insulation may reach into a wall past fittings that are in line in front of it. That's still one crossing. Those fittings fall within its listed boxes, but the opening is sized only for the boxes that are in the wall.
 - At a crossing, maintenance space within the wall's thickness isn't needed, so no wall or beam blocks access between the planes of its faces. The leaves of a double wall count together, but a cavity between them doesn't. That goes for the crossing's boxes, and for those that run toward the wall and whose maintenance space reaches it. Any box between those has to be one of them, or run toward the wall in line.

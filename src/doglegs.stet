@@ -19,8 +19,7 @@ fn is_dogleg(route: Route, wall: Wall, at: Int) -> Bool {
   axis = wall.across()
   before.span(axis).overlaps(wall.box.span(axis))
     and bare.span(axis).overlaps(wall.box.span(axis))
-    and not before.lines_up_with(bare, axis)
+    and route.turns_aside(at, axis)
     and route.runs_along(at - 1, axis)
     and route.runs_along(at, axis)
-    and not (route.goes_straight_past(at - 1, axis) or route.goes_straight_past(at, axis))
 }

@@ -126,25 +126,35 @@ fn is_side_fitting(route: Route, at: Int, axis: Int) -> Bool {
   in_line(route, at, axis) and (is_beside_both or meet(one.padded([1; 3], [1; 3]), other))
 }
 
+// Returns the segments that lie beside the one before them, where neither is a side fitting.
+fn side_joints(route: Route, axis: Int) -> List<Int> {
+  positions(route)[1..].filter(at => {
+    pair = [at - 1, at].map(one => block(route.segments[one].bare))
+    sideways(axis).any(side => common(pair[0], pair[1], side).is_empty())
+      and not [at - 1, at].any(one => is_side_fitting(route, one, axis))
+  })
+}
+
 // Returns the segments that run toward the wall beside a neighbor that does too, within its
 // thickness.
 fn doglegs(route: Route, wall: Wall) -> List<Int> {
   axis = thin_axis(wall)
-  second_legs = positions(route)[1..].filter(at => {
-    pair = [at - 1, at].map(one => block(route.segments[one].bare))
-    sideways(axis).any(side => common(pair[0], pair[1], side).is_empty())
-      and pair.all(one => not common(one, block(wall.box), axis).is_empty())
-      and [at - 1, at].all(one => directions(route, one).has(axis))
-      and not [at - 1, at].any(one => is_side_fitting(route, one, axis))
+  legs = positions(route).filter(at => {
+    not common(block(route.segments[at].bare), block(wall.box), axis).is_empty()
+      and directions(route, at).has(axis)
   })
 
-  second_legs + second_legs.map(at => at - 1)
+  side_joints(route, axis)
+    .filter(at => legs.has(at - 1) and legs.has(at))
+    .flat_map(at => [at - 1, at])
 }
 
-// Returns each longest run of segments that are all `members`.
-fn runs_of(route: Route, members: [Int]) -> List<List<Int>> {
+// Returns each longest run of segments that are all `members`. A new one begins at each of
+// `breaks`.
+fn runs_of(route: Route, members: [Int], breaks: [Int] = []) -> List<List<Int>> {
   var runs: List<List<Int>> = [[]]
   for at in positions(route) {
+    if breaks.has(at) { runs.push([]) }
     if members.has(at) { runs[runs.size - 1].push(at) } else { runs.push([]) }
   }
 
@@ -170,7 +180,7 @@ fn model_passages(site: Site) -> List<Passage> {
       legs = doglegs(route, wall)
       entering = pointing_into(route, wall, solid).filter(at => not legs.has(at))
       members = entering + fittings_in_front(route, wall)
-      for straight in runs_of(route, members) {
+      for straight in runs_of(route, members, side_joints(route, axis)) {
         inside = straight.filter(at => entering.has(at))
         ducts = inside.map(at => block(route.segments[at].bare)).filter(bare => meet(bare, body))
         drilled = ducts.flat_map(bare => bare.millimeters(axis))

@@ -143,6 +143,15 @@ pub fn Route.goes_straight_past(self, at: Size, axis: Axis) -> Bool {
   before.joins(after) or not (bare.lines_up_with(before, axis) or bare.lines_up_with(after, axis))
 }
 
+// Says whether the segment lies beside the one before it, as seen along `axis`, and neither is a
+// fitting that the route goes straight past.
+pub fn Route.turns_aside(self, at: Int, axis: Axis) -> Bool {
+  before = @segments.get(at - 1)?.bare else return false
+  bare = @segments.get(at)?.bare else return false
+  not before.lines_up_with(bare, axis)
+    and not (@goes_straight_past(at - 1, axis) or @goes_straight_past(at, axis))
+}
+
 // If a straight line leads from a point in one neighbor, past the whole segment, to a point in the
 // other, the segment runs that way, whatever the three boxes' sizes.
 pub proof fn fittings_run_with_their_line(

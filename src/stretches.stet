@@ -37,7 +37,8 @@ pub fn straight_stretches(route: Route, wall: Wall, entering: [Size]) -> List<St
     invariant stretches.last()?.last == entering[..done].last()
 
     if edit stretches.last() is some(latest)
-        and only_fittings_between(route, latest.last, at, wall) {
+        and only_fittings_between(route, latest.last, at, wall)
+        and not turns_between(route, latest.last, at, wall) {
       latest.last = at
     } else {
       prove begins_anew(route, wall, at)
@@ -79,4 +80,15 @@ fn only_fittings_between(route: Route, earlier: Size, later: Size, wall: Wall) -
   }
 
   true
+}
+
+// Insulation can bring a bend's boxes into the wall, though the bend itself is outside it.
+fn turns_between(route: Route, earlier: Size, later: Size, wall: Wall) -> Bool {
+  claim result == any at in earlier + 1..later + 1 { rules.turns_aside(route, wall, at) }
+
+  for at in earlier + 1..later + 1 {
+    if route.turns_aside(at, wall.across()) { return true }
+  }
+
+  false
 }
