@@ -972,3 +972,29 @@ test "an insulated hairpin with a box for each corner crosses twice" with scenar
     expect run_on(north_wall, [supply]) == CommandResult { stdout }
   })
 }
+
+test "a dogleg is a collision though its first leg is cut at the wall's face" with scenarios {
+  supply = route_json(
+    [
+      `{"x": [1000, 1800], "y": [5000, 10300], "z": [3000, 3500]}`,
+      `{"x": [1000, 1800], "y": [10300, 10550], "z": [3000, 3500]}`,
+      `{"x": [1800, 2600], "y": [9750, 15000], "z": [3000, 3500]}`,
+    ],
+    `"name": "S"`,
+  )
+  stdout = """
+    Collisions
+      route        collides with  where
+      air/S box 1  wall North     x 1000..1800, y 10000..10300, z 3000..3500
+      air/S box 3  wall North     x 1800..2600, y 10000..10300, z 3000..3500
+
+    Wall North: 300 mm thick, offsets from x = 0, sills from z = 0
+      no openings
+
+    2 collisions, 0 cases of blocked access, 0 openings, 0 unresolved crossings
+
+    """
+  with_tool(() => {
+    expect run_on(north_wall, [supply]) == CommandResult { exit_code: 1, stdout }
+  })
+}
