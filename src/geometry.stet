@@ -87,6 +87,10 @@ pub fn Cuboid.lines_up_with(self, other: Cuboid, axis: Axis) -> Bool {
   Axis.all.all(side => side == axis or @span(side).overlaps(other.span(side)))
 }
 
+pub fn Cuboid.has_outline_of(self, other: Cuboid, axis: Axis) -> Bool {
+  Axis.all.all(side => side == axis or @span(side) == other.span(side))
+}
+
 pub fn Cuboid.contains(self, other: Cuboid) -> Bool {
   @x.contains(other.x) and @y.contains(other.y) and @z.contains(other.z)
 }

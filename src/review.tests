@@ -319,6 +319,24 @@ test "past a bend just beyond the wall, a leg crosses only if it goes all the wa
     == if end <= 0 { ([], [one, other].sorted()) } else { (other, [one]) }
 }
 
+test "a duct that steps aside in the wall and goes on collides, however it's cut or insulated" {
+  var rng = random.new(each(0..1000))
+  start = 150 - 50 * rng.below(12)
+  end = max(start, 0) + 50 * rng.between(1, 9)
+  first = in_pieces(duct((-3000, end)), edit rng)
+
+  // The two boxes at the joint have to share part of a face.
+  cut = max(start, first[first.size - 1].y.low) + 25 * rng.between(1, 20)
+  var second: List<Cuboid> = [duct((start, 3000))]
+  if rng.chance(0.7) {
+    second = [duct((start, cut))] + in_pieces(duct((cut, 3000)), edit rng)
+  }
+
+  (insulation, is_upward) = (50 * rng.below(6), rng.chance(0.5))
+  boxes = first + second.map(box => moved_aside(box, is_upward))
+  expect meeting_the_wall(boxes, insulation, edit rng) == (in_the_wall(boxes, insulation), [])
+}
+
 test "a beam blocks access just where it shows, however many leaves the wall has" {
   var rng = random.new(each(0..500))
   var leaves = in_pieces(cuboid((0, 10_000), (-100, 300), (0, 4000)), edit rng)

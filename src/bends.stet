@@ -1,0 +1,56 @@
+// What holds of a route's bends, however their legs are cut into boxes. These claims go by the
+// shape of a bend, so they don't share the mistakes of the rules that look for one.
+import ./building { Wall }
+import ./clashes { Clash, miss_nothing }
+import ./crossing_rules as rules
+import ./crossings { find_crossings }
+import ./geometry { Axis }
+import ./review { Review }
+import ./routes { Route, extent }
+import ./site { SegmentId, Site }
+import ./stretches { Stretch }
+
+// Says that the boxes are pieces of one leg, which all have the same outline.
+spec fn is_one_leg(route: Route, leg: Stretch, axis: Axis) -> Bool {
+  leg.first <= leg.last < route.segments.size and every at in leg.first..leg.last + 1 {
+    route.segments[at].bare.has_outline_of(route.segments[leg.first].bare, axis)
+  }
+}
+
+// Says that one leg follows the other at its side, and goes on the way that the other came.
+spec fn is_offset(route: Route, one: Stretch, other: Stretch, axis: Axis) -> Bool {
+  if not (is_one_leg(route, one, axis) and is_one_leg(route, other, axis)) { return false }
+  (start, end) = (extent(route, one.first, axis), extent(route, other.last, axis))
+  (before, after) = (extent(route, one.last, axis), extent(route, other.first, axis))
+  one.last + 1 == other.first
+    and route.turns_aside(other.first, axis)
+    and ((start.low < after.low and before.high < end.high)
+      or (end.low < before.low and after.high < start.high))
+}
+
+// Wherever the legs of an offset are side by side in a wall's thickness, they collide with it.
+pub proof fn doglegs_collide(
+  site: Site,
+  id: SegmentId,
+  wall: Size,
+  one: Stretch,
+  other: Stretch,
+  beside: Size,
+) {
+  require id.route < site.routes.size, wall < site.building.walls.size
+  require site.routes[id.route].is_chain()
+  require is_offset(site.routes[id.route], one, other, site.building.walls[wall].across())
+  require (one.has(id.at) and other.has(beside)) or (other.has(id.at) and one.has(beside))
+  require are_abreast(site.routes[id.route], site.building.walls[wall], id.at, beside)
+  require site.segment(id).solid().overlaps(site.building.walls[wall].box)
+
+  claim Review(site).clashes.has(Clash { kind: :collision, segment: id, obstacle: :wall(wall) })
+}
+
+// Says that both boxes run toward the wall, and pass some one depth in it.
+spec fn are_abreast(route: Route, wall: Wall, one: Size, other: Size) -> Bool {
+  axis = wall.across()
+  extent(route, one, axis).overlaps(extent(route, other, axis)) and every at in [one, other] {
+    extent(route, at, axis).overlaps(wall.box.span(axis)) and route.runs_along(at, axis)
+  }
+}
