@@ -6,8 +6,8 @@ import ./crossing_rules as rules
 import ./crossings { find_crossings }
 import ./geometry { Axis }
 import ./review { Review }
-import ./routes { Route, extent }
-import ./site { SegmentId, Site }
+import ./routes { Route, are_joined, extent }
+import ./site { SegmentId, Site, is_among }
 import ./stretches { Stretch }
 
 // Says that the boxes are pieces of one leg, which all have the same outline.
@@ -31,20 +31,53 @@ spec fn is_offset(route: Route, one: Stretch, other: Stretch, axis: Axis) -> Boo
 // Wherever the legs of an offset are side by side in a wall's thickness, they collide with it.
 pub proof fn doglegs_collide(
   site: Site,
+  review: Review,
   id: SegmentId,
   wall: Size,
   one: Stretch,
   other: Stretch,
   beside: Size,
 ) {
-  require id.route < site.routes.size, wall < site.building.walls.size
+  require review == Review(site), is_among(id, site.routes), wall < site.building.walls.size
   require site.routes[id.route].is_chain()
   require is_offset(site.routes[id.route], one, other, site.building.walls[wall].across())
   require (one.has(id.at) and other.has(beside)) or (other.has(id.at) and one.has(beside))
   require are_abreast(site.routes[id.route], site.building.walls[wall], id.at, beside)
   require site.segment(id).solid().overlaps(site.building.walls[wall].box)
 
-  claim Review(site).clashes.has(Clash { kind: :collision, segment: id, obstacle: :wall(wall) })
+  claim review.clashes.has(Clash { kind: :collision, segment: id, obstacle: :wall(wall) })
+
+  (route, crossed) = (site.routes[id.route], site.building.walls[wall])
+  legs_are_found(route, crossed, one, other, min(id.at, beside), max(id.at, beside))
+  prove rules.are_legs(route, crossed, id.at, beside)
+  prove rules.is_leg_of_dogleg(route, crossed, id.at)
+  prove not rules.enters(route, crossed, id.at) and not rules.carries_on(route, crossed, id.at)
+  crossings = find_crossings(site, id.route)
+  prove every crossing in crossings { crossing.wall != wall or not crossing.inside.has(id.at) }
+  prove site.has(:wall(wall))
+  prove miss_nothing(review.clashes, site, id, crossings, review.joints)
+}
+
+proof fn legs_are_found(
+  route: Route,
+  wall: Wall,
+  one: Stretch,
+  other: Stretch,
+  earlier: Size,
+  later: Size,
+) {
+  require route.is_chain(), is_offset(route, one, other, wall.across())
+  require one.has(earlier), other.has(later), are_abreast(route, wall, earlier, later)
+
+  claim rules.is_dogleg(route, wall, earlier, later)
+
+  axis = wall.across()
+  prove are_joined(route.segments[other.first - 1].bare, route.segments[other.first].bare)
+  prove rules.turns_aside(route, wall, other.first)
+  prove rules.all_line_up(route, one.first, other.first, other.first - 1, axis)
+  prove rules.all_line_up(route, other.first, other.last + 1, other.first, axis)
+  prove rules.goes_on(route, earlier, other.first, later, axis)
+  prove are_joined(route.segments[earlier].bare, route.segments[later].bare)
 }
 
 // Says that both boxes run toward the wall, and pass some one depth in it.

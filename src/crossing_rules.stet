@@ -1,8 +1,8 @@
 // What it means for a route to go straight through a wall. Only claims use this.
 import ./building { Wall }
 import ./crossings { Crossing }
-import ./geometry { Cuboid }
-import ./routes { Route }
+import ./geometry { Axis, Cuboid }
+import ./routes { Route, are_joined, extent }
 import ./site { Site }
 import ./stretches { Stretch }
 
@@ -18,8 +18,7 @@ spec fn is_bare_in_wall(route: Route, wall: Wall, at: Int) -> Bool {
 pub spec fn enters(route: Route, wall: Wall, at: Int) -> Bool {
   is_in_wall(route, wall, at)
     and route.runs_along(at, wall.across())
-    and not steps_aside(route, wall, at)
-    and not steps_aside(route, wall, at + 1)
+    and not is_leg_of_dogleg(route, wall, at)
 }
 
 spec fn is_in_plane(box: Cuboid, wall: Wall) -> Bool {
@@ -36,6 +35,7 @@ pub spec fn is_fitting_in_front(route: Route, wall: Wall, at: Int) -> Bool {
 // Says that the segment lies beside the one before it, as seen through the wall, and that neither
 // is a fitting on a duct's side.
 pub spec fn turns_aside(route: Route, wall: Wall, at: Int) -> Bool {
+  opaque
   if not (0 < at < route.segments.size) { return false }
   (from, to) = (route.segments[at - 1].bare, route.segments[at].bare)
   not (from.span(wall.along()).overlaps(to.span(wall.along())) and from.z.overlaps(to.z))
@@ -43,15 +43,55 @@ pub spec fn turns_aside(route: Route, wall: Wall, at: Int) -> Bool {
     and not route.goes_straight_past(at, wall.across())
 }
 
-// Says that the route turns aside in the wall's plane, between two segments that run toward it.
-pub spec fn steps_aside(route: Route, wall: Wall, at: Int) -> Bool {
-  turns_aside(route, wall, at) and is_leg(route, wall, at - 1) and is_leg(route, wall, at)
+pub spec fn is_leg_of_dogleg(route: Route, wall: Wall, at: Int) -> Bool {
+  opaque
+  any other in 0..route.segments.size { are_legs(route, wall, at, other) }
+}
+
+pub spec fn are_legs(route: Route, wall: Wall, one: Int, other: Int) -> Bool {
+  opaque
+  is_dogleg(route, wall, one, other) or is_dogleg(route, wall, other, one)
+}
+
+// Says that the two segments run toward the wall, joined side by side in its plane, and that the
+// route turns aside between them. Unless they follow each other, it has to go on from there.
+pub spec fn is_dogleg(route: Route, wall: Wall, earlier: Int, later: Int) -> Bool {
+  opaque
+  if not (is_leg(route, wall, earlier) and is_leg(route, wall, later)) { return false }
+  (one, other) = (route.segments[earlier].bare, route.segments[later].bare)
+  are_joined(one, other)
+    and not one.lines_up_with(other, wall.across())
+    and any joint in earlier + 1..later + 1 {
+      turns_aside(route, wall, joint)
+        and (later == earlier + 1 or goes_on(route, earlier, joint, later, wall.across()))
+    }
 }
 
 spec fn is_leg(route: Route, wall: Wall, at: Int) -> Bool {
   0 <= at < route.segments.size
     and is_in_plane(route.segments[at].bare, wall)
     and route.runs_along(at, wall.across())
+}
+
+// Says that the leg that ends before `joint` comes from beyond one end of the step, and that the
+// leg that begins there leads beyond the other.
+pub spec fn goes_on(route: Route, earlier: Int, joint: Int, later: Int, axis: Axis) -> Bool {
+  opaque
+  if not (0 <= earlier < joint <= later < route.segments.size) { return false }
+  (before, after) = (extent(route, joint - 1, axis), extent(route, joint, axis))
+  any first in 0..earlier + 1, last in later..route.segments.size {
+    (start, end) = (extent(route, first, axis), extent(route, last, axis))
+    all_line_up(route, first, joint, joint - 1, axis)
+      and all_line_up(route, joint, last + 1, joint, axis)
+      and ((start.low < after.low and before.high < end.high)
+        or (end.low < before.low and after.high < start.high))
+  }
+}
+
+pub spec fn all_line_up(route: Route, start: Int, end: Int, with_one: Int, axis: Axis) -> Bool {
+  every at in start..end {
+    route.segments[at].bare.lines_up_with(route.segments[with_one].bare, axis)
+  }
 }
 
 // Says that the stretch begins and ends in the wall, and doesn't turn.

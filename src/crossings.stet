@@ -24,7 +24,7 @@ pub fn find_crossings(site: Site, route: Size) -> List<Crossing> {
   claim every wall in 0..site.building.walls.size { has_all_of_wall(result, site, route, wall) }
   claim are_in_order(result)
 
-  by_wall = entries_by_wall(site, site.routes[route])
+  by_wall = entries_by_wall(site, route)
   var crossings = List<Crossing>()
   walls = by_wall.keys()
   for done, wall in walls {
@@ -107,7 +107,10 @@ fn crossings_of_wall(site: Site, route: Size, wall: Size, entering: [Size]) -> L
       }
     }
 
-    if as_crossing(site, route, wall, inside) is some(crossing) { crossings.push(crossing) }
+    if as_crossing(site, route, wall, inside) is some(crossing) {
+      prove crossing.route == route and crossing.wall == wall and rules.is_real(site, crossing)
+      crossings.push(crossing)
+    }
   }
 
   prove every run: Stretch, stretch: Stretch {

@@ -128,8 +128,33 @@ test "nor is a fitting that's in line, though it's on the duct's side" {
 }
 
 test "a leg that doubles back and ends in the wall isn't part of the crossing" {
-  boxes = [duct((-1000, 600)), duct((600, 1000)), beside_duct((100, 1200))]
+  boxes = [duct((-1000, 600)), duct((600, 1000)), beside_duct((100, 1000))]
   expect stretches_of(bare_route(boxes)) == [(0, 0)]
+}
+
+test "if it goes on beyond the first leg's end, they're a dogleg, and neither crosses" {
+  boxes = [duct((-1000, 600)), duct((600, 1000)), beside_duct((100, each(1001, 1200)))]
+  expect stretches_of(bare_route(boxes)).is_empty()
+}
+
+test "a dogleg may go on through a flange, a reducer or an elbow" {
+  next = each(
+    cuboid((1360, 1840), (400, 430), (1960, 2340)),
+    cuboid((1500, 1700), (400, 2000), (2000, 2300)),
+    cuboid((1400, 5000), (400, 800), (2000, 2300)),
+  )
+  boxes = [duct((-1000, 200)), duct((200, 400)), beside_duct((-100, 400)), next]
+  expect stretches_of(bare_route(each(boxes[..], boxes.reversed()))).is_empty()
+}
+
+test "a hairpin is no dogleg, though its corners or its legs' ends aren't level" {
+  boxes = [
+    duct((-3000, 600)),
+    duct((600, 1000)),
+    beside_duct((600, each(980, 1020))),
+    beside_duct((each(-4000, -2000), 600)),
+  ]
+  expect stretches_of(bare_route(each(boxes[..], boxes.reversed()))) == [(0, 0), (3, 3)]
 }
 
 test "if it's joined to the first leg within the wall, neither crosses" {

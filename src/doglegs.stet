@@ -2,24 +2,130 @@
 // joint may run toward the wall, so their directions don't show the turn.
 import ./building { Wall }
 import ./crossing_rules as rules
-import ./routes { Route }
+import ./geometry { Axis, Span }
+import ./routes { Route, extent }
+import ./site { SegmentId, Site, is_among }
 
-pub fn is_leg_of_dogleg(route: Route, wall: Wall, at: Size) -> Bool {
-  claim result == (rules.steps_aside(route, wall, at) or rules.steps_aside(route, wall, at + 1))
+pub fn is_leg_of_dogleg(site: Site, id: SegmentId, wall: Wall) -> Bool {
+  proved require is_among(id, site.routes)
+  claim result == rules.is_leg_of_dogleg(site.routes[id.route], wall, id.at)
 
-  is_dogleg(route, wall, at) or is_dogleg(route, wall, at + 1)
+  route = site.routes[id.route]
+  others = touching_in_plane(site, id, wall)
+  for done, other in others {
+    invariant every one in others[..done] { not rules.are_legs(route, wall, id.at, one) }
+
+    if is_dogleg(route, wall, min(id.at, other), max(id.at, other)) {
+      prove rules.are_legs(route, wall, id.at, other)
+      return true
+    }
+  }
+
+  prove every other in 0..route.segments.size { not rules.are_legs(route, wall, id.at, other) }
+  false
 }
 
-// Judges the joint between this segment and the one before it.
-fn is_dogleg(route: Route, wall: Wall, at: Int) -> Bool {
-  claim result == rules.steps_aside(route, wall, at)
+// If the legs are in pieces, the one that lies against this segment may be anywhere in the route.
+fn touching_in_plane(site: Site, id: SegmentId, wall: Wall) -> List<Size> {
+  proved require is_among(id, site.routes)
+  claim every other in result { other < site.routes[id.route].segments.size }
+  claim every other in 0..site.routes[id.route].segments.size {
+    if rules.are_legs(site.routes[id.route], wall, id.at, other) { result.has(other) }
+  }
 
-  before = route.segments.get(at - 1)?.bare else return false
-  bare = route.segments.get(at)?.bare else return false
+  region = wall.hole_for(site.segment(id).bare).grown(1)
+  parts = site.parts_in(region)
+  prove every other in 0..site.routes[id.route].segments.size {
+    if rules.are_legs(site.routes[id.route], wall, id.at, other) {
+      parts.has(:segment(SegmentId { route: id.route, at: other }))
+    }
+  } by {
+    prove site.has(:segment(SegmentId { route: id.route, at: other }))
+  }
+
+  parts.filter_map(part => {
+    :segment(other) = part else return none
+    if other.route == id.route { other.at } else { none }
+  })
+}
+
+fn is_dogleg(route: Route, wall: Wall, earlier: Size, later: Size) -> Bool {
+  claim result == rules.is_dogleg(route, wall, earlier, later)
+
   axis = wall.across()
-  before.span(axis).overlaps(wall.box.span(axis))
-    and bare.span(axis).overlaps(wall.box.span(axis))
-    and route.turns_aside(at, axis)
-    and route.runs_along(at - 1, axis)
-    and route.runs_along(at, axis)
+  (one, other) = (route.segments[earlier].bare, route.segments[later].bare)
+  if one.lines_up_with(other, axis) or not one.joins(other) { return false }
+  if not [one, other].all(bare => bare.span(axis).overlaps(wall.box.span(axis))) { return false }
+  if not (route.runs_along(earlier, axis) and route.runs_along(later, axis)) { return false }
+  for joint in earlier + 1..later + 1 {
+    if route.turns_aside(joint, axis)
+        and (later == earlier + 1 or goes_on(route, earlier, joint, later, axis)) {
+      return true
+    }
+  }
+
+  false
+}
+
+// Tells an offset from a hairpin, whose legs may lie against each other too. `joint` is the first
+// segment of the second leg.
+fn goes_on(route: Route, earlier: Size, joint: Size, later: Size, axis: Axis) -> Bool {
+  proved require earlier < joint <= later < route.segments.size
+  claim result == rules.goes_on(route, earlier, joint, later, axis)
+
+  (first, last) = (start_of_leg(route, joint - 1, axis), end_of_leg(route, joint, axis))
+  if earlier < first or last < later { return false }
+  (before, after) =
+    (route.segments[joint - 1].bare.span(axis), route.segments[joint].bare.span(axis))
+  (coming, going) = (reach(route, first, earlier, axis), reach(route, later, last, axis))
+  (coming.low < after.low and before.high < going.high)
+    or (going.low < before.low and after.high < coming.high)
+}
+
+fn start_of_leg(route: Route, end: Size, axis: Axis) -> Size {
+  proved require end < route.segments.size
+  claim result <= end
+  claim every first in 0..end + 1 {
+    rules.all_line_up(route, first, end + 1, end, axis) == (result <= first)
+  }
+
+  bare = route.segments[end].bare
+  var first = end
+  while first > 0 and route.segments[first - 1].bare.lines_up_with(bare, axis) { first -= 1 }
+  first
+}
+
+fn end_of_leg(route: Route, start: Size, axis: Axis) -> Size {
+  proved require start < route.segments.size
+  claim start <= result < route.segments.size
+  claim every last in start..route.segments.size {
+    rules.all_line_up(route, start, last + 1, start, axis) == (last <= result)
+  }
+
+  bare = route.segments[start].bare
+  var last = start
+  while route.segments.get(last + 1) is some(next) and next.bare.lines_up_with(bare, axis) {
+    last += 1
+  }
+
+  last
+}
+
+// Returns how far the segments from `first` to `last` reach along `axis`.
+fn reach(route: Route, first: Size, last: Size, axis: Axis) -> Span {
+  proved require first <= last < route.segments.size
+  claim every at in first..last + 1 { result.contains(extent(route, at, axis)) }
+  claim any at in first..last + 1 { extent(route, at, axis).low == result.low }
+  claim any at in first..last + 1 { extent(route, at, axis).high == result.high }
+
+  var whole = route.segments[first].bare.span(axis)
+  for next in first + 1..last + 1 {
+    invariant every at in first..next { whole.contains(extent(route, at, axis)) }
+    invariant any at in first..next { extent(route, at, axis).low == whole.low }
+    invariant any at in first..next { extent(route, at, axis).high == whole.high }
+
+    whole = whole.hull(route.segments[next].bare.span(axis))
+  }
+
+  whole
 }

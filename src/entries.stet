@@ -3,19 +3,30 @@ import ./building { Wall }
 import ./crossing_rules as rules
 import ./doglegs { is_leg_of_dogleg }
 import ./routes { Route }
-import ./site { Site }
+import ./site { SegmentId, Site }
 
 // Each wall's segments are given by their positions, in rising order.
-pub fn entries_by_wall(site: Site, route: Route) -> Map<Size, List<Size>> {
+pub fn entries_by_wall(site: Site, route_id: Size) -> Map<Size, List<Size>> {
   claim every wall, entering in result {
     wall < site.building.walls.size
-      and are_entries(entering, route, site.building.walls[wall], route.segments.size)
+      and are_entries(
+        entering,
+        site.routes[route_id],
+        site.building.walls[wall],
+        site.routes[route_id].segments.size,
+      )
   }
 
   claim every id, wall in site.building.walls {
-    has_all_entries(listed(result, id), route, wall, route.segments.size)
+    has_all_entries(
+      listed(result, id),
+      site.routes[route_id],
+      wall,
+      site.routes[route_id].segments.size,
+    )
   }
 
+  route = site.routes[route_id]
   var by_wall = Map<Size, List<Size>>()
   for at in 0..route.segments.size {
     invariant every id, wall in site.building.walls {
@@ -27,7 +38,7 @@ pub fn entries_by_wall(site: Site, route: Route) -> Map<Size, List<Size>> {
         and are_entries(entering, route, site.building.walls[wall], at)
     }
 
-    add_entry(edit by_wall, walls_entered(site, route, at), at)
+    add_entry(edit by_wall, walls_entered(site, SegmentId { route: route_id, at }), at)
   }
 
   by_wall
@@ -45,11 +56,15 @@ pub spec fn has_all_entries(entering: [Size], route: Route, wall: Wall, end: Siz
   }
 }
 
-fn walls_entered(site: Site, route: Route, at: Size) -> List<Size> {
+fn walls_entered(site: Site, segment: SegmentId) -> List<Size> {
   claim every wall in result { wall < site.building.walls.size }
-  claim every id, wall in site.building.walls { result.has(id) == rules.enters(route, wall, at) }
+  claim every id, wall in site.building.walls {
+    result.has(id) == rules.enters(site.routes[segment.route], wall, segment.at)
+  }
+
   claim result.all_distinct(wall => wall)
 
+  (route, at) = (site.routes[segment.route], segment.at)
   parts = site.parts_in(route.segments[at].solid())
   var entered = List<Size>()
   for done, part in parts {
@@ -62,7 +77,7 @@ fn walls_entered(site: Site, route: Route, at: Size) -> List<Size> {
 
     :wall(wall_id) = part else continue
     wall = site.building.walls[wall_id]
-    if route.runs_along(at, wall.across()) and not is_leg_of_dogleg(route, wall, at) {
+    if route.runs_along(at, wall.across()) and not is_leg_of_dogleg(site, segment, wall) {
       entered.push(wall_id)
     }
   }

@@ -20,6 +20,14 @@ pub fn Span.length(self) -> Int { @high - @low }
 pub fn Span.overlaps(self, other: Span) -> Bool { @low < other.high and other.low < @high }
 pub fn Span.contains(self, other: Span) -> Bool { @low <= other.low and other.high <= @high }
 
+// Says whether the spans overlap or touch.
+fn Span.meets(self, other: Span) -> Bool { @low <= other.high and other.low <= @high }
+
+// These lengths can't overflow, so the claims that depend on them cover every box.
+fn Span.is_longer_than(self, other: Span) -> Bool {
+  i128(@high) - @low > i128(other.high) - other.low
+}
+
 // This is zero for spans that touch, and negative for those that overlap.
 pub fn Span.gap_to(self, other: Span) -> Int { max(@low, other.low) - min(@high, other.high) }
 
@@ -39,7 +47,7 @@ pub fn Span.rounded_out(self, origin: Int, step: Int) -> Span {
   @grown((@low - origin).floor_mod(step), (origin - @high).floor_mod(step))
 }
 
-fn Span.hull(self, other: Span) -> Span { Span(min(@low, other.low), max(@high, other.high)) }
+pub fn Span.hull(self, other: Span) -> Span { Span(min(@low, other.low), max(@high, other.high)) }
 
 fn Span.intersection(self, other: Span) -> Span {
   require @overlaps(other)
@@ -62,7 +70,7 @@ pub fn Cuboid.span(self, axis: Axis) -> Span {
 
 // Several sides may tie for longest.
 pub fn Cuboid.is_longest_along(self, axis: Axis) -> Bool {
-  Axis.all.all(other => @span(other).length() <= @span(axis).length())
+  Axis.all.all(other => not @span(other).is_longer_than(@span(axis)))
 }
 
 // Says whether the box fills the cubic millimeter whose lowest corner is at x, y and z.
@@ -104,7 +112,8 @@ pub fn Cuboid.is_near(self, other: Cuboid, distance: Int) -> Bool {
 
 // Says whether the boxes overlap or share part of a face. An edge or a corner isn't enough.
 pub fn Cuboid.joins(self, other: Cuboid) -> Bool {
-  @is_near(other, 0) and Axis.all.count(axis => @span(axis).overlaps(other.span(axis))) >= 2
+  Axis.all.all(axis => @span(axis).meets(other.span(axis)))
+    and Axis.all.count(axis => @span(axis).overlaps(other.span(axis))) >= 2
 }
 
 pub fn Cuboid.grown(self, margin: Int) -> Cuboid {

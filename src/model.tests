@@ -135,8 +135,34 @@ fn side_joints(route: Route, axis: Int) -> List<Int> {
   })
 }
 
-// Returns the segments that run toward the wall beside a neighbor that does too, within its
-// thickness.
+fn shares_a_face(one: Block, other: Block) -> Bool {
+  [0, 1, 2].any(axis => {
+    var step = [0; 3]
+    step[axis] = 1
+    meet(one.padded(step, step), other)
+  })
+}
+
+// Says whether the route comes to the joint from one side of the step, by way of `earlier`, and
+// leaves it on the other, by way of `later`.
+fn goes_on(route: Route, earlier: Int, joint: Int, later: Int, axis: Int) -> Bool {
+  boxes = route.segments.map(segment => block(segment.bare))
+  leg_of = [joint - 1, joint].map(end => {
+    lined_up = positions(route)
+      .filter(at => sideways(axis).all(side => not common(boxes[at], boxes[end], side).is_empty()))
+    runs_of(route, lined_up).filter(run => run.has(end))[0]
+  })
+
+  if not (leg_of[0].has(earlier) and leg_of[1].has(later)) { return false }
+  coming = enclose(leg_of[0].filter(at => at <= earlier).map(at => boxes[at]))
+  going = enclose(leg_of[1].filter(at => at >= later).map(at => boxes[at]))
+  (before, after) = (boxes[joint - 1], boxes[joint])
+  (coming.low[axis] < after.low[axis] and going.high[axis] > before.high[axis])
+    or (coming.high[axis] > after.high[axis] and going.low[axis] < before.low[axis])
+}
+
+// Returns the segments that run toward the wall within its thickness, beside another that does too
+// and is across a step from them.
 fn doglegs(route: Route, wall: Wall) -> List<Int> {
   axis = thin_axis(wall)
   legs = positions(route).filter(at => {
@@ -144,9 +170,21 @@ fn doglegs(route: Route, wall: Wall) -> List<Int> {
       and directions(route, at).has(axis)
   })
 
-  side_joints(route, axis)
-    .filter(at => legs.has(at - 1) and legs.has(at))
-    .flat_map(at => [at - 1, at])
+  var found = List<Int>()
+  for joint in side_joints(route, axis) {
+    for earlier in legs.filter(at => at < joint) {
+      for later in legs.filter(at => at >= joint) {
+        (one, other) = (block(route.segments[earlier].bare), block(route.segments[later].bare))
+        are_beside = shares_a_face(one, other)
+          and sideways(axis).any(side => common(one, other, side).is_empty())
+        if later == earlier + 1 or (are_beside and goes_on(route, earlier, joint, later, axis)) {
+          found.extend([earlier, later])
+        }
+      }
+    }
+  }
+
+  found
 }
 
 // Returns each longest run of segments that are all `members`. A new one begins at each of
@@ -236,13 +274,7 @@ data Tee { end: SegmentId, main: Size, row: List<Int>, zone: Block }
 
 fn model_ends_at(branch: Route, at: Int, main: Block) -> Bool {
   end = block(branch.segments[at].bare)
-  shares_a_face = [0, 1, 2].any(axis => {
-    var step = [0; 3]
-    step[axis] = 1
-    meet(end.padded(step, step), main)
-  })
-
-  shares_a_face and directions(branch, at).any(axis => {
+  shares_a_face(end, main) and directions(branch, at).any(axis => {
     sticks_out = [
       end.millimeters(axis).any(place => place < main.low[axis]),
       end.millimeters(axis).any(place => place >= main.high[axis]),
