@@ -998,3 +998,28 @@ test "a dogleg is a collision though its first leg is cut at the wall's face" wi
     expect run_on(north_wall, [supply]) == CommandResult { exit_code: 1, stdout }
   })
 }
+
+test "a hairpin whose legs run through each other is a collision" with scenarios {
+  supply = route_json(
+    [
+      `{"x": [1000, 1400], "y": [0, 8000], "z": [3000, 3500]}`,
+      `{"x": [1000, 1600], "y": [8000, 8400], "z": [3000, 3500]}`,
+      `{"x": [1200, 1600], "y": [0, 8000], "z": [3000, 3500]}`,
+    ],
+    `"name": "S"`,
+  )
+  stdout = """
+    Collisions
+      route        collides with  where
+      air/S box 1  air/S box 3    x 1200..1400, y 0..8000, z 3000..3500
+
+    Wall North: 300 mm thick, offsets from x = 0, sills from z = 0
+      no openings
+
+    1 collision, 0 cases of blocked access, 0 openings, 0 unresolved crossings
+
+    """
+  with_tool(() => {
+    expect run_on(north_wall, [supply]) == CommandResult { exit_code: 1, stdout }
+  })
+}
