@@ -4,7 +4,7 @@ import ./crossings { Crossing, is_at_crossing }
 import ./geometry { Axis, Cuboid }
 import ./joint_rules
 import ./joints { Joint, are_excused }
-import ./routes { Route }
+import ./routes { Route, extent }
 import ./site { PartId, SegmentId, Site }
 
 pub type Kind = collision | blocked_access
@@ -44,11 +44,27 @@ spec fn must_collide(
 ) -> Bool {
   site.segment(id).solid().overlaps(site.solid(obstacle)) and match obstacle {
     :beam(_) => true
+    :segment(other) if other.route == id.route =>
+      runs_back_through(site.routes[id.route], id.at, other.at)
     :segment(other) =>
       id.route < other.route and not joint_rules.are_excused(site, id, other, joints)
     :wall(wall) => every crossing in crossings {
       crossing.wall != wall or not crossing.inside.has(id.at)
     }
+  }
+}
+
+// Says that the route passes the same place twice along one axis, and has left it in between.
+spec fn runs_back_through(route: Route, earlier: Size, later: Size) -> Bool {
+  if not (earlier < later < route.segments.size) { return false }
+  route.segments[earlier].bare.overlaps(route.segments[later].bare) and any axis: Axis {
+    (one, other) = (extent(route, earlier, axis), extent(route, later, axis))
+    route.runs_along(earlier, axis)
+      and route.runs_along(later, axis)
+      and any at in earlier + 1..later {
+        extent(route, at, axis).low >= max(one.high, other.high)
+          or extent(route, at, axis).high <= min(one.low, other.low)
+      }
   }
 }
 

@@ -1,3 +1,4 @@
+import random { Rng }
 import ./crossings { find_crossings }
 import ./geometry { Span }
 import ./joints { find_joints }
@@ -128,4 +129,59 @@ test "a loop is still a collision if it rises a little with each box, so that al
   boxes = List.filled_by(6, at => Cuboid { ..legs[(at + 1) / 2], z: Span(at, at + 100) })
   expect bare_route(boxes).is_in_line(each(1..5), :z)
   expect clash_count(boxes) == 1
+}
+
+// Cuts a box into up to five along `axis`, in rising order, at multiples of 100 mm.
+fn in_pieces(box: Cuboid, axis: Axis, edit rng: Rng) -> List<Cuboid> {
+  whole = box.span(axis)
+  places = List.filled_by(25, step => 100 * step).filter(at => whole.low < at < whole.high)
+  ends = (rng.sample(places, rng.below(5)) + [whole.low, whole.high]).sorted()
+  List.filled_by(ends.size - 1, at => {
+    piece = Span(ends[at], ends[at + 1])
+    if axis == :x { Cuboid { ..box, x: piece } } else { Cuboid { ..box, y: piece } }
+  })
+}
+
+// Returns the pairs of boxes that collide, after the route has been turned any way, and perhaps
+// listed from its other end.
+fn self_collisions(boxes: [Cuboid], edit rng: Rng) -> List<(Int, Int)> {
+  var axes = copy Axis.all
+  rng.shuffle(edit axes)
+  (is_mirrored, is_reversed) = (rng.chance(0.5), rng.chance(0.5))
+  var turned = boxes.map(box => {
+    spans = axes
+      .map(axis => box.span(axis))
+      .map(span => if is_mirrored { Span(-span.high, -span.low) } else { span })
+    Cuboid { x: spans[0], y: spans[1], z: spans[2] }
+  })
+
+  if is_reversed { turned.reverse() }
+  site = hall([bare_route(turned)], walls: [])
+  var pairs = List<(Int, Int)>()
+  for at in 0..boxes.size {
+    for (kind, obstacle) in clashes_at(site, at: at) {
+      expect kind == :collision
+      :segment(other) = obstacle else panic("there's only the route")
+      last = boxes.size - 1
+      pairs.push(if is_reversed { (last - other.at, last - at) } else { (at, other.at) })
+    }
+  }
+
+  pairs.sorted()
+}
+
+test "a hairpin's legs collide just where they overlap, however they're cut" {
+  var rng = random.new(each(0..500))
+  shift = 100 * rng.between(1, 5)
+  out = in_pieces(cuboid((0, 400), (-3000, 2000), (0, 300)), :y, edit rng)
+  back = in_pieces(cuboid((shift, shift + 400), (-3000, 2000), (0, 300)), :y, edit rng).reversed()
+  bend = cuboid((0, shift + 400), (2000, 2400), (0, 300))
+  var expected = List<(Int, Int)>()
+  for earlier, one in out {
+    for later, other in back {
+      if one.overlaps(other) { expected.push((earlier, out.size + 1 + later)) }
+    }
+  }
+
+  expect self_collisions(out + [bend] + back, edit rng) == expected
 }
