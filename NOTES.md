@@ -32,6 +32,7 @@ The limits under "What exit code 0 doesn't rule out" in README.md are rules too.
 - Walls and beams may overlap each other, as they do at joints. That's never reported.
 - Maintenance spaces may overlap each other, and a route never blocks its own access.
 - A route collides with itself where two of its bare boxes overlap, and a box between them is clear of either one. A straight run doesn't: that's one whose boxes in between are all in line on one axis, and overlap the outlines of those two.
+- Two boxes of a route that run along the same axis, and overlap bare, also collide if a box between them lies wholly beyond the same end of both, even if it touches them.
 - Findings are per box. A collision of two routes is listed once, under the route that was submitted first. Blocked access is listed under each route that needs the space, unless the same two boxes collide.
 - A branch of one box has one end box, and not two. An end box has a joint for each unbroken row of a main's boxes that it ends at, so it can have several with one main.
 - A zone is flat, as in `x 6000..6000`, if its boxes only share a face and have no insulation or maintenance space.

@@ -56,6 +56,7 @@ spec fn must_collide(
 
 // Says that the route passes the same place twice along one axis, and has left it in between.
 spec fn runs_back_through(route: Route, earlier: Size, later: Size) -> Bool {
+  opaque
   if not (earlier < later < route.segments.size) { return false }
   route.segments[earlier].bare.overlaps(route.segments[later].bare) and any axis: Axis {
     (one, other) = (extent(route, earlier, axis), extent(route, later, axis))
@@ -147,12 +148,27 @@ fn is_collision(site: Site, id: SegmentId, obstacle: PartId, crossings: [Crossin
     :wall(wall) =>
       not crossings.any(crossing => crossing.wall == wall and crossing.inside.has(id.at))
     :segment(other) if other.route != id.route => id.route < other.route
-    :segment(other) => id.at < other.at and loops_back(site.routes[id.route], id.at, other.at)
+    :segment(other) => id.at < other.at
+      and (is_hairpin(site.routes[id.route], id.at, other.at)
+        or loops_back(site.routes[id.route], id.at, other.at))
   }
 }
 
+// A hairpin's bend may touch both of its legs, so `loops_back` doesn't find it.
+fn is_hairpin(route: Route, earlier: Size, later: Size) -> Bool {
+  claim result == runs_back_through(route, earlier, later)
+
+  (start, end) = (route.segments[earlier].bare, route.segments[later].bare)
+  start.overlaps(end) and Axis.all.any(axis => {
+    legs = start.hull(end).span(axis)
+    route.runs_along(earlier, axis)
+      and route.runs_along(later, axis)
+      and route.segments[earlier + 1..later].any(one => not one.bare.span(axis).overlaps(legs))
+  })
+}
+
 // The boxes at a bend may overlap, and a duct may reach through its fittings. So two boxes of a
-// route only collide if it turns between them, and leaves one of them on the way.
+// route make a loop only if it turns between them, and leaves one of them on the way.
 fn loops_back(route: Route, earlier: Size, later: Size) -> Bool {
   (start, end) = (route.segments[earlier].bare, route.segments[later].bare)
   between = route.segments[earlier + 1..later]

@@ -267,7 +267,14 @@ fn hits_itself(route: Route, first: Int, last: Int) -> Bool {
   })
 
   leaves = pairs.any(((box, end)) => not meet(box.padded([1; 3], [1; 3]), end))
-  meet(boxes[first], boxes[last]) and leaves and not is_straight
+  is_hairpin = directions(route, first)
+    .filter(axis => directions(route, last).has(axis))
+    .any(axis => {
+      legs = boxes[first].millimeters(axis) + boxes[last].millimeters(axis)
+      between.any(at => boxes[at].millimeters(axis).all(place => not legs.has(place)))
+    })
+
+  meet(boxes[first], boxes[last]) and (is_hairpin or (leaves and not is_straight))
 }
 
 data Tee { end: SegmentId, main: Size, row: List<Int>, zone: Block }

@@ -64,6 +64,12 @@ test "flow and return whose insulation overlaps collide only if they're two rout
     == [:collision]
 }
 
+test "a hairpin's legs may overlap if they take in its corners, or it has no box for its bend" {
+  (out, back) = (duct((1000, 9000)), cuboid((1200, 1600), (1000, 9000), (2000, 2300)))
+  bend = cuboid((1000, 1600), (8600, 9000), (2000, 2300))
+  expect_clear(hall([bare_route(each([out, bend, back][..], [out, back][..]))]), [])
+}
+
 test "a route that ends between two leaves crosses the first, and only touches the second" {
   leaf = Wall { ..long_wall(), box: cuboid((0, 10_000), (200, 300), (0, 4000)) }
   site = hall([bare_route([duct((-1000, 200))])], walls: [long_wall(), leaf])
