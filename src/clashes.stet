@@ -4,7 +4,7 @@ import ./crossings { Crossing, is_at_crossing }
 import ./geometry { Axis, Cuboid }
 import ./joint_rules
 import ./joints { Joint, are_excused }
-import ./routes { Route, extent }
+import ./loops { hits_itself, runs_back_through }
 import ./site { PartId, SegmentId, Site }
 
 pub type Kind = collision | blocked_access
@@ -51,21 +51,6 @@ spec fn must_collide(
     :wall(wall) => every crossing in crossings {
       crossing.wall != wall or not crossing.inside.has(id.at)
     }
-  }
-}
-
-// Says that the route passes the same place twice along one axis, and has left it in between.
-spec fn runs_back_through(route: Route, earlier: Size, later: Size) -> Bool {
-  opaque
-  if not (earlier < later < route.segments.size) { return false }
-  route.segments[earlier].bare.overlaps(route.segments[later].bare) and any axis: Axis {
-    (one, other) = (extent(route, earlier, axis), extent(route, later, axis))
-    route.runs_along(earlier, axis)
-      and route.runs_along(later, axis)
-      and any at in earlier + 1..later {
-        extent(route, at, axis).low >= max(one.high, other.high)
-          or extent(route, at, axis).high <= min(one.low, other.low)
-      }
   }
 }
 
@@ -148,45 +133,8 @@ fn is_collision(site: Site, id: SegmentId, obstacle: PartId, crossings: [Crossin
     :wall(wall) =>
       not crossings.any(crossing => crossing.wall == wall and crossing.inside.has(id.at))
     :segment(other) if other.route != id.route => id.route < other.route
-    :segment(other) => id.at < other.at
-      and (is_hairpin(site.routes[id.route], id.at, other.at)
-        or loops_back(site.routes[id.route], id.at, other.at))
+    :segment(other) => id.at < other.at and hits_itself(site.routes[id.route], id.at, other.at)
   }
-}
-
-// A hairpin's bend may touch both of its legs, so `loops_back` doesn't find it.
-fn is_hairpin(route: Route, earlier: Size, later: Size) -> Bool {
-  claim result == runs_back_through(route, earlier, later)
-
-  (start, end) = (route.segments[earlier].bare, route.segments[later].bare)
-  start.overlaps(end) and Axis.all.any(axis => {
-    legs = start.hull(end).span(axis)
-    route.runs_along(earlier, axis)
-      and route.runs_along(later, axis)
-      and route.segments[earlier + 1..later].any(one => not one.bare.span(axis).overlaps(legs))
-  })
-}
-
-// The boxes at a bend may overlap, and a duct may reach through its fittings. So two boxes of a
-// route make a loop only if it turns between them, and leaves one of them on the way.
-fn loops_back(route: Route, earlier: Size, later: Size) -> Bool {
-  (start, end) = (route.segments[earlier].bare, route.segments[later].bare)
-  between = route.segments[earlier + 1..later]
-  start.overlaps(end)
-    and between.any(one => not one.bare.is_near(start, 0) or not one.bare.is_near(end, 0))
-    and not Axis.all.any(axis => is_straight(route, earlier, later, axis))
-}
-
-fn is_straight(route: Route, earlier: Size, later: Size, axis: Axis) -> Bool {
-  ends = [route.segments[earlier].bare, route.segments[later].bare]
-  for at in earlier + 1..later {
-    if not route.is_in_line(at, axis) { return false }
-
-    // Boxes that are each in line could still drift sideways, into a loop.
-    if not ends.all(end => end.lines_up_with(route.segments[at].bare, axis)) { return false }
-  }
-
-  true
 }
 
 // Says whether an obstacle counts, given the region of the maintenance space that it fills.

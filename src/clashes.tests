@@ -2,7 +2,7 @@ import random { Rng }
 import ./crossings { find_crossings }
 import ./geometry { Span }
 import ./joints { find_joints }
-import ./routes { Margins, Segment }
+import ./routes { Margins, Route, Segment }
 import ./samples { bare_route, cuboid, duct, hall, route_of }
 
 fn clashes_at(site: Site, route: Size = 0, at: Size = 0) -> List<(Kind, PartId)> {

@@ -1,0 +1,60 @@
+// Decides where a route collides with itself.
+import ./geometry { Axis }
+import ./routes { Route, extent }
+
+pub fn hits_itself(route: Route, earlier: Size, later: Size) -> Bool {
+  claim if runs_back_through(route, earlier, later) { result }
+  claim if result { later > earlier + 1 }
+
+  is_hairpin(route, earlier, later) or loops_back(route, earlier, later)
+}
+
+// A hairpin's bend may touch both of its legs, so `loops_back` doesn't find it.
+fn is_hairpin(route: Route, earlier: Size, later: Size) -> Bool {
+  claim result == runs_back_through(route, earlier, later)
+
+  (start, end) = (route.segments[earlier].bare, route.segments[later].bare)
+  start.overlaps(end) and Axis.all.any(axis => {
+    legs = start.hull(end).span(axis)
+    route.runs_along(earlier, axis)
+      and route.runs_along(later, axis)
+      and route.segments[earlier + 1..later].any(one => not one.bare.span(axis).overlaps(legs))
+  })
+}
+
+// The boxes at a bend may overlap, and a duct may reach through its fittings. So two boxes of a
+// route make a loop only if it turns between them, and leaves one of them on the way.
+fn loops_back(route: Route, earlier: Size, later: Size) -> Bool {
+  (start, end) = (route.segments[earlier].bare, route.segments[later].bare)
+  between = route.segments[earlier + 1..later]
+  start.overlaps(end)
+    and between.any(one => not one.bare.is_near(start, 0) or not one.bare.is_near(end, 0))
+    and not Axis.all.any(axis => is_straight(route, earlier, later, axis))
+}
+
+fn is_straight(route: Route, earlier: Size, later: Size, axis: Axis) -> Bool {
+  ends = [route.segments[earlier].bare, route.segments[later].bare]
+  for at in earlier + 1..later {
+    if not route.is_in_line(at, axis) { return false }
+
+    // Boxes that are each in line could still drift sideways, into a loop.
+    if not ends.all(end => end.lines_up_with(route.segments[at].bare, axis)) { return false }
+  }
+
+  true
+}
+
+// Says that the route passes the same place twice along one axis, and has left it in between.
+pub spec fn runs_back_through(route: Route, earlier: Size, later: Size) -> Bool {
+  opaque
+  if not (earlier < later < route.segments.size) { return false }
+  route.segments[earlier].bare.overlaps(route.segments[later].bare) and any axis: Axis {
+    (one, other) = (extent(route, earlier, axis), extent(route, later, axis))
+    route.runs_along(earlier, axis)
+      and route.runs_along(later, axis)
+      and any at in earlier + 1..later {
+        extent(route, at, axis).low >= max(one.high, other.high)
+          or extent(route, at, axis).high <= min(one.low, other.low)
+      }
+  }
+}
