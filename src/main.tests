@@ -1023,3 +1023,25 @@ test "a hairpin whose legs run through each other is a collision" with scenarios
     expect run_on(north_wall, [supply]) == CommandResult { exit_code: 1, stdout }
   })
 }
+
+test "a plain elbow is clear, though one leg is cut twice in the corner" with scenarios {
+  supply = route_json(
+    [
+      `{"x": [1000, 1800], "y": [0, 4500], "z": [3000, 3500]}`,
+      `{"x": [1000, 1800], "y": [4500, 4800], "z": [3000, 3500]}`,
+      `{"x": [1000, 1800], "y": [4800, 5000], "z": [3000, 3500]}`,
+      `{"x": [1000, 6000], "y": [4200, 5000], "z": [3000, 3500]}`,
+    ],
+    `"name": "S"`,
+  )
+  stdout = """
+    Wall North: 300 mm thick, offsets from x = 0, sills from z = 0
+      no openings
+
+    0 collisions, 0 cases of blocked access, 0 openings, 0 unresolved crossings
+
+    """
+  with_tool(() => {
+    expect run_on(north_wall, [supply]) == CommandResult { stdout }
+  })
+}
