@@ -4,7 +4,7 @@ import ./crossings { Crossing, is_at_crossing }
 import ./geometry { Axis, Cuboid }
 import ./joint_rules
 import ./joints { Joint, are_excused }
-import ./loops { hits_itself, runs_back_through }
+import ./loops { hits_itself, is_elbow, runs_back_through }
 import ./site { PartId, SegmentId, Site }
 
 pub type Kind = collision | blocked_access
@@ -76,7 +76,8 @@ pub spec fn Clash.is_due(self, site: Site, crossings: [Crossing], joints: [Joint
     :collision => must_collide(site, @segment, @obstacle, crossings, joints)
       or (@obstacle is :segment(other)
         and other.route == @segment.route
-        and other.at > @segment.at + 1)
+        and other.at > @segment.at + 1
+        and not is_elbow(site.routes[other.route], @segment.at, other.at))
     :blocked_access => must_block_access(site, @segment, @obstacle, crossings, joints)
   }
 }

@@ -185,3 +185,27 @@ test "a hairpin's legs collide just where they overlap, however they're cut" {
 
   expect self_collisions(out + [bend] + back, edit rng) == expected
 }
+
+test "a plain elbow never collides with itself, whatever its sizes and however it's cut" {
+  var rng = random.new(each(0..1000))
+  (width, depth) = (200 * rng.between(1, 6), 200 * rng.between(1, 6))
+  height = (0, 200 * rng.between(1, 12))
+
+  // Both legs take in the corner, which may have its own box too, or each goes to its middle.
+  is_centered = rng.chance(0.3)
+  (y_start, x_start) = if is_centered { (depth / 2, width / 2) } else { (0, 0) }
+  lengths = List.filled_by(2, _ => if is_centered { 3000 } else { 100 * rng.between(1, 30) })
+  first = in_pieces(cuboid((0, width), (y_start, depth + lengths[0]), height), :y, edit rng)
+  second = in_pieces(cuboid((x_start, width + lengths[1]), (0, depth), height), :x, edit rng)
+  var boxes = first.reversed()
+  if rng.chance(0.3) { boxes.push(cuboid((0, width), (0, depth), height)) }
+  boxes.append(second)
+  boxes.dedup()
+  expect self_collisions(boxes, edit rng).is_empty()
+}
+
+test "a leg that runs back through the pieces of another is no elbow" {
+  pieces = [(1000, 4000), (4000, 7000), (7000, 9000)].map(duct)
+  back = cuboid(each((1000, 1400), (1200, 1600)), (1000, 9000), (2000, 2300))
+  expect clash_count(pieces + [back]) == 1
+}

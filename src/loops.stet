@@ -1,10 +1,10 @@
 // Decides where a route collides with itself.
-import ./geometry { Axis }
+import ./geometry { Axis, Span }
 import ./routes { Route, extent }
 
 pub fn hits_itself(route: Route, earlier: Size, later: Size) -> Bool {
   claim if runs_back_through(route, earlier, later) { result }
-  claim if result { later > earlier + 1 }
+  claim if result { later > earlier + 1 and not is_elbow(route, earlier, later) }
 
   is_hairpin(route, earlier, later) or loops_back(route, earlier, later)
 }
@@ -58,3 +58,28 @@ pub spec fn runs_back_through(route: Route, earlier: Size, later: Size) -> Bool 
       }
   }
 }
+
+// Says that the boxes from `earlier` to `later` are two legs at a right angle, which overlap at
+// the corner.
+pub spec fn is_elbow(route: Route, earlier: Size, later: Size) -> Bool {
+  opaque
+  later < route.segments.size and any joint in earlier + 1..later + 1, from: Axis, to: Axis {
+    from != to
+      and is_leg(route, earlier, joint, from)
+      and is_leg(route, joint, later + 1, to)
+      and route.segments[joint - 1].bare.overlaps(route.segments[joint].bare)
+  }
+}
+
+// Says that the boxes have one outline, and follow each other one way along `axis`.
+spec fn is_leg(route: Route, start: Int, end: Int, axis: Axis) -> Bool {
+  if not (0 <= start < end <= route.segments.size) { return false }
+  rises = every i in start..end, j in i..end { is_behind(extent(route, i, axis), extent(route, j, axis)) }
+  falls = every i in start..end, j in i..end { is_behind(extent(route, j, axis), extent(route, i, axis)) }
+  (rises or falls) and every at in start..end {
+    route.runs_along(at, axis)
+      and route.segments[at].bare.has_outline_of(route.segments[start].bare, axis)
+  }
+}
+
+spec fn is_behind(one: Span, other: Span) -> Bool { one.low <= other.low and one.high <= other.high }
