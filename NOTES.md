@@ -24,6 +24,7 @@ The limits under "What exit code 0 doesn't rule out" in README.md are rules too.
 16. Every opening's offset, sill, width and height are multiples of its wall's grid.
 17. A grid changes no collision, blocked access or joint.
 18. Input without `grid` gets the answer that it got before there were grids.
+19. A plain elbow never collides with itself, however either leg is cut into pieces of the same outline.
 
 ## Other rules
 - Every edge of a box runs along x, y or z, so a skewed wall or a sloping pipe can't be described.
@@ -32,6 +33,7 @@ The limits under "What exit code 0 doesn't rule out" in README.md are rules too.
 - Walls and beams may overlap each other, as they do at joints. That's never reported.
 - Maintenance spaces may overlap each other, and a route never blocks its own access.
 - A route collides with itself where two of its bare boxes overlap, and a box between them is clear of either one. A straight run doesn't: that's one whose boxes in between are all in line on one axis, and overlap the outlines of those two.
+- Nor does an elbow whose legs are in pieces. A box between the two doesn't count as clear of them if it has the outline of one and overlaps the other, and that other runs across it, or takes in the corner and goes on at one side.
 - Two boxes of a route that run along the same axis, and overlap bare, also collide if a box between them lies wholly beyond the same end of both, even if it touches them.
 - Findings are per box. A collision of two routes is listed once, under the route that was submitted first. Blocked access is listed under each route that needs the space, unless the same two boxes collide.
 - A branch of one box has one end box, and not two. An end box has a joint for each unbroken row of a main's boxes that it ends at, so it can have several with one main.

@@ -1,5 +1,5 @@
 // Decides where a route collides with itself.
-import ./geometry { Axis, Span }
+import ./geometry { Axis, Cuboid, Span }
 import ./routes { Route, extent }
 
 pub fn hits_itself(route: Route, earlier: Size, later: Size) -> Bool {
@@ -26,10 +26,31 @@ fn is_hairpin(route: Route, earlier: Size, later: Size) -> Bool {
 // route make a loop only if it turns between them, and leaves one of them on the way.
 fn loops_back(route: Route, earlier: Size, later: Size) -> Bool {
   (start, end) = (route.segments[earlier].bare, route.segments[later].bare)
-  between = route.segments[earlier + 1..later]
-  start.overlaps(end)
-    and between.any(one => not one.bare.is_near(start, 0) or not one.bare.is_near(end, 0))
-    and not Axis.all.any(axis => is_straight(route, earlier, later, axis))
+  if not start.overlaps(end) { return false }
+  leaves = route.segments[earlier + 1..later].any(one => {
+    not (one.bare.is_near(start, 0) and one.bare.is_near(end, 0))
+      and not is_in_corner(route, one.bare, earlier, later)
+      and not is_in_corner(route, one.bare, later, earlier)
+  })
+
+  leaves and not Axis.all.any(axis => is_straight(route, earlier, later, axis))
+}
+
+// Says whether the box is a further piece of `leg`, in the corner where `other` turns off from it.
+fn is_in_corner(route: Route, box: Cuboid, leg: Size, other: Size) -> Bool {
+  (own, turning) = (route.segments[leg].bare, route.segments[other].bare)
+  box.overlaps(turning) and Axis.all.any(axis => {
+    box.has_outline_of(own, axis) and Axis.all.any(side => {
+      side != axis
+        and (route.runs_along(other, side) or leads_off(turning.span(side), own.span(side)))
+    })
+  })
+}
+
+// Says whether a box takes in a corner and goes on at one side. If it's short and wide, that's all
+// that shows which way it runs.
+fn leads_off(span: Span, corner: Span) -> Bool {
+  span.contains(corner) and (span.low == corner.low) != (span.high == corner.high)
 }
 
 fn is_straight(route: Route, earlier: Size, later: Size, axis: Axis) -> Bool {
@@ -74,12 +95,20 @@ pub spec fn is_elbow(route: Route, earlier: Size, later: Size) -> Bool {
 // Says that the boxes have one outline, and follow each other one way along `axis`.
 spec fn is_leg(route: Route, start: Int, end: Int, axis: Axis) -> Bool {
   if not (0 <= start < end <= route.segments.size) { return false }
-  rises = every i in start..end, j in i..end { is_behind(extent(route, i, axis), extent(route, j, axis)) }
-  falls = every i in start..end, j in i..end { is_behind(extent(route, j, axis), extent(route, i, axis)) }
+  rises = every i in start..end, j in i..end {
+    is_behind(extent(route, i, axis), extent(route, j, axis))
+  }
+
+  falls = every i in start..end, j in i..end {
+    is_behind(extent(route, j, axis), extent(route, i, axis))
+  }
+
   (rises or falls) and every at in start..end {
     route.runs_along(at, axis)
       and route.segments[at].bare.has_outline_of(route.segments[start].bare, axis)
   }
 }
 
-spec fn is_behind(one: Span, other: Span) -> Bool { one.low <= other.low and one.high <= other.high }
+spec fn is_behind(one: Span, other: Span) -> Bool {
+  one.low <= other.low and one.high <= other.high
+}

@@ -255,6 +255,22 @@ fn model_parts(site: Site) -> List<(PartId, Block)> {
   parts
 }
 
+// Says whether the box has the outline of `leg`, and is in `other`, which runs across that leg.
+fn in_corner(route: Route, at: Int, leg: Int, other: Int) -> Bool {
+  [own, piece, across] =
+    [at, leg, other].map(one => block(route.segments[one].bare)) else return false
+  meet(own, across) and [0, 1, 2].any(axis => {
+    sideways(axis).all(side => own.millimeters(side) == piece.millimeters(side))
+      and sideways(axis).any(side => {
+        (whole, corner) = (across.millimeters(side), own.millimeters(side))
+        directions(route, other).has(side)
+          or (whole != corner
+            and (whole.first_items(corner.size) == corner
+              or whole.last_items(corner.size) == corner))
+      })
+  })
+}
+
 fn hits_itself(route: Route, first: Int, last: Int) -> Bool {
   boxes = route.segments.map(segment => block(segment.bare))
   between = positions(route).filter(at => first < at < last)
@@ -266,7 +282,9 @@ fn hits_itself(route: Route, first: Int, last: Int) -> Bool {
       )
   })
 
-  leaves = pairs.any(((box, end)) => not meet(box.padded([1; 3], [1; 3]), end))
+  leaves = between
+    .filter(at => not in_corner(route, at, first, last) and not in_corner(route, at, last, first))
+    .any(at => [first, last].any(end => not meet(boxes[at].padded([1; 3], [1; 3]), boxes[end])))
   is_hairpin = directions(route, first)
     .filter(axis => directions(route, last).has(axis))
     .any(axis => {
