@@ -147,6 +147,22 @@ test "a dogleg may go on through a flange, a reducer or an elbow" {
   expect stretches_of(bare_route(each(boxes[..], boxes.reversed()))).is_empty()
 }
 
+test "the box between a dogleg's legs doesn't cross, though cuts make it seem to run through" {
+  boxes = [
+    duct((-1000, 200)),
+    duct((200, 300)),
+    cuboid((1400, 1600), (-100, 300), (2000, 2300)),
+    cuboid((1600, 2000), (-100, 0), (2000, 2300)),
+    cuboid((1600, 2000), (0, 1000), (2000, 2300)),
+  ]
+  expect stretches_of(bare_route(boxes)) == [(0, 0), (4, 4)]
+}
+
+test "a duct may step aside before the wall and again after it" {
+  boxes = [duct((-3000, 0)), beside_duct((-400, 600)), duct((200, 3000))]
+  expect stretches_of(bare_route(boxes)) == [(1, 1)]
+}
+
 test "a hairpin is no dogleg, though its corners or its legs' ends aren't level" {
   boxes = [
     duct((-3000, 600)),

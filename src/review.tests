@@ -343,6 +343,17 @@ test "a duct that steps aside in the wall and goes on collides, however it's cut
   expect meeting_the_wall(boxes, insulation, edit rng) == (in_the_wall(boxes, insulation), [])
 }
 
+test "so does one with a box between its legs, whichever way their cuts make that box run" {
+  var rng = random.new(each(0..1000))
+  (start, gap) = (-50 * rng.below(5), 100 * rng.between(1, 6))
+  end = start + 400
+  middle = cuboid((1400, 1400 + gap), (start, end), (2000, 2300))
+  second = cuboid((1400 + gap, 1800 + gap), (start, 3000), (2000, 2300))
+  boxes = in_pieces(duct((-3000, end)), edit rng) + [middle] + in_pieces(second, edit rng)
+  (colliding, _) = meeting_the_wall(boxes, 50 * rng.below(6), edit rng)
+  expect colliding.has(middle)
+}
+
 test "a beam blocks access just where it shows, however many leaves the wall has" {
   var rng = random.new(each(0..500))
   var leaves = in_pieces(cuboid((0, 10_000), (-100, 300), (0, 4000)), edit rng)
