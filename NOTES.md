@@ -42,6 +42,7 @@ The limits under "What exit code 0 doesn't rule out" in README.md are rules too.
 - A route that ends, turns or runs lengthwise in a wall collides with it, and so does one that passes its edge with only the insulation in it. A joint or a reducer in the wall is one crossing, whose opening fits all of its boxes.
 - Two boxes that run toward a wall and are joined side by side within its thickness are a dogleg. Both collide with the wall, even if they go from face to face. So a hairpin bend beyond a wall needs a box of its own.
 - Those two needn't follow each other, if the route goes on: one leg comes from beyond one end of the step, and the other leads beyond the other end. A leg here is the row of boxes whose outlines overlap that of its box at the step.
+- A box between the legs collides too, even if it's taken to run toward the wall. That's one that lies beside both of its neighbors, and is joined side by side to an earlier and a later box within the wall's thickness.
 - Two boxes that follow each other side by side are never in the same crossing, unless one is a fitting on a duct's side. So a hairpin with a box for each corner makes two crossings, and the second leg of an offset collides with a wall that its insulation reaches back into.
 - A fitting on a duct's side makes no dogleg. That's a box in line that lies beside both of its neighbors, or whose neighbors are joined to each other.
 - A duct or its insulation may reach into a wall past fittings that are in line in front of it. That's still one crossing. Those fittings fall within its listed boxes, but the opening is sized only for the boxes that are in the wall.

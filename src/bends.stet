@@ -49,8 +49,9 @@ pub proof fn doglegs_collide(
 
   (route, crossed) = (site.routes[id.route], site.building.walls[wall])
   legs_are_found(route, crossed, one, other, min(id.at, beside), max(id.at, beside))
-  prove rules.are_legs(route, crossed, id.at, beside)
-  prove rules.is_leg_of_dogleg(route, crossed, id.at)
+  prove rules.are_side_by_side(route, crossed, id.at, beside)
+  prove rules.are_across_step(route, crossed, id.at, beside)
+  prove rules.is_in_dogleg(route, crossed, id.at)
   prove not rules.enters(route, crossed, id.at) and not rules.carries_on(route, crossed, id.at)
   crossings = find_crossings(site, id.route)
   prove every crossing in crossings { crossing.wall != wall or not crossing.inside.has(id.at) }
@@ -69,7 +70,8 @@ proof fn legs_are_found(
   require route.is_chain(), is_offset(route, one, other, wall.across())
   require one.has(earlier), other.has(later), are_abreast(route, wall, earlier, later)
 
-  claim rules.is_dogleg(route, wall, earlier, later)
+  claim rules.are_side_by_side(route, wall, earlier, later)
+  claim rules.are_across_step(route, wall, earlier, later)
 
   axis = wall.across()
   prove are_joined(route.segments[other.first - 1].bare, route.segments[other.first].bare)

@@ -18,7 +18,7 @@ spec fn is_bare_in_wall(route: Route, wall: Wall, at: Int) -> Bool {
 pub spec fn enters(route: Route, wall: Wall, at: Int) -> Bool {
   is_in_wall(route, wall, at)
     and route.runs_along(at, wall.across())
-    and not is_leg_of_dogleg(route, wall, at)
+    and not is_in_dogleg(route, wall, at)
 }
 
 spec fn is_in_plane(box: Cuboid, wall: Wall) -> Bool {
@@ -43,28 +43,39 @@ pub spec fn turns_aside(route: Route, wall: Wall, at: Int) -> Bool {
     and not route.goes_straight_past(at, wall.across())
 }
 
-pub spec fn is_leg_of_dogleg(route: Route, wall: Wall, at: Int) -> Bool {
+// Says that the segment is a leg of a dogleg, or the box between its two legs.
+pub spec fn is_in_dogleg(route: Route, wall: Wall, at: Int) -> Bool {
   opaque
-  any other in 0..route.segments.size { are_legs(route, wall, at, other) }
+  is_between_legs(route, wall, at) or any other in 0..route.segments.size {
+    are_side_by_side(route, wall, at, other) and are_across_step(route, wall, at, other)
+  }
 }
 
-pub spec fn are_legs(route: Route, wall: Wall, one: Int, other: Int) -> Bool {
-  opaque
-  is_dogleg(route, wall, one, other) or is_dogleg(route, wall, other, one)
+pub spec fn is_between_legs(route: Route, wall: Wall, at: Int) -> Bool {
+  turns_aside(route, wall, at)
+    and turns_aside(route, wall, at + 1)
+    and (any other in 0..at { are_side_by_side(route, wall, at, other) })
+    and any other in at + 1..route.segments.size { are_side_by_side(route, wall, at, other) }
 }
 
-// Says that the two segments run toward the wall, joined side by side in its plane, and that the
-// route turns aside between them. Unless they follow each other, it has to go on from there.
-pub spec fn is_dogleg(route: Route, wall: Wall, earlier: Int, later: Int) -> Bool {
+// Says that the two segments run toward the wall, and are joined side by side in its plane.
+pub spec fn are_side_by_side(route: Route, wall: Wall, one: Int, other: Int) -> Bool {
   opaque
-  if not (is_leg(route, wall, earlier) and is_leg(route, wall, later)) { return false }
-  (one, other) = (route.segments[earlier].bare, route.segments[later].bare)
-  are_joined(one, other)
-    and not one.lines_up_with(other, wall.across())
-    and any joint in earlier + 1..later + 1 {
-      turns_aside(route, wall, joint)
-        and (later == earlier + 1 or goes_on(route, earlier, joint, later, wall.across()))
-    }
+  is_leg(route, wall, one)
+    and is_leg(route, wall, other)
+    and are_joined(route.segments[one].bare, route.segments[other].bare)
+    and not route.segments[one].bare.lines_up_with(route.segments[other].bare, wall.across())
+}
+
+// Says that the route turns aside between the two. Unless they follow each other, it has to go on
+// from there.
+pub spec fn are_across_step(route: Route, wall: Wall, one: Int, other: Int) -> Bool {
+  opaque
+  (earlier, later) = (min(one, other), max(one, other))
+  any joint in earlier + 1..later + 1 {
+    turns_aside(route, wall, joint)
+      and (later == earlier + 1 or goes_on(route, earlier, joint, later, wall.across()))
+  }
 }
 
 spec fn is_leg(route: Route, wall: Wall, at: Int) -> Bool {

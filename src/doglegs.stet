@@ -6,57 +6,69 @@ import ./geometry { Axis, Span }
 import ./routes { Route, extent }
 import ./site { SegmentId, Site, is_among }
 
-pub fn is_leg_of_dogleg(site: Site, id: SegmentId, wall: Wall) -> Bool {
+pub fn is_in_dogleg(site: Site, id: SegmentId, wall: Wall) -> Bool {
   proved require is_among(id, site.routes)
-  claim result == rules.is_leg_of_dogleg(site.routes[id.route], wall, id.at)
+  claim result == rules.is_in_dogleg(site.routes[id.route], wall, id.at)
 
-  route = site.routes[id.route]
-  others = touching_in_plane(site, id, wall)
-  for done, other in others {
-    invariant every one in others[..done] { not rules.are_legs(route, wall, id.at, one) }
+  (route, axis) = (site.routes[id.route], wall.across())
+  others = segments_beside(site, id, wall)
 
-    if is_dogleg(route, wall, min(id.at, other), max(id.at, other)) {
-      prove rules.are_legs(route, wall, id.at, other)
-      return true
-    }
-  }
-
-  prove every other in 0..route.segments.size { not rules.are_legs(route, wall, id.at, other) }
-  false
+  // A box between two legs can seem to run toward the wall, if neither's piece covers its end.
+  is_between_legs = others.any(other => other < id.at)
+    and others.any(other => other > id.at)
+    and route.turns_aside(id.at, axis)
+    and route.turns_aside(id.at + 1, axis)
+  prove is_between_legs == rules.is_between_legs(route, wall, id.at)
+  is_between_legs or others.any(other => are_across_step(route, wall, id.at, other))
 }
 
-// If the legs are in pieces, the one that lies against this segment may be anywhere in the route.
-fn touching_in_plane(site: Site, id: SegmentId, wall: Wall) -> List<Size> {
+// If the legs are in pieces, those that lie against this segment may be anywhere in the route.
+fn segments_beside(site: Site, id: SegmentId, wall: Wall) -> List<Size> {
   proved require is_among(id, site.routes)
-  claim every other in result { other < site.routes[id.route].segments.size }
-  claim every other in 0..site.routes[id.route].segments.size {
-    if rules.are_legs(site.routes[id.route], wall, id.at, other) { result.has(other) }
+  claim every other in result {
+    other < site.routes[id.route].segments.size
+      and rules.are_side_by_side(site.routes[id.route], wall, id.at, other)
   }
 
-  region = wall.hole_for(site.segment(id).bare).grown(1)
-  parts = site.parts_in(region)
-  prove every other in 0..site.routes[id.route].segments.size {
-    if rules.are_legs(site.routes[id.route], wall, id.at, other) {
-      parts.has(:segment(SegmentId { route: id.route, at: other }))
+  claim every other in 0..site.routes[id.route].segments.size {
+    if rules.are_side_by_side(site.routes[id.route], wall, id.at, other) { result.has(other) }
+  }
+
+  route = site.routes[id.route]
+  touching = site.parts_in(wall.hole_for(site.segment(id).bare).grown(1))
+  prove every other in 0..route.segments.size {
+    if rules.are_side_by_side(route, wall, id.at, other) {
+      touching.has(:segment(SegmentId { route: id.route, at: other }))
     }
   } by {
     prove site.has(:segment(SegmentId { route: id.route, at: other }))
   }
 
-  parts.filter_map(part => {
+  touching.filter_map(part => {
     :segment(other) = part else return none
-    if other.route == id.route { other.at } else { none }
+    if other.route == id.route and are_side_by_side(route, wall, id.at, other.at) {
+      other.at
+    } else {
+      none
+    }
   })
 }
 
-fn is_dogleg(route: Route, wall: Wall, earlier: Size, later: Size) -> Bool {
-  claim result == rules.is_dogleg(route, wall, earlier, later)
+fn are_side_by_side(route: Route, wall: Wall, one: Size, other: Size) -> Bool {
+  claim result == rules.are_side_by_side(route, wall, one, other)
 
   axis = wall.across()
-  (one, other) = (route.segments[earlier].bare, route.segments[later].bare)
-  if one.lines_up_with(other, axis) or not one.joins(other) { return false }
-  if not [one, other].all(bare => bare.span(axis).overlaps(wall.box.span(axis))) { return false }
-  if not (route.runs_along(earlier, axis) and route.runs_along(later, axis)) { return false }
+  (own, beside) = (route.segments[one].bare, route.segments[other].bare)
+  not own.lines_up_with(beside, axis) and own.joins(beside) and [one, other].all(at => {
+    route.segments[at].bare.span(axis).overlaps(wall.box.span(axis)) and route.runs_along(at, axis)
+  })
+}
+
+fn are_across_step(route: Route, wall: Wall, one: Size, other: Size) -> Bool {
+  require one < route.segments.size, other < route.segments.size
+  claim result == rules.are_across_step(route, wall, one, other)
+
+  (earlier, later, axis) = (min(one, other), max(one, other), wall.across())
   for joint in earlier + 1..later + 1 {
     if route.turns_aside(joint, axis)
         and (later == earlier + 1 or goes_on(route, earlier, joint, later, axis)) {

@@ -1,7 +1,7 @@
 // Finds the segments of a route that run straight into each wall.
 import ./building { Wall }
 import ./crossing_rules as rules
-import ./doglegs { is_leg_of_dogleg }
+import ./doglegs { is_in_dogleg }
 import ./routes { Route }
 import ./site { SegmentId, Site }
 
@@ -77,7 +77,7 @@ fn walls_entered(site: Site, segment: SegmentId) -> List<Size> {
 
     :wall(wall_id) = part else continue
     wall = site.building.walls[wall_id]
-    if route.runs_along(at, wall.across()) and not is_leg_of_dogleg(site, segment, wall) {
+    if route.runs_along(at, wall.across()) and not is_in_dogleg(site, segment, wall) {
       entered.push(wall_id)
     }
   }

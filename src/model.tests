@@ -161,8 +161,13 @@ fn goes_on(route: Route, earlier: Int, joint: Int, later: Int, axis: Int) -> Boo
     or (coming.high[axis] > after.high[axis] and going.low[axis] < before.low[axis])
 }
 
+fn are_beside(route: Route, first: Int, second: Int, axis: Int) -> Bool {
+  (one, other) = (block(route.segments[first].bare), block(route.segments[second].bare))
+  shares_a_face(one, other) and sideways(axis).any(side => common(one, other, side).is_empty())
+}
+
 // Returns the segments that run toward the wall within its thickness, beside another that does too
-// and is across a step from them.
+// and is across a step from them, or between two such.
 fn doglegs(route: Route, wall: Wall) -> List<Int> {
   axis = thin_axis(wall)
   legs = positions(route).filter(at => {
@@ -170,14 +175,21 @@ fn doglegs(route: Route, wall: Wall) -> List<Int> {
       and directions(route, at).has(axis)
   })
 
-  var found = List<Int>()
-  for joint in side_joints(route, axis) {
+  joints = side_joints(route, axis)
+  var found = legs.filter(at => {
+    beside = legs.filter(other => are_beside(route, at, other, axis))
+    joints.has(at)
+      and joints.has(at + 1)
+      and beside.any(one => one < at)
+      and beside.any(one => one > at)
+  })
+
+  for joint in joints {
     for earlier in legs.filter(at => at < joint) {
       for later in legs.filter(at => at >= joint) {
-        (one, other) = (block(route.segments[earlier].bare), block(route.segments[later].bare))
-        are_beside = shares_a_face(one, other)
-          and sideways(axis).any(side => common(one, other, side).is_empty())
-        if later == earlier + 1 or (are_beside and goes_on(route, earlier, joint, later, axis)) {
+        if later == earlier + 1
+            or (are_beside(route, earlier, later, axis)
+              and goes_on(route, earlier, joint, later, axis)) {
           found.extend([earlier, later])
         }
       }
