@@ -35,7 +35,9 @@ fn segments_beside(site: Site, id: SegmentId, wall: Wall) -> List<Size> {
   }
 
   route = site.routes[id.route]
-  touching = site.parts_in(wall.hole_for(site.segment(id).bare).grown(1))
+  bare = site.segment(id).bare
+  in_plane = bare.intersection(wall.hole_for(bare)) else return []
+  touching = site.parts_in(in_plane.grown(1))
   prove every other in 0..route.segments.size {
     if rules.are_side_by_side(route, wall, id.at, other) {
       touching.has(:segment(SegmentId { route: id.route, at: other }))
