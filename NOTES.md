@@ -1,7 +1,8 @@
 # Notes
 
 ## Open questions
-- Is a hole's perimeter taken before or after it's rounded to the grid, where two holes compete? After, as the merge distance is, and as the report prints it. So a grid can change which of the two is unresolved.
+- How far does a duct have to go on to make a dogleg? Here, 1 mm beyond the end of its first leg is enough. A second leg that stops level with that end, or short of it, has turned back, and the first leg keeps its opening if its corner has a box of its own.
+- Should an offset that's one deep box collide, by rule 11? The reviews' item 3 was left as it is, so that box still runs along its longest side, unless a leg covers its end. Cutting both legs can take that cover away.
 
 ## Rules that must always hold
 The limits under "What exit code 0 doesn't rule out" in README.md are rules too. They settle what counts here as a collision, blocked access, a fit or a dogleg.
@@ -20,7 +21,7 @@ The limits under "What exit code 0 doesn't rule out" in README.md are rules too.
 12. No route that's accepted has the same box twice in a row.
 13. `joins` only ever removes findings, and only those that lie wholly inside a listed zone, between two routes that its joint concerns.
 14. Two routes whose bare boxes overlap always collide, unless those boxes are the two sides of a listed joint.
-15. Input without `joins` or `grid` gets the answer that it got before routes could branch, apart from the empty `joints` in JSON.
+15. Input without `joins` or `grid` gets the answer that it got before routes could branch, apart from the empty `joints` in JSON. The rules on beams' ends, boxes side by side, doglegs, hairpins and elbows outrank this one and rule 18.
 16. Every opening's offset, sill, width and height are multiples of its wall's grid.
 17. A grid changes no collision, blocked access or joint.
 18. Input without `grid` gets the answer that it got before there were grids.
@@ -51,7 +52,7 @@ The limits under "What exit code 0 doesn't rule out" in README.md are rules too.
 - An opening may touch a beam, but the clearance and the rounding to the grid are part of the opening, so a route whose rounded hole reaches into a beam in the wall is unresolved.
 - A beam butts against a wall if it shares part of one of the wall's two faces, and its longest side, or one that ties for longest, runs toward that wall. Openings stay off it as if it went on through that wall, though not through a second leaf. Collisions and blocked access go by the beam as it's drawn.
 - An opening stays off any wall that overlaps its own, or butts against it at a right angle. Each leaf of a double wall gets its own opening.
-- If two crossings' rounded holes overlap and can't share an opening, the one with the smaller perimeter is unresolved. In a tie, it's the one farther along the wall, and then the higher one. The order of the routes never moves an opening.
+- If two crossings' rounded holes overlap and can't share an opening, the one with the smaller perimeter, as rounded, is unresolved. In a tie, it's the one farther along the wall, and then the higher one. The order of the routes never moves an opening.
 - A crossing gets its opening even if its route has a collision.
 - Openings are numbered along the wall and then upward, so their marks can change when the routes do.
 - Grid lines carry on beyond a wall's edges, so an unresolved row's offset or sill may be a negative multiple of the grid.

@@ -84,6 +84,10 @@ seems to lie in the wall that it crosses, and is reported as a collision.
   wall allows no openings, or its opening would be too near an edge, run into a beam or another
   wall, or overlap an opening that it can't share.
 
+A beam **butts against** a wall if it shares part of one of its two faces, and its longest side, or
+one that ties for longest, runs toward the wall. Openings stay off it as if it went on through that
+wall. A beam or a column that only lies along the face is in no opening's way.
+
 ## The grid
 
 With `"grid": 100`, every opening's offset, sill, width and height are multiples of 100. A wall's own
@@ -170,6 +174,11 @@ and then the first faulty entry of the first faulty branch.
 8. A zone grows by the largest margins on all six sides, so one wide margin makes it large every way.
 9. An end box may reach any depth into its main, as far as the opposite face. It may even lie
    lengthwise in it, or be wider than it. The sign of a long overlap is a zone that's just as long.
+10. A hairpin's bare legs collide if they run along the same axis, and a box between them lies wholly
+    beyond the same end of both. They can still run through each other if the bend has no box, if a
+    leg reaches into the bend's box, or if a short leg is taken to run another way.
+11. An offset or a U-bend that's one box, and is deeper than it's wide, can be taken to run through
+    the wall. Giving that box its `"along"`, the axis of the step, makes it a collision.
 
 Also, only an exact repeat is refused. Two boxes that nearly repeat each other, or lie side by side,
 can still seem to run through a wall that they lie in, unless they're both given `"along"`. The sign
@@ -191,8 +200,12 @@ Proved, of collisions and access:
   never collide.
 - Blocked access is reported only for something that's in a box's maintenance space, and not in the
   box or its insulation. Insulation and maintenance space have just the sizes that were given.
-- No collision with a beam or another route is missed, unless a listed joint excuses it. Finding a
-  route's collisions with itself is only tested, and a tight hairpin's aren't reported.
+- No collision with a beam or another route is missed, unless a listed joint excuses it.
+- A hairpin's legs that overlap collide, where limit 10 says that they do. Finding a route's other
+  collisions with itself is only tested.
+- One leg of a plain elbow never collides with the other, however they're cut into pieces of the
+  same outline. That's proved where the two pieces at the corner overlap, and each piece is taken to
+  run along its leg.
 - A box that's in a wall collides with it exactly when it isn't part of a crossing there.
 - No blocked access by a wall, a beam or another route is missed, unless a listed joint or a crossing
   excuses it. A crossing excuses a wall or a beam that's in the way only between the planes of the
@@ -213,11 +226,12 @@ Proved, of crossings:
 - Each route that's accepted is an unbroken chain, and never has the same box twice in a row.
 - A wall's thickness is its shorter side in plan.
 - A crossing is a row of boxes that run toward the wall, and together reach both of its faces without
-  their insulation. Each is in the wall, or is a fitting in line in front of it. Every such row is
-  found, unless it has a leg of a dogleg, and no box is in two crossings of one wall.
-- A dogleg in a wall is a collision. That's proved where its two legs follow each other in the route,
-  side by side, and neither is taken for a fitting. With a short box between them, outside the wall,
-  a dogleg can pass as clear. That's a bug, which [REVIEWS.md](REVIEWS.md) describes.
+  their insulation. Each is in the wall, or is a fitting in line in front of it. No two that follow
+  each other lie side by side, unless one is a fitting on a duct's side. Every such row is found,
+  unless it has part of a dogleg, and no box is in two crossings of one wall.
+- A dogleg in a wall is a collision, with any insulation. That's proved where its legs are side by
+  side and run toward the wall, and neither box at the step is taken for a fitting. If the duct goes
+  on, each leg may be cut into any pieces of the same outline.
 - Each crossing is in exactly one opening, or else is in none and is listed as unresolved. Nothing
   else is listed. Its boxes that are in the wall fit the opening, with their insulation and clearance.
 - A crossing is unresolved only if no allowed opening could take it, either on its own beside the
@@ -225,7 +239,8 @@ Proved, of crossings:
 
 Proved, of openings:
 - No opening cuts a beam or another wall, or overlaps another opening in its wall. None is too near
-  its wall's edge, in a wall that allows none, or behind the end of a wall that butts against its own.
+  its wall's edge, in a wall that allows none, or behind the end of a wall or a beam that butts
+  against its own.
 - Each goes from face to face and serves a crossing. It's the smallest rectangle on the grid that
   holds its crossings with their clearance.
 - Two that are within the merge distance, as rounded, stay apart only if a shared one isn't allowed.
@@ -251,8 +266,10 @@ Only tested:
   reasons and the totals. Also that `joins` adds no finding and moves no opening, and that a grid
   changes no collision, blocked access or joint.
 - On random routes: that a straight one with fittings in line makes exactly one crossing and has no
-  finding, and that a dogleg whose legs follow each other gets no opening. Also that neither the order
-  of the routes nor listing one from its other end moves an opening or changes a finding.
+  finding, that a dogleg gets no opening however its legs are cut, and that a box between its legs
+  collides. Also which legs of a tight bend just beyond a wall cross it, that a plain elbow is clear
+  even if a leg is short and wide, and that neither the order of the routes nor listing one from its
+  other end moves an opening or changes a finding.
 - On random chains: that the earliest repeat or broken joint is the one named, and that a route with
   neither is accepted.
 - By examples: that every file's routes are reviewed, the input's defaults and refusals, which
@@ -264,7 +281,8 @@ Arithmetic and indexes are checked at run time, and three tests run on the large
 A million boxes took about 4 seconds and 650 MB. The time grows with the square of the number of
 openings in a single wall, and 40,000 of those took 16 seconds. It grows with the cube of the number
 of a route's boxes that all overlap each other, and of openings that are all within the merge distance
-but can't be merged. 2,000 of those took 9 seconds and 2 seconds.
+but can't be merged. 2,000 of those took 10 seconds and 2 seconds. It grows with the square of the
+number of pieces that two legs have side by side in a wall, and 20,000 took 3 seconds.
 
 A main of 50,000 boxes with a branch on each took 0.3 seconds and 100 MB. The time grows with the
 square of the number of joints that a single branch has, and one with 50,000 mains took 12 seconds.
