@@ -51,7 +51,6 @@ pub proof fn doglegs_collide(
   legs_are_found(route, crossed, one, other, min(id.at, beside), max(id.at, beside))
   prove rules.are_side_by_side(route, crossed, id.at, beside)
   prove rules.are_across_step(route, crossed, id.at, beside)
-  prove rules.is_in_dogleg(route, crossed, id.at)
   prove not rules.enters(route, crossed, id.at) and not rules.carries_on(route, crossed, id.at)
   crossings = find_crossings(site, id.route)
   prove every crossing in crossings { crossing.wall != wall or not crossing.inside.has(id.at) }

@@ -42,8 +42,6 @@ fn segments_beside(site: Site, id: SegmentId, wall: Wall) -> List<Size> {
     if rules.are_side_by_side(route, wall, id.at, other) {
       touching.has(:segment(SegmentId { route: id.route, at: other }))
     }
-  } by {
-    prove site.has(:segment(SegmentId { route: id.route, at: other }))
   }
 
   touching.filter_map(part => {
@@ -133,13 +131,7 @@ fn reach(route: Route, first: Size, last: Size, axis: Axis) -> Span {
   claim any at in first..last + 1 { extent(route, at, axis).high == result.high }
 
   var whole = route.segments[first].bare.span(axis)
-  for next in first + 1..last + 1 {
-    invariant every at in first..next { whole.contains(extent(route, at, axis)) }
-    invariant any at in first..next { extent(route, at, axis).low == whole.low }
-    invariant any at in first..next { extent(route, at, axis).high == whole.high }
-
-    whole = whole.hull(route.segments[next].bare.span(axis))
-  }
+  for next in first + 1..last + 1 { whole = whole.hull(route.segments[next].bare.span(axis)) }
 
   whole
 }

@@ -58,7 +58,6 @@ pub proof fn bare_overlaps_collide(site: Site, review: Review, id: SegmentId, ot
   claim review.clashes.has(Clash { kind: :collision, segment: id, obstacle: :segment(other) })
     or any joint in review.joints { joint_rules.are_sides(joint, id, other) }
 
-  prove site.has(:segment(id)) and site.has(:segment(other))
   prove miss_nothing(review.clashes, site, id, find_crossings(site, id.route), review.joints)
 }
 

@@ -29,7 +29,6 @@ pub fn straight_stretches(route: Route, wall: Wall, entering: [Size]) -> List<St
   for done, at in entering {
     invariant every stretch in stretches { rules.runs_straight(route, wall, stretch) }
     invariant every stretch in stretches { begins_anew(route, wall, stretch.first) }
-    invariant follow_each_other(stretches)
     invariant every entry in entering[..done] {
       any stretch in stretches { stretch.has(entry) }
     }
@@ -41,7 +40,6 @@ pub fn straight_stretches(route: Route, wall: Wall, entering: [Size]) -> List<St
         and not turns_between(route, latest.last, at, wall) {
       latest.last = at
     } else {
-      prove begins_anew(route, wall, at)
       stretches.push(Stretch { first: at, last: at })
     }
   }
