@@ -50,7 +50,7 @@ The limits under "What exit code 0 doesn't rule out" in README.md are rules too.
 - At a crossing, maintenance space within the wall's thickness isn't needed, so no wall or beam blocks access between the planes of its faces. The leaves of a double wall count together, but a cavity between them doesn't. That goes for the crossing's boxes, and for those that run toward the wall and whose maintenance space reaches it. Any box between those has to be one of them, or run toward the wall in line.
 - A wall's thickness is its shorter side in plan, and one that's square in plan is refused. Floors and roofs get no openings.
 - An opening may touch a beam, but the clearance and the rounding to the grid are part of the opening, so a route whose rounded hole reaches into a beam in the wall is unresolved.
-- A beam butts against a wall if it shares part of one of the wall's two faces, and its longest side, or one that ties for longest, runs toward that wall. Openings stay off it as if it went on through that wall, though not through a second leaf. Collisions and blocked access go by the beam as it's drawn.
+- A beam that butts against one leaf of a double wall keeps openings off that leaf only. Collisions and blocked access go by the beam as it's drawn.
 - An opening stays off any wall that overlaps its own, or butts against it at a right angle. Each leaf of a double wall gets its own opening.
 - If two crossings' rounded holes overlap and can't share an opening, the one with the smaller perimeter, as rounded, is unresolved. In a tie, it's the one farther along the wall, and then the higher one. The order of the routes never moves an opening.
 - A crossing gets its opening even if its route has a collision.
