@@ -178,7 +178,8 @@ and then the first faulty entry of the first faulty branch.
     beyond the same end of both. They can still run through each other if the bend has no box, if a
     leg reaches into the bend's box, or if a short leg is taken to run another way.
 11. An offset or a U-bend that's one box, and is deeper than it's wide, can be taken to run through
-    the wall. Giving that box its `"along"`, the axis of the step, makes it a collision.
+    the wall, even where cutting its legs into pieces is what lets it pass. Giving that box its
+    `"along"`, the axis of the step, makes it a collision.
 
 Also, only an exact repeat is refused. Two boxes that nearly repeat each other, or lie side by side,
 can still seem to run through a wall that they lie in, unless they're both given `"along"`. The sign
