@@ -39,11 +39,11 @@ pub spec fn turns_aside(route: Route, wall: Wall, at: Int) -> Bool {
   if not (0 < at < route.segments.size) { return false }
   (from, to) = (route.segments[at - 1].bare, route.segments[at].bare)
   not (from.span(wall.along()).overlaps(to.span(wall.along())) and from.z.overlaps(to.z))
-    and not route.goes_straight_past(at - 1, wall.across())
-    and not route.goes_straight_past(at, wall.across())
+    and not route.is_side_fitting(at - 1, wall.across())
+    and not route.is_side_fitting(at, wall.across())
 }
 
-// Says that the segment is a leg of a dogleg, or the box between its two legs.
+// Says that the segment is a piece of a dogleg's leg, or the box between its two legs.
 pub spec fn is_in_dogleg(route: Route, wall: Wall, at: Int) -> Bool {
   opaque
   is_between_legs(route, wall, at) or any other in 0..route.segments.size {
@@ -61,8 +61,8 @@ pub spec fn is_between_legs(route: Route, wall: Wall, at: Int) -> Bool {
 // Says that the two segments run toward the wall, and are joined side by side in its plane.
 pub spec fn are_side_by_side(route: Route, wall: Wall, one: Int, other: Int) -> Bool {
   opaque
-  is_leg(route, wall, one)
-    and is_leg(route, wall, other)
+  runs_into_plane(route, wall, one)
+    and runs_into_plane(route, wall, other)
     and are_joined(route.segments[one].bare, route.segments[other].bare)
     and not route.segments[one].bare.lines_up_with(route.segments[other].bare, wall.across())
 }
@@ -72,28 +72,30 @@ pub spec fn are_side_by_side(route: Route, wall: Wall, one: Int, other: Int) -> 
 pub spec fn are_across_step(route: Route, wall: Wall, one: Int, other: Int) -> Bool {
   opaque
   (earlier, later) = (min(one, other), max(one, other))
-  any joint in earlier + 1..later + 1 {
-    turns_aside(route, wall, joint)
-      and (later == earlier + 1 or goes_on(route, earlier, joint, later, wall.across()))
+  any step in earlier + 1..later + 1 {
+    turns_aside(route, wall, step)
+      and (later == earlier + 1 or goes_on(route, earlier, step, later, wall.across()))
   }
 }
 
-spec fn is_leg(route: Route, wall: Wall, at: Int) -> Bool {
+// Says that the segment runs toward the wall, and is at least partly between the planes of its
+// faces.
+spec fn runs_into_plane(route: Route, wall: Wall, at: Int) -> Bool {
   0 <= at < route.segments.size
     and is_in_plane(route.segments[at].bare, wall)
     and route.runs_along(at, wall.across())
 }
 
-// Says that the leg that ends before `joint` comes from beyond one end of the step, and that the
-// leg that begins there leads beyond the other.
-pub spec fn goes_on(route: Route, earlier: Int, joint: Int, later: Int, axis: Axis) -> Bool {
+// Says that the boxes that line up before the step come from beyond one end of it, and that those
+// that line up after it lead beyond the other.
+pub spec fn goes_on(route: Route, earlier: Int, step: Int, later: Int, axis: Axis) -> Bool {
   opaque
-  if not (0 <= earlier < joint <= later < route.segments.size) { return false }
-  (before, after) = (extent(route, joint - 1, axis), extent(route, joint, axis))
+  if not (0 <= earlier < step <= later < route.segments.size) { return false }
+  (before, after) = (extent(route, step - 1, axis), extent(route, step, axis))
   any first in 0..earlier + 1, last in later..route.segments.size {
     (start, end) = (extent(route, first, axis), extent(route, last, axis))
-    all_line_up(route, first, joint, joint - 1, axis)
-      and all_line_up(route, joint, last + 1, joint, axis)
+    all_line_up(route, first, step, step - 1, axis)
+      and all_line_up(route, step, last + 1, step, axis)
       and ((start.low < after.low and before.high < end.high)
         or (end.low < before.low and after.high < start.high))
   }

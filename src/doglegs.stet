@@ -1,5 +1,6 @@
 // Finds where a route steps aside within a wall's thickness. The segments on both sides of such a
-// joint may run toward the wall, so their directions don't show the turn.
+// step may run toward the wall, so their directions don't show the turn. A step is given by the
+// position of the segment just after it.
 import ./building { Wall }
 import ./crossing_rules as rules
 import ./geometry { Axis, Span }
@@ -69,9 +70,9 @@ fn are_across_step(route: Route, wall: Wall, one: Size, other: Size) -> Bool {
   claim result == rules.are_across_step(route, wall, one, other)
 
   (earlier, later, axis) = (min(one, other), max(one, other), wall.across())
-  for joint in earlier + 1..later + 1 {
-    if route.turns_aside(joint, axis)
-        and (later == earlier + 1 or goes_on(route, earlier, joint, later, axis)) {
+  for step in earlier + 1..later + 1 {
+    if route.turns_aside(step, axis)
+        and (later == earlier + 1 or goes_on(route, earlier, step, later, axis)) {
       return true
     }
   }
@@ -79,22 +80,23 @@ fn are_across_step(route: Route, wall: Wall, one: Size, other: Size) -> Bool {
   false
 }
 
-// Tells an offset from a hairpin, whose legs may lie against each other too. `joint` is the first
-// segment of the second leg.
-fn goes_on(route: Route, earlier: Size, joint: Size, later: Size, axis: Axis) -> Bool {
-  proved require earlier < joint <= later < route.segments.size
-  claim result == rules.goes_on(route, earlier, joint, later, axis)
+// Tells an offset from a hairpin, whose legs may lie against each other too. It follows the route
+// through all the boxes that line up with those at the step, so a flange or a reducer can't hide
+// where the route comes from or goes.
+fn goes_on(route: Route, earlier: Size, step: Size, later: Size, axis: Axis) -> Bool {
+  proved require earlier < step <= later < route.segments.size
+  claim result == rules.goes_on(route, earlier, step, later, axis)
 
-  (first, last) = (start_of_leg(route, joint - 1, axis), end_of_leg(route, joint, axis))
+  (first, last) = (first_lined_up(route, step - 1, axis), last_lined_up(route, step, axis))
   if earlier < first or last < later { return false }
-  (before, after) =
-    (route.segments[joint - 1].bare.span(axis), route.segments[joint].bare.span(axis))
+  (before, after) = (route.segments[step - 1].bare.span(axis), route.segments[step].bare.span(axis))
   (coming, going) = (reach(route, first, earlier, axis), reach(route, later, last, axis))
   (coming.low < after.low and before.high < going.high)
     or (going.low < before.low and after.high < coming.high)
 }
 
-fn start_of_leg(route: Route, end: Size, axis: Axis) -> Size {
+// Returns where the unbroken row begins whose outlines all overlap that of `end`.
+fn first_lined_up(route: Route, end: Size, axis: Axis) -> Size {
   proved require end < route.segments.size
   claim result <= end
   claim every first in 0..end + 1 {
@@ -107,7 +109,8 @@ fn start_of_leg(route: Route, end: Size, axis: Axis) -> Size {
   first
 }
 
-fn end_of_leg(route: Route, start: Size, axis: Axis) -> Size {
+// Returns where the unbroken row ends whose outlines all overlap that of `start`.
+fn last_lined_up(route: Route, start: Size, axis: Axis) -> Size {
   proved require start < route.segments.size
   claim start <= result < route.segments.size
   claim every last in start..route.segments.size {

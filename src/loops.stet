@@ -81,14 +81,14 @@ pub spec fn runs_back_through(route: Route, earlier: Size, later: Size) -> Bool 
 }
 
 // Says that the boxes from `earlier` to `later` are two legs at a right angle, which overlap at
-// the corner.
+// the corner. `turn` is the first piece of the second leg.
 pub spec fn is_elbow(route: Route, earlier: Size, later: Size) -> Bool {
   opaque
-  later < route.segments.size and any joint in earlier + 1..later + 1, from: Axis, to: Axis {
+  later < route.segments.size and any turn in earlier + 1..later + 1, from: Axis, to: Axis {
     from != to
-      and is_leg(route, earlier, joint, from)
-      and is_leg(route, joint, later + 1, to)
-      and route.segments[joint - 1].bare.overlaps(route.segments[joint].bare)
+      and is_leg(route, earlier, turn, from)
+      and is_leg(route, turn, later + 1, to)
+      and route.segments[turn - 1].bare.overlaps(route.segments[turn].bare)
   }
 }
 

@@ -127,7 +127,7 @@ fn is_side_fitting(route: Route, at: Int, axis: Int) -> Bool {
 }
 
 // Returns the segments that lie beside the one before them, where neither is a side fitting.
-fn side_joints(route: Route, axis: Int) -> List<Int> {
+fn steps_aside(route: Route, axis: Int) -> List<Int> {
   positions(route)[1..].filter(at => {
     pair = [at - 1, at].map(one => block(route.segments[one].bare))
     sideways(axis).any(side => common(pair[0], pair[1], side).is_empty())
@@ -143,20 +143,20 @@ fn shares_a_face(one: Block, other: Block) -> Bool {
   })
 }
 
-// Says whether the route comes to the joint from one side of the step, by way of `earlier`, and
-// leaves it on the other, by way of `later`.
-fn goes_on(route: Route, earlier: Int, joint: Int, later: Int, axis: Int) -> Bool {
+// Says whether the route comes to the step from one side, by way of `earlier`, and leaves it on the
+// other, by way of `later`.
+fn goes_on(route: Route, earlier: Int, step: Int, later: Int, axis: Int) -> Bool {
   boxes = route.segments.map(segment => block(segment.bare))
-  leg_of = [joint - 1, joint].map(end => {
+  rows = [step - 1, step].map(end => {
     lined_up = positions(route)
       .filter(at => sideways(axis).all(side => not common(boxes[at], boxes[end], side).is_empty()))
     runs_of(route, lined_up).filter(run => run.has(end))[0]
   })
 
-  if not (leg_of[0].has(earlier) and leg_of[1].has(later)) { return false }
-  coming = enclose(leg_of[0].filter(at => at <= earlier).map(at => boxes[at]))
-  going = enclose(leg_of[1].filter(at => at >= later).map(at => boxes[at]))
-  (before, after) = (boxes[joint - 1], boxes[joint])
+  if not (rows[0].has(earlier) and rows[1].has(later)) { return false }
+  coming = enclose(rows[0].filter(at => at <= earlier).map(at => boxes[at]))
+  going = enclose(rows[1].filter(at => at >= later).map(at => boxes[at]))
+  (before, after) = (boxes[step - 1], boxes[step])
   (coming.low[axis] < after.low[axis] and going.high[axis] > before.high[axis])
     or (coming.high[axis] > after.high[axis] and going.low[axis] < before.low[axis])
 }
@@ -170,26 +170,26 @@ fn are_beside(route: Route, first: Int, second: Int, axis: Int) -> Bool {
 // and is across a step from them, or between two such.
 fn doglegs(route: Route, wall: Wall) -> List<Int> {
   axis = thin_axis(wall)
-  legs = positions(route).filter(at => {
+  toward = positions(route).filter(at => {
     not common(block(route.segments[at].bare), block(wall.box), axis).is_empty()
       and directions(route, at).has(axis)
   })
 
-  joints = side_joints(route, axis)
-  var found = legs.filter(at => {
-    beside = legs.filter(other => are_beside(route, at, other, axis))
-    joints.has(at)
-      and joints.has(at + 1)
+  steps = steps_aside(route, axis)
+  var found = toward.filter(at => {
+    beside = toward.filter(other => are_beside(route, at, other, axis))
+    steps.has(at)
+      and steps.has(at + 1)
       and beside.any(one => one < at)
       and beside.any(one => one > at)
   })
 
-  for joint in joints {
-    for earlier in legs.filter(at => at < joint) {
-      for later in legs.filter(at => at >= joint) {
+  for step in steps {
+    for earlier in toward.filter(at => at < step) {
+      for later in toward.filter(at => at >= step) {
         if later == earlier + 1
             or (are_beside(route, earlier, later, axis)
-              and goes_on(route, earlier, joint, later, axis)) {
+              and goes_on(route, earlier, step, later, axis)) {
           found.extend([earlier, later])
         }
       }
@@ -227,10 +227,10 @@ fn model_passages(site: Site) -> List<Passage> {
   for wall_id, wall in site.building.walls {
     (body, axis, gap) = (block(wall.box), thin_axis(wall), [Int(site.building.clearance); 3])
     for route_id, route in site.routes {
-      legs = doglegs(route, wall)
-      entering = pointing_into(route, wall, solid).filter(at => not legs.has(at))
+      turning = doglegs(route, wall)
+      entering = pointing_into(route, wall, solid).filter(at => not turning.has(at))
       members = entering + fittings_in_front(route, wall)
-      for straight in runs_of(route, members, side_joints(route, axis)) {
+      for straight in runs_of(route, members, steps_aside(route, axis)) {
         inside = straight.filter(at => entering.has(at))
         ducts = inside.map(at => block(route.segments[at].bare)).filter(bare => meet(bare, body))
         drilled = ducts.flat_map(bare => bare.millimeters(axis))
@@ -464,19 +464,19 @@ fn random_route(edit rng: Rng, name: Str, take head: Block, has_sidesteps: Bool)
   Route { trade: "air", name, segments }
 }
 
-// Puts fittings of any size on the route's joints, and leaves most directions to be worked out.
+// Puts fittings of any size between the route's boxes, and leaves most directions to be worked out.
 fn with_fittings(route: Route, edit rng: Rng) -> Route {
   var segments = List<Segment>()
   for at, segment in route.segments {
     segments.push(Segment { ..segment, along: if rng.chance(0.2) { segment.along } else { none } })
     next = route.segments.get(at + 1) else break
-    var joint = block(segment.bare)
+    var fitting = block(segment.bare)
     for axis in 0..3 {
-      joint.low[axis] = max(joint.low[axis], block(next.bare).low[axis]) - rng.below(3)
-      joint.high[axis] = min(joint.high[axis], block(next.bare).high[axis]) + rng.below(3)
+      fitting.low[axis] = max(fitting.low[axis], block(next.bare).low[axis]) - rng.below(3)
+      fitting.high[axis] = min(fitting.high[axis], block(next.bare).high[axis]) + rng.below(3)
     }
 
-    if rng.chance(0.7) { segments.push(Segment { bare: joint.to_cuboid() }) }
+    if rng.chance(0.7) { segments.push(Segment { bare: fitting.to_cuboid() }) }
   }
 
   Route { ..route, segments }

@@ -102,8 +102,8 @@ pub fn Route.first_flaw(self) -> Flaw? {
   none
 }
 
-// A bend or a cube can run along several axes. The joints count for more than the shape, since a
-// short piece of a large duct is wider than it's long.
+// A bend or a cube can run along several axes. A box's neighbors count for more than its shape,
+// since a short piece of a large duct is wider than it's long.
 pub fn Route.runs_along(self, at: Size, axis: Axis) -> Bool {
   segment = @segments[at]
   if segment.along is some(given) { return given == axis }
@@ -113,11 +113,11 @@ pub fn Route.runs_along(self, at: Size, axis: Axis) -> Bool {
 }
 
 fn Route.is_joined_along(self, at: Size, axis: Axis) -> Bool {
-  @has_end_joint(at, axis) or @is_in_line(at, axis)
+  @has_covered_end(at, axis) or @is_in_line(at, axis)
 }
 
 // Says whether a neighbor covers the segment's whole cross section, as seen along `axis`.
-fn Route.has_end_joint(self, at: Size, axis: Axis) -> Bool {
+fn Route.has_covered_end(self, at: Size, axis: Axis) -> Bool {
   bare = @segments[at].bare
   [at - 1, at + 1].any(beside => {
     neighbor = @segments.get(beside) else return false
@@ -136,20 +136,20 @@ pub fn Route.is_in_line(self, at: Size, axis: Axis) -> Bool {
   (rises or falls) and before.lines_up_with(after, axis)
 }
 
-// Says whether the route goes straight on past the segment, as it does past a box on a duct's side.
-pub fn Route.goes_straight_past(self, at: Size, axis: Axis) -> Bool {
+// Says whether the segment is a fitting on a duct's side, which the route goes straight on past.
+pub fn Route.is_side_fitting(self, at: Size, axis: Axis) -> Bool {
   if not @is_in_line(at, axis) { return false }
   (before, bare, after) = (@segments[at - 1].bare, @segments[at].bare, @segments[at + 1].bare)
   before.joins(after) or not (bare.lines_up_with(before, axis) or bare.lines_up_with(after, axis))
 }
 
-// Says whether the segment lies beside the one before it, as seen along `axis`, and neither is a
-// fitting that the route goes straight past.
+// Says whether the route has a step just before the segment: it lies beside the one before it, as
+// seen along `axis`, and neither is a fitting on a duct's side.
 pub fn Route.turns_aside(self, at: Int, axis: Axis) -> Bool {
   before = @segments.get(at - 1)?.bare else return false
   bare = @segments.get(at)?.bare else return false
   not before.lines_up_with(bare, axis)
-    and not (@goes_straight_past(at - 1, axis) or @goes_straight_past(at, axis))
+    and not (@is_side_fitting(at - 1, axis) or @is_side_fitting(at, axis))
 }
 
 // If a straight line leads from a point in one neighbor, past the whole segment, to a point in the
