@@ -6,22 +6,16 @@ import ./crossing_rules as rules
 import ./crossings { find_crossings }
 import ./geometry { Axis }
 import ./review { Review }
-import ./routes { Route, are_joined, extent }
+import ./routes { Route, are_joined }
 import ./site { SegmentId, Site, is_among }
 import ./stretches { Stretch }
 
-// Says that the boxes are pieces of one leg, which all have the same outline.
-spec fn is_one_leg(route: Route, leg: Stretch, axis: Axis) -> Bool {
-  leg.first <= leg.last < route.segments.size and every at in leg.first..leg.last + 1 {
-    route.segments[at].bare.has_outline_of(route.segments[leg.first].bare, axis)
-  }
-}
-
 // Says that one leg follows the other at its side, and goes on the way that the other came.
 spec fn is_offset(route: Route, one: Stretch, other: Stretch, axis: Axis) -> Bool {
-  if not (is_one_leg(route, one, axis) and is_one_leg(route, other, axis)) { return false }
-  (start, end) = (extent(route, one.first, axis), extent(route, other.last, axis))
-  (before, after) = (extent(route, one.last, axis), extent(route, other.first, axis))
+  if not route.is_leg(one.first, one.last + 1, axis) { return false }
+  if not route.is_leg(other.first, other.last + 1, axis) { return false }
+  (start, end) = (route.extent(one.first, axis), route.extent(other.last, axis))
+  (before, after) = (route.extent(one.last, axis), route.extent(other.first, axis))
   one.last + 1 == other.first
     and route.turns_aside(other.first, axis)
     and ((start.low < after.low and before.high < end.high)
@@ -84,7 +78,7 @@ proof fn legs_are_found(
 // Says that both boxes run toward the wall, and pass some one depth in it.
 spec fn are_abreast(route: Route, wall: Wall, one: Size, other: Size) -> Bool {
   axis = wall.across()
-  extent(route, one, axis).overlaps(extent(route, other, axis)) and every at in [one, other] {
-    extent(route, at, axis).overlaps(wall.box.span(axis)) and route.runs_along(at, axis)
+  route.extent(one, axis).overlaps(route.extent(other, axis)) and every at in [one, other] {
+    route.extent(at, axis).overlaps(wall.box.span(axis)) and route.runs_along(at, axis)
   }
 }

@@ -2,7 +2,7 @@
 import ./building { Wall }
 import ./crossings { Crossing }
 import ./geometry { Axis, Cuboid }
-import ./routes { Route, are_joined, extent }
+import ./routes { Route, are_joined }
 import ./site { Site }
 import ./stretches { Stretch }
 
@@ -91,9 +91,9 @@ spec fn runs_into_plane(route: Route, wall: Wall, at: Int) -> Bool {
 pub spec fn goes_on(route: Route, earlier: Int, step: Int, later: Int, axis: Axis) -> Bool {
   opaque
   if not (0 <= earlier < step <= later < route.segments.size) { return false }
-  (before, after) = (extent(route, step - 1, axis), extent(route, step, axis))
+  (before, after) = (route.extent(step - 1, axis), route.extent(step, axis))
   any first in 0..earlier + 1, last in later..route.segments.size {
-    (start, end) = (extent(route, first, axis), extent(route, last, axis))
+    (start, end) = (route.extent(first, axis), route.extent(last, axis))
     all_line_up(route, first, step, step - 1, axis)
       and all_line_up(route, step, last + 1, step, axis)
       and ((start.low < after.low and before.high < end.high)

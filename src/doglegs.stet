@@ -4,7 +4,7 @@
 import ./building { Wall }
 import ./crossing_rules as rules
 import ./geometry { Axis, Span }
-import ./routes { Route, extent }
+import ./routes { Route }
 import ./site { SegmentId, Site, is_among }
 
 pub fn is_in_dogleg(site: Site, id: SegmentId, wall: Wall) -> Bool {
@@ -129,9 +129,9 @@ fn last_lined_up(route: Route, start: Size, axis: Axis) -> Size {
 // Returns how far the segments from `first` to `last` reach along `axis`.
 fn reach(route: Route, first: Size, last: Size, axis: Axis) -> Span {
   proved require first <= last < route.segments.size
-  claim every at in first..last + 1 { result.contains(extent(route, at, axis)) }
-  claim any at in first..last + 1 { extent(route, at, axis).low == result.low }
-  claim any at in first..last + 1 { extent(route, at, axis).high == result.high }
+  claim every at in first..last + 1 { result.contains(route.extent(at, axis)) }
+  claim any at in first..last + 1 { route.extent(at, axis).low == result.low }
+  claim any at in first..last + 1 { route.extent(at, axis).high == result.high }
 
   var whole = route.segments[first].bare.span(axis)
   for next in first + 1..last + 1 { whole = whole.hull(route.segments[next].bare.span(axis)) }

@@ -1,6 +1,6 @@
 // Decides where a route collides with itself.
 import ./geometry { Axis, Cuboid, Span }
-import ./routes { Route, extent }
+import ./routes { Route }
 
 pub fn hits_itself(route: Route, earlier: Size, later: Size) -> Bool {
   claim if runs_back_through(route, earlier, later) { result }
@@ -70,12 +70,12 @@ pub spec fn runs_back_through(route: Route, earlier: Size, later: Size) -> Bool 
   opaque
   if not (earlier < later < route.segments.size) { return false }
   route.segments[earlier].bare.overlaps(route.segments[later].bare) and any axis: Axis {
-    (one, other) = (extent(route, earlier, axis), extent(route, later, axis))
+    (one, other) = (route.extent(earlier, axis), route.extent(later, axis))
     route.runs_along(earlier, axis)
       and route.runs_along(later, axis)
       and any at in earlier + 1..later {
-        extent(route, at, axis).low >= max(one.high, other.high)
-          or extent(route, at, axis).high <= min(one.low, other.low)
+        route.extent(at, axis).low >= max(one.high, other.high)
+          or route.extent(at, axis).high <= min(one.low, other.low)
       }
   }
 }
@@ -86,27 +86,24 @@ pub spec fn is_elbow(route: Route, earlier: Size, later: Size) -> Bool {
   opaque
   later < route.segments.size and any turn in earlier + 1..later + 1, from: Axis, to: Axis {
     from != to
-      and is_leg(route, earlier, turn, from)
-      and is_leg(route, turn, later + 1, to)
+      and is_one_way_leg(route, earlier, turn, from)
+      and is_one_way_leg(route, turn, later + 1, to)
       and route.segments[turn - 1].bare.overlaps(route.segments[turn].bare)
   }
 }
 
-// Says that the boxes have one outline, and follow each other one way along `axis`.
-spec fn is_leg(route: Route, start: Int, end: Int, axis: Axis) -> Bool {
-  if not (0 <= start < end <= route.segments.size) { return false }
+// Says that the boxes are a leg whose pieces all run along `axis`, and never double back.
+spec fn is_one_way_leg(route: Route, start: Int, end: Int, axis: Axis) -> Bool {
+  if not route.is_leg(start, end, axis) { return false }
   rises = every i in start..end, j in i..end {
-    is_behind(extent(route, i, axis), extent(route, j, axis))
+    is_behind(route.extent(i, axis), route.extent(j, axis))
   }
 
   falls = every i in start..end, j in i..end {
-    is_behind(extent(route, j, axis), extent(route, i, axis))
+    is_behind(route.extent(j, axis), route.extent(i, axis))
   }
 
-  (rises or falls) and every at in start..end {
-    route.runs_along(at, axis)
-      and route.segments[at].bare.has_outline_of(route.segments[start].bare, axis)
-  }
+  (rises or falls) and every at in start..end { route.runs_along(at, axis) }
 }
 
 spec fn is_behind(one: Span, other: Span) -> Bool {

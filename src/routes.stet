@@ -65,6 +65,17 @@ pub fn Route.is_branch_of(self, main: Route) -> Bool {
   @trade == main.trade and @joins.has(main.name)
 }
 
+// Returns where a segment begins and ends on `axis`, without its insulation.
+pub spec fn Route.extent(self, at: Int, axis: Axis) -> Span { @segments[at].bare.span(axis) }
+
+// Says that the segments from `start` up to `end` are the pieces of one leg. A leg is the straight
+// part of a route on one side of a bend, and all its pieces have the same outline along `axis`.
+pub spec fn Route.is_leg(self, start: Int, end: Int, axis: Axis) -> Bool {
+  0 <= start < end <= @segments.size and every at in start..end {
+    @segments[at].bare.has_outline_of(@segments[start].bare, axis)
+  }
+}
+
 // Says that each segment overlaps the one before it, or shares part of a face with it.
 pub spec fn Route.is_chain(self) -> Bool {
   every at in 1..@segments.size { are_joined(@segments[at - 1].bare, @segments[at].bare) }
