@@ -2,6 +2,7 @@
 import ./geometry { Axis, Cuboid, Span }
 import ./routes { Route }
 
+// Says whether two boxes of the route collide. Their insulation doesn't count.
 pub fn hits_itself(route: Route, earlier: Size, later: Size) -> Bool {
   claim if runs_back_through(route, earlier, later) { result }
   claim if result { later > earlier + 1 and not is_elbow(route, earlier, later) }
@@ -15,30 +16,36 @@ fn is_hairpin(route: Route, earlier: Size, later: Size) -> Bool {
 
   (start, end) = (route.segments[earlier].bare, route.segments[later].bare)
   start.overlaps(end) and Axis.all.any(axis => {
-    legs = start.hull(end).span(axis)
+    both = start.hull(end).span(axis)
     route.runs_along(earlier, axis)
       and route.runs_along(later, axis)
-      and route.segments[earlier + 1..later].any(one => not one.bare.span(axis).overlaps(legs))
+      and route.segments[earlier + 1..later].any(one => not one.bare.span(axis).overlaps(both))
   })
 }
 
-// The boxes at a bend may overlap, and a duct may reach through its fittings. So two boxes of a
-// route make a loop only if it turns between them, and leaves one of them on the way.
+// The boxes at a bend may overlap, and a duct may reach through its fittings. Any other overlap
+// closes a loop.
 fn loops_back(route: Route, earlier: Size, later: Size) -> Bool {
-  (start, end) = (route.segments[earlier].bare, route.segments[later].bare)
-  if not start.overlaps(end) { return false }
-  leaves = route.segments[earlier + 1..later].any(one => {
-    not (one.bare.is_near(start, 0) and one.bare.is_near(end, 0))
-      and not is_in_corner(route, one.bare, earlier, later)
-      and not is_in_corner(route, one.bare, later, earlier)
-  })
-
-  leaves and not Axis.all.any(axis => is_straight(route, earlier, later, axis))
+  route.segments[earlier].bare.overlaps(route.segments[later].bare)
+    and not is_one_bend(route, earlier, later)
+    and not Axis.all.any(axis => is_straight(route, earlier, later, axis))
 }
 
-// Says whether the box is a further piece of `leg`, in the corner where `other` turns off from it.
-fn is_in_corner(route: Route, box: Cuboid, leg: Size, other: Size) -> Bool {
-  (own, turning) = (route.segments[leg].bare, route.segments[other].bare)
+// Says whether the route never leaves the place where the two boxes overlap: each box between them
+// touches both, or is a piece of either one's leg in an elbow's corner.
+fn is_one_bend(route: Route, earlier: Size, later: Size) -> Bool {
+  (start, end) = (route.segments[earlier].bare, route.segments[later].bare)
+  route.segments[earlier + 1..later].all(one => {
+    (one.bare.is_near(start, 0) and one.bare.is_near(end, 0))
+      or is_in_corner(route, one.bare, earlier, later)
+      or is_in_corner(route, one.bare, later, earlier)
+  })
+}
+
+// Says whether the box is a further piece of the leg that `piece` is in, and lies in the corner
+// where `other` turns off from that leg.
+fn is_in_corner(route: Route, box: Cuboid, piece: Size, other: Size) -> Bool {
+  (own, turning) = (route.segments[piece].bare, route.segments[other].bare)
   box.overlaps(turning) and Axis.all.any(axis => {
     box.has_outline_of(own, axis) and Axis.all.any(side => {
       side != axis
