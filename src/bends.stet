@@ -2,8 +2,9 @@
 // shape of a bend, so they don't share the mistakes of the rules that look for one.
 import ./building { Wall }
 import ./clashes { Clash, miss_nothing }
-import ./crossing_rules as rules
+import ./crossing_rules { carries_on, enters, turns_aside }
 import ./crossings { find_crossings }
+import ./dogleg_rules as rules
 import ./geometry { Axis }
 import ./review { Review }
 import ./routes { Route, are_joined }
@@ -45,7 +46,7 @@ pub proof fn doglegs_collide(
   legs_are_found(route, crossed, one, other, min(id.at, beside), max(id.at, beside))
   prove rules.are_side_by_side(route, crossed, id.at, beside)
   prove rules.are_across_step(route, crossed, id.at, beside)
-  prove not rules.enters(route, crossed, id.at) and not rules.carries_on(route, crossed, id.at)
+  prove not enters(route, crossed, id.at) and not carries_on(route, crossed, id.at)
   crossings = find_crossings(site, id.route)
   prove every crossing in crossings { crossing.wall != wall or not crossing.inside.has(id.at) }
   prove site.has(:wall(wall))
@@ -68,7 +69,7 @@ proof fn legs_are_found(
 
   axis = wall.across()
   prove are_joined(route.segments[other.first - 1].bare, route.segments[other.first].bare)
-  prove rules.turns_aside(route, wall, other.first)
+  prove turns_aside(route, wall, other.first)
   prove rules.all_line_up(route, one.first, other.first, other.first - 1, axis)
   prove rules.all_line_up(route, other.first, other.last + 1, other.first, axis)
   prove rules.goes_on(route, earlier, other.first, later, axis)

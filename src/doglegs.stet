@@ -2,7 +2,7 @@
 // step may run toward the wall, so their directions don't show the turn. A step is given by the
 // position of the segment just after it.
 import ./building { Wall }
-import ./crossing_rules as rules
+import ./dogleg_rules as rules
 import ./geometry { Axis, Span }
 import ./routes { Route }
 import ./site { SegmentId, Site, is_among }
