@@ -1,5 +1,8 @@
 // These tests run the real main on a simulated machine.
 import server/scenarios { CommandResult, run_command, start_command, write_file }
+import ./end_to_end/helpers {
+  north_heading, north_uncut, north_wall, refused, route_json, run_on, trade_json,
+}
 
 const hall_file: [u8] = embed "../example/hall.json"
 const air_file: [u8] = embed "../example/air.json"
@@ -17,10 +20,6 @@ fn with_tool(scene: fn()) {
     write_file("drain", drain_file)
     scene()
   })
-}
-
-fn refused(message: Str) -> CommandResult {
-  CommandResult { exit_code: 2, stderr: "ducts: {message}\n" }
 }
 
 test "the example has each kind of finding, and exits with 1" with scenarios {
@@ -76,34 +75,15 @@ test "a reader that goes away ends the tool with 141" with scenarios {
   })
 }
 
-const north_wall =
-  `"walls": [{"name": "North", "x": [0, 20000], "y": [10000, 10300], "z": [0, 8000]}]`
-
 const duct_with_damper: List<Text> = [
   `{"x": [1000, 1800], "y": [5000, 9950], "z": [3000, 3500]}`,
   `{"x": [960, 1840], "y": [9950, 10350], "z": [2960, 3540]}`,
   `{"x": [1000, 1800], "y": [10350, 15000], "z": [3000, 3500]}`,
 ]
 
-fn route_json(boxes: [Text], fields: Str = `"name": "Supply"`) -> Text {
-  `{` + fields + `, "boxes": [` + boxes.join(", ") + `]}`
-}
-
-fn write_trade(file: Str, trade: Str, routes: [Text]) {
-  write_file(file, `{"trade": "` + trade + `", "routes": [` + routes.join(", ") + `]}`)
-}
-
-// `structure` is the building's "walls" and "beams".
-fn run_on(structure: Str, routes: [Text], arguments: Str = "hall air") -> CommandResult {
-  distances = `"clearance": 25, "merge_distance": 200, "edge_distance": 300`
-  write_file("hall", `{` + distances + ", " + structure + `}`)
-  write_trade("air", "air", routes)
-  run_command(arguments)
-}
-
 test "a duct with a fire damper in the wall gets one opening" with scenarios {
   stdout = """
-    Wall North: 300 mm thick, offsets from x = 0, sills from z = 0
+    {north_heading}
       opening  offset  sill  width  height  for
       North-1     935  2935    930     630  air/Supply box 2
 
@@ -111,19 +91,20 @@ test "a duct with a fire damper in the wall gets one opening" with scenarios {
 
     """
   with_tool(() => {
-    expect run_on(north_wall, [route_json(duct_with_damper)]) == CommandResult { stdout }
+    expect run_on([route_json("Supply", duct_with_damper)]) == CommandResult { stdout }
   })
 }
 
 test "so does an insulated one that runs west, with maintenance space" with scenarios {
-  east_wall = `"walls": [{"name": "East", "x": [20000, 20300], "y": [2000, 12000], "z": [0, 8000]}]`
+  east_wall = `{"name": "East", "x": [20000, 20300], "y": [2000, 12000], "z": [0, 8000]}`
   supply = route_json(
+    "Supply",
     [
       `{"x": [20350, 25000], "y": [5000, 5800], "z": [3000, 3500]}`,
       `{"x": [19950, 20350], "y": [4960, 5840], "z": [2960, 3540]}`,
       `{"x": [15000, 19950], "y": [5000, 5800], "z": [3000, 3500]}`,
     ],
-    `"name": "Supply", "insulation": 60, "maintenance": {"all": 400}`,
+    `"insulation": 60, "maintenance": {"all": 400}`,
   )
   stdout = """
     Wall East: 300 mm thick, offsets from y = 2000, sills from z = 0
@@ -134,36 +115,32 @@ test "so does an insulated one that runs west, with maintenance space" with scen
 
     """
   with_tool(() => {
-    expect run_on(east_wall, [supply]) == CommandResult { stdout }
+    expect run_on([supply], walls: [east_wall]) == CommandResult { stdout }
   })
 }
 
 test "unequal ducts may reach into a sleeve, whose opening can be shared" with scenarios {
-  supply = route_json([
+  supply = route_json("Supply", [
     `{"x": [1000, 1800], "y": [5000, 10050], "z": [3100, 3500]}`,
     `{"x": [950, 1850], "y": [9950, 10350], "z": [2950, 3650]}`,
     `{"x": [1100, 1700], "y": [10250, 15000], "z": [3000, 3600]}`,
   ])
-  vent =
-    route_json([`{"x": [2100, 2300], "y": [8000, 12000], "z": [3000, 3200]}`], `"name": "Vent"`)
+  vent = route_json("Vent", [`{"x": [2100, 2300], "y": [8000, 12000], "z": [3000, 3200]}`])
   stdout = """
-    Wall North: 300 mm thick, offsets from x = 0, sills from z = 0
+    {north_heading}
       opening  offset  sill  width  height  for
       North-1     925  2925   1400     750  air/Supply boxes 1-3, air/Vent box 1
 
     0 collisions, 0 cases of blocked access, 1 opening, 0 unresolved crossings
 
     """
-  with_tool(() => {
-    expect run_on(north_wall, [supply, vent]) == CommandResult { stdout }
-  })
+  with_tool(() => { expect run_on([supply, vent]) == CommandResult { stdout } })
 }
 
 test "a damper that's too close to a beam is unresolved" with scenarios {
-  ring = `"beams": [{"name": "Ring", "x": [0, 20000], "y": [10000, 10300], "z": [3550, 4000]}]`
+  ring = `{"name": "Ring", "x": [0, 20000], "y": [10000, 10300], "z": [3550, 4000]}`
   stdout = """
-    Wall North: 300 mm thick, offsets from x = 0, sills from z = 0
-      no openings
+    {north_uncut}
 
     Unresolved in wall North (do not cut)
       crossing          offset  sill  width  height  why
@@ -173,13 +150,13 @@ test "a damper that's too close to a beam is unresolved" with scenarios {
 
     """
   with_tool(() => {
-    expect run_on("{north_wall}, {ring}", [route_json(duct_with_damper)])
+    expect run_on([route_json("Supply", duct_with_damper)], beams: [ring])
       == CommandResult { exit_code: 1, stdout }
   })
 }
 
 test "a dogleg in a wall is a collision" with scenarios {
-  supply = route_json([
+  supply = route_json("Supply", [
     `{"x": [1000, 1400], "y": [5000, 9950], "z": [3000, 3400]}`,
     `{"x": [1000, 1800], "y": [9950, 10350], "z": [3000, 3400]}`,
     `{"x": [1400, 1800], "y": [10350, 15000], "z": [3000, 3400]}`,
@@ -189,33 +166,31 @@ test "a dogleg in a wall is a collision" with scenarios {
       route             collides with  where
       air/Supply box 2  wall North     x 1000..1800, y 10000..10300, z 3000..3400
 
-    Wall North: 300 mm thick, offsets from x = 0, sills from z = 0
-      no openings
+    {north_uncut}
 
     1 collision, 0 cases of blocked access, 0 openings, 0 unresolved crossings
 
     """
   with_tool(() => {
-    expect run_on(north_wall, [supply]) == CommandResult { exit_code: 1, stdout }
+    expect run_on([supply]) == CommandResult { exit_code: 1, stdout }
   })
 }
 
 test "a damper that's said to run along the wall collides with it" with scenarios {
   turned = `{"x": [960, 1840], "y": [9950, 10350], "z": [2960, 3540], "along": "x"}`
-  supply = route_json([duct_with_damper[0], turned, duct_with_damper[2]])
+  supply = route_json("Supply", [duct_with_damper[0], turned, duct_with_damper[2]])
   stdout = """
     Collisions
       route             collides with  where
       air/Supply box 2  wall North     x 960..1840, y 10000..10300, z 2960..3540
 
-    Wall North: 300 mm thick, offsets from x = 0, sills from z = 0
-      no openings
+    {north_uncut}
 
     1 collision, 0 cases of blocked access, 0 openings, 0 unresolved crossings
 
     """
   with_tool(() => {
-    expect run_on(north_wall, [supply]) == CommandResult { exit_code: 1, stdout }
+    expect run_on([supply]) == CommandResult { exit_code: 1, stdout }
   })
 }
 
@@ -223,13 +198,13 @@ const duct_in_wall = `{"x": [1000, 15000], "y": [9950, 10350], "z": [3000, 3400]
 
 test "a duct that lies in a wall and is listed twice is refused" with scenarios {
   with_tool(() => {
-    expect run_on(north_wall, [route_json([duct_in_wall, duct_in_wall])])
+    expect run_on([route_json("Supply", [duct_in_wall, duct_in_wall])])
       == refused("air: route Supply: box 2 repeats box 1")
   })
 }
 
 test "so is a dogleg whose middle box is listed twice, with or without --json" with scenarios {
-  supply = route_json([
+  supply = route_json("Supply", [
     `{"x": [1000, 1400], "y": [5000, 9950], "z": [3000, 3400]}`,
     duct_in_wall,
     duct_in_wall,
@@ -237,42 +212,37 @@ test "so is a dogleg whose middle box is listed twice, with or without --json" w
   ])
   refusal = refused("air: route Supply: box 3 repeats box 2")
   with_tool(() => {
-    expect run_on(north_wall, [supply]) == refusal
+    expect run_on([supply]) == refusal
     expect run_command("--json hall air") == refusal
   })
 }
 
 test "a repeat is refused far from any wall, in any file, whatever else it's given" with scenarios {
-  flow = route_json(
-    [
-      `{"x": [6000, 6100], "y": [1000, 4000], "z": [500, 600]}`,
-      `{"x": [6000, 6100], "y": [1000, 4000], "z": [500, 600],`
-        + ` "insulation": 40, "maintenance": {"above": 300}, "along": "y"}`,
-    ],
-    `"name": "Flow"`,
-  )
+  flow = route_json("Flow", [
+    `{"x": [6000, 6100], "y": [1000, 4000], "z": [500, 600]}`,
+    `{"x": [6000, 6100], "y": [1000, 4000], "z": [500, 600],`
+      + ` "insulation": 40, "maintenance": {"above": 300}, "along": "y"}`,
+  ])
   with_tool(() => {
-    write_file("water", `{"trade": "water", "routes": [` + flow + `]}`)
+    write_file("water", trade_json("water", [flow]))
     expect run_command("hall air water") == refused("water: route Flow: box 2 repeats box 1")
   })
 }
 
 test "a box may lie within its neighbor" with scenarios {
-  supply = route_json([
+  supply = route_json("Supply", [
     `{"x": [1000, 1400], "y": [5000, 15000], "z": [3000, 3400]}`,
     `{"x": [1000, 1400], "y": [14000, 15000], "z": [3000, 3400], "maintenance": {"above": 500}}`,
   ])
   stdout = """
-    Wall North: 300 mm thick, offsets from x = 0, sills from z = 0
+    {north_heading}
       opening  offset  sill  width  height  for
       North-1     975  2975    450     450  air/Supply box 1
 
     0 collisions, 0 cases of blocked access, 1 opening, 0 unresolved crossings
 
     """
-  with_tool(() => {
-    expect run_on(north_wall, [supply]) == CommandResult { stdout }
-  })
+  with_tool(() => { expect run_on([supply]) == CommandResult { stdout } })
 }
 
 test "equal boxes in two routes collide" with scenarios {
@@ -282,21 +252,20 @@ test "equal boxes in two routes collide" with scenarios {
       route             collides with     where
       air/Supply box 1  air/Return box 1  x 1000..1400, y 1000..4000, z 3000..3400
 
-    Wall North: 300 mm thick, offsets from x = 0, sills from z = 0
-      no openings
+    {north_uncut}
 
     1 collision, 0 cases of blocked access, 0 openings, 0 unresolved crossings
 
     """
   with_tool(() => {
-    expect run_on(north_wall, [route_json(boxes), route_json(boxes, `"name": "Return"`)])
+    expect run_on([route_json("Supply", boxes), route_json("Return", boxes)])
       == CommandResult { exit_code: 1, stdout }
   })
 }
 
 // The two ducts' outlines only touch, but their flanges' outlines overlap.
 fn flanged_step(middle: Str) -> Text {
-  route_json([
+  route_json("Supply", [
     `{"x": [1000, 1400], "y": [5000, 9900], "z": [3000, 3400]}`,
     `{"x": [960, 1440], "y": [9900, 9950], "z": [2960, 3440]}`,
     middle,
@@ -308,16 +277,14 @@ fn flanged_step(middle: Str) -> Text {
 test "a step aside is a crossing if flanges put it in line" with scenarios {
   supply = flanged_step(`{"x": [1000, 1800], "y": [9950, 10350], "z": [3000, 3400]}`)
   stdout = """
-    Wall North: 300 mm thick, offsets from x = 0, sills from z = 0
+    {north_heading}
       opening  offset  sill  width  height  for
       North-1     975  2975    850     450  air/Supply box 3
 
     0 collisions, 0 cases of blocked access, 1 opening, 0 unresolved crossings
 
     """
-  with_tool(() => {
-    expect run_on(north_wall, [supply]) == CommandResult { stdout }
-  })
+  with_tool(() => { expect run_on([supply]) == CommandResult { stdout } })
 }
 
 test "that step is a collision once its middle box says how it runs" with scenarios {
@@ -327,14 +294,13 @@ test "that step is a collision once its middle box says how it runs" with scenar
       route             collides with  where
       air/Supply box 3  wall North     x 1000..1800, y 10000..10300, z 3000..3400
 
-    Wall North: 300 mm thick, offsets from x = 0, sills from z = 0
-      no openings
+    {north_uncut}
 
     1 collision, 0 cases of blocked access, 0 openings, 0 unresolved crossings
 
     """
   with_tool(() => {
-    expect run_on(north_wall, [supply]) == CommandResult { exit_code: 1, stdout }
+    expect run_on([supply]) == CommandResult { exit_code: 1, stdout }
   })
 }
 
@@ -354,43 +320,46 @@ test "the largest numbers that are accepted overflow nothing" with scenarios {
 }
 
 const serviced_main = route_json(
+  "Main",
   [`{"x": [5000, 6000], "y": [0, 15000], "z": [4000, 4600]}`],
-  `"name": "Main", "insulation": 50, "maintenance": {"all": 300}`,
+  `"insulation": 50, "maintenance": {"all": 300}`,
 )
 
 // It ends at `serviced_main`, and at nothing else.
 fn branch_json(name: Str, joins: List<Text>) -> Text {
   route_json(
+    name,
     [`{"x": [6000, 9000], "y": [3000, 3400], "z": [4150, 4450]}`],
-    `"name": ` + json.encode(name) + `, "joins": ` + json.encode(joins),
+    `"joins": ` + json.encode(joins),
   )
 }
 
 test "a branch that goes right through its main doesn't end at it" with scenarios {
   drop = route_json(
+    "Drop",
     [`{"x": [4000, 9000], "y": [3000, 3400], "z": [4150, 4450]}`],
-    `"name": "Drop", "joins": ["Main"], "insulation": 30`,
+    `"joins": ["Main"], "insulation": 30`,
   )
   with_tool(() => {
-    expect run_on(north_wall, [serviced_main, drop])
-      == refused("air: route Drop: doesn't end at Main")
+    expect run_on([serviced_main, drop]) == refused("air: route Drop: doesn't end at Main")
   })
 }
 
 test "a route can't join another trade's" with scenarios {
   drain = route_json(
+    "Drain",
     [`{"x": [5400, 5450], "y": [3000, 3050], "z": [500, 4000]}`],
-    `"name": "Drain", "joins": ["Main"]`,
+    `"joins": ["Main"]`,
   )
   with_tool(() => {
-    write_trade("water", "water", [drain])
-    expect run_on(north_wall, [serviced_main], "hall air water")
+    write_file("water", trade_json("water", [drain]))
+    expect run_on([serviced_main], arguments: "hall air water")
       == refused("water: route Drain: water has no route Main")
   })
 }
 
 test "the first faulty entry of `joins` is named" with scenarios {
-  far = route_json([`{"x": [0, 100], "y": [0, 900], "z": [0, 100]}`], `"name": "Far"`)
+  far = route_json("Far", [`{"x": [0, 100], "y": [0, 900], "z": [0, 100]}`])
   cases: List<(List<Text>, Text)> = [
     (["Main", "Drop", "Main"], "joins itself"),
     (["Drop", "Drop"], "joins itself"),
@@ -400,7 +369,7 @@ test "the first faulty entry of `joins` is named" with scenarios {
   ]
   with_tool(() => {
     for (joins, fault) in cases {
-      expect run_on(north_wall, [serviced_main, branch_json("Drop", joins), far])
+      expect run_on([serviced_main, branch_json("Drop", joins), far])
         == refused("air: route Drop: {fault}")
     }
   })
@@ -408,10 +377,13 @@ test "the first faulty entry of `joins` is named" with scenarios {
 
 test "the first faulty branch is named with its file, after any other refusal" with scenarios {
   with_tool(() => {
-    write_trade("empty", "air", [])
-    write_trade("one", "air", [branch_json("Sound", ["Main"]), branch_json("A", ["Gone"])])
-    write_trade("two", "air", [branch_json("B", ["B"])])
-    expect run_on(north_wall, [serviced_main], "hall empty one two air")
+    write_file("empty", trade_json("air", []))
+    write_file("one", trade_json("air", [
+      branch_json("Sound", ["Main"]),
+      branch_json("A", ["Gone"]),
+    ]))
+    write_file("two", trade_json("air", [branch_json("B", ["B"])]))
+    expect run_on([serviced_main], arguments: "hall empty one two air")
       == refused("one: route A: air has no route Gone")
     expect run_command("hall air empty two one") == refused("two: route B: joins itself")
     expect run_command("hall two air air") == refused("air: two routes of air are named Main")
@@ -421,24 +393,23 @@ test "the first faulty branch is named with its file, after any other refusal" w
 
 test "joints are listed by the branch, its box, the main and its boxes" with scenarios {
   rung = route_json(
+    "Rung",
     [`{"x": [100, 900], "y": [900, 1100], "z": [0, 100]}`],
-    `"name": "Rung", "joins": ["West", "East"]`,
+    `"joins": ["West", "East"]`,
   )
-  east = route_json([`{"x": [900, 1000], "y": [0, 5000], "z": [0, 100]}`], `"name": "East"`)
-  west = route_json(
-    [
-      `{"x": [0, 100], "y": [0, 1000], "z": [0, 100]}`,
-      `{"x": [0, 100], "y": [1000, 5000], "z": [0, 100]}`,
-    ],
-    `"name": "West"`,
-  )
+  east = route_json("East", [`{"x": [900, 1000], "y": [0, 5000], "z": [0, 100]}`])
+  west = route_json("West", [
+    `{"x": [0, 100], "y": [0, 1000], "z": [0, 100]}`,
+    `{"x": [0, 100], "y": [1000, 5000], "z": [0, 100]}`,
+  ])
   arch = route_json(
+    "Arch",
     [
       `{"x": [0, 100], "y": [3000, 3100], "z": [100, 900]}`,
       `{"x": [0, 1000], "y": [3000, 3100], "z": [900, 1000]}`,
       `{"x": [900, 1000], "y": [3000, 3100], "z": [100, 900]}`,
     ],
-    `"name": "Arch", "joins": ["East", "West"]`,
+    `"joins": ["East", "West"]`,
   )
   stdout = """
     Joints
@@ -448,32 +419,32 @@ test "joints are listed by the branch, its box, the main and its boxes" with sce
       air/Arch box 1  air/West box 2      x 0..100, y 3000..3100, z 100..100
       air/Arch box 3  air/East box 1      x 900..1000, y 3000..3100, z 100..100
 
-    Wall North: 300 mm thick, offsets from x = 0, sills from z = 0
-      no openings
+    {north_uncut}
 
     0 collisions, 0 cases of blocked access, 0 openings, 0 unresolved crossings
 
     """
   with_tool(() => {
-    expect run_on(north_wall, [rung, east, west, arch]) == CommandResult { stdout }
+    expect run_on([rung, east, west, arch]) == CommandResult { stdout }
   })
 }
 
 test "an insulated branch neither collides with its main nor blocks its access" with scenarios {
   drop = route_json(
+    "Drop",
     [
       `{"x": [6000, 6200], "y": [3000, 3400], "z": [4150, 4450]}`,
       `{"x": [6200, 9000], "y": [3000, 3400], "z": [4150, 4450]}`,
       `{"x": [8600, 9000], "y": [3000, 3400], "z": [2500, 4150]}`,
     ],
-    `"name": "Drop", "joins": ["Main"], "insulation": 30`,
+    `"joins": ["Main"], "insulation": 30`,
   )
   stdout = """
     Joints
       branch          main            zone
       air/Drop box 1  air/Main box 1  x 5620..6380, y 2620..3780, z 3770..4830
 
-    Wall North: 300 mm thick, offsets from x = 0, sills from z = 0
+    {north_heading}
       opening  offset  sill  width  height  for
       North-1    4925  3925   1150     750  air/Main box 1
 
@@ -481,29 +452,32 @@ test "an insulated branch neither collides with its main nor blocks its access" 
 
     """
   with_tool(() => {
-    expect run_on(north_wall, [serviced_main, drop]) == CommandResult { stdout }
+    expect run_on([serviced_main, drop]) == CommandResult { stdout }
   })
 }
 
 test "two branches may meet inside a main that's in a later file" with scenarios {
   east = route_json(
+    "East",
     [`{"x": [5500, 9000], "y": [2900, 3300], "z": [4150, 4450]}`],
-    `"name": "East", "joins": ["Main"], "insulation": 50`,
+    `"joins": ["Main"], "insulation": 50`,
   )
   west = route_json(
+    "West",
     [
       `{"x": [1000, 1400], "y": [2900, 3300], "z": [2500, 4150]}`,
       `{"x": [1000, 5500], "y": [2900, 3300], "z": [4150, 4450]}`,
     ],
-    `"name": "West", "joins": ["Main"], "insulation": 50`,
+    `"joins": ["Main"], "insulation": 50`,
   )
   trunk = route_json(
+    "Main",
     [
       `{"x": [5000, 6000], "y": [0, 3000], "z": [4000, 4600]}`,
       `{"x": [5000, 6000], "y": [3000, 6000], "z": [4000, 4600]}`,
       `{"x": [5000, 6000], "y": [6000, 15000], "z": [4000, 4600]}`,
     ],
-    `"name": "Main", "insulation": 50`,
+    `"insulation": 50`,
   )
   stdout = """
     Joints
@@ -511,7 +485,7 @@ test "two branches may meet inside a main that's in a later file" with scenarios
       air/East box 1  air/Main boxes 1-2  x 5400..6100, y 2800..3400, z 4050..4550
       air/West box 2  air/Main boxes 1-2  x 4900..5600, y 2800..3400, z 4050..4550
 
-    Wall North: 300 mm thick, offsets from x = 0, sills from z = 0
+    {north_heading}
       opening  offset  sill  width  height  for
       North-1    4925  3925   1150     750  air/Main box 3
 
@@ -519,20 +493,21 @@ test "two branches may meet inside a main that's in a later file" with scenarios
 
     """
   with_tool(() => {
-    write_trade("mains", "air", [trunk])
-    expect run_on(north_wall, [east, west], "hall air mains") == CommandResult { stdout }
+    write_file("mains", trade_json("air", [trunk]))
+    expect run_on([east, west], arguments: "hall air mains") == CommandResult { stdout }
   })
 }
 
 test "a branch that runs along its main blocks it, as does a tray in the zone" with scenarios {
   drop = route_json(
+    "Drop",
     [
       `{"x": [6000, 6600], "y": [3000, 3400], "z": [4150, 4450]}`,
       `{"x": [6200, 6600], "y": [3400, 8000], "z": [4150, 4450]}`,
     ],
-    `"name": "Drop", "joins": ["Main"], "insulation": 30`,
+    `"joins": ["Main"], "insulation": 30`,
   )
-  tray = route_json([`{"x": [6100, 6200], "y": [2880, 2980], "z": [0, 7000]}`], `"name": "Tray"`)
+  tray = route_json("Tray", [`{"x": [6100, 6200], "y": [2880, 2980], "z": [0, 7000]}`])
   stdout = """
     Collisions
       route           collides with     where
@@ -547,7 +522,7 @@ test "a branch that runs along its main blocks it, as does a tray in the zone" w
       branch          main            zone
       air/Drop box 1  air/Main box 1  x 5620..6380, y 2620..3780, z 3770..4830
 
-    Wall North: 300 mm thick, offsets from x = 0, sills from z = 0
+    {north_heading}
       opening  offset  sill  width  height  for
       North-1    4925  3925   1150     750  air/Main box 1
 
@@ -555,33 +530,36 @@ test "a branch that runs along its main blocks it, as does a tray in the zone" w
 
     """
   with_tool(() => {
-    write_trade("power", "power", [tray])
-    expect run_on(north_wall, [serviced_main, drop], "hall air power")
+    write_file("power", trade_json("power", [tray]))
+    expect run_on([serviced_main, drop], arguments: "hall air power")
       == CommandResult { exit_code: 1, stdout }
   })
 }
 
 test "two boxes collide if one takes space beyond the zone, or they overlap bare" with scenarios {
   trunk = route_json(
+    "Main",
     [
       `{"x": [5000, 6000], "y": [0, 3000], "z": [4000, 4600]}`,
       `{"x": [5000, 6000], "y": [3000, 3400], "z": [4000, 4600], "maintenance": {"east": 900}}`,
       `{"x": [5000, 6000], "y": [3400, 9000], "z": [4000, 4600], "maintenance": {"east": 400}}`,
     ],
-    `"name": "Main", "insulation": 50`,
+    `"insulation": 50`,
   )
   drop = route_json(
+    "Drop",
     [`{"x": [6000, 9000], "y": [2580, 2980], "z": [4150, 4450]}`],
-    `"name": "Drop", "joins": ["Main"], "insulation": 30`,
+    `"joins": ["Main"], "insulation": 30`,
   )
   hook = route_json(
+    "Hook",
     [
       `{"x": [6000, 6300], "y": [7000, 7100], "z": [4200, 4300]}`,
       `{"x": [6200, 6300], "y": [7100, 7200], "z": [4200, 4300]}`,
       `{"x": [5950, 6300], "y": [7200, 7300], "z": [4200, 4300]}`,
       `{"x": [6200, 6300], "y": [7200, 7300], "z": [4300, 4700]}`,
     ],
-    `"name": "Hook", "joins": ["Main"]`,
+    `"joins": ["Main"]`,
   )
   stdout = """
     Collisions
@@ -594,29 +572,31 @@ test "two boxes collide if one takes space beyond the zone, or they overlap bare
       air/Drop box 1  air/Main box 1  x 5920..6080, y 2500..3060, z 4070..4530
       air/Hook box 1  air/Main box 3  x 5550..6450, y 6550..7550, z 3750..4750
 
-    Wall North: 300 mm thick, offsets from x = 0, sills from z = 0
-      no openings
+    {north_uncut}
 
     2 collisions, 0 cases of blocked access, 0 openings, 0 unresolved crossings
 
     """
   with_tool(() => {
-    expect run_on(north_wall, [trunk, drop, hook]) == CommandResult { exit_code: 1, stdout }
+    expect run_on([trunk, drop, hook]) == CommandResult { exit_code: 1, stdout }
   })
 }
 
 test "a bypass has a joint with each of its mains, which JSON lists too" with scenarios {
   flow = route_json(
+    "Flow",
     [`{"x": [2000, 2100], "y": [1000, 9000], "z": [500, 600]}`],
-    `"name": "Flow", "insulation": 40`,
+    `"insulation": 40`,
   )
   back = route_json(
+    "Return",
     [`{"x": [3000, 3100], "y": [1000, 9000], "z": [500, 600]}`],
-    `"name": "Return", "insulation": 20, "maintenance": {"above": 200, "west": 100}`,
+    `"insulation": 20, "maintenance": {"above": 200, "west": 100}`,
   )
   bypass = route_json(
+    "Bypass",
     [`{"x": [2100, 3000], "y": [5000, 5050], "z": [525, 575]}`],
-    `"name": "Bypass", "joins": ["Return", "Flow"], "insulation": 10`,
+    `"joins": ["Return", "Flow"], "insulation": 10`,
   )
   stdout = `{"collisions":[],"blocked_access":[],"joints":[`
     + `{"branch":{"trade":"water","route":"Bypass","first_box":1,"last_box":1},`
@@ -629,23 +609,26 @@ test "a bypass has a joint with each of its mains, which JSON lists too" with sc
     + `"openings":[],"unresolved":[]}]}`
     + "\n"
   with_tool(() => {
-    write_trade("water", "water", [flow, back, bypass])
-    expect run_on(north_wall, [], "--json hall water") == CommandResult { stdout }
+    write_file("water", trade_json("water", [flow, back, bypass]))
+    expect run_on([], arguments: "--json hall water") == CommandResult { stdout }
   })
 }
 
 test "a joint excuses nothing with its main's main, or with a wall" with scenarios {
   trunk = route_json(
+    "Main",
     [`{"x": [1000, 15000], "y": [8900, 9900], "z": [4000, 4600]}`],
-    `"name": "Main", "insulation": 50`,
+    `"insulation": 50`,
   )
   feed = route_json(
+    "Feed",
     [`{"x": [4000, 4400], "y": [9900, 14000], "z": [4150, 4450]}`],
-    `"name": "Feed", "joins": ["Main"], "insulation": 50, "maintenance": {"all": 200}`,
+    `"joins": ["Main"], "insulation": 50, "maintenance": {"all": 200}`,
   )
   tap = route_json(
+    "Tap",
     [`{"x": [4400, 4620], "y": [9960, 10060], "z": [4250, 4350]}`],
-    `"name": "Tap", "joins": ["Feed"], "insulation": 20`,
+    `"joins": ["Feed"], "insulation": 20`,
   )
   stdout = """
     Collisions
@@ -658,7 +641,7 @@ test "a joint excuses nothing with its main's main, or with a wall" with scenari
       air/Feed box 1  air/Main box 1  x 3700..4700, y 9600..10200, z 3850..4750
       air/Tap box 1   air/Feed box 1  x 4130..4670, y 9690..10330, z 3980..4620
 
-    Wall North: 300 mm thick, offsets from x = 0, sills from z = 0
+    {north_heading}
       opening  offset  sill  width  height  for
       North-1    3925  4075    550     450  air/Feed box 1
 
@@ -666,36 +649,34 @@ test "a joint excuses nothing with its main's main, or with a wall" with scenari
 
     """
   with_tool(() => {
-    expect run_on(north_wall, [trunk, feed, tap]) == CommandResult { exit_code: 1, stdout }
+    expect run_on([trunk, feed, tap]) == CommandResult { exit_code: 1, stdout }
   })
 }
 
 test "the largest numbers that are accepted don't overflow a zone" with scenarios {
   sizes = `"insulation": L, "maintenance": {"all": L}`
-  trunk = route_json([`{"x": [-L, 0], "y": [-L, L], "z": [-L, L]}`], `"name": "A", ` + sizes)
+  trunk = route_json("A", [`{"x": [-L, 0], "y": [-L, L], "z": [-L, L]}`], sizes)
   drop = route_json(
+    "B",
     [`{"x": [0, L], "y": [-L, L], "z": [-L, L], "along": "x"}`],
-    `"name": "B", "joins": ["A"], ` + sizes,
+    `"joins": ["A"], ` + sizes,
   )
   with_tool(() => {
-    outcome = run_on(`"walls": []`, [trunk, drop].map(one => one.replace("L", "1000000000000000")))
+    outcome = run_on([trunk, drop].map(one => one.replace("L", "1000000000000000")), walls: [])
     expect outcome.exit_code == 0
     expect outcome.stdout.contains("y -5000000000000000..5000000000000000")
   })
 }
 
 const insulated_main = route_json(
+  "Main",
   [`{"x": [5000, 6000], "y": [0, 15000], "z": [4000, 4600]}`],
-  `"name": "Main", "insulation": 50`,
+  `"insulation": 50`,
 )
-
-const north_wall_on_grid = `"grid": 100, ` + north_wall
-
-fn one_box(name: Str, box: Str) -> Text { route_json([box], `"name": ` + json.encode(name)) }
 
 test "an opening is rounded out to the building's grid" with scenarios {
   stdout = """
-    Wall North: 300 mm thick, offsets from x = 0, sills from z = 0
+    {north_heading}
       opening  offset  sill  width  height  for
       North-1    4900  3900   1200     800  air/Main box 1
 
@@ -703,15 +684,15 @@ test "an opening is rounded out to the building's grid" with scenarios {
 
     """
   with_tool(() => {
-    expect run_on(north_wall_on_grid, [insulated_main]) == CommandResult { stdout }
+    expect run_on([insulated_main], grid: 100) == CommandResult { stdout }
   })
 }
 
 test "a side that's on a grid line stays, and one that's 1 mm past it moves on" with scenarios {
-  exact = one_box("Exact", `{"x": [2025, 2475], "y": [0, 15000], "z": [3025, 3275]}`)
-  over = one_box("Over", `{"x": [8024, 8476], "y": [0, 15000], "z": [3024, 3276]}`)
+  exact = route_json("Exact", [`{"x": [2025, 2475], "y": [0, 15000], "z": [3025, 3275]}`])
+  over = route_json("Over", [`{"x": [8024, 8476], "y": [0, 15000], "z": [3024, 3276]}`])
   stdout = """
-    Wall North: 300 mm thick, offsets from x = 0, sills from z = 0
+    {north_heading}
       opening  offset  sill  width  height  for
       North-1    2000  3000    500     300  air/Exact box 1
       North-2    7900  2900    700     500  air/Over box 1
@@ -720,16 +701,16 @@ test "a side that's on a grid line stays, and one that's 1 mm past it moves on" 
 
     """
   with_tool(() => {
-    expect run_on(north_wall_on_grid, [exact, over]) == CommandResult { stdout }
+    expect run_on([exact, over], grid: 100) == CommandResult { stdout }
   })
 }
 
 test "grid lines are counted from the wall's start and foot" with scenarios {
-  west_wall = `"grid": 250, "walls": [`
-    + `{"name": "West", "x": [-4240, -4000], "y": [-6130, 6000], "z": [-470, 5000]}]`
+  west_wall = `{"name": "West", "x": [-4240, -4000], "y": [-6130, 6000], "z": [-470, 5000]}`
   supply = route_json(
+    "Supply",
     [`{"x": [-9000, 0], "y": [-2000, -1400], "z": [2000, 2400]}`],
-    `"name": "Supply", "insulation": 30`,
+    `"insulation": 30`,
   )
   stdout = `{"collisions":[],"blocked_access":[],"joints":[],"walls":[`
     + `{"name":"West","along":"y","start":-6130,"foot":-470,"thickness":240,"openings":[`
@@ -738,17 +719,19 @@ test "grid lines are counted from the wall's start and foot" with scenarios {
     + `"unresolved":[]}]}`
     + "\n"
   with_tool(() => {
-    expect run_on(west_wall, [supply], "--json hall air") == CommandResult { stdout }
+    expect run_on([supply], walls: [west_wall], grid: 250, arguments: "--json hall air")
+      == CommandResult { stdout }
   })
 }
 
 test "a wall's own grid replaces the building's" with scenarios {
-  walls = `"grid": 100, "walls": [`
-    + `{"name": "North", "x": [0, 20000], "y": [10000, 10300], "z": [0, 8000]},`
-    + `{"name": "Block", "x": [0, 20000], "y": [12000, 12215], "z": [0, 8000], "grid": 225},`
-    + `{"name": "Stud", "x": [0, 20000], "y": [14000, 14100], "z": [0, 8000], "grid": 1}]`
+  walls: List<Text> = [
+    north_wall(),
+    `{"name": "Block", "x": [0, 20000], "y": [12000, 12215], "z": [0, 8000], "grid": 225}`,
+    `{"name": "Stud", "x": [0, 20000], "y": [14000, 14100], "z": [0, 8000], "grid": 1}`,
+  ]
   stdout = """
-    Wall North: 300 mm thick, offsets from x = 0, sills from z = 0
+    {north_heading}
       opening  offset  sill  width  height  for
       North-1    4900  3900   1200     800  air/Main box 1
 
@@ -764,16 +747,17 @@ test "a wall's own grid replaces the building's" with scenarios {
 
     """
   with_tool(() => {
-    expect run_on(walls, [insulated_main]) == CommandResult { stdout }
+    expect run_on([insulated_main], walls: walls, grid: 100) == CommandResult { stdout }
   })
 }
 
 test "a wall may have a grid where the building has none" with scenarios {
-  walls = `"walls": [`
-    + `{"name": "North", "x": [0, 20000], "y": [10000, 10300], "z": [0, 8000], "grid": 50},`
-    + `{"name": "Stud", "x": [0, 20000], "y": [14000, 14100], "z": [0, 8000]}]`
+  walls: List<Text> = [
+    north_wall(`"grid": 50`),
+    `{"name": "Stud", "x": [0, 20000], "y": [14000, 14100], "z": [0, 8000]}`,
+  ]
   stdout = """
-    Wall North: 300 mm thick, offsets from x = 0, sills from z = 0
+    {north_heading}
       opening  offset  sill  width  height  for
       North-1    4900  3900   1200     800  air/Main box 1
 
@@ -785,18 +769,18 @@ test "a wall may have a grid where the building has none" with scenarios {
 
     """
   with_tool(() => {
-    expect run_on(walls, [insulated_main]) == CommandResult { stdout }
+    expect run_on([insulated_main], walls: walls) == CommandResult { stdout }
   })
 }
 
 test "openings merge if they're near once they're rounded" with scenarios {
   pipes = [
-    one_box("Flow", `{"x": [3040, 3140], "y": [0, 15000], "z": [2040, 2140]}`),
-    one_box("Return", `{"x": [3460, 3560], "y": [0, 15000], "z": [2040, 2140]}`),
-    one_box("Drain", `{"x": [3940, 4040], "y": [0, 15000], "z": [2040, 2140]}`),
+    route_json("Flow", [`{"x": [3040, 3140], "y": [0, 15000], "z": [2040, 2140]}`]),
+    route_json("Return", [`{"x": [3460, 3560], "y": [0, 15000], "z": [2040, 2140]}`]),
+    route_json("Drain", [`{"x": [3940, 4040], "y": [0, 15000], "z": [2040, 2140]}`]),
   ]
   stdout = """
-    Wall North: 300 mm thick, offsets from x = 0, sills from z = 0
+    {north_heading}
       opening  offset  sill  width  height  for
       North-1    3000  2000    600     200  water/Flow box 1, water/Return box 1
       North-2    3900  2000    200     200  water/Drain box 1
@@ -805,21 +789,20 @@ test "openings merge if they're near once they're rounded" with scenarios {
 
     """
   with_tool(() => {
-    write_trade("water", "water", pipes)
-    expect run_on(north_wall_on_grid, [], "hall water") == CommandResult { stdout }
+    write_file("water", trade_json("water", pipes))
+    expect run_on([], grid: 100, arguments: "hall water") == CommandResult { stdout }
   })
 }
 
 test "an unresolved row is rounded, and a collision isn't" with scenarios {
-  closed_wall = north_wall_on_grid.replace(`}`, `, "allows_openings": false}`)
-  exhaust = one_box("Exhaust", `{"x": [5990, 9010], "y": [3010, 3420], "z": [4130, 4440]}`)
+  closed_wall = north_wall(`"allows_openings": false`)
+  exhaust = route_json("Exhaust", [`{"x": [5990, 9010], "y": [3010, 3420], "z": [4130, 4440]}`])
   stdout = """
     Collisions
       route           collides with      where
       air/Main box 1  air/Exhaust box 1  x 5990..6050, y 3010..3420, z 4130..4440
 
-    Wall North: 300 mm thick, offsets from x = 0, sills from z = 0
-      no openings
+    {north_uncut}
 
     Unresolved in wall North (do not cut)
       crossing        offset  sill  width  height  why
@@ -829,13 +812,14 @@ test "an unresolved row is rounded, and a collision isn't" with scenarios {
 
     """
   with_tool(() => {
-    expect run_on(closed_wall, [insulated_main, exhaust]) == CommandResult { exit_code: 1, stdout }
+    expect run_on([insulated_main, exhaust], walls: [closed_wall], grid: 100)
+      == CommandResult { exit_code: 1, stdout }
   })
 }
 
 test "a grid of 0 is refused" with scenarios {
   with_tool(() => {
-    expect run_on(north_wall_on_grid.replace(`}`, `, "grid": 0}`), [insulated_main])
+    expect run_on([insulated_main], walls: [north_wall(`"grid": 0`)], grid: 100)
       == refused(`hall: "walls[0].grid": must be 1 to 1000000000000000`)
   })
 }
@@ -855,14 +839,12 @@ test "the largest numbers that are accepted don't overflow on a grid" with scena
   })
 }
 
-fn with_beams(beams: [Text]) -> Text { north_wall + `, "beams": [` + beams.join(", ") + `]` }
-
 test "two pipes share no opening behind the end of a beam" with scenarios {
   beams: List<Text> = [`{"name": "B1", "x": [1150, 1300], "y": [2000, 10000], "z": [3000, 3500]}`]
-  p = route_json([`{"x": [1000, 1100], "y": [5000, 15000], "z": [3000, 3500]}`], `"name": "P"`)
-  q = route_json([`{"x": [1350, 1450], "y": [5000, 15000], "z": [3000, 3500]}`], `"name": "Q"`)
+  p = route_json("P", [`{"x": [1000, 1100], "y": [5000, 15000], "z": [3000, 3500]}`])
+  q = route_json("Q", [`{"x": [1350, 1450], "y": [5000, 15000], "z": [3000, 3500]}`])
   stdout = """
-    Wall North: 300 mm thick, offsets from x = 0, sills from z = 0
+    {north_heading}
       opening  offset  sill  width  height  for
       North-1     975  2975    150     550  air/P box 1
       North-2    1325  2975    150     550  air/Q box 1
@@ -871,7 +853,7 @@ test "two pipes share no opening behind the end of a beam" with scenarios {
 
     """
   with_tool(() => {
-    expect run_on(with_beams(beams), [p, q]) == CommandResult { stdout }
+    expect run_on([p, q], beams: beams) == CommandResult { stdout }
   })
 }
 
@@ -880,10 +862,10 @@ test "a beam that butts against the far face is in the way, but a ledger isn't" 
     `{"name": "B1", "x": [1150, 1300], "y": [10300, 18000], "z": [3000, 3500]}`,
     `{"name": "Ledger", "x": [4000, 9000], "y": [9800, 10000], "z": [3500, 3900]}`,
   ]
-  p = route_json([`{"x": [1040, 1140], "y": [5000, 15000], "z": [3000, 3500]}`], `"name": "P"`)
-  q = route_json([`{"x": [5000, 5400], "y": [5000, 15000], "z": [3000, 3500]}`], `"name": "Q"`)
+  p = route_json("P", [`{"x": [1040, 1140], "y": [5000, 15000], "z": [3000, 3500]}`])
+  q = route_json("Q", [`{"x": [5000, 5400], "y": [5000, 15000], "z": [3000, 3500]}`])
   stdout = """
-    Wall North: 300 mm thick, offsets from x = 0, sills from z = 0
+    {north_heading}
       opening  offset  sill  width  height  for
       North-1    4975  2975    450     550  air/Q box 1
 
@@ -895,25 +877,26 @@ test "a beam that butts against the far face is in the way, but a ledger isn't" 
 
     """
   with_tool(() => {
-    expect run_on(with_beams(beams), [p, q]) == CommandResult { exit_code: 1, stdout }
+    expect run_on([p, q], beams: beams) == CommandResult { exit_code: 1, stdout }
   })
 }
 
 test "an insulated duct that turns back and ends in the wall collides with it" with scenarios {
   supply = route_json(
+    "S",
     [
       `{"x": [1000, 1400], "y": [5000, 10320], "z": [3000, 3500]}`,
       `{"x": [1000, 1400], "y": [10320, 10720], "z": [3000, 3500]}`,
       `{"x": [1400, 1800], "y": [10150, 10720], "z": [3000, 3500]}`,
     ],
-    `"name": "S", "insulation": 50`,
+    `"insulation": 50`,
   )
   stdout = """
     Collisions
       route        collides with  where
       air/S box 3  wall North     x 1350..1850, y 10100..10300, z 2950..3550
 
-    Wall North: 300 mm thick, offsets from x = 0, sills from z = 0
+    {north_heading}
       opening  offset  sill  width  height  for
       North-1     925  2925    550     650  air/S boxes 1-2
 
@@ -921,24 +904,25 @@ test "an insulated duct that turns back and ends in the wall collides with it" w
 
     """
   with_tool(() => {
-    expect run_on(north_wall, [supply]) == CommandResult { exit_code: 1, stdout }
+    expect run_on([supply]) == CommandResult { exit_code: 1, stdout }
   })
 }
 
 test "so does the second leg of an insulated offset just beyond the wall" with scenarios {
   supply = route_json(
+    "S",
     [
       `{"x": [1000, 1800], "y": [5000, 11120], "z": [3000, 3500]}`,
       `{"x": [1800, 2600], "y": [10320, 15000], "z": [3000, 3500]}`,
     ],
-    `"name": "S", "insulation": 50`,
+    `"insulation": 50`,
   )
   stdout = """
     Collisions
       route        collides with  where
       air/S box 2  wall North     x 1750..2650, y 10270..10300, z 2950..3550
 
-    Wall North: 300 mm thick, offsets from x = 0, sills from z = 0
+    {north_heading}
       opening  offset  sill  width  height  for
       North-1     925  2925    950     650  air/S box 1
 
@@ -946,102 +930,87 @@ test "so does the second leg of an insulated offset just beyond the wall" with s
 
     """
   with_tool(() => {
-    expect run_on(north_wall, [supply]) == CommandResult { exit_code: 1, stdout }
+    expect run_on([supply]) == CommandResult { exit_code: 1, stdout }
   })
 }
 
 test "an insulated hairpin with a box for each corner crosses twice" with scenarios {
   supply = route_json(
+    "S",
     [
       `{"x": [1000, 1400], "y": [5000, 10320], "z": [3000, 3500]}`,
       `{"x": [1000, 1400], "y": [10320, 10720], "z": [3000, 3500]}`,
       `{"x": [1400, 1800], "y": [10320, 10720], "z": [3000, 3500]}`,
       `{"x": [1400, 1800], "y": [5000, 10320], "z": [3000, 3500]}`,
     ],
-    `"name": "S", "insulation": 50`,
+    `"insulation": 50`,
   )
   stdout = """
-    Wall North: 300 mm thick, offsets from x = 0, sills from z = 0
+    {north_heading}
       opening  offset  sill  width  height  for
       North-1     925  2925    950     650  air/S boxes 1-2, air/S boxes 3-4
 
     0 collisions, 0 cases of blocked access, 1 opening, 0 unresolved crossings
 
     """
-  with_tool(() => {
-    expect run_on(north_wall, [supply]) == CommandResult { stdout }
-  })
+  with_tool(() => { expect run_on([supply]) == CommandResult { stdout } })
 }
 
 test "a dogleg is a collision though its first leg is cut at the wall's face" with scenarios {
-  supply = route_json(
-    [
-      `{"x": [1000, 1800], "y": [5000, 10300], "z": [3000, 3500]}`,
-      `{"x": [1000, 1800], "y": [10300, 10550], "z": [3000, 3500]}`,
-      `{"x": [1800, 2600], "y": [9750, 15000], "z": [3000, 3500]}`,
-    ],
-    `"name": "S"`,
-  )
+  supply = route_json("S", [
+    `{"x": [1000, 1800], "y": [5000, 10300], "z": [3000, 3500]}`,
+    `{"x": [1000, 1800], "y": [10300, 10550], "z": [3000, 3500]}`,
+    `{"x": [1800, 2600], "y": [9750, 15000], "z": [3000, 3500]}`,
+  ])
   stdout = """
     Collisions
       route        collides with  where
       air/S box 1  wall North     x 1000..1800, y 10000..10300, z 3000..3500
       air/S box 3  wall North     x 1800..2600, y 10000..10300, z 3000..3500
 
-    Wall North: 300 mm thick, offsets from x = 0, sills from z = 0
-      no openings
+    {north_uncut}
 
     2 collisions, 0 cases of blocked access, 0 openings, 0 unresolved crossings
 
     """
   with_tool(() => {
-    expect run_on(north_wall, [supply]) == CommandResult { exit_code: 1, stdout }
+    expect run_on([supply]) == CommandResult { exit_code: 1, stdout }
   })
 }
 
 test "a hairpin whose legs run through each other is a collision" with scenarios {
-  supply = route_json(
-    [
-      `{"x": [1000, 1400], "y": [0, 8000], "z": [3000, 3500]}`,
-      `{"x": [1000, 1600], "y": [8000, 8400], "z": [3000, 3500]}`,
-      `{"x": [1200, 1600], "y": [0, 8000], "z": [3000, 3500]}`,
-    ],
-    `"name": "S"`,
-  )
+  supply = route_json("S", [
+    `{"x": [1000, 1400], "y": [0, 8000], "z": [3000, 3500]}`,
+    `{"x": [1000, 1600], "y": [8000, 8400], "z": [3000, 3500]}`,
+    `{"x": [1200, 1600], "y": [0, 8000], "z": [3000, 3500]}`,
+  ])
   stdout = """
     Collisions
       route        collides with  where
       air/S box 1  air/S box 3    x 1200..1400, y 0..8000, z 3000..3500
 
-    Wall North: 300 mm thick, offsets from x = 0, sills from z = 0
-      no openings
+    {north_uncut}
 
     1 collision, 0 cases of blocked access, 0 openings, 0 unresolved crossings
 
     """
   with_tool(() => {
-    expect run_on(north_wall, [supply]) == CommandResult { exit_code: 1, stdout }
+    expect run_on([supply]) == CommandResult { exit_code: 1, stdout }
   })
 }
 
 test "a plain elbow is clear, though one leg is cut twice in the corner" with scenarios {
-  supply = route_json(
-    [
-      `{"x": [1000, 1800], "y": [0, 4500], "z": [3000, 3500]}`,
-      `{"x": [1000, 1800], "y": [4500, 4800], "z": [3000, 3500]}`,
-      `{"x": [1000, 1800], "y": [4800, 5000], "z": [3000, 3500]}`,
-      `{"x": [1000, 6000], "y": [4200, 5000], "z": [3000, 3500]}`,
-    ],
-    `"name": "S"`,
-  )
+  supply = route_json("S", [
+    `{"x": [1000, 1800], "y": [0, 4500], "z": [3000, 3500]}`,
+    `{"x": [1000, 1800], "y": [4500, 4800], "z": [3000, 3500]}`,
+    `{"x": [1000, 1800], "y": [4800, 5000], "z": [3000, 3500]}`,
+    `{"x": [1000, 6000], "y": [4200, 5000], "z": [3000, 3500]}`,
+  ])
   stdout = """
-    Wall North: 300 mm thick, offsets from x = 0, sills from z = 0
-      no openings
+    {north_uncut}
 
     0 collisions, 0 cases of blocked access, 0 openings, 0 unresolved crossings
 
     """
-  with_tool(() => {
-    expect run_on(north_wall, [supply]) == CommandResult { stdout }
-  })
+  with_tool(() => { expect run_on([supply]) == CommandResult { stdout } })
 }
