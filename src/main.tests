@@ -9,27 +9,35 @@ const air_file: [u8] = embed "../example/air.json"
 const power_file: [u8] = embed "../example/power.json"
 const example_report: [u8] = embed "../example/report.txt"
 
-const drain_file = `{"trade": "water", "routes": [{"name": "Drain", "boxes": [`
-  + `{"x": [500, 600], "y": [11000, 13000], "z": [400, 550]}]}]}`
+pub type File = (Text, Text)  // Its name and its text.
 
-fn with_tool(scene: fn()) {
+pub const example_files: List<File> = [
+  ("hall", hall_file.utf8_lossy()),
+  ("air", air_file.utf8_lossy()),
+  ("power", power_file.utf8_lossy()),
+]
+
+fn with_tool(files: [File], scene: fn()) {
   scenarios.run(main, autostart: false, () => {
-    write_file("hall", hall_file)
-    write_file("air", air_file)
-    write_file("power", power_file)
-    write_file("drain", drain_file)
+    for (name, text) in files { write_file(name, text) }
     scene()
   })
 }
 
+// Runs the program once, on a machine that has just these files.
+pub fn run_with(files: [File], arguments: Str) -> CommandResult {
+  var outcome = CommandResult {}
+  with_tool(files, () => { outcome = run_command(arguments) })
+  outcome
+}
+
 test "the example has each kind of finding, and exits with 1" with scenarios {
-  with_tool(() => {
-    expect run_command("hall air power")
-      == CommandResult { exit_code: 1, stdout: example_report.utf8_lossy() }
-  })
+  expect run_with(example_files, "hall air power")
+    == CommandResult { exit_code: 1, stdout: example_report.utf8_lossy() }
 }
 
 test "a clear site exits with 0, and its report can be JSON" with scenarios {
+  drain = route_json("Drain", [`{"x": [500, 600], "y": [11000, 13000], "z": [400, 550]}`])
   expected = `{"collisions":[],"blocked_access":[],"joints":[],"walls":[`
     + `{"name":"North","along":"x","start":0,"foot":0,"thickness":300,"openings":[`
     + `{"mark":"North-1","dimensions":{"offset":475,"sill":375,"width":150,"height":200},`
@@ -37,13 +45,12 @@ test "a clear site exits with 0, and its report can be JSON" with scenarios {
     + `"unresolved":[]},`
     + `{"name":"East","along":"y","start":0,"foot":0,"thickness":300,"openings":[],`
     + `"unresolved":[]}]}`
-  with_tool(() => {
-    expect run_command("--json hall drain") == CommandResult { stdout: expected + "\n" }
-  })
+  expect run_with(example_files + [("drain", trade_json("water", [drain]))], "--json hall drain")
+    == CommandResult { stdout: expected + "\n" }
 }
 
 test "a file that's refused is named, and no report is printed" with scenarios {
-  with_tool(() => {
+  with_tool(example_files, () => {
     expect run_command("hall air gas") == refused("gas: no such file or folder")
     expect run_command("hall air air") == refused("air: two routes of air are named Supply")
     expect run_command("hall").exit_code == 2
@@ -68,7 +75,7 @@ test "damaged input is refused or reviewed, without a panic" (
 }
 
 test "a reader that goes away ends the tool with 141" with scenarios {
-  with_tool(() => {
+  with_tool(example_files, () => {
     process = start_command("hall air")
     process.close_output()
     expect process.wait_for_exit(1m) == 141
@@ -90,9 +97,7 @@ test "a duct with a fire damper in the wall gets one opening" with scenarios {
     0 collisions, 0 cases of blocked access, 1 opening, 0 unresolved crossings
 
     """
-  with_tool(() => {
-    expect run_on([route_json("Supply", duct_with_damper)]) == CommandResult { stdout }
-  })
+  expect run_on([route_json("Supply", duct_with_damper)]) == CommandResult { stdout }
 }
 
 test "so does an insulated one that runs west, with maintenance space" with scenarios {
@@ -114,9 +119,7 @@ test "so does an insulated one that runs west, with maintenance space" with scen
     0 collisions, 0 cases of blocked access, 1 opening, 0 unresolved crossings
 
     """
-  with_tool(() => {
-    expect run_on([supply], walls: [east_wall]) == CommandResult { stdout }
-  })
+  expect run_on([supply], walls: [east_wall]) == CommandResult { stdout }
 }
 
 test "unequal ducts may reach into a sleeve, whose opening can be shared" with scenarios {
@@ -134,7 +137,7 @@ test "unequal ducts may reach into a sleeve, whose opening can be shared" with s
     0 collisions, 0 cases of blocked access, 1 opening, 0 unresolved crossings
 
     """
-  with_tool(() => { expect run_on([supply, vent]) == CommandResult { stdout } })
+  expect run_on([supply, vent]) == CommandResult { stdout }
 }
 
 test "a damper that's too close to a beam is unresolved" with scenarios {
@@ -149,10 +152,8 @@ test "a damper that's too close to a beam is unresolved" with scenarios {
     0 collisions, 0 cases of blocked access, 0 openings, 1 unresolved crossing
 
     """
-  with_tool(() => {
-    expect run_on([route_json("Supply", duct_with_damper)], beams: [ring])
-      == CommandResult { exit_code: 1, stdout }
-  })
+  expect run_on([route_json("Supply", duct_with_damper)], beams: [ring])
+    == CommandResult { exit_code: 1, stdout }
 }
 
 test "a dogleg in a wall is a collision" with scenarios {
@@ -171,9 +172,7 @@ test "a dogleg in a wall is a collision" with scenarios {
     1 collision, 0 cases of blocked access, 0 openings, 0 unresolved crossings
 
     """
-  with_tool(() => {
-    expect run_on([supply]) == CommandResult { exit_code: 1, stdout }
-  })
+  expect run_on([supply]) == CommandResult { exit_code: 1, stdout }
 }
 
 test "a damper that's said to run along the wall collides with it" with scenarios {
@@ -189,18 +188,14 @@ test "a damper that's said to run along the wall collides with it" with scenario
     1 collision, 0 cases of blocked access, 0 openings, 0 unresolved crossings
 
     """
-  with_tool(() => {
-    expect run_on([supply]) == CommandResult { exit_code: 1, stdout }
-  })
+  expect run_on([supply]) == CommandResult { exit_code: 1, stdout }
 }
 
 const duct_in_wall = `{"x": [1000, 15000], "y": [9950, 10350], "z": [3000, 3400]}`
 
 test "a duct that lies in a wall and is listed twice is refused" with scenarios {
-  with_tool(() => {
-    expect run_on([route_json("Supply", [duct_in_wall, duct_in_wall])])
-      == refused("air: route Supply: box 2 repeats box 1")
-  })
+  expect run_on([route_json("Supply", [duct_in_wall, duct_in_wall])])
+    == refused("air: route Supply: box 2 repeats box 1")
 }
 
 test "so is a dogleg whose middle box is listed twice, with or without --json" with scenarios {
@@ -211,10 +206,8 @@ test "so is a dogleg whose middle box is listed twice, with or without --json" w
     `{"x": [14600, 15000], "y": [10350, 15000], "z": [3000, 3400]}`,
   ])
   refusal = refused("air: route Supply: box 3 repeats box 2")
-  with_tool(() => {
-    expect run_on([supply]) == refusal
-    expect run_command("--json hall air") == refusal
-  })
+  expect run_on([supply]) == refusal
+  expect run_on([supply], arguments: "--json hall air") == refusal
 }
 
 test "a repeat is refused far from any wall, in any file, whatever else it's given" with scenarios {
@@ -223,10 +216,8 @@ test "a repeat is refused far from any wall, in any file, whatever else it's giv
     `{"x": [6000, 6100], "y": [1000, 4000], "z": [500, 600],`
       + ` "insulation": 40, "maintenance": {"above": 300}, "along": "y"}`,
   ])
-  with_tool(() => {
-    write_file("water", trade_json("water", [flow]))
-    expect run_command("hall air water") == refused("water: route Flow: box 2 repeats box 1")
-  })
+  files = example_files + [("water", trade_json("water", [flow]))]
+  expect run_with(files, "hall air water") == refused("water: route Flow: box 2 repeats box 1")
 }
 
 test "a box may lie within its neighbor" with scenarios {
@@ -242,7 +233,7 @@ test "a box may lie within its neighbor" with scenarios {
     0 collisions, 0 cases of blocked access, 1 opening, 0 unresolved crossings
 
     """
-  with_tool(() => { expect run_on([supply]) == CommandResult { stdout } })
+  expect run_on([supply]) == CommandResult { stdout }
 }
 
 test "equal boxes in two routes collide" with scenarios {
@@ -257,10 +248,8 @@ test "equal boxes in two routes collide" with scenarios {
     1 collision, 0 cases of blocked access, 0 openings, 0 unresolved crossings
 
     """
-  with_tool(() => {
-    expect run_on([route_json("Supply", boxes), route_json("Return", boxes)])
-      == CommandResult { exit_code: 1, stdout }
-  })
+  expect run_on([route_json("Supply", boxes), route_json("Return", boxes)])
+    == CommandResult { exit_code: 1, stdout }
 }
 
 // The two ducts' outlines only touch, but their flanges' outlines overlap.
@@ -284,7 +273,7 @@ test "a step aside is a crossing if flanges put it in line" with scenarios {
     0 collisions, 0 cases of blocked access, 1 opening, 0 unresolved crossings
 
     """
-  with_tool(() => { expect run_on([supply]) == CommandResult { stdout } })
+  expect run_on([supply]) == CommandResult { stdout }
 }
 
 test "that step is a collision once its middle box says how it runs" with scenarios {
@@ -299,10 +288,11 @@ test "that step is a collision once its middle box says how it runs" with scenar
     1 collision, 0 cases of blocked access, 0 openings, 0 unresolved crossings
 
     """
-  with_tool(() => {
-    expect run_on([supply]) == CommandResult { exit_code: 1, stdout }
-  })
+  expect run_on([supply]) == CommandResult { exit_code: 1, stdout }
 }
+
+// Puts the largest number that's accepted in place of each M.
+fn enlarged(text: Str) -> Text { text.replace("M", "1000000000000000") }
 
 test "the largest numbers that are accepted overflow nothing" with scenarios {
   building = `{"clearance": M, "merge_distance": M, "edge_distance": M,`
@@ -311,12 +301,8 @@ test "the largest numbers that are accepted overflow nothing" with scenarios {
     + ` "boxes": [{"x": [-M, M], "y": [-M, M], "z": [-M, M]}]}]}`
   dimensions = `{"offset":-2000000000000000,"sill":-2000000000000000,`
     + `"width":6000000000000000,"height":6000000000000000}`
-  with_tool(() => {
-    write_file("hall", building.replace("M", "1000000000000000"))
-    write_file("air", trade.replace("M", "1000000000000000"))
-    outcome = run_command("--json hall air")
-    expect outcome.exit_code == 1 and outcome.stdout.contains(dimensions)
-  })
+  outcome = run_with([("hall", enlarged(building)), ("air", enlarged(trade))], "--json hall air")
+  expect outcome.exit_code == 1 and outcome.stdout.contains(dimensions)
 }
 
 const serviced_main = route_json(
@@ -340,9 +326,7 @@ test "a branch that goes right through its main doesn't end at it" with scenario
     [`{"x": [4000, 9000], "y": [3000, 3400], "z": [4150, 4450]}`],
     `"joins": ["Main"], "insulation": 30`,
   )
-  with_tool(() => {
-    expect run_on([serviced_main, drop]) == refused("air: route Drop: doesn't end at Main")
-  })
+  expect run_on([serviced_main, drop]) == refused("air: route Drop: doesn't end at Main")
 }
 
 test "a route can't join another trade's" with scenarios {
@@ -351,11 +335,11 @@ test "a route can't join another trade's" with scenarios {
     [`{"x": [5400, 5450], "y": [3000, 3050], "z": [500, 4000]}`],
     `"joins": ["Main"]`,
   )
-  with_tool(() => {
-    write_file("water", trade_json("water", [drain]))
-    expect run_on([serviced_main], arguments: "hall air water")
-      == refused("water: route Drain: water has no route Main")
-  })
+  expect run_on(
+    [serviced_main],
+    files: [("water", trade_json("water", [drain]))],
+    arguments: "hall air water",
+  ) == refused("water: route Drain: water has no route Main")
 }
 
 test "the first faulty entry of `joins` is named" with scenarios {
@@ -367,28 +351,25 @@ test "the first faulty entry of `joins` is named" with scenarios {
     (["Main", "Gone", "Gone", "Far"], "air has no route Gone"),
     (["Main", "Far", "Far", "Gone"], "doesn't end at Far"),
   ]
-  with_tool(() => {
-    for (joins, fault) in cases {
-      expect run_on([serviced_main, branch_json("Drop", joins), far])
-        == refused("air: route Drop: {fault}")
-    }
-  })
+  for (joins, fault) in cases {
+    expect run_on([serviced_main, branch_json("Drop", joins), far])
+      == refused("air: route Drop: {fault}")
+  }
 }
 
 test "the first faulty branch is named with its file, after any other refusal" with scenarios {
-  with_tool(() => {
-    write_file("empty", trade_json("air", []))
-    write_file("one", trade_json("air", [
-      branch_json("Sound", ["Main"]),
-      branch_json("A", ["Gone"]),
-    ]))
-    write_file("two", trade_json("air", [branch_json("B", ["B"])]))
-    expect run_on([serviced_main], arguments: "hall empty one two air")
-      == refused("one: route A: air has no route Gone")
-    expect run_command("hall air empty two one") == refused("two: route B: joins itself")
-    expect run_command("hall two air air") == refused("air: two routes of air are named Main")
-    expect run_command("hall two gas") == refused("gas: no such file or folder")
-  })
+  files: List<File> = [
+    ("empty", trade_json("air", [])),
+    ("one", trade_json("air", [branch_json("Sound", ["Main"]), branch_json("A", ["Gone"])])),
+    ("two", trade_json("air", [branch_json("B", ["B"])])),
+  ]
+  (arguments, fault) = each(
+    ("hall empty one two air", "one: route A: air has no route Gone"),
+    ("hall air empty two one", "two: route B: joins itself"),
+    ("hall two air air", "air: two routes of air are named Main"),
+    ("hall two gas", "gas: no such file or folder"),
+  )
+  expect run_on([serviced_main], files: files, arguments: arguments) == refused(fault)
 }
 
 test "joints are listed by the branch, its box, the main and its boxes" with scenarios {
@@ -424,9 +405,7 @@ test "joints are listed by the branch, its box, the main and its boxes" with sce
     0 collisions, 0 cases of blocked access, 0 openings, 0 unresolved crossings
 
     """
-  with_tool(() => {
-    expect run_on([rung, east, west, arch]) == CommandResult { stdout }
-  })
+  expect run_on([rung, east, west, arch]) == CommandResult { stdout }
 }
 
 test "an insulated branch neither collides with its main nor blocks its access" with scenarios {
@@ -451,9 +430,7 @@ test "an insulated branch neither collides with its main nor blocks its access" 
     0 collisions, 0 cases of blocked access, 1 opening, 0 unresolved crossings
 
     """
-  with_tool(() => {
-    expect run_on([serviced_main, drop]) == CommandResult { stdout }
-  })
+  expect run_on([serviced_main, drop]) == CommandResult { stdout }
 }
 
 test "two branches may meet inside a main that's in a later file" with scenarios {
@@ -492,10 +469,11 @@ test "two branches may meet inside a main that's in a later file" with scenarios
     0 collisions, 0 cases of blocked access, 1 opening, 0 unresolved crossings
 
     """
-  with_tool(() => {
-    write_file("mains", trade_json("air", [trunk]))
-    expect run_on([east, west], arguments: "hall air mains") == CommandResult { stdout }
-  })
+  expect run_on(
+    [east, west],
+    files: [("mains", trade_json("air", [trunk]))],
+    arguments: "hall air mains",
+  ) == CommandResult { stdout }
 }
 
 test "a branch that runs along its main blocks it, as does a tray in the zone" with scenarios {
@@ -529,11 +507,11 @@ test "a branch that runs along its main blocks it, as does a tray in the zone" w
     1 collision, 2 cases of blocked access, 1 opening, 0 unresolved crossings
 
     """
-  with_tool(() => {
-    write_file("power", trade_json("power", [tray]))
-    expect run_on([serviced_main, drop], arguments: "hall air power")
-      == CommandResult { exit_code: 1, stdout }
-  })
+  expect run_on(
+    [serviced_main, drop],
+    files: [("power", trade_json("power", [tray]))],
+    arguments: "hall air power",
+  ) == CommandResult { exit_code: 1, stdout }
 }
 
 test "two boxes collide if one takes space beyond the zone, or they overlap bare" with scenarios {
@@ -577,9 +555,7 @@ test "two boxes collide if one takes space beyond the zone, or they overlap bare
     2 collisions, 0 cases of blocked access, 0 openings, 0 unresolved crossings
 
     """
-  with_tool(() => {
-    expect run_on([trunk, drop, hook]) == CommandResult { exit_code: 1, stdout }
-  })
+  expect run_on([trunk, drop, hook]) == CommandResult { exit_code: 1, stdout }
 }
 
 test "a bypass has a joint with each of its mains, which JSON lists too" with scenarios {
@@ -608,10 +584,11 @@ test "a bypass has a joint with each of its mains, which JSON lists too" with sc
     + `"walls":[{"name":"North","along":"x","start":0,"foot":0,"thickness":300,`
     + `"openings":[],"unresolved":[]}]}`
     + "\n"
-  with_tool(() => {
-    write_file("water", trade_json("water", [flow, back, bypass]))
-    expect run_on([], arguments: "--json hall water") == CommandResult { stdout }
-  })
+  expect run_on(
+    [],
+    files: [("water", trade_json("water", [flow, back, bypass]))],
+    arguments: "--json hall water",
+  ) == CommandResult { stdout }
 }
 
 test "a joint excuses nothing with its main's main, or with a wall" with scenarios {
@@ -648,24 +625,20 @@ test "a joint excuses nothing with its main's main, or with a wall" with scenari
     2 collisions, 0 cases of blocked access, 1 opening, 0 unresolved crossings
 
     """
-  with_tool(() => {
-    expect run_on([trunk, feed, tap]) == CommandResult { exit_code: 1, stdout }
-  })
+  expect run_on([trunk, feed, tap]) == CommandResult { exit_code: 1, stdout }
 }
 
 test "the largest numbers that are accepted don't overflow a zone" with scenarios {
-  sizes = `"insulation": L, "maintenance": {"all": L}`
-  trunk = route_json("A", [`{"x": [-L, 0], "y": [-L, L], "z": [-L, L]}`], sizes)
+  sizes = `"insulation": M, "maintenance": {"all": M}`
+  trunk = route_json("A", [`{"x": [-M, 0], "y": [-M, M], "z": [-M, M]}`], sizes)
   drop = route_json(
     "B",
-    [`{"x": [0, L], "y": [-L, L], "z": [-L, L], "along": "x"}`],
+    [`{"x": [0, M], "y": [-M, M], "z": [-M, M], "along": "x"}`],
     `"joins": ["A"], ` + sizes,
   )
-  with_tool(() => {
-    outcome = run_on([trunk, drop].map(one => one.replace("L", "1000000000000000")), walls: [])
-    expect outcome.exit_code == 0
-    expect outcome.stdout.contains("y -5000000000000000..5000000000000000")
-  })
+  outcome = run_on([trunk, drop].map(one => enlarged(one)), walls: [])
+  expect outcome.exit_code == 0
+  expect outcome.stdout.contains("y -5000000000000000..5000000000000000")
 }
 
 const insulated_main = route_json(
@@ -683,9 +656,7 @@ test "an opening is rounded out to the building's grid" with scenarios {
     0 collisions, 0 cases of blocked access, 1 opening, 0 unresolved crossings
 
     """
-  with_tool(() => {
-    expect run_on([insulated_main], grid: 100) == CommandResult { stdout }
-  })
+  expect run_on([insulated_main], grid: 100) == CommandResult { stdout }
 }
 
 test "a side that's on a grid line stays, and one that's 1 mm past it moves on" with scenarios {
@@ -700,9 +671,7 @@ test "a side that's on a grid line stays, and one that's 1 mm past it moves on" 
     0 collisions, 0 cases of blocked access, 2 openings, 0 unresolved crossings
 
     """
-  with_tool(() => {
-    expect run_on([exact, over], grid: 100) == CommandResult { stdout }
-  })
+  expect run_on([exact, over], grid: 100) == CommandResult { stdout }
 }
 
 test "grid lines are counted from the wall's start and foot" with scenarios {
@@ -718,10 +687,8 @@ test "grid lines are counted from the wall's start and foot" with scenarios {
     + `"crossings":[{"trade":"air","route":"Supply","first_box":1,"last_box":1}]}],`
     + `"unresolved":[]}]}`
     + "\n"
-  with_tool(() => {
-    expect run_on([supply], walls: [west_wall], grid: 250, arguments: "--json hall air")
-      == CommandResult { stdout }
-  })
+  expect run_on([supply], walls: [west_wall], grid: 250, arguments: "--json hall air")
+    == CommandResult { stdout }
 }
 
 test "a wall's own grid replaces the building's" with scenarios {
@@ -746,9 +713,7 @@ test "a wall's own grid replaces the building's" with scenarios {
     0 collisions, 0 cases of blocked access, 3 openings, 0 unresolved crossings
 
     """
-  with_tool(() => {
-    expect run_on([insulated_main], walls: walls, grid: 100) == CommandResult { stdout }
-  })
+  expect run_on([insulated_main], walls: walls, grid: 100) == CommandResult { stdout }
 }
 
 test "a wall may have a grid where the building has none" with scenarios {
@@ -768,9 +733,7 @@ test "a wall may have a grid where the building has none" with scenarios {
     0 collisions, 0 cases of blocked access, 2 openings, 0 unresolved crossings
 
     """
-  with_tool(() => {
-    expect run_on([insulated_main], walls: walls) == CommandResult { stdout }
-  })
+  expect run_on([insulated_main], walls: walls) == CommandResult { stdout }
 }
 
 test "openings merge if they're near once they're rounded" with scenarios {
@@ -788,10 +751,12 @@ test "openings merge if they're near once they're rounded" with scenarios {
     0 collisions, 0 cases of blocked access, 2 openings, 0 unresolved crossings
 
     """
-  with_tool(() => {
-    write_file("water", trade_json("water", pipes))
-    expect run_on([], grid: 100, arguments: "hall water") == CommandResult { stdout }
-  })
+  expect run_on(
+    [],
+    grid: 100,
+    files: [("water", trade_json("water", pipes))],
+    arguments: "hall water",
+  ) == CommandResult { stdout }
 }
 
 test "an unresolved row is rounded, and a collision isn't" with scenarios {
@@ -811,17 +776,13 @@ test "an unresolved row is rounded, and a collision isn't" with scenarios {
     1 collision, 0 cases of blocked access, 0 openings, 1 unresolved crossing
 
     """
-  with_tool(() => {
-    expect run_on([insulated_main, exhaust], walls: [closed_wall], grid: 100)
-      == CommandResult { exit_code: 1, stdout }
-  })
+  expect run_on([insulated_main, exhaust], walls: [closed_wall], grid: 100)
+    == CommandResult { exit_code: 1, stdout }
 }
 
 test "a grid of 0 is refused" with scenarios {
-  with_tool(() => {
-    expect run_on([insulated_main], walls: [north_wall(`"grid": 0`)], grid: 100)
-      == refused(`hall: "walls[0].grid": must be 1 to 1000000000000000`)
-  })
+  expect run_on([insulated_main], walls: [north_wall(`"grid": 0`)], grid: 100)
+    == refused(`hall: "walls[0].grid": must be 1 to 1000000000000000`)
 }
 
 test "the largest numbers that are accepted don't overflow on a grid" with scenarios {
@@ -831,12 +792,8 @@ test "the largest numbers that are accepted don't overflow on a grid" with scena
     + ` "boxes": [{"x": [-M, M], "y": [-M, M], "z": [-M, M]}]}]}`
   dimensions = `{"offset":-3000000000000000,"sill":-2000000000000000,`
     + `"width":7000000000000000,"height":6000000000000000}`
-  with_tool(() => {
-    write_file("hall", building.replace("M", "1000000000000000"))
-    write_file("air", trade.replace("M", "1000000000000000"))
-    outcome = run_command("--json hall air")
-    expect outcome.exit_code == 1 and outcome.stdout.contains(dimensions)
-  })
+  outcome = run_with([("hall", enlarged(building)), ("air", enlarged(trade))], "--json hall air")
+  expect outcome.exit_code == 1 and outcome.stdout.contains(dimensions)
 }
 
 test "two pipes share no opening behind the end of a beam" with scenarios {
@@ -852,9 +809,7 @@ test "two pipes share no opening behind the end of a beam" with scenarios {
     0 collisions, 0 cases of blocked access, 2 openings, 0 unresolved crossings
 
     """
-  with_tool(() => {
-    expect run_on([p, q], beams: beams) == CommandResult { stdout }
-  })
+  expect run_on([p, q], beams: beams) == CommandResult { stdout }
 }
 
 test "a beam that butts against the far face is in the way, but a ledger isn't" with scenarios {
@@ -876,9 +831,7 @@ test "a beam that butts against the far face is in the way, but a ledger isn't" 
     0 collisions, 0 cases of blocked access, 1 opening, 1 unresolved crossing
 
     """
-  with_tool(() => {
-    expect run_on([p, q], beams: beams) == CommandResult { exit_code: 1, stdout }
-  })
+  expect run_on([p, q], beams: beams) == CommandResult { exit_code: 1, stdout }
 }
 
 test "an insulated duct that turns back and ends in the wall collides with it" with scenarios {
@@ -903,9 +856,7 @@ test "an insulated duct that turns back and ends in the wall collides with it" w
     1 collision, 0 cases of blocked access, 1 opening, 0 unresolved crossings
 
     """
-  with_tool(() => {
-    expect run_on([supply]) == CommandResult { exit_code: 1, stdout }
-  })
+  expect run_on([supply]) == CommandResult { exit_code: 1, stdout }
 }
 
 test "so does the second leg of an insulated offset just beyond the wall" with scenarios {
@@ -929,9 +880,7 @@ test "so does the second leg of an insulated offset just beyond the wall" with s
     1 collision, 0 cases of blocked access, 1 opening, 0 unresolved crossings
 
     """
-  with_tool(() => {
-    expect run_on([supply]) == CommandResult { exit_code: 1, stdout }
-  })
+  expect run_on([supply]) == CommandResult { exit_code: 1, stdout }
 }
 
 test "an insulated hairpin with a box for each corner crosses twice" with scenarios {
@@ -953,7 +902,7 @@ test "an insulated hairpin with a box for each corner crosses twice" with scenar
     0 collisions, 0 cases of blocked access, 1 opening, 0 unresolved crossings
 
     """
-  with_tool(() => { expect run_on([supply]) == CommandResult { stdout } })
+  expect run_on([supply]) == CommandResult { stdout }
 }
 
 test "a dogleg is a collision though its first leg is cut at the wall's face" with scenarios {
@@ -973,9 +922,7 @@ test "a dogleg is a collision though its first leg is cut at the wall's face" wi
     2 collisions, 0 cases of blocked access, 0 openings, 0 unresolved crossings
 
     """
-  with_tool(() => {
-    expect run_on([supply]) == CommandResult { exit_code: 1, stdout }
-  })
+  expect run_on([supply]) == CommandResult { exit_code: 1, stdout }
 }
 
 test "a hairpin whose legs run through each other is a collision" with scenarios {
@@ -994,9 +941,7 @@ test "a hairpin whose legs run through each other is a collision" with scenarios
     1 collision, 0 cases of blocked access, 0 openings, 0 unresolved crossings
 
     """
-  with_tool(() => {
-    expect run_on([supply]) == CommandResult { exit_code: 1, stdout }
-  })
+  expect run_on([supply]) == CommandResult { exit_code: 1, stdout }
 }
 
 test "a plain elbow is clear, though one leg is cut twice in the corner" with scenarios {
@@ -1012,5 +957,5 @@ test "a plain elbow is clear, though one leg is cut twice in the corner" with sc
     0 collisions, 0 cases of blocked access, 0 openings, 0 unresolved crossings
 
     """
-  with_tool(() => { expect run_on([supply]) == CommandResult { stdout } })
+  expect run_on([supply]) == CommandResult { stdout }
 }

@@ -1,5 +1,6 @@
 // Short ways to write the files that a scenario gives the program, and what it prints.
-import server/scenarios { CommandResult, run_command, write_file }
+import server/scenarios { CommandResult }
+import ../main { File, run_with }
 
 pub const north_heading = "Wall North: 300 mm thick, offsets from x = 0, sills from z = 0"
 pub const north_uncut = north_heading + "\n  no openings"
@@ -18,22 +19,22 @@ pub fn trade_json(trade: Str, routes: [Text]) -> Text {
   object([`"trade": "` + trade + `"`, list_field("routes", routes)])
 }
 
-// Writes the building to the file "hall" and the routes to the file "air", and runs the program.
+// Runs the program with the building in the file "hall", the routes in "air", and any more `files`.
 pub fn run_on(
   routes: [Text],
   walls: List<Text> = [north_wall()],
   beams: List<Text> = [],
   grid: Int? = none,
+  files: List<File> = [],
   arguments: Str = "hall air",
 ) -> CommandResult {
-  write_file("hall", object([
+  hall = object([
     `"clearance": 25, "merge_distance": 200, "edge_distance": 300`,
     grid.map(size => `"grid": ` + "{size}") else "",
     list_field("walls", walls),
     if beams.is_empty() { "" } else { list_field("beams", beams) },
-  ]))
-  write_file("air", trade_json("air", routes))
-  run_command(arguments)
+  ])
+  run_with(files + [("hall", hall), ("air", trade_json("air", routes))], arguments)
 }
 
 pub fn refused(message: Str) -> CommandResult {
