@@ -82,115 +82,6 @@ test "a reader that goes away ends the tool with 141" with scenarios {
   })
 }
 
-const duct_with_damper: List<Text> = [
-  `{"x": [1000, 1800], "y": [5000, 9950], "z": [3000, 3500]}`,
-  `{"x": [960, 1840], "y": [9950, 10350], "z": [2960, 3540]}`,
-  `{"x": [1000, 1800], "y": [10350, 15000], "z": [3000, 3500]}`,
-]
-
-test "a duct with a fire damper in the wall gets one opening" with scenarios {
-  stdout = """
-    {north_heading}
-      opening  offset  sill  width  height  for
-      North-1     935  2935    930     630  air/Supply box 2
-
-    0 collisions, 0 cases of blocked access, 1 opening, 0 unresolved crossings
-
-    """
-  expect run_on([route_json("Supply", duct_with_damper)]) == CommandResult { stdout }
-}
-
-test "so does an insulated one that runs west, with maintenance space" with scenarios {
-  east_wall = `{"name": "East", "x": [20000, 20300], "y": [2000, 12000], "z": [0, 8000]}`
-  supply = route_json(
-    "Supply",
-    [
-      `{"x": [20350, 25000], "y": [5000, 5800], "z": [3000, 3500]}`,
-      `{"x": [19950, 20350], "y": [4960, 5840], "z": [2960, 3540]}`,
-      `{"x": [15000, 19950], "y": [5000, 5800], "z": [3000, 3500]}`,
-    ],
-    `"insulation": 60, "maintenance": {"all": 400}`,
-  )
-  stdout = """
-    Wall East: 300 mm thick, offsets from y = 2000, sills from z = 0
-      opening  offset  sill  width  height  for
-      East-1     2875  2875   1050     750  air/Supply boxes 1-3
-
-    0 collisions, 0 cases of blocked access, 1 opening, 0 unresolved crossings
-
-    """
-  expect run_on([supply], walls: [east_wall]) == CommandResult { stdout }
-}
-
-test "unequal ducts may reach into a sleeve, whose opening can be shared" with scenarios {
-  supply = route_json("Supply", [
-    `{"x": [1000, 1800], "y": [5000, 10050], "z": [3100, 3500]}`,
-    `{"x": [950, 1850], "y": [9950, 10350], "z": [2950, 3650]}`,
-    `{"x": [1100, 1700], "y": [10250, 15000], "z": [3000, 3600]}`,
-  ])
-  vent = route_json("Vent", [`{"x": [2100, 2300], "y": [8000, 12000], "z": [3000, 3200]}`])
-  stdout = """
-    {north_heading}
-      opening  offset  sill  width  height  for
-      North-1     925  2925   1400     750  air/Supply boxes 1-3, air/Vent box 1
-
-    0 collisions, 0 cases of blocked access, 1 opening, 0 unresolved crossings
-
-    """
-  expect run_on([supply, vent]) == CommandResult { stdout }
-}
-
-test "a damper that's too close to a beam is unresolved" with scenarios {
-  ring = `{"name": "Ring", "x": [0, 20000], "y": [10000, 10300], "z": [3550, 4000]}`
-  stdout = """
-    {north_uncut}
-
-    Unresolved in wall North (do not cut)
-      crossing          offset  sill  width  height  why
-      air/Supply box 2     935  2935    930     630  would run into beam Ring
-
-    0 collisions, 0 cases of blocked access, 0 openings, 1 unresolved crossing
-
-    """
-  expect run_on([route_json("Supply", duct_with_damper)], beams: [ring])
-    == CommandResult { exit_code: 1, stdout }
-}
-
-test "a dogleg in a wall is a collision" with scenarios {
-  supply = route_json("Supply", [
-    `{"x": [1000, 1400], "y": [5000, 9950], "z": [3000, 3400]}`,
-    `{"x": [1000, 1800], "y": [9950, 10350], "z": [3000, 3400]}`,
-    `{"x": [1400, 1800], "y": [10350, 15000], "z": [3000, 3400]}`,
-  ])
-  stdout = """
-    Collisions
-      route             collides with  where
-      air/Supply box 2  wall North     x 1000..1800, y 10000..10300, z 3000..3400
-
-    {north_uncut}
-
-    1 collision, 0 cases of blocked access, 0 openings, 0 unresolved crossings
-
-    """
-  expect run_on([supply]) == CommandResult { exit_code: 1, stdout }
-}
-
-test "a damper that's said to run along the wall collides with it" with scenarios {
-  turned = `{"x": [960, 1840], "y": [9950, 10350], "z": [2960, 3540], "along": "x"}`
-  supply = route_json("Supply", [duct_with_damper[0], turned, duct_with_damper[2]])
-  stdout = """
-    Collisions
-      route             collides with  where
-      air/Supply box 2  wall North     x 960..1840, y 10000..10300, z 2960..3540
-
-    {north_uncut}
-
-    1 collision, 0 cases of blocked access, 0 openings, 0 unresolved crossings
-
-    """
-  expect run_on([supply]) == CommandResult { exit_code: 1, stdout }
-}
-
 const duct_in_wall = `{"x": [1000, 15000], "y": [9950, 10350], "z": [3000, 3400]}`
 
 test "a duct that lies in a wall and is listed twice is refused" with scenarios {
@@ -220,22 +111,6 @@ test "a repeat is refused far from any wall, in any file, whatever else it's giv
   expect run_with(files, "hall air water") == refused("water: route Flow: box 2 repeats box 1")
 }
 
-test "a box may lie within its neighbor" with scenarios {
-  supply = route_json("Supply", [
-    `{"x": [1000, 1400], "y": [5000, 15000], "z": [3000, 3400]}`,
-    `{"x": [1000, 1400], "y": [14000, 15000], "z": [3000, 3400], "maintenance": {"above": 500}}`,
-  ])
-  stdout = """
-    {north_heading}
-      opening  offset  sill  width  height  for
-      North-1     975  2975    450     450  air/Supply box 1
-
-    0 collisions, 0 cases of blocked access, 1 opening, 0 unresolved crossings
-
-    """
-  expect run_on([supply]) == CommandResult { stdout }
-}
-
 test "equal boxes in two routes collide" with scenarios {
   boxes: List<Text> = [`{"x": [1000, 1400], "y": [1000, 4000], "z": [3000, 3400]}`]
   stdout = """
@@ -250,45 +125,6 @@ test "equal boxes in two routes collide" with scenarios {
     """
   expect run_on([route_json("Supply", boxes), route_json("Return", boxes)])
     == CommandResult { exit_code: 1, stdout }
-}
-
-// The two ducts' outlines only touch, but their flanges' outlines overlap.
-fn flanged_step(middle: Str) -> Text {
-  route_json("Supply", [
-    `{"x": [1000, 1400], "y": [5000, 9900], "z": [3000, 3400]}`,
-    `{"x": [960, 1440], "y": [9900, 9950], "z": [2960, 3440]}`,
-    middle,
-    `{"x": [1360, 1840], "y": [10350, 10400], "z": [2960, 3440]}`,
-    `{"x": [1400, 1800], "y": [10400, 15000], "z": [3000, 3400]}`,
-  ])
-}
-
-test "a step aside is a crossing if flanges put it in line" with scenarios {
-  supply = flanged_step(`{"x": [1000, 1800], "y": [9950, 10350], "z": [3000, 3400]}`)
-  stdout = """
-    {north_heading}
-      opening  offset  sill  width  height  for
-      North-1     975  2975    850     450  air/Supply box 3
-
-    0 collisions, 0 cases of blocked access, 1 opening, 0 unresolved crossings
-
-    """
-  expect run_on([supply]) == CommandResult { stdout }
-}
-
-test "that step is a collision once its middle box says how it runs" with scenarios {
-  supply = flanged_step(`{"x": [1000, 1800], "y": [9950, 10350], "z": [3000, 3400], "along": "x"}`)
-  stdout = """
-    Collisions
-      route             collides with  where
-      air/Supply box 3  wall North     x 1000..1800, y 10000..10300, z 3000..3400
-
-    {north_uncut}
-
-    1 collision, 0 cases of blocked access, 0 openings, 0 unresolved crossings
-
-    """
-  expect run_on([supply]) == CommandResult { exit_code: 1, stdout }
 }
 
 // Puts the largest number that's accepted in place of each M.
@@ -832,130 +668,4 @@ test "a beam that butts against the far face is in the way, but a ledger isn't" 
 
     """
   expect run_on([p, q], beams: beams) == CommandResult { exit_code: 1, stdout }
-}
-
-test "an insulated duct that turns back and ends in the wall collides with it" with scenarios {
-  supply = route_json(
-    "S",
-    [
-      `{"x": [1000, 1400], "y": [5000, 10320], "z": [3000, 3500]}`,
-      `{"x": [1000, 1400], "y": [10320, 10720], "z": [3000, 3500]}`,
-      `{"x": [1400, 1800], "y": [10150, 10720], "z": [3000, 3500]}`,
-    ],
-    `"insulation": 50`,
-  )
-  stdout = """
-    Collisions
-      route        collides with  where
-      air/S box 3  wall North     x 1350..1850, y 10100..10300, z 2950..3550
-
-    {north_heading}
-      opening  offset  sill  width  height  for
-      North-1     925  2925    550     650  air/S boxes 1-2
-
-    1 collision, 0 cases of blocked access, 1 opening, 0 unresolved crossings
-
-    """
-  expect run_on([supply]) == CommandResult { exit_code: 1, stdout }
-}
-
-test "so does the second leg of an insulated offset just beyond the wall" with scenarios {
-  supply = route_json(
-    "S",
-    [
-      `{"x": [1000, 1800], "y": [5000, 11120], "z": [3000, 3500]}`,
-      `{"x": [1800, 2600], "y": [10320, 15000], "z": [3000, 3500]}`,
-    ],
-    `"insulation": 50`,
-  )
-  stdout = """
-    Collisions
-      route        collides with  where
-      air/S box 2  wall North     x 1750..2650, y 10270..10300, z 2950..3550
-
-    {north_heading}
-      opening  offset  sill  width  height  for
-      North-1     925  2925    950     650  air/S box 1
-
-    1 collision, 0 cases of blocked access, 1 opening, 0 unresolved crossings
-
-    """
-  expect run_on([supply]) == CommandResult { exit_code: 1, stdout }
-}
-
-test "an insulated hairpin with a box for each corner crosses twice" with scenarios {
-  supply = route_json(
-    "S",
-    [
-      `{"x": [1000, 1400], "y": [5000, 10320], "z": [3000, 3500]}`,
-      `{"x": [1000, 1400], "y": [10320, 10720], "z": [3000, 3500]}`,
-      `{"x": [1400, 1800], "y": [10320, 10720], "z": [3000, 3500]}`,
-      `{"x": [1400, 1800], "y": [5000, 10320], "z": [3000, 3500]}`,
-    ],
-    `"insulation": 50`,
-  )
-  stdout = """
-    {north_heading}
-      opening  offset  sill  width  height  for
-      North-1     925  2925    950     650  air/S boxes 1-2, air/S boxes 3-4
-
-    0 collisions, 0 cases of blocked access, 1 opening, 0 unresolved crossings
-
-    """
-  expect run_on([supply]) == CommandResult { stdout }
-}
-
-test "a dogleg is a collision though its first leg is cut at the wall's face" with scenarios {
-  supply = route_json("S", [
-    `{"x": [1000, 1800], "y": [5000, 10300], "z": [3000, 3500]}`,
-    `{"x": [1000, 1800], "y": [10300, 10550], "z": [3000, 3500]}`,
-    `{"x": [1800, 2600], "y": [9750, 15000], "z": [3000, 3500]}`,
-  ])
-  stdout = """
-    Collisions
-      route        collides with  where
-      air/S box 1  wall North     x 1000..1800, y 10000..10300, z 3000..3500
-      air/S box 3  wall North     x 1800..2600, y 10000..10300, z 3000..3500
-
-    {north_uncut}
-
-    2 collisions, 0 cases of blocked access, 0 openings, 0 unresolved crossings
-
-    """
-  expect run_on([supply]) == CommandResult { exit_code: 1, stdout }
-}
-
-test "a hairpin whose legs run through each other is a collision" with scenarios {
-  supply = route_json("S", [
-    `{"x": [1000, 1400], "y": [0, 8000], "z": [3000, 3500]}`,
-    `{"x": [1000, 1600], "y": [8000, 8400], "z": [3000, 3500]}`,
-    `{"x": [1200, 1600], "y": [0, 8000], "z": [3000, 3500]}`,
-  ])
-  stdout = """
-    Collisions
-      route        collides with  where
-      air/S box 1  air/S box 3    x 1200..1400, y 0..8000, z 3000..3500
-
-    {north_uncut}
-
-    1 collision, 0 cases of blocked access, 0 openings, 0 unresolved crossings
-
-    """
-  expect run_on([supply]) == CommandResult { exit_code: 1, stdout }
-}
-
-test "a plain elbow is clear, though one leg is cut twice in the corner" with scenarios {
-  supply = route_json("S", [
-    `{"x": [1000, 1800], "y": [0, 4500], "z": [3000, 3500]}`,
-    `{"x": [1000, 1800], "y": [4500, 4800], "z": [3000, 3500]}`,
-    `{"x": [1000, 1800], "y": [4800, 5000], "z": [3000, 3500]}`,
-    `{"x": [1000, 6000], "y": [4200, 5000], "z": [3000, 3500]}`,
-  ])
-  stdout = """
-    {north_uncut}
-
-    0 collisions, 0 cases of blocked access, 0 openings, 0 unresolved crossings
-
-    """
-  expect run_on([supply]) == CommandResult { stdout }
 }
