@@ -41,6 +41,29 @@ test "a dogleg is a collision though its first leg is cut at the wall's face" wi
   expect run_on([supply]) == CommandResult { exit_code: 1, stdout }
 }
 
+test "the box between a dogleg's cut legs collides, and the legs cross" with scenarios {
+  supply = route_json("S", [
+    `{"x": [1000, 1400], "y": [5000, 10300], "z": [3000, 3500]}`,
+    `{"x": [1000, 1400], "y": [10300, 10350], "z": [3000, 3500]}`,
+    `{"x": [1400, 1600], "y": [9950, 10350], "z": [3000, 3300]}`,
+    `{"x": [1600, 2000], "y": [9950, 10000], "z": [3000, 3500]}`,
+    `{"x": [1600, 2000], "y": [10000, 15000], "z": [3000, 3500]}`,
+  ])
+  stdout = """
+    Collisions
+      route        collides with  where
+      air/S box 3  wall North     x 1400..1600, y 10000..10300, z 3000..3300
+
+    {north_heading}
+      opening  offset  sill  width  height  for
+      North-1     975  2975   1050     550  air/S box 1, air/S box 5
+
+    1 collision, 0 cases of blocked access, 1 opening, 0 unresolved crossings
+
+    """
+  expect run_on([supply]) == CommandResult { exit_code: 1, stdout }
+}
+
 // The two ducts' outlines only touch, but their flanges' outlines overlap.
 fn flanged_step(middle: Str) -> Text {
   route_json("Supply", [
@@ -149,6 +172,26 @@ test "an insulated hairpin with a box for each corner crosses twice" with scenar
 
     """
   expect run_on([supply]) == CommandResult { stdout }
+}
+
+test "a route that loops back through itself is a collision" with scenarios {
+  supply = route_json("S", [
+    `{"x": [0, 4000], "y": [2000, 2400], "z": [3000, 3500]}`,
+    `{"x": [3600, 4000], "y": [2400, 5000], "z": [3000, 3500]}`,
+    `{"x": [1000, 3600], "y": [4600, 5000], "z": [3000, 3500]}`,
+    `{"x": [1000, 1400], "y": [500, 4600], "z": [3000, 3500]}`,
+  ])
+  stdout = """
+    Collisions
+      route        collides with  where
+      air/S box 1  air/S box 4    x 1000..1400, y 2000..2400, z 3000..3500
+
+    {north_uncut}
+
+    1 collision, 0 cases of blocked access, 0 openings, 0 unresolved crossings
+
+    """
+  expect run_on([supply]) == CommandResult { exit_code: 1, stdout }
 }
 
 test "a hairpin whose legs run through each other is a collision" with scenarios {

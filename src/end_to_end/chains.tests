@@ -3,6 +3,14 @@ import server/scenarios
 import ../main { example_files, run_with }
 import ./helpers { refused, route_json, run_on, trade_json }
 
+test "a route is refused if two of its boxes share only an edge" with scenarios {
+  supply = route_json("S", [
+    `{"x": [1000, 1400], "y": [0, 4000], "z": [3000, 3500]}`,
+    `{"x": [1400, 1800], "y": [4000, 8000], "z": [3000, 3500]}`,
+  ])
+  expect run_on([supply]) == refused("air: route S: box 2 isn't joined to box 1")
+}
+
 const duct_in_wall = `{"x": [1000, 15000], "y": [9950, 10350], "z": [3000, 3400]}`
 
 test "a duct that lies in a wall and is listed twice is refused" with scenarios {
