@@ -1,5 +1,6 @@
 import random { Rng }
 import ./crossings { find_crossings }
+import ./drawing { in_pieces, random_pose }
 import ./geometry { Span }
 import ./joints { find_joints }
 import ./routes { Margins, Route, Segment }
@@ -131,39 +132,21 @@ test "a loop is still a collision if it rises a little with each box, so that al
   expect clash_count(boxes) == 1
 }
 
-// Cuts a box into up to five along `axis`, in rising order, at multiples of 100 mm.
-fn in_pieces(box: Cuboid, axis: Axis, edit rng: Rng) -> List<Cuboid> {
-  whole = box.span(axis)
-  places = List.filled_by(25, step => 100 * step).filter(at => whole.low < at < whole.high)
-  ends = (rng.sample(places, rng.below(5)) + [whole.low, whole.high]).sorted()
-  List.filled_by(ends.size - 1, at => {
-    piece = Span(ends[at], ends[at + 1])
-    if axis == :x { Cuboid { ..box, x: piece } } else { Cuboid { ..box, y: piece } }
-  })
-}
+// The places at which the drawn legs are cut.
+const marks: List<Int> = List.filled_by(25, step => 100 * step)
 
-// Returns the pairs of boxes that collide, after the route has been turned any way, and perhaps
-// listed from its other end.
+// Returns the pairs of boxes that collide in a random pose, by their positions as given.
 fn self_collisions(boxes: [Cuboid], edit rng: Rng) -> List<(Int, Int)> {
-  var axes = copy Axis.all
-  rng.shuffle(edit axes)
-  (is_mirrored, is_reversed) = (rng.chance(0.5), rng.chance(0.5))
-  var turned = boxes.map(box => {
-    spans = axes
-      .map(axis => box.span(axis))
-      .map(span => if is_mirrored { Span(-span.high, -span.low) } else { span })
-    Cuboid { x: spans[0], y: spans[1], z: spans[2] }
-  })
-
-  if is_reversed { turned.reverse() }
-  site = hall([bare_route(turned)], walls: [])
+  pose = random_pose(edit rng)
+  site = hall([pose.route(bare_route(boxes))], walls: [])
+  given = pose.given_positions(boxes.size)
   var pairs = List<(Int, Int)>()
   for at in 0..boxes.size {
     for (kind, obstacle) in clashes_at(site, at: at) {
       expect kind == :collision
       :segment(other) = obstacle else panic("there's only the route")
-      last = boxes.size - 1
-      pairs.push(if is_reversed { (last - other.at, last - at) } else { (at, other.at) })
+      expect at < other.at
+      pairs.push((min(given[at], given[other.at]), max(given[at], given[other.at])))
     }
   }
 
@@ -173,8 +156,14 @@ fn self_collisions(boxes: [Cuboid], edit rng: Rng) -> List<(Int, Int)> {
 test "a hairpin's legs collide just where they overlap, however they're cut" {
   var rng = random.new(each(0..500))
   shift = 100 * rng.between(1, 5)
-  out = in_pieces(cuboid((0, 400), (-3000, 2000), (0, 300)), :y, edit rng)
-  back = in_pieces(cuboid((shift, shift + 400), (-3000, 2000), (0, 300)), :y, edit rng).reversed()
+  out = in_pieces(cuboid((0, 400), (-3000, 2000), (0, 300)), edit rng, :y, marks, max_cuts: 4)
+  back = in_pieces(
+    cuboid((shift, shift + 400), (-3000, 2000), (0, 300)),
+    edit rng,
+    :y,
+    marks,
+    max_cuts: 4,
+  ).reversed()
   bend = cuboid((0, shift + 400), (2000, 2400), (0, 300))
   var expected = List<(Int, Int)>()
   for earlier, one in out {
@@ -195,8 +184,20 @@ test "a plain elbow never collides with itself, whatever its sizes and however i
   is_centered = rng.chance(0.3)
   (y_start, x_start) = if is_centered { (depth / 2, width / 2) } else { (0, 0) }
   lengths = List.filled_by(2, _ => if is_centered { 3000 } else { 100 * rng.between(1, 30) })
-  first = in_pieces(cuboid((0, width), (y_start, depth + lengths[0]), height), :y, edit rng)
-  second = in_pieces(cuboid((x_start, width + lengths[1]), (0, depth), height), :x, edit rng)
+  first = in_pieces(
+    cuboid((0, width), (y_start, depth + lengths[0]), height),
+    edit rng,
+    :y,
+    marks,
+    max_cuts: 4,
+  )
+  second = in_pieces(
+    cuboid((x_start, width + lengths[1]), (0, depth), height),
+    edit rng,
+    :x,
+    marks,
+    max_cuts: 4,
+  )
   var boxes = first.reversed()
   if rng.chance(0.3) { boxes.push(cuboid((0, width), (0, depth), height)) }
   boxes.append(second)

@@ -1,5 +1,5 @@
 import ./routes { Margins, Segment }
-import ./samples { bare_route, cuboid, duct, hall, route_of }
+import ./samples { bare_route, cuboid, duct, hall, moved_aside, route_of }
 
 fn crossings_of(route: Route) -> List<Crossing> { find_crossings(hall([route]), 0) }
 
@@ -90,10 +90,8 @@ test "a duct that narrows to pass the wall's end doesn't cross it, though it den
   expect stretches_of(route).is_empty()
 }
 
-fn beside_duct(y: (Int, Int)) -> Cuboid { cuboid((1400, 1800), y, (2000, 2300)) }
-
 test "a dogleg in the wall doesn't cross it, even with no box for its bend" {
-  second = each(beside_duct((50, 1000)), cuboid((1000, 1400), (50, 1000), (2300, 2600)))
+  second = each(moved_aside(duct((50, 1000))), moved_aside(duct((50, 1000)), is_upward: true))
   boxes = [duct((-1000, 150)), second]
   expect stretches_of(bare_route(each(boxes[..], boxes.reversed()))).is_empty()
 }
@@ -102,16 +100,16 @@ test "nor does a dogleg whose legs both go from face to face" {
   with_elbows = [
     duct((-2000, -100)),
     duct((-100, 300)),
-    beside_duct((-100, 300)),
-    beside_duct((300, 2000)),
+    moved_aside(duct((-100, 300))),
+    moved_aside(duct((300, 2000))),
   ]
-  without = [duct((-2000, 300)), beside_duct((-100, 2000))]
+  without = [duct((-2000, 300)), moved_aside(duct((-100, 2000)))]
   expect stretches_of(bare_route(each(with_elbows[..], without[..]))).is_empty()
 }
 
 test "a flange three meters away doesn't turn a dogleg into a crossing" {
   far_flange = cuboid((960, 1440), (-3030, -3000), (1960, 2340))
-  expect stretches_of(bare_route([far_flange, duct((-3000, 150)), beside_duct((50, 1000))]))
+  expect stretches_of(bare_route([far_flange, duct((-3000, 150)), moved_aside(duct((50, 1000)))]))
     .is_empty()
 }
 
@@ -123,17 +121,17 @@ test "a joint that's off center is no dogleg" {
 test "nor is a fitting that's in line, though it's on the duct's side" {
   first =
     each(duct((-1000, 100)), duct((-1000, 60)), cuboid((1000, 1800), (-1000, 100), (2000, 2300)))
-  boxes = [first, beside_duct((50, 150)), duct((100, 1000))]
+  boxes = [first, moved_aside(duct((50, 150))), duct((100, 1000))]
   expect stretches_of(bare_route(boxes)) == [(0, 2)]
 }
 
 test "a leg that doubles back and ends in the wall isn't part of the crossing" {
-  boxes = [duct((-1000, 600)), duct((600, 1000)), beside_duct((100, 1000))]
+  boxes = [duct((-1000, 600)), duct((600, 1000)), moved_aside(duct((100, 1000)))]
   expect stretches_of(bare_route(boxes)) == [(0, 0)]
 }
 
 test "if it goes on beyond the first leg's end, they're a dogleg, and neither crosses" {
-  boxes = [duct((-1000, 600)), duct((600, 1000)), beside_duct((100, each(1001, 1200)))]
+  boxes = [duct((-1000, 600)), duct((600, 1000)), moved_aside(duct((100, each(1001, 1200))))]
   expect stretches_of(bare_route(boxes)).is_empty()
 }
 
@@ -143,7 +141,7 @@ test "a dogleg may go on through a flange, a reducer or an elbow" {
     cuboid((1500, 1700), (400, 2000), (2000, 2300)),
     cuboid((1400, 5000), (400, 800), (2000, 2300)),
   )
-  boxes = [duct((-1000, 200)), duct((200, 400)), beside_duct((-100, 400)), next]
+  boxes = [duct((-1000, 200)), duct((200, 400)), moved_aside(duct((-100, 400))), next]
   expect stretches_of(bare_route(each(boxes[..], boxes.reversed()))).is_empty()
 }
 
@@ -159,7 +157,7 @@ test "the box between a dogleg's legs doesn't cross, though cuts make it seem to
 }
 
 test "a duct may step aside before the wall and again after it" {
-  boxes = [duct((-3000, 0)), beside_duct((-400, 600)), duct((200, 3000))]
+  boxes = [duct((-3000, 0)), moved_aside(duct((-400, 600))), duct((200, 3000))]
   expect stretches_of(bare_route(boxes)) == [(1, 1)]
 }
 
@@ -167,22 +165,22 @@ test "a hairpin is no dogleg, though its corners or its legs' ends aren't level"
   boxes = [
     duct((-3000, 600)),
     duct((600, 1000)),
-    beside_duct((600, each(980, 1020))),
-    beside_duct((each(-4000, -2000), 600)),
+    moved_aside(duct((600, each(980, 1020)))),
+    moved_aside(duct((each(-4000, -2000), 600))),
   ]
   expect stretches_of(bare_route(each(boxes[..], boxes.reversed()))) == [(0, 0), (3, 3)]
 }
 
 test "if it's joined to the first leg within the wall, neither crosses" {
-  expect stretches_of(bare_route([duct((-1000, 1000)), beside_duct((100, 1200))])).is_empty()
+  expect stretches_of(bare_route([duct((-1000, 1000)), moved_aside(duct((100, 1200)))])).is_empty()
 }
 
 test "two legs may lie side by side in the wall, if their elbows are outside it" {
   boxes = [
     duct((-1000, 600)),
     duct((600, 1000)),
-    beside_duct((600, 1000)),
-    beside_duct((-1000, 600)),
+    moved_aside(duct((600, 1000))),
+    moved_aside(duct((-1000, 600))),
   ]
   expect stretches_of(bare_route(boxes)) == [(0, 0), (3, 3)]
 }

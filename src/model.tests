@@ -7,7 +7,7 @@ import ./geometry { Axis, Cuboid }
 import ./input { Invalid, check_joins }
 import ./review { Review }
 import ./routes { Margins, Route, Segment }
-import ./samples { cuboid }
+import ./samples { cuboid, from_other_end }
 import ./schedule { Reason }
 import ./site { PartId, SegmentId, Site }
 import ./zones { Zone }
@@ -775,7 +775,7 @@ test "the order in which routes are submitted doesn't move an opening" {
 
 test "listing routes from their other ends doesn't move an opening" {
   site = random_site(each(0..site_count))
-  turned = site.routes.map(route => Route { ..route, segments: route.segments.reversed() })
+  turned = site.routes.map(from_other_end)
   expect cuts_of(Site(site.building, turned)) == cuts_of(site)
 }
 
@@ -791,7 +791,7 @@ fn findings_of(site: Site) -> List<(Bool, List<Cuboid>)> {
 
 test "neither the order of the routes nor the end that they're listed from changes a finding" {
   site = random_site(each(0..site_count))
-  turned = site.routes.map(route => Route { ..route, segments: route.segments.reversed() })
+  turned = site.routes.map(from_other_end)
   expect findings_of(Site(site.building, each(turned, site.routes.reversed()))) == findings_of(site)
 }
 

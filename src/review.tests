@@ -1,9 +1,12 @@
 import random { Rng }
 import ./building { Wall }
 import ./clashes { Clash }
+import ./drawing { in_pieces, near_wall, random_upright_pose }
 import ./geometry { Cuboid, Distance, Span }
 import ./routes { Margins, Route, Segment }
-import ./samples { bare_route, cuboid, duct, hall, hole, long_wall, named, route_of }
+import ./samples {
+  bare_route, cuboid, duct, from_other_end, hall, hole, long_wall, moved_aside, named, route_of,
+}
 
 test "a site is clear only if it has no clash and no unresolved crossing" {
   through = bare_route([duct((-1000, 1000))])
@@ -143,36 +146,31 @@ test "two routes may join each other, and a joint with one then concerns the oth
 // Two long ducts with up to eight fittings between them, in or near `long_wall`. One line goes
 // through every box, but each has a size of its own, and may reach into its neighbors.
 fn random_straight_run(edit rng: Rng) -> List<Segment> {
-  places = List.filled_by(21, step => -400 + 50 * step)
-  joints = (rng.sample(places, rng.between(1, 9)) + [-3000, 3000]).sorted()
+  ends = (rng.sample(near_wall, rng.between(1, 9)) + [-3000, 3000]).sorted()
   insulation = 50 * rng.below(3)
   maintenance = Margins { west: 300, east: 300, south: 300, north: 300 }
-  List.filled_by(joints.size - 1, at => {
+  List.filled_by(ends.size - 1, at => {
     bare = cuboid(
       (5000 - rng.below(800), 5001 + rng.below(800)),
-      (joints[at] - 25 * rng.below(2), joints[at + 1] + 25 * rng.below(2)),
+      (ends[at] - 25 * rng.below(2), ends[at + 1] + 25 * rng.below(2)),
       (2000 - rng.below(800), 2001 + rng.below(800)),
     )
     Segment { bare, insulation, maintenance }
   })
 }
 
-fn swap_x_and_y(box: Cuboid) -> Cuboid { Cuboid { ..box, x: box.y, y: box.x } }
-
 // From either end, the route has to need just one hole, around all that it has in the wall.
 // Returns the clashes of both reviews.
-fn check_one_crossing(take segments: List<Segment>, edit rng: Rng) -> List<Clash> {
-  var wall = Wall { ..long_wall(), allows_openings: rng.chance(0.8) }
-  if rng.chance(0.5) {
-    wall.box = swap_x_and_y(wall.box)
-    for edit segment in segments { segment.bare = swap_x_and_y(segment.bare) }
-  }
+fn check_one_crossing(segments: [Segment], edit rng: Rng) -> List<Clash> {
+  pose = random_upright_pose(edit rng)
+  wall = pose.wall(Wall { ..long_wall(), allows_openings: rng.chance(0.8) })
+  posed = pose.route(route_of(segments))
 
-  in_wall = segments.filter_map(segment => segment.solid().intersection(wall.box))
+  in_wall = posed.segments.filter_map(segment => segment.solid().intersection(wall.box))
   var outline = in_wall[0]
   for part in in_wall { outline = outline.hull(part) }
 
-  [route_of(segments), route_of(segments.reversed())].flat_map(route => {
+  [posed, from_other_end(posed)].flat_map(route => {
     site = hall([route], walls: [wall])
     review = Review(site)
     needed = wall.hole_for(outline.grown(site.building.clearance))
@@ -211,14 +209,7 @@ test "the wall never blocks access to it, whatever space each of its boxes needs
   expect check_one_crossing(segments, edit rng).is_empty()
 }
 
-// Cuts a box into up to three, at random places along y.
-fn in_pieces(box: Cuboid, edit rng: Rng) -> List<Cuboid> {
-  places = List.filled_by(21, step => -400 + 50 * step).filter(y => box.y.low < y < box.y.high)
-  ends = (rng.sample(places, rng.below(3)) + [box.y.low, box.y.high]).sorted()
-  List.filled_by(ends.size - 1, at => Cuboid { ..box, y: Span(ends[at], ends[at + 1]) })
-}
-
-// A duct that steps sideways or upward, by a joint that's at least partly in `long_wall`. Each of
+// A duct that steps sideways or upward, at least partly in `long_wall`. Each of
 // its two elbows may have a box of its own.
 fn random_dogleg(edit rng: Rng) -> List<Cuboid> {
   (start, end) = (50 - 50 * rng.below(10), 150 + 50 * rng.below(10))
@@ -234,8 +225,8 @@ fn random_dogleg(edit rng: Rng) -> List<Cuboid> {
     [duct((start, end))] + in_pieces(duct((end, 3000)), edit rng)
   }
 
-  (x, z) = if rng.chance(0.5) { ((1400, 1800), (2000, 2300)) } else { ((1000, 1400), (2300, 2600)) }
-  incoming + outgoing.map(box => cuboid(x, (box.y.low, box.y.high), z))
+  is_upward = rng.chance(0.5)
+  incoming + outgoing.map(box => moved_aside(box, is_upward))
 }
 
 fn random_flange(leg: Cuboid, y: Span, edit rng: Rng) -> Cuboid {
@@ -244,7 +235,7 @@ fn random_flange(leg: Cuboid, y: Span, edit rng: Rng) -> Cuboid {
 
 test "a dogleg collides with the wall and gets no opening, however it's cut into boxes" {
   var rng = random.new(each(0..500))
-  var boxes = random_dogleg(edit rng), wall = long_wall()
+  var boxes = random_dogleg(edit rng)
   if rng.chance(0.5) {
     boxes.insert(0, random_flange(boxes[0], Span(-3030, -3000), edit rng))
   }
@@ -253,24 +244,10 @@ test "a dogleg collides with the wall and gets no opening, however it's cut into
     boxes.push(random_flange(boxes[boxes.size - 1], Span(3000, 3030), edit rng))
   }
 
-  if rng.chance(0.5) { boxes.reverse() }
-  if rng.chance(0.5) {
-    wall.box = swap_x_and_y(wall.box)
-    boxes = boxes.map(swap_x_and_y)
-  }
-
-  review = Review(hall([bare_route(boxes)], walls: [wall]))
+  pose = random_upright_pose(edit rng)
+  review = Review(hall([pose.route(bare_route(boxes))], walls: [pose.wall(long_wall())]))
   expect review.clashes.any(clash => clash.kind == :collision and clash.obstacle == :wall(0))
   expect review.schedules[0].openings.is_empty() and review.schedules[0].unresolved.is_empty()
-}
-
-// Moves a piece of `duct` sideways or upward, by just its own width or height.
-fn moved_aside(box: Cuboid, is_upward: Bool) -> Cuboid {
-  if is_upward {
-    Cuboid { ..box, z: Span(2300, 2600) }
-  } else {
-    Cuboid { ..box, x: Span(1400, 1800) }
-  }
 }
 
 // Reviews the boxes at `long_wall`, from either end and facing any way. Returns the boxes that
@@ -280,18 +257,10 @@ fn meeting_the_wall(
   insulation: Distance,
   edit rng: Rng,
 ) -> (List<Cuboid>, List<List<Cuboid>>) {
-  var listed = copy boxes, wall = long_wall()
-  if rng.chance(0.5) { listed.reverse() }
-  var placed = copy listed
-  if rng.chance(0.5) {
-    for edit box in placed { box.y = Span(200 - box.y.high, 200 - box.y.low) }
-  }
-
-  if rng.chance(0.5) {
-    (wall.box, placed) = (swap_x_and_y(wall.box), placed.map(swap_x_and_y))
-  }
-
-  review = Review(hall([route_of(placed.map(bare => Segment { bare, insulation }))], walls: [wall]))
+  pose = random_upright_pose(edit rng)
+  route = pose.route(route_of(boxes.map(bare => Segment { bare, insulation })))
+  listed = pose.given_positions(boxes.size).map(at => boxes[at])
+  review = Review(hall([route], walls: [pose.wall(long_wall())]))
   expect review.clashes.all(clash => clash.kind == :collision and clash.obstacle == :wall(0))
   expect review.schedules[0].unresolved.is_empty()
   crossings = review.schedules[0].openings.flat_map(opening => opening.requests).map(request => {
@@ -331,7 +300,7 @@ test "a duct that steps aside in the wall and goes on collides, however it's cut
   end = max(start, 0) + 50 * rng.between(1, 9)
   first = in_pieces(duct((-3000, end)), edit rng)
 
-  // The two boxes at the joint have to share part of a face.
+  // The two boxes at the step have to share part of a face.
   cut = max(start, first[first.size - 1].y.low) + 25 * rng.between(1, 20)
   var second: List<Cuboid> = [duct((start, 3000))]
   if rng.chance(0.7) {
@@ -365,13 +334,10 @@ test "a beam blocks access just where it shows, however many leaves the wall has
     .filled_by(end - start, step => start + step)
     .any(y => not leaves.any(leaf => leaf.y.low <= y < leaf.y.high))
 
-  var beam = cuboid((0, 10_000), (start, end), (2500, 2800)), bare = duct((-1000, 1000))
-  if rng.chance(0.5) {
-    (beam, bare) = (swap_x_and_y(beam), swap_x_and_y(bare))
-    leaves = leaves.map(swap_x_and_y)
-  }
-
-  serviced = route_of([Segment { bare, maintenance: Margins { above: 400 } }])
-  site = hall([serviced], [beam], leaves.map(box => Wall { ..long_wall(), box }))
+  beam = cuboid((0, 10_000), (start, end), (2500, 2800))
+  serviced = route_of([Segment { bare: duct((-1000, 1000)), maintenance: Margins { above: 400 } }])
+  pose = random_upright_pose(edit rng)
+  walls = leaves.map(box => pose.wall(Wall { ..long_wall(), box }))
+  site = hall([pose.route(serviced)], [pose.box(beam)], walls)
   expect Review(site).clashes.size == Int(shows)
 }

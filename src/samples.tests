@@ -15,6 +15,10 @@ pub fn named(name: Str, segments: [Segment], joins: [Text] = []) -> Route {
   Route { trade: "air", name, segments, joins }
 }
 
+pub fn from_other_end(route: Route) -> Route {
+  Route { ..route, segments: route.segments.reversed() }
+}
+
 // This is 10 m long, 200 mm thick and 4 m high, and routes cross it along y.
 pub fn long_wall() -> Wall {
   Wall { name: "W", box: cuboid((0, 10_000), (0, 200), (0, 4000)), edge_distance: 100 }
@@ -33,6 +37,15 @@ pub fn hall(routes: [Route], beams: [Cuboid] = [], walls: List<Wall> = [long_wal
 
 // A piece of a 400 by 300 duct that's square to `long_wall`.
 pub fn duct(y: (Int, Int)) -> Cuboid { cuboid((1000, 1400), y, (2000, 2300)) }
+
+// Moves a box east or upward by just its own width or height, so that it lies against where it was.
+pub fn moved_aside(box: Cuboid, is_upward: Bool = false) -> Cuboid {
+  if is_upward {
+    Cuboid { ..box, z: Span(box.z.high, box.z.high + box.z.length()) }
+  } else {
+    Cuboid { ..box, x: Span(box.x.high, box.x.high + box.x.length()) }
+  }
+}
 
 // A hole through `long_wall`.
 pub fn hole(x: (Int, Int), z: (Int, Int)) -> Cuboid { cuboid(x, (0, 200), z) }
