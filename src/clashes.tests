@@ -114,7 +114,7 @@ test "a tight loop is a collision, from whichever end it's listed" {
   expect clash_count(each(boxes[..], boxes.reversed())) == 1
 }
 
-test "a duct that reaches through two flanges into its sleeve is none, from either end" {
+test "a duct that reaches through two flanges into its sleeve is no loop, from either end" {
   fittings = [(-80, -50), (-50, -20), (-20, 300)].map(y => cuboid((960, 1440), y, (1960, 2340)))
   boxes = [duct((-1000, 100))] + fittings + [duct((300, 1000))]
   expect clash_count(each(boxes[..], boxes.reversed())) == 0

@@ -15,7 +15,7 @@ test "a duct crosses only if it reaches both faces" {
   expect stretches_of(route_of([Segment { bare: duct((-1000, 199)), insulation: 50 }])).is_empty()
 }
 
-test "joints inside a wall make one crossing, in either direction" {
+test "boxes that meet inside a wall make one crossing, in either direction" {
   boxes = [duct((-2000, -900)), duct((-900, 50)), duct((50, 150)), duct((150, 900))]
   expect stretches_of(bare_route(boxes)) == [(1, 3)]
   expect stretches_of(bare_route(boxes.reversed())) == [(0, 2)]
@@ -45,7 +45,7 @@ test "a duct that reaches through its flange and into a sleeve makes one crossin
   expect stretches_of(route) == [(0, 2)]
 }
 
-test "so does one whose insulation reaches past the flange, which needs no hole" {
+test "a duct whose insulation reaches past a flange makes one crossing, without the flange" {
   insulated = Segment { bare: duct((-1000, -50)), insulation: 60 }
   route = route_of([insulated, flange(), sleeve(), Segment { bare: duct((300, 1000)) }])
   expect stretches_of(route) == [(0, 2)]
@@ -61,7 +61,7 @@ test "a route that comes back crosses twice" {
   expect stretches_of(route) == [(0, 0), (2, 2)]
 }
 
-test "so does one whose bend is said to run toward the wall" {
+test "a route that comes back crosses twice, even if its bend is said to run toward the wall" {
   route = route_of([
     Segment { bare: duct((-1000, 1000)) },
     Segment { bare: cuboid((1400, 1700), (600, 1000), (2000, 2300)), along: :y },
@@ -96,7 +96,7 @@ test "a dogleg in the wall doesn't cross it, even with no box for its bend" {
   expect stretches_of(bare_route(each(boxes[..], boxes.reversed()))).is_empty()
 }
 
-test "nor does a dogleg whose legs both go from face to face" {
+test "a dogleg doesn't cross, even if both of its legs go from face to face" {
   with_elbows = [
     duct((-2000, -100)),
     duct((-100, 300)),
@@ -107,18 +107,22 @@ test "nor does a dogleg whose legs both go from face to face" {
   expect stretches_of(bare_route(each(with_elbows[..], without[..]))).is_empty()
 }
 
+test "two legs that are joined side by side within the wall are a dogleg, and neither crosses" {
+  expect stretches_of(bare_route([duct((-1000, 1000)), moved_aside(duct((100, 1200)))])).is_empty()
+}
+
 test "a flange three meters away doesn't turn a dogleg into a crossing" {
   far_flange = cuboid((960, 1440), (-3030, -3000), (1960, 2340))
   expect stretches_of(bare_route([far_flange, duct((-3000, 150)), moved_aside(duct((50, 1000)))]))
     .is_empty()
 }
 
-test "a joint that's off center is no dogleg" {
+test "two boxes that meet off center are no dogleg" {
   shifted = cuboid((1399, 1799), (50, 1000), (2000, 2300))
   expect stretches_of(bare_route([duct((-1000, 150)), shifted])) == [(0, 1)]
 }
 
-test "nor is a fitting that's in line, though it's on the duct's side" {
+test "a fitting on a duct's side is no dogleg" {
   first =
     each(duct((-1000, 100)), duct((-1000, 60)), cuboid((1000, 1800), (-1000, 100), (2000, 2300)))
   boxes = [first, moved_aside(duct((50, 150))), duct((100, 1000))]
@@ -130,7 +134,7 @@ test "a leg that doubles back and ends in the wall isn't part of the crossing" {
   expect stretches_of(bare_route(boxes)) == [(0, 0)]
 }
 
-test "if it goes on beyond the first leg's end, they're a dogleg, and neither crosses" {
+test "a second leg that goes on beyond the first one's end makes a dogleg, and neither crosses" {
   boxes = [duct((-1000, 600)), duct((600, 1000)), moved_aside(duct((100, each(1001, 1200))))]
   expect stretches_of(bare_route(boxes)).is_empty()
 }
@@ -169,10 +173,6 @@ test "a hairpin is no dogleg, though its corners or its legs' ends aren't level"
     moved_aside(duct((each(-4000, -2000), 600))),
   ]
   expect stretches_of(bare_route(each(boxes[..], boxes.reversed()))) == [(0, 0), (3, 3)]
-}
-
-test "if it's joined to the first leg within the wall, neither crosses" {
-  expect stretches_of(bare_route([duct((-1000, 1000)), moved_aside(duct((100, 1200)))])).is_empty()
 }
 
 test "two legs may lie side by side in the wall, if their elbows are outside it" {

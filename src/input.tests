@@ -78,7 +78,7 @@ test "a grid that isn't a whole number from 1 to 10^15 is refused by its name" {
   expect read_building(with_grids("100", grid)) fails Invalid { message: `"walls[1].grid": ` + why }
 }
 
-test "so is a null" {
+test "a grid that's null is refused, in the building or in a wall" {
   expect read_building(with_grids("null", none)) fails Invalid { message: `"grid": is null` }
   expect read_building(with_grids("100", "null")) fails Invalid {
     message: "wall W2: grid can't be null",
@@ -215,10 +215,10 @@ test "a random site that's written out reads back the same, once its repeats are
 
 test "a duct that lies in a wall never passes, however often each of its boxes is listed" {
   var rng = random.new(each(0..300))
-  joints = rng.sample([1000, 3000, 5000, 7000, 9000], rng.between(2, 4)).sorted()
-  (start, end) = (joints[0], joints[joints.size - 1])
-  var boxes = List.filled_by(joints.size - 1, at => {
-    cuboid((joints[at], joints[at + 1]), (-100, 300), (2000, 2300))
+  ends = rng.sample([1000, 3000, 5000, 7000, 9000], rng.between(2, 4)).sorted()
+  (start, end) = (ends[0], ends[ends.size - 1])
+  var boxes = List.filled_by(ends.size - 1, at => {
+    cuboid((ends[at], ends[at + 1]), (-100, 300), (2000, 2300))
   })
 
   // With both of these legs, it's a dogleg.

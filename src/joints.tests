@@ -27,17 +27,17 @@ test "a branch ends at a main that it touches or enters, as far as the other fac
   expect rows_of([stub((0, each(1000, 1001, 1400)))]) == [(0, 2, 2)]
 }
 
-test "it doesn't if it stops short, goes through or stays inside, whatever its insulation" {
+test "a branch that stops short, goes through or stays inside has no joint, however insulated" {
   x = each((1401, 3000), (999, 3000), (1000, 1400), (1100, 1300))
   expect rows_of([Segment { ..stub(x), insulation: each(0, 200) }]).is_empty()
 }
 
-test "nor if it only shares an edge, or runs beside the main" {
+test "a branch that only shares an edge with its main, or runs beside it, has no joint" {
   expect rows_of([stub((1400, 3000), (9000, 9100))]).is_empty()
   expect rows_of([stub((1400, 1500), (8000, 9500))]).is_empty()
 }
 
-test "a short, wide box needs `along`" {
+test "a short, wide box needs `along` to end at a main" {
   collar = stub((1400, 1450))
   expect rows_of([collar]).is_empty()
   expect rows_of([Segment { ..collar, along: :x }]) == [(0, 2, 2)]

@@ -31,7 +31,7 @@ test "an opening stays off a beam's end at either face, if no other side of the 
   expect refusal_beside_beam(cuboid((1999, 2399), y, (1500, 1901))) is none
 }
 
-test "it may touch the outline of that end, or lie behind a beam that stops short" {
+test "an opening may touch the outline of a beam's end, or lie behind a beam that stops short" {
   expect refusal_beside_beam(cuboid((2000, 2200), (200, 5000), (1500, 1900))) is none
   expect refusal_beside_beam(cuboid((1400, 1600), (200, 5000), (2000, 2400))) is none
   expect refusal_beside_beam(cuboid((1400, 1600), (201, 5000), (1500, 1900))) is none

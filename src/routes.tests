@@ -59,7 +59,7 @@ test "a box is in line only if its neighbors reach beyond both of its ends" {
   expect route.directions(1) == [if start < 0 and end > 400 { :y } else { :x }]
 }
 
-test "the neighbors' bare outlines have to overlap, both sideways and in height" {
+test "a box is in line only if its neighbors' bare outlines overlap, sideways and in height" {
   (west, bottom) = (each(449, 450), each(299, 300))
   boxes = [
     cuboid((0, 450), (-2000, 0), (0, 300)),
