@@ -45,6 +45,12 @@ test "an end box may lie lengthwise in its main, and its zone is then as long" {
   expect review.is_clear() and review.joints.map(joint => joint.zone.y) == [(2000, 9000)]
 }
 
+test "a branch of two boxes may go right through its main, and has a joint for each" {
+  halves = [pipe((0, 1200), (4000, 4100)), pipe((1200, 3000), (4000, 4100))]
+  review = Review(hall([serviced_main(Margins {}), named("Through", halves, ["Main"])]))
+  expect review.is_clear() and review.joints.map(joint => joint.end.at) == [0, 1]
+}
+
 test "two routes may join each other, and a joint with one then concerns the other too" {
   main = serviced_main(Margins { east: 200 })
   half = named("Half", [Segment { ..main.segments[0], bare: duct((9000, 15_000)) }], ["Main"])
