@@ -5,8 +5,8 @@ import ./geometry { Cuboid, Distance, Span }
 import ./routes { Segment }
 import ./samples { bare_route, cuboid, duct, hall, long_wall, moved_aside, route_of }
 
-// A duct that steps sideways or upward, at least partly in `long_wall`. Each of
-// its two elbows may have a box of its own.
+// A duct that steps sideways or upward, at least partly in `long_wall`. Each of its two elbows may
+// have a box of its own.
 fn random_dogleg(edit rng: Rng) -> List<Cuboid> {
   (start, end) = (50 - 50 * rng.below(10), 150 + 50 * rng.below(10))
   incoming = if rng.chance(0.5) {

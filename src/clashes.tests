@@ -132,8 +132,10 @@ test "a loop is still a collision if it rises a little with each box, so that al
   expect clash_count(boxes) == 1
 }
 
-// The places at which the drawn legs are cut.
-const marks: List<Int> = List.filled_by(25, step => 100 * step)
+// Cuts a leg into up to five pieces, at multiples of 100 mm.
+fn cut_leg(leg: Cuboid, axis: Axis, edit rng: Rng) -> List<Cuboid> {
+  in_pieces(leg, edit rng, axis, List.filled_by(25, step => 100 * step), max_cuts: 4)
+}
 
 // Returns the pairs of boxes that collide in a random pose, by their positions as given.
 fn self_collisions(boxes: [Cuboid], edit rng: Rng) -> List<(Int, Int)> {
@@ -156,14 +158,8 @@ fn self_collisions(boxes: [Cuboid], edit rng: Rng) -> List<(Int, Int)> {
 test "a hairpin's legs collide just where they overlap, however they're cut" {
   var rng = random.new(each(0..500))
   shift = 100 * rng.between(1, 5)
-  out = in_pieces(cuboid((0, 400), (-3000, 2000), (0, 300)), edit rng, :y, marks, max_cuts: 4)
-  back = in_pieces(
-    cuboid((shift, shift + 400), (-3000, 2000), (0, 300)),
-    edit rng,
-    :y,
-    marks,
-    max_cuts: 4,
-  ).reversed()
+  out = cut_leg(cuboid((0, 400), (-3000, 2000), (0, 300)), :y, edit rng)
+  back = cut_leg(cuboid((shift, shift + 400), (-3000, 2000), (0, 300)), :y, edit rng).reversed()
   bend = cuboid((0, shift + 400), (2000, 2400), (0, 300))
   var expected = List<(Int, Int)>()
   for earlier, one in out {
@@ -184,20 +180,8 @@ test "a plain elbow never collides with itself, whatever its sizes and however i
   is_centered = rng.chance(0.3)
   (y_start, x_start) = if is_centered { (depth / 2, width / 2) } else { (0, 0) }
   lengths = List.filled_by(2, _ => if is_centered { 3000 } else { 100 * rng.between(1, 30) })
-  first = in_pieces(
-    cuboid((0, width), (y_start, depth + lengths[0]), height),
-    edit rng,
-    :y,
-    marks,
-    max_cuts: 4,
-  )
-  second = in_pieces(
-    cuboid((x_start, width + lengths[1]), (0, depth), height),
-    edit rng,
-    :x,
-    marks,
-    max_cuts: 4,
-  )
+  first = cut_leg(cuboid((0, width), (y_start, depth + lengths[0]), height), :y, edit rng)
+  second = cut_leg(cuboid((x_start, width + lengths[1]), (0, depth), height), :x, edit rng)
   var boxes = first.reversed()
   if rng.chance(0.3) { boxes.push(cuboid((0, width), (0, depth), height)) }
   boxes.append(second)
