@@ -1,5 +1,5 @@
 import random { Rng }
-import ./model { random_site, site_count }
+import ./random_sites { random_site, site_count }
 import ./review { Review }
 import ./samples { bare_route, cuboid, hall, route_of }
 

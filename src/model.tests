@@ -1,59 +1,20 @@
 // Compares whole reviews of small, crowded sites with a slow model, which tries every pair of parts
 // a millimeter at a time. The model calls none of the program's geometry.
-import random { Rng }
+import ./blocks { Block, block, common, enclose, meet }
 import ./building { Beam, Building, Wall }
 import ./clashes { Clash, Kind }
 import ./geometry { Axis, Cuboid }
 import ./input { Invalid, check_joins }
+import ./random_sites {
+  first_site_with_branches, first_site_with_grids, plain_site_count, random_site, site_count,
+  with_grids,
+}
 import ./review { Review }
 import ./routes { Margins, Route, Segment }
-import ./samples { cuboid, from_other_end }
+import ./samples { from_other_end }
 import ./schedule { Reason }
 import ./site { PartId, SegmentId, Site }
 import ./zones { Zone }
-
-// The lowest and highest coordinates on x, y and z.
-data Block { low: [Int; 3], high: [Int; 3] }
-
-fn block(box: Cuboid) -> Block {
-  Block { low: [box.x.low, box.y.low, box.z.low], high: [box.x.high, box.y.high, box.z.high] }
-}
-
-fn Block.to_cuboid(self) -> Cuboid {
-  cuboid((@low[0], @high[0]), (@low[1], @high[1]), (@low[2], @high[2]))
-}
-
-fn Block.padded(self, before: [Int; 3], after: [Int; 3]) -> Block {
-  var padded = self
-  for axis in 0..3 {
-    padded.low[axis] -= before[axis]
-    padded.high[axis] += after[axis]
-  }
-
-  padded
-}
-
-fn enclose(blocks: [Block]) -> Block {
-  var all = blocks[0]
-  for one in blocks {
-    for axis in 0..3 {
-      all.low[axis] = min(all.low[axis], one.low[axis])
-      all.high[axis] = max(all.high[axis], one.high[axis])
-    }
-  }
-
-  all
-}
-
-fn Block.millimeters(self, axis: Int) -> List<Int> {
-  List.filled_by(@high[axis] - @low[axis], step => @low[axis] + step)
-}
-
-fn common(a: Block, b: Block, axis: Int) -> List<Int> {
-  a.millimeters(axis).filter(at => b.low[axis] <= at < b.high[axis])
-}
-
-fn meet(a: Block, b: Block) -> Bool { [0, 1, 2].all(axis => not common(a, b, axis).is_empty()) }
 
 fn solid(segment: Segment) -> Block {
   block(segment.bare).padded([segment.insulation; 3], [segment.insulation; 3])
@@ -412,138 +373,6 @@ fn model_kind(site: Site, id: SegmentId, part: PartId, body: Block, passages: [P
   }
 
   if is_excused { none } else if collides { :collision } else { :blocked_access }
-}
-
-fn random_wall(edit rng: Rng, name: Str) -> Wall {
-  var body = Block { low: [rng.between(-8, 4), rng.between(-8, 4), -8], high: [28, 28, 20] }
-  axis = rng.below(2)
-  body.low[axis] = rng.between(4, 14)
-  body.high[axis] = body.low[axis] + rng.between(1, 3)
-  Wall {
-    name,
-    box: body.to_cuboid(),
-    edge_distance: rng.below(4),
-    allows_openings: rng.chance(0.9),
-  }
-}
-
-fn random_block(edit rng: Rng) -> Block {
-  corner = [rng.below(20), rng.below(20), rng.below(12)]
-  Block { low: corner, high: corner }.padded([0; 3], [
-    rng.between(1, 3),
-    rng.between(1, 3),
-    rng.between(1, 3),
-  ])
-}
-
-// Sweeps a small block along one axis after another. At a sidestep, it skips to just beside itself.
-fn random_route(edit rng: Rng, name: Str, take head: Block, has_sidesteps: Bool) -> Route {
-  var segments = List<Segment>()
-  for _ in 0..rng.between(1, 6) {
-    if has_sidesteps and rng.chance(0.5) {
-      side = rng.below(3)
-      (head.low[side], head.high[side]) = (head.high[side], 2 * head.high[side] - head.low[side])
-    }
-
-    (axis, step, start) = (rng.below(5) / 2, rng.between(-14, 14), head)
-    head.low[axis] += step
-    head.high[axis] += step
-    maintenance = Margins {
-      west: rng.below(3),
-      east: rng.below(3),
-      south: rng.below(3),
-      north: rng.below(3),
-      below: rng.below(3),
-      above: rng.below(3),
-    }
-
-    bare = enclose([start, head]).to_cuboid()
-    segments.push(Segment { bare, insulation: rng.below(2), maintenance, along: Axis.all[axis] })
-  }
-
-  Route { trade: "air", name, segments }
-}
-
-// Puts fittings of any size between the route's boxes, and leaves most directions to be worked out.
-fn with_fittings(route: Route, edit rng: Rng) -> Route {
-  var segments = List<Segment>()
-  for at, segment in route.segments {
-    segments.push(Segment { ..segment, along: if rng.chance(0.2) { segment.along } else { none } })
-    next = route.segments.get(at + 1) else break
-    var fitting = block(segment.bare)
-    for axis in 0..3 {
-      fitting.low[axis] = max(fitting.low[axis], block(next.bare).low[axis]) - rng.below(3)
-      fitting.high[axis] = min(fitting.high[axis], block(next.bare).high[axis]) + rng.below(3)
-    }
-
-    if rng.chance(0.7) { segments.push(Segment { bare: fitting.to_cuboid() }) }
-  }
-
-  Route { ..route, segments }
-}
-
-// Begins in or near a box of one of the `routes`, and joins that one. It may name any other route
-// too, itself and later ones included, whether or not it ends there.
-fn random_branch(edit rng: Rng, routes: [Route], route_count: Int) -> Route {
-  main = routes[rng.below(routes.size)]
-  near = block(main.segments[rng.below(main.segments.size)].bare)
-  var head = near
-  for axis in 0..3 {
-    head.low[axis] = rng.between(near.low[axis] - 1, near.high[axis])
-    head.high[axis] = head.low[axis] + rng.between(1, 3)
-  }
-
-  var branch = random_route(edit rng, "R{routes.size}", head, false)
-  branch.joins.push(main.name)
-  while rng.chance(0.3) { branch.joins.push("R{rng.below(route_count)}") }
-  for edit segment in branch.segments {
-    if rng.chance(0.3) { segment = Segment { bare: segment.bare } }
-  }
-
-  if rng.chance(0.5) { branch.segments.reverse() }
-  branch
-}
-
-const plain_site_count = 400
-const first_site_with_sidesteps = 700  // Those in between have fittings.
-const first_site_with_branches = 900
-const first_site_with_grids = 1300  // These are every third of the others, with grids added.
-pub const site_count = 1733
-
-fn with_grids(site: Site, grid: fn() -> Int) -> Site {
-  walls = site.building.walls.map(wall => Wall { ..wall, grid: grid() })
-  Site(Building { ..site.building, walls }, site.routes)
-}
-
-// Walls, beams and routes are named by their positions, as W0, B0 and R0.
-pub fn random_site(seed: Int) -> Site {
-  var rng = random.new(seed)
-  if seed >= first_site_with_grids {
-    return with_grids(random_site(3 * (seed - first_site_with_grids)), () => rng.between(1, 6))
-  }
-
-  walls = List.filled_by(rng.between(1, 3), at => random_wall(edit rng, "W{at}"))
-  beams = List.filled_by(rng.below(16), at => Beam {
-    name: "B{at}",
-    box: random_block(edit rng).to_cuboid(),
-  })
-
-  has_sidesteps = seed >= first_site_with_sidesteps
-  has_branches = seed >= first_site_with_branches
-  var routes = List.filled_by(if has_branches { rng.between(1, 2) } else { rng.below(20) }, at => {
-    random_route(edit rng, "R{at}", random_block(edit rng), has_sidesteps)
-  })
-
-  if seed >= plain_site_count and not has_sidesteps {
-    routes = routes.map(route => with_fittings(route, edit rng))
-  }
-
-  if has_branches {
-    route_count = rng.between(3, 12)
-    while routes.size < route_count { routes.push(random_branch(edit rng, routes, route_count)) }
-  }
-
-  Site(Building { walls, beams, clearance: rng.below(2), merge_distance: rng.below(5) }, routes)
 }
 
 test "each box runs as the model says" {

@@ -1,7 +1,7 @@
 // Reads the printed reports of random sites back, and compares every cell with the review.
 import ./clashes { Kind }
 import ./geometry { Cuboid }
-import ./model { random_site, site_count }
+import ./random_sites { random_site, site_count }
 import ./review { Review }
 import ./schedule { Reason, Request, Schedule }
 import ./site { PartId, Site }

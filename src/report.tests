@@ -1,4 +1,4 @@
-import ./model { random_site, site_count }
+import ./random_sites { random_site, site_count }
 import ./routes { Margins, Segment }
 import ./samples { bare_route, cuboid, duct, hall, long_wall, route_of }
 
