@@ -5,10 +5,7 @@ import ./building { Beam, Building, Wall }
 import ./clashes { Clash, Kind }
 import ./geometry { Axis, Cuboid }
 import ./input { Invalid, check_joins }
-import ./random_sites {
-  first_site_with_branches, first_site_with_grids, plain_site_count, random_site, site_count,
-  with_grids,
-}
+import ./random_sites { SiteKind, random_site, site_count, with_grids }
 import ./review { Review }
 import ./routes { Margins, Route, Segment }
 import ./samples { from_other_end }
@@ -376,7 +373,7 @@ fn model_kind(site: Site, id: SegmentId, part: PartId, body: Block, passages: [P
 }
 
 test "each box runs as the model says" {
-  for route in random_site(each(plain_site_count..site_count)).routes {
+  for route in random_site(each(SiteKind.plain.end..site_count)).routes {
     for at in 0..route.segments.size {
       expect [0, 1, 2].filter(axis => route.runs_along(at, Axis.all[axis])) == directions(route, at)
     }
@@ -402,7 +399,7 @@ test "the clashes are the model's" {
 }
 
 test "the joints are the model's" {
-  site = random_site(each(first_site_with_branches..first_site_with_grids))
+  site = random_site(each(SiteKind.branches.seeds()))
   found = Review(site).joints.map(joint => {
     Zone { x, y, z } = joint.zone
     row = positions(site.routes[joint.main]).filter(at => joint.row.first <= at <= joint.row.last)
@@ -432,7 +429,7 @@ fn model_fault(site: Site, tees: [Tee], route: Size) -> Text? {
 }
 
 test "a branch is refused just where the model finds a fault" {
-  whole = random_site(each(first_site_with_branches..first_site_with_grids))
+  whole = random_site(each(SiteKind.branches.seeds()))
   site = Site(whole.building, whole.routes[1..])  // So some mains are missing.
   tees = model_tees(site)
   for at, route in site.routes {
@@ -449,14 +446,14 @@ fn without_joins(site: Site) -> Site {
 }
 
 test "`joins` only removes findings, and leaves the openings as they are" {
-  site = random_site(each(first_site_with_branches..first_site_with_grids))
+  site = random_site(each(SiteKind.branches.seeds()))
   (joined, apart) = (Review(site), Review(without_joins(site)))
   expect joined.clashes == apart.clashes.filter(clash => joined.clashes.has(clash))
   expect joined.schedules == apart.schedules and apart.joints.is_empty()
 }
 
 test "a grid changes no collision, blocked access or joint" {
-  site = random_site(each(0..first_site_with_grids))
+  site = random_site(each(0..SiteKind.grids.start))
   grid = each(2, 7, 1_000_000_000_000_000)
   (plain, rounded) = (Review(site), Review(with_grids(site, () => grid)))
   expect rounded.clashes == plain.clashes and rounded.joints == plain.joints
@@ -464,7 +461,7 @@ test "a grid changes no collision, blocked access or joint" {
 
 test "the random grids merge openings, and leave crossings unresolved for each reason" {
   var merges = 0, reasons = List<Reason>()
-  for seed in first_site_with_grids..site_count {
+  for seed in SiteKind.grids.seeds() {
     site = random_site(seed)
     before = Review(with_grids(site, () => 1)).schedules
     for wall, schedule in Review(site).schedules {
@@ -482,7 +479,7 @@ test "the random grids merge openings, and leave crossings unresolved for each r
 
 test "the random branches reach the rare outcomes" {
   var of_siblings = 0, of_bare_overlaps = 0, long_rows = 0, broken_rows = 0, flat_zones = 0
-  for seed in first_site_with_branches..first_site_with_grids {
+  for seed in SiteKind.branches.seeds() {
     site = random_site(seed)
     tees = model_tees(site)
     long_rows += tees.count(tee => tee.row.size > 2)

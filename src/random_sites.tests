@@ -6,6 +6,73 @@ import ./geometry { Axis }
 import ./routes { Margins, Route, Segment }
 import ./site { Site }
 
+// Each kind of site has the seeds from `start` up to `end`.
+pub table SiteKind | start: Int | end: Int {
+  plain            | 0          | 400
+  fittings         | 400        | 700
+  sidesteps        | 700        | 900
+  branches         | 900        | 1300
+  grids            | 1300       | 1733  // These are every third of the others, with grids added.
+}
+
+pub const site_count = SiteKind.grids.end
+
+pub fn SiteKind.seeds(self) -> List<Int> { List.filled_by(@end - @start, at => @start + at) }
+
+// Walls, beams and routes are named by their positions, as W0, B0 and R0.
+pub fn random_site(seed: Int) -> Site {
+  kind = SiteKind.all.first_where(one => one.start <= seed < one.end) else panic("no such seed")
+  var rng = random.new(seed)
+  match kind {
+    :plain => site_around(edit rng, plain_routes)
+    :fittings => site_around(edit rng, routes_with_fittings)
+    :sidesteps => site_around(edit rng, routes_with_sidesteps)
+    :branches => site_around(edit rng, mains_and_branches)
+    :grids => with_grids(random_site(3 * (seed - kind.start)), () => rng.between(1, 6))
+  }
+}
+
+pub fn with_grids(site: Site, grid: fn() -> Int) -> Site {
+  walls = site.building.walls.map(wall => Wall { ..wall, grid: grid() })
+  Site(Building { ..site.building, walls }, site.routes)
+}
+
+fn site_around(edit rng: Rng, draw_routes: fn(edit Rng) -> List<Route>) -> Site {
+  walls = List.filled_by(rng.between(1, 3), at => random_wall(edit rng, "W{at}"))
+  beams = List.filled_by(rng.below(16), at => Beam {
+    name: "B{at}",
+    box: random_block(edit rng).to_cuboid(),
+  })
+
+  routes = draw_routes(edit rng)
+  Site(Building { walls, beams, clearance: rng.below(2), merge_distance: rng.below(5) }, routes)
+}
+
+fn plain_routes(edit rng: Rng) -> List<Route> { random_routes(edit rng, rng.below(20)) }
+
+fn routes_with_fittings(edit rng: Rng) -> List<Route> {
+  plain_routes(edit rng).map(route => with_fittings(route, edit rng))
+}
+
+fn routes_with_sidesteps(edit rng: Rng) -> List<Route> {
+  random_routes(edit rng, rng.below(20), has_sidesteps: true)
+}
+
+// The first one or two routes are the mains. They may step aside, but the branches don't.
+fn mains_and_branches(edit rng: Rng) -> List<Route> {
+  var routes = random_routes(edit rng, rng.between(1, 2), has_sidesteps: true)
+  route_count = rng.between(3, 12)
+  while routes.size < route_count { routes.push(random_branch(edit rng, routes, route_count)) }
+  routes
+}
+
+fn random_routes(edit rng: Rng, count: Int, has_sidesteps: Bool = false) -> List<Route> {
+  List.filled_by(
+    count,
+    at => random_route(edit rng, "R{at}", random_block(edit rng), has_sidesteps),
+  )
+}
+
 fn random_wall(edit rng: Rng, name: Str) -> Wall {
   var body = Block { low: [rng.between(-8, 4), rng.between(-8, 4), -8], high: [28, 28, 20] }
   axis = rng.below(2)
@@ -29,7 +96,7 @@ fn random_block(edit rng: Rng) -> Block {
 }
 
 // Sweeps a small block along one axis after another. At a sidestep, it skips to just beside itself.
-fn random_route(edit rng: Rng, name: Str, take head: Block, has_sidesteps: Bool) -> Route {
+fn random_route(edit rng: Rng, name: Str, take head: Block, has_sidesteps: Bool = false) -> Route {
   var segments = List<Segment>()
   for _ in 0..rng.between(1, 6) {
     if has_sidesteps and rng.chance(0.5) {
@@ -85,7 +152,7 @@ fn random_branch(edit rng: Rng, routes: [Route], route_count: Int) -> Route {
     head.high[axis] = head.low[axis] + rng.between(1, 3)
   }
 
-  var branch = random_route(edit rng, "R{routes.size}", head, false)
+  var branch = random_route(edit rng, "R{routes.size}", head)
   branch.joins.push(main.name)
   while rng.chance(0.3) { branch.joins.push("R{rng.below(route_count)}") }
   for edit segment in branch.segments {
@@ -94,46 +161,4 @@ fn random_branch(edit rng: Rng, routes: [Route], route_count: Int) -> Route {
 
   if rng.chance(0.5) { branch.segments.reverse() }
   branch
-}
-
-pub const plain_site_count = 400
-pub const first_site_with_sidesteps = 700  // Those in between have fittings.
-pub const first_site_with_branches = 900
-pub const first_site_with_grids = 1300  // These are every third of the others, with grids added.
-pub const site_count = 1733
-
-pub fn with_grids(site: Site, grid: fn() -> Int) -> Site {
-  walls = site.building.walls.map(wall => Wall { ..wall, grid: grid() })
-  Site(Building { ..site.building, walls }, site.routes)
-}
-
-// Walls, beams and routes are named by their positions, as W0, B0 and R0.
-pub fn random_site(seed: Int) -> Site {
-  var rng = random.new(seed)
-  if seed >= first_site_with_grids {
-    return with_grids(random_site(3 * (seed - first_site_with_grids)), () => rng.between(1, 6))
-  }
-
-  walls = List.filled_by(rng.between(1, 3), at => random_wall(edit rng, "W{at}"))
-  beams = List.filled_by(rng.below(16), at => Beam {
-    name: "B{at}",
-    box: random_block(edit rng).to_cuboid(),
-  })
-
-  has_sidesteps = seed >= first_site_with_sidesteps
-  has_branches = seed >= first_site_with_branches
-  var routes = List.filled_by(if has_branches { rng.between(1, 2) } else { rng.below(20) }, at => {
-    random_route(edit rng, "R{at}", random_block(edit rng), has_sidesteps)
-  })
-
-  if seed >= plain_site_count and not has_sidesteps {
-    routes = routes.map(route => with_fittings(route, edit rng))
-  }
-
-  if has_branches {
-    route_count = rng.between(3, 12)
-    while routes.size < route_count { routes.push(random_branch(edit rng, routes, route_count)) }
-  }
-
-  Site(Building { walls, beams, clearance: rng.below(2), merge_distance: rng.below(5) }, routes)
 }
