@@ -56,7 +56,7 @@ fn directions(route: Route, at: Int) -> List<Int> {
   if joined.is_empty() { [0, 1, 2].filter(axis => lengths[axis] == lengths.max()) } else { joined }
 }
 
-data Passage { route: Size, wall: Size, inside: List<Int>, approach: List<Int>, hole: Block }
+data Crossing { route: Size, wall: Size, inside: List<Int>, approach: List<Int>, hole: Block }
 
 // Returns the segments that point through the wall and have `extent` in it.
 fn pointing_into(route: Route, wall: Wall, extent: fn(Segment) -> Block) -> List<Int> {
@@ -180,8 +180,8 @@ fn on_grid_lines(take hole: Block, wall: Wall) -> Block {
   hole
 }
 
-fn model_passages(site: Site) -> List<Passage> {
-  var passages = List<Passage>()
+fn model_crossings(site: Site) -> List<Crossing> {
+  var crossings = List<Crossing>()
   for wall_id, wall in site.building.walls {
     (body, axis, gap) = (block(wall.box), thin_axis(wall), [Int(site.building.clearance); 3])
     for route_id, route in site.routes {
@@ -204,12 +204,12 @@ fn model_passages(site: Site) -> List<Passage> {
         approach = runs_of(route, nearby + fittings)
           .filter(run => run.has(inside[0]))[0]
           .filter(at => nearby.has(at))
-        passages.push(Passage { route: route_id, wall: wall_id, inside, approach, hole })
+        crossings.push(Crossing { route: route_id, wall: wall_id, inside, approach, hole })
       }
     }
   }
 
-  passages
+  crossings
 }
 
 fn model_parts(site: Site) -> List<(PartId, Block)> {
@@ -265,7 +265,7 @@ fn hits_itself(route: Route, first: Int, last: Int) -> Bool {
   meet(boxes[first], boxes[last]) and (is_hairpin or (leaves and not is_straight))
 }
 
-data Tee { end: SegmentId, main: Size, row: List<Int>, zone: Block }
+data Joint { end: SegmentId, main: Size, row: List<Int>, zone: Block }
 
 fn model_ends_at(branch: Route, at: Int, main: Block) -> Bool {
   end = block(branch.segments[at].bare)
@@ -300,8 +300,8 @@ fn names(branch: Route, main: Route) -> Bool {
   branch.joins.any(name => (branch.trade, name) == (main.trade, main.name))
 }
 
-fn model_tees(site: Site) -> List<Tee> {
-  var tees = List<Tee>()
+fn model_joints(site: Site) -> List<Joint> {
+  var joints = List<Joint>()
   for route, branch in site.routes {
     for at, end in branch.segments {
       if 0 < at < branch.segments.size - 1 { continue }
@@ -311,48 +311,54 @@ fn model_tees(site: Site) -> List<Tee> {
           .filter(one => model_ends_at(branch, at, block(main.segments[one].bare)))
         for row in runs_of(main, met) {
           zone = enclose(row.map(one => model_zone(end, main.segments[one])))
-          tees.push(Tee { end: SegmentId { route, at }, main: main_id, row, zone })
+          joints.push(Joint { end: SegmentId { route, at }, main: main_id, row, zone })
         }
       }
     }
   }
 
-  tees
+  joints
 }
 
-fn Tee.concerns(self, site: Site, one: Size, other: Size) -> Bool {
+fn Joint.concerns(self, site: Site, one: Size, other: Size) -> Bool {
   one != other and [(one, other), (other, one)].any(((branch, second)) => {
     branch == @end.route and (second == @main or names(site.routes[second], site.routes[@main]))
   })
 }
 
-fn Tee.holds(self, filler: Block, filled: Block) -> Bool {
+fn Joint.holds(self, filler: Block, filled: Block) -> Bool {
   not meet(filler, filled)
     or [0, 1, 2].all(
       axis => common(filler, filled, axis).all(at => @zone.millimeters(axis).has(at))
     )
 }
 
-fn are_sides(tees: [Tee], one: SegmentId, other: SegmentId) -> Bool {
+fn are_sides(joints: [Joint], one: SegmentId, other: SegmentId) -> Bool {
   [(one, other), (other, one)].any(((end, met)) => {
-    tees.any(tee => tee.end == end and tee.main == met.route and tee.row.has(met.at))
+    joints.any(joint => joint.end == end and joint.main == met.route and joint.row.has(met.at))
   })
 }
 
-fn model_excuses(site: Site, tees: [Tee], id: SegmentId, part: PartId) -> Bool {
+fn model_excuses(site: Site, joints: [Joint], id: SegmentId, part: PartId) -> Bool {
   :segment(other) = part else return false
   (a, b) = (site.segment(id), site.segment(other))
-  is_in_a_zone = tees.any(tee => {
-    tee.concerns(site, id.route, other.route)
-      and tee.holds(solid(a), space(b))
-      and tee.holds(solid(b), space(a))
+  is_in_a_zone = joints.any(joint => {
+    joint.concerns(site, id.route, other.route)
+      and joint.holds(solid(a), space(b))
+      and joint.holds(solid(b), space(a))
   })
 
-  is_in_a_zone and (not meet(block(a.bare), block(b.bare)) or are_sides(tees, id, other))
+  is_in_a_zone and (not meet(block(a.bare), block(b.bare)) or are_sides(joints, id, other))
 }
 
-// `passages` are those that the segment is in, or on the approach to.
-fn model_kind(site: Site, id: SegmentId, part: PartId, body: Block, passages: [Passage]) -> Kind? {
+// `crossings` are those that the segment is in, or on the approach to.
+fn model_kind(
+  site: Site,
+  id: SegmentId,
+  part: PartId,
+  body: Block,
+  crossings: [Crossing],
+) -> Kind? {
   chain = site.routes[id.route].segments
   if not meet(space(chain[id.at]), body) { return none }
   collides = meet(solid(chain[id.at]), body)
@@ -361,10 +367,10 @@ fn model_kind(site: Site, id: SegmentId, part: PartId, body: Block, passages: [P
       not hits_itself(site.routes[id.route], id.at, other.at)
     :segment(other) => collides and other.route < id.route
     _ if collides =>
-      passages.any(passage => part == :wall(passage.wall) and passage.inside.has(id.at))
+      crossings.any(crossing => part == :wall(crossing.wall) and crossing.inside.has(id.at))
     _ => [0, 1].any(axis => {
-      leaves = passages.filter(passage => thin_axis(site.building.walls[passage.wall]) == axis)
-      hidden = leaves.flat_map(passage => passage.hole.millimeters(axis))
+      leaves = crossings.filter(crossing => thin_axis(site.building.walls[crossing.wall]) == axis)
+      hidden = leaves.flat_map(crossing => crossing.hole.millimeters(axis))
       common(space(chain[id.at]), body, axis).all(at => hidden.has(at))
     })
   }
@@ -382,14 +388,14 @@ test "each box runs as the model says" {
 
 test "the clashes are the model's" {
   site = random_site(each(0..site_count))
-  (parts, passages, tees) = (model_parts(site), model_passages(site), model_tees(site))
+  (parts, crossings, joints) = (model_parts(site), model_crossings(site), model_joints(site))
   var expected = List<Clash>()
   for (part, _) in parts {
     :segment(id) = part else continue
-    own = passages.filter(passage => passage.route == id.route and passage.approach.has(id.at))
+    own = crossings.filter(crossing => crossing.route == id.route and crossing.approach.has(id.at))
     for (obstacle, body) in parts {
       if model_kind(site, id, obstacle, body, own) is some(kind)
-          and not model_excuses(site, tees, id, obstacle) {
+          and not model_excuses(site, joints, id, obstacle) {
         expected.push(Clash { kind, segment: id, obstacle })
       }
     }
@@ -403,7 +409,7 @@ test "the joints are the model's" {
   found = Review(site).joints.map(joint => {
     Zone { x, y, z } = joint.zone
     row = positions(site.routes[joint.main]).filter(at => joint.row.first <= at <= joint.row.last)
-    Tee {
+    Joint {
       end: joint.end,
       main: joint.main,
       row,
@@ -411,16 +417,16 @@ test "the joints are the model's" {
     }
   })
 
-  expect found == model_tees(site)
+  expect found == model_joints(site)
 }
 
-fn model_fault(site: Site, tees: [Tee], route: Size) -> Text? {
+fn model_fault(site: Site, joints: [Joint], route: Size) -> Text? {
   branch = site.routes[route]
   for at, name in branch.joins {
     if name == branch.name { return "joins itself" }
     if branch.joins[..at].has(name) { return "joins {name} twice" }
     main = site.routes.find_where(one => one.name == name) else return "air has no route {name}"
-    if not tees.any(tee => tee.end.route == route and tee.main == main) {
+    if not joints.any(joint => joint.end.route == route and joint.main == main) {
       return "doesn't end at {name}"
     }
   }
@@ -431,9 +437,9 @@ fn model_fault(site: Site, tees: [Tee], route: Size) -> Text? {
 test "a branch is refused just where the model finds a fault" {
   whole = random_site(each(SiteKind.branches.seeds()))
   site = Site(whole.building, whole.routes[1..])  // So some mains are missing.
-  tees = model_tees(site)
+  joints = model_joints(site)
   for at, route in site.routes {
-    if model_fault(site, tees, at) is some(fault) {
+    if model_fault(site, joints, at) is some(fault) {
       expect check_joins(site, at) fails Invalid { message: "route {route.name}: {fault}" }
     } else {
       check_joins(site, at)
@@ -481,15 +487,15 @@ test "the random branches reach the rare outcomes" {
   var of_siblings = 0, of_bare_overlaps = 0, long_rows = 0, broken_rows = 0, flat_zones = 0
   for seed in SiteKind.branches.seeds() {
     site = random_site(seed)
-    tees = model_tees(site)
-    long_rows += tees.count(tee => tee.row.size > 2)
-    broken_rows += tees.count(
-      tee => tees.count(one => (one.end, one.main) == (tee.end, tee.main)) > 1
+    joints = model_joints(site)
+    long_rows += joints.count(joint => joint.row.size > 2)
+    broken_rows += joints.count(
+      joint => joints.count(one => (one.end, one.main) == (joint.end, joint.main)) > 1
     )
-    flat_zones += tees.count(tee => not meet(tee.zone, tee.zone))
+    flat_zones += joints.count(joint => not meet(joint.zone, joint.zone))
     for clash in Review(without_joins(site)).clashes {
       :segment(other) = clash.obstacle else continue
-      if not model_excuses(site, tees, clash.segment, clash.obstacle) { continue }
+      if not model_excuses(site, joints, clash.segment, clash.obstacle) { continue }
       (a, b) = (site.routes[clash.segment.route], site.routes[other.route])
       of_siblings += Int(not names(a, b) and not names(b, a))
       of_bare_overlaps += Int(
@@ -504,15 +510,15 @@ test "the random branches reach the rare outcomes" {
 
 test "each of the model's crossings is listed once, and nothing else is" {
   site = random_site(each(0..site_count))
-  passages = model_passages(site)
+  crossings = model_crossings(site)
   for wall, schedule in Review(site).schedules {
     listed = schedule.openings.flat_map(opening => opening.requests)
       + schedule.unresolved.map(unresolved => unresolved.request)
-    expected = passages.filter(passage => passage.wall == wall)
+    expected = crossings.filter(crossing => crossing.wall == wall)
     expect listed
         .map(request => (request.crossing.route, Int(request.crossing.inside.first), request.hole))
         .sorted()
-      == expected.map(passage => (passage.route, passage.inside[0], passage.hole.to_cuboid()))
+      == expected.map(crossing => (crossing.route, crossing.inside[0], crossing.hole.to_cuboid()))
   }
 }
 
@@ -583,7 +589,7 @@ test "with nothing in the way, holes share an opening just where they're near" {
   wall = Wall { ..crowded.building.walls[0], allows_openings: true }
   site = Site(Building { ..crowded.building, walls: [wall], beams: [] }, crowded.routes)
   border = [Int(wall.edge_distance); 3]
-  holes = model_passages(site).map(passage => passage.hole).filter(hole => {
+  holes = model_crossings(site).map(crossing => crossing.hole).filter(hole => {
     needed = hole.padded(border, border)
     sideways(thin_axis(wall))
       .all(side => common(needed, block(wall.box), side) == needed.millimeters(side))
@@ -622,10 +628,10 @@ test "neither the order of the routes nor the end that they're listed from chang
 }
 
 test "some of the random crossings have a fitting in front of the wall" {
-  passages =
-    List.filled_by(site_count, seed => model_passages(random_site(seed))).flat_map(all => all)
-  expect passages.count(
-    passage => passage.inside.last() != passage.inside[0] + passage.inside.size - 1
+  crossings =
+    List.filled_by(site_count, seed => model_crossings(random_site(seed))).flat_map(all => all)
+  expect crossings.count(
+    crossing => crossing.inside.last() != crossing.inside[0] + crossing.inside.size - 1
   ) >= 3
 }
 
