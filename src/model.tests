@@ -1,17 +1,10 @@
-// Compares whole reviews of small, crowded sites with a slow model, which tries every pair of parts
-// a millimeter at a time. The model calls none of the program's geometry.
+// A slow model of the rules, which tries every pair of parts a millimeter at a time. It calls none
+// of the program's geometry. random_reviews.tests compares the program with it.
 import ./blocks { Block, block, common, enclose, meet }
-import ./building { Beam, Building, Wall }
+import ./building { Beam, Wall }
 import ./clashes { Clash, Kind }
-import ./geometry { Axis, Cuboid }
-import ./input { Invalid, check_joins }
-import ./random_sites { SiteKind, random_site, site_count, with_grids }
-import ./review { Review }
 import ./routes { Margins, Route, Segment }
-import ./samples { from_other_end }
-import ./schedule { Reason }
 import ./site { PartId, SegmentId, Site }
-import ./zones { Zone }
 
 fn solid(segment: Segment) -> Block {
   block(segment.bare).padded([segment.insulation; 3], [segment.insulation; 3])
@@ -23,11 +16,11 @@ fn space(segment: Segment) -> Block {
 }
 
 // `random_wall` makes no wall thicker than 3.
-fn thin_axis(wall: Wall) -> Int {
+pub fn thin_axis(wall: Wall) -> Int {
   if wall.box.x.high - wall.box.x.low <= 3 { 0 } else { 1 }
 }
 
-fn sideways(axis: Int) -> List<Int> { [0, 1, 2].filter(other => other != axis) }
+pub fn sideways(axis: Int) -> List<Int> { [0, 1, 2].filter(other => other != axis) }
 
 fn neighbors(route: Route, at: Int) -> List<Block> {
   [at - 1, at + 1].filter_map(beside => block((try route.segments.get(beside)).bare))
@@ -43,7 +36,7 @@ fn in_line(route: Route, at: Int, axis: Int) -> Bool {
     })
 }
 
-fn directions(route: Route, at: Int) -> List<Int> {
+pub fn directions(route: Route, at: Int) -> List<Int> {
   if route.segments[at].along is some(given) { return [Int(given)] }
   own = block(route.segments[at].bare)
   joined = [0, 1, 2].filter(axis => {
@@ -56,7 +49,7 @@ fn directions(route: Route, at: Int) -> List<Int> {
   if joined.is_empty() { [0, 1, 2].filter(axis => lengths[axis] == lengths.max()) } else { joined }
 }
 
-data Crossing { route: Size, wall: Size, inside: List<Int>, approach: List<Int>, hole: Block }
+pub data Crossing { route: Size, wall: Size, inside: List<Int>, approach: List<Int>, hole: Block }
 
 // Returns the segments that point through the wall and have `extent` in it.
 fn pointing_into(route: Route, wall: Wall, extent: fn(Segment) -> Block) -> List<Int> {
@@ -74,7 +67,7 @@ fn fittings_in_front(route: Route, wall: Wall) -> List<Int> {
   })
 }
 
-fn positions(route: Route) -> List<Int> { List.filled_by(route.segments.size, at => Int(at)) }
+pub fn positions(route: Route) -> List<Int> { List.filled_by(route.segments.size, at => Int(at)) }
 
 fn is_side_fitting(route: Route, at: Int, axis: Int) -> Bool {
   [one, other] = neighbors(route, at) else return false
@@ -180,7 +173,7 @@ fn on_grid_lines(take hole: Block, wall: Wall) -> Block {
   hole
 }
 
-fn model_crossings(site: Site) -> List<Crossing> {
+pub fn find_crossings(site: Site) -> List<Crossing> {
   var crossings = List<Crossing>()
   for wall_id, wall in site.building.walls {
     (body, axis, gap) = (block(wall.box), thin_axis(wall), [Int(site.building.clearance); 3])
@@ -212,7 +205,7 @@ fn model_crossings(site: Site) -> List<Crossing> {
   crossings
 }
 
-fn model_parts(site: Site) -> List<(PartId, Block)> {
+fn all_parts(site: Site) -> List<(PartId, Block)> {
   var parts = List<(PartId, Block)>()
   for at, wall in site.building.walls { parts.push((:wall(at), block(wall.box))) }
   for at, beam in site.building.beams { parts.push((:beam(at), block(beam.box))) }
@@ -265,9 +258,9 @@ fn hits_itself(route: Route, first: Int, last: Int) -> Bool {
   meet(boxes[first], boxes[last]) and (is_hairpin or (leaves and not is_straight))
 }
 
-data Joint { end: SegmentId, main: Size, row: List<Int>, zone: Block }
+pub data Joint { end: SegmentId, main: Size, row: List<Int>, zone: Block }
 
-fn model_ends_at(branch: Route, at: Int, main: Block) -> Bool {
+fn ends_at(branch: Route, at: Int, main: Block) -> Bool {
   end = block(branch.segments[at].bare)
   shares_a_face(end, main) and directions(branch, at).any(axis => {
     sticks_out = [
@@ -279,7 +272,7 @@ fn model_ends_at(branch: Route, at: Int, main: Block) -> Bool {
   })
 }
 
-fn model_zone(end: Segment, main: Segment) -> Block {
+fn zone_between(end: Segment, main: Segment) -> Block {
   var place = block(end.bare)
   for axis in 0..3 {
     // Where two boxes meet, they go from the second of their four faces to the third.
@@ -296,21 +289,20 @@ fn model_zone(end: Segment, main: Segment) -> Block {
   place
 }
 
-fn names(branch: Route, main: Route) -> Bool {
+pub fn is_branch_of(branch: Route, main: Route) -> Bool {
   branch.joins.any(name => (branch.trade, name) == (main.trade, main.name))
 }
 
-fn model_joints(site: Site) -> List<Joint> {
+pub fn find_joints(site: Site) -> List<Joint> {
   var joints = List<Joint>()
   for route, branch in site.routes {
     for at, end in branch.segments {
       if 0 < at < branch.segments.size - 1 { continue }
       for main_id, main in site.routes {
-        if main_id == route or not names(branch, main) { continue }
-        met = positions(main)
-          .filter(one => model_ends_at(branch, at, block(main.segments[one].bare)))
+        if main_id == route or not is_branch_of(branch, main) { continue }
+        met = positions(main).filter(one => ends_at(branch, at, block(main.segments[one].bare)))
         for row in runs_of(main, met) {
-          zone = enclose(row.map(one => model_zone(end, main.segments[one])))
+          zone = enclose(row.map(one => zone_between(end, main.segments[one])))
           joints.push(Joint { end: SegmentId { route, at }, main: main_id, row, zone })
         }
       }
@@ -322,7 +314,8 @@ fn model_joints(site: Site) -> List<Joint> {
 
 fn Joint.concerns(self, site: Site, one: Size, other: Size) -> Bool {
   one != other and [(one, other), (other, one)].any(((branch, second)) => {
-    branch == @end.route and (second == @main or names(site.routes[second], site.routes[@main]))
+    branch == @end.route
+      and (second == @main or is_branch_of(site.routes[second], site.routes[@main]))
   })
 }
 
@@ -339,7 +332,7 @@ fn are_sides(joints: [Joint], one: SegmentId, other: SegmentId) -> Bool {
   })
 }
 
-fn model_excuses(site: Site, joints: [Joint], id: SegmentId, part: PartId) -> Bool {
+pub fn is_excused(site: Site, joints: [Joint], id: SegmentId, part: PartId) -> Bool {
   :segment(other) = part else return false
   (a, b) = (site.segment(id), site.segment(other))
   is_in_a_zone = joints.any(joint => {
@@ -352,7 +345,7 @@ fn model_excuses(site: Site, joints: [Joint], id: SegmentId, part: PartId) -> Bo
 }
 
 // `crossings` are those that the segment is in, or on the approach to.
-fn model_kind(
+fn kind_of_clash(
   site: Site,
   id: SegmentId,
   part: PartId,
@@ -362,7 +355,7 @@ fn model_kind(
   chain = site.routes[id.route].segments
   if not meet(space(chain[id.at]), body) { return none }
   collides = meet(solid(chain[id.at]), body)
-  is_excused = match part {
+  is_let_off = match part {
     :segment(other) if other.route == id.route =>
       not hits_itself(site.routes[id.route], id.at, other.at)
     :segment(other) => collides and other.route < id.route
@@ -375,52 +368,28 @@ fn model_kind(
     })
   }
 
-  if is_excused { none } else if collides { :collision } else { :blocked_access }
+  if is_let_off { none } else if collides { :collision } else { :blocked_access }
 }
 
-test "each box runs as the model says" {
-  for route in random_site(each(SiteKind.plain.end..site_count)).routes {
-    for at in 0..route.segments.size {
-      expect [0, 1, 2].filter(axis => route.runs_along(at, Axis.all[axis])) == directions(route, at)
-    }
-  }
-}
-
-test "the clashes are the model's" {
-  site = random_site(each(0..site_count))
-  (parts, crossings, joints) = (model_parts(site), model_crossings(site), model_joints(site))
-  var expected = List<Clash>()
+pub fn find_clashes(site: Site) -> List<Clash> {
+  (parts, crossings, joints) = (all_parts(site), find_crossings(site), find_joints(site))
+  var clashes = List<Clash>()
   for (part, _) in parts {
     :segment(id) = part else continue
     own = crossings.filter(crossing => crossing.route == id.route and crossing.approach.has(id.at))
     for (obstacle, body) in parts {
-      if model_kind(site, id, obstacle, body, own) is some(kind)
-          and not model_excuses(site, joints, id, obstacle) {
-        expected.push(Clash { kind, segment: id, obstacle })
+      if kind_of_clash(site, id, obstacle, body, own) is some(kind)
+          and not is_excused(site, joints, id, obstacle) {
+        clashes.push(Clash { kind, segment: id, obstacle })
       }
     }
   }
 
-  expect Review(site).clashes == expected
+  clashes
 }
 
-test "the joints are the model's" {
-  site = random_site(each(SiteKind.branches.seeds()))
-  found = Review(site).joints.map(joint => {
-    Zone { x, y, z } = joint.zone
-    row = positions(site.routes[joint.main]).filter(at => joint.row.first <= at <= joint.row.last)
-    Joint {
-      end: joint.end,
-      main: joint.main,
-      row,
-      zone: Block { low: [x.0, y.0, z.0], high: [x.1, y.1, z.1] },
-    }
-  })
-
-  expect found == model_joints(site)
-}
-
-fn model_fault(site: Site, joints: [Joint], route: Size) -> Text? {
+// Returns why a route's `joins` is refused.
+pub fn fault_in_joins(site: Site, joints: [Joint], route: Size) -> Text? {
   branch = site.routes[route]
   for at, name in branch.joins {
     if name == branch.name { return "joins itself" }
@@ -434,104 +403,8 @@ fn model_fault(site: Site, joints: [Joint], route: Size) -> Text? {
   none
 }
 
-test "a branch is refused just where the model finds a fault" {
-  whole = random_site(each(SiteKind.branches.seeds()))
-  site = Site(whole.building, whole.routes[1..])  // So some mains are missing.
-  joints = model_joints(site)
-  for at, route in site.routes {
-    if model_fault(site, joints, at) is some(fault) {
-      expect check_joins(site, at) fails Invalid { message: "route {route.name}: {fault}" }
-    } else {
-      check_joins(site, at)
-    }
-  }
-}
-
-fn without_joins(site: Site) -> Site {
-  Site(site.building, site.routes.map(route => Route { ..route, joins: [] }))
-}
-
-test "`joins` only removes findings, and leaves the openings as they are" {
-  site = random_site(each(SiteKind.branches.seeds()))
-  (joined, apart) = (Review(site), Review(without_joins(site)))
-  expect joined.clashes == apart.clashes.filter(clash => joined.clashes.has(clash))
-  expect joined.schedules == apart.schedules and apart.joints.is_empty()
-}
-
-test "a grid changes no collision, blocked access or joint" {
-  site = random_site(each(0..SiteKind.grids.start))
-  grid = each(2, 7, 1_000_000_000_000_000)
-  (plain, rounded) = (Review(site), Review(with_grids(site, () => grid)))
-  expect rounded.clashes == plain.clashes and rounded.joints == plain.joints
-}
-
-test "the random grids merge openings, and leave crossings unresolved for each reason" {
-  var merges = 0, reasons = List<Reason>()
-  for seed in SiteKind.grids.seeds() {
-    site = random_site(seed)
-    before = Review(with_grids(site, () => 1)).schedules
-    for wall, schedule in Review(site).schedules {
-      was_left = before[wall].unresolved.map(left => left.request.crossing)
-      newly_left = schedule.unresolved.filter(left => not was_left.has(left.request.crossing))
-      reasons.append(newly_left.map(left => left.reason))
-      merges += Int(newly_left.is_empty() and schedule.openings.size < before[wall].openings.size)
-    }
-  }
-
-  expect merges >= 10 and reasons.count(reason => reason is :crowded(_)) >= 1
-  expect reasons.count(reason => reason is :refused(:near_edge)) >= 10
-  expect reasons.count(reason => reason is :refused(:obstructed(_))) >= 10
-}
-
-test "the random branches reach the rare outcomes" {
-  var of_siblings = 0, of_bare_overlaps = 0, long_rows = 0, broken_rows = 0, flat_zones = 0
-  for seed in SiteKind.branches.seeds() {
-    site = random_site(seed)
-    joints = model_joints(site)
-    long_rows += joints.count(joint => joint.row.size > 2)
-    broken_rows += joints.count(
-      joint => joints.count(one => (one.end, one.main) == (joint.end, joint.main)) > 1
-    )
-    flat_zones += joints.count(joint => not meet(joint.zone, joint.zone))
-    for clash in Review(without_joins(site)).clashes {
-      :segment(other) = clash.obstacle else continue
-      if not model_excuses(site, joints, clash.segment, clash.obstacle) { continue }
-      (a, b) = (site.routes[clash.segment.route], site.routes[other.route])
-      of_siblings += Int(not names(a, b) and not names(b, a))
-      of_bare_overlaps += Int(
-        meet(block(site.segment(clash.segment).bare), block(site.segment(other).bare))
-      )
-    }
-  }
-
-  expect of_siblings >= 100 and of_bare_overlaps >= 100
-  expect long_rows >= 20 and broken_rows >= 20 and flat_zones >= 5
-}
-
-test "each of the model's crossings is listed once, and nothing else is" {
-  site = random_site(each(0..site_count))
-  crossings = model_crossings(site)
-  for wall, schedule in Review(site).schedules {
-    listed = schedule.openings.flat_map(opening => opening.requests)
-      + schedule.unresolved.map(unresolved => unresolved.request)
-    expected = crossings.filter(crossing => crossing.wall == wall)
-    expect listed
-        .map(request => (request.crossing.route, Int(request.crossing.inside.first), request.hole))
-        .sorted()
-      == expected.map(crossing => (crossing.route, crossing.inside[0], crossing.hole.to_cuboid()))
-  }
-}
-
-test "each opening serves a crossing, and is no larger than its crossings need" {
-  for schedule in Review(random_site(each(0..site_count))).schedules {
-    for opening in schedule.openings {
-      expect block(opening.cut) == enclose(opening.requests.map(request => block(request.hole)))
-    }
-  }
-}
-
 // Returns the beam as if it went on through the wall, if it butts against it.
-fn carried_through(beam: Beam, wall: Wall) -> Block {
+pub fn carried_through(beam: Beam, wall: Wall) -> Block {
   (own, body, axis) = (block(beam.box), block(wall.box), thin_axis(wall))
   var step = [0; 3]
   step[axis] = 1
@@ -542,109 +415,15 @@ fn carried_through(beam: Beam, wall: Wall) -> Block {
   own.padded(step, step)
 }
 
-test "no opening cuts a beam, or the wall behind its end" {
-  site = random_site(each(0..site_count))
-  for at, schedule in Review(site).schedules {
-    beams = site.building.beams.map(beam => carried_through(beam, site.building.walls[at]))
-    for opening in schedule.openings {
-      expect not beams.any(beam => meet(block(opening.cut), beam))
-    }
-  }
-}
-
-test "in a lone wall, nearby openings stay apart only if merging them would cut a beam" {
-  crowded = random_site(each(0..site_count))
-  building = Building { ..crowded.building, walls: crowded.building.walls[..1] }
-  cuts =
-    Review(Site(building, crowded.routes)).schedules[0].openings.map(opening => block(opening.cut))
-  reach = [building.merge_distance + 1; 3]
-  for at, cut in cuts {
-    for neighbor in cuts[..at].filter(other => meet(cut.padded(reach, reach), other)) {
-      var merged = enclose([cut, neighbor])
-      for _ in cuts { merged = enclose(cuts.filter(other => meet(merged, other))) }
-      expect building.beams.any(beam => meet(merged, carried_through(beam, building.walls[0])))
-    }
-  }
-}
-
-fn cuts_of(site: Site) -> List<List<Cuboid>> {
-  Review(site).schedules.map(schedule => schedule.openings.map(opening => opening.cut))
-}
-
 // Merges any two holes that are within `distance` of each other, until no two are.
-fn model_merge(holes: [Block], distance: Int) -> List<Block> {
+pub fn merge_holes(holes: [Block], distance: Int) -> List<Block> {
   reach = [distance + 1; 3]
   for hole in holes {
     near = holes.filter(other => meet(hole.padded(reach, reach), other))
     if near.size > 1 {
-      return model_merge(holes.filter(other => not near.has(other)) + [enclose(near)], distance)
+      return merge_holes(holes.filter(other => not near.has(other)) + [enclose(near)], distance)
     }
   }
 
   holes
-}
-
-test "with nothing in the way, holes share an opening just where they're near" {
-  crowded = random_site(each(0..site_count))
-  wall = Wall { ..crowded.building.walls[0], allows_openings: true }
-  site = Site(Building { ..crowded.building, walls: [wall], beams: [] }, crowded.routes)
-  border = [Int(wall.edge_distance); 3]
-  holes = model_crossings(site).map(crossing => crossing.hole).filter(hole => {
-    needed = hole.padded(border, border)
-    sideways(thin_axis(wall))
-      .all(side => common(needed, block(wall.box), side) == needed.millimeters(side))
-  })
-
-  merged = model_merge(holes, site.building.merge_distance)
-    .sorted_by(cut => (cut.low[1 - thin_axis(wall)], cut.low[2]))
-  expect cuts_of(site)[0].map(block) == merged
-}
-
-test "the order in which routes are submitted doesn't move an opening" {
-  site = random_site(each(0..site_count))
-  expect cuts_of(Site(site.building, site.routes.reversed())) == cuts_of(site)
-}
-
-test "listing routes from their other ends doesn't move an opening" {
-  site = random_site(each(0..site_count))
-  turned = site.routes.map(from_other_end)
-  expect cuts_of(Site(site.building, turned)) == cuts_of(site)
-}
-
-// Gives each clash by its two solids, since their positions depend on how the routes are listed.
-fn findings_of(site: Site) -> List<(Bool, List<Cuboid>)> {
-  findings = Review(site).clashes.map(clash => {
-    solids = [site.segment(clash.segment).solid(), site.solid(clash.obstacle)]
-    (clash.kind == :collision, solids.sorted())
-  })
-
-  findings.sorted()
-}
-
-test "neither the order of the routes nor the end that they're listed from changes a finding" {
-  site = random_site(each(0..site_count))
-  turned = site.routes.map(from_other_end)
-  expect findings_of(Site(site.building, each(turned, site.routes.reversed()))) == findings_of(site)
-}
-
-test "some of the random crossings have a fitting in front of the wall" {
-  crossings =
-    List.filled_by(site_count, seed => model_crossings(random_site(seed))).flat_map(all => all)
-  expect crossings.count(
-    crossing => crossing.inside.last() != crossing.inside[0] + crossing.inside.size - 1
-  ) >= 3
-}
-
-test "the random sites reach the rare outcomes" {
-  reviews = List.filled_by(site_count, seed => Review(random_site(seed)))
-  schedules = reviews.flat_map(review => review.schedules)
-  expect schedules.count(schedule => schedule.openings.any(opening => opening.requests.size > 2))
-    >= 20
-  expect schedules.count(schedule => schedule.unresolved.any(left => left.reason is :crowded(_)))
-    >= 3
-  expect reviews.any(
-    review => review.clashes.any(
-      clash => clash.obstacle is :segment(other) and other.route == clash.segment.route
-    )
-  )
 }
