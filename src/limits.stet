@@ -10,12 +10,6 @@ pub data Limits { wall: Wall, obstacles: List<Obstacle> }
 
 pub fn Limits.new(site: Site, wall_id: Size) -> Limits {
   claim result.wall == site.building.walls[wall_id]
-  claim every at, beam in site.building.beams {
-    if beam.box.overlaps(result.wall.box) {
-      result.obstacles.has(Obstacle { id: :beam(at), box: beam.box })
-    }
-  }
-
   claim result.are_those_of(site, wall_id)
 
   wall = site.building.walls[wall_id]
@@ -48,18 +42,14 @@ fn as_obstacle(site: Site, wall_id: Size, id: PartId) -> Obstacle? {
   }
 
   walls = site.building.walls
-  match id {
-    :beam(_) if butts_against(site.solid(id), walls[wall_id]) => Obstacle {
-      id,
-      box: walls[wall_id].hole_for(site.solid(id)),
-    }
-    :beam(_) => Obstacle { id, box: site.solid(id) }
-    :wall(other) if other != wall_id and forms_junction(walls[wall_id], walls[other]) => Obstacle {
-      id,
-      box: walls[wall_id].hole_for(walls[other].box),
-    }
-    :wall(_) | :segment(_) => none
+  blocks_whole_thickness = match id {
+    :beam(_) => butts_against(site.solid(id), walls[wall_id])
+    :wall(other) if other != wall_id and forms_junction(walls[wall_id], walls[other]) => true
+    :wall(_) | :segment(_) => return none
   }
+
+  solid = site.solid(id)
+  Obstacle { id, box: if blocks_whole_thickness { walls[wall_id].hole_for(solid) } else { solid } }
 }
 
 // The wall behind a beam's end carries it. A ledger or a column only lies along the face.
