@@ -5,7 +5,7 @@ import ./crossing_rules as rules
 import ./crossings { Crossing, find_crossings }
 import ./geometry { Axis }
 import ./joint_rules { are_sides, concerns }
-import ./review { Review, is_right }
+import ./review { Review }
 import ./schedule { Schedule }
 import ./site { SegmentId, Site, is_among, segment_ids }
 
@@ -87,7 +87,7 @@ proof fn is_found_only_if_real(site: Site, route: Size, crossing: Crossing) {
 
 proof fn crossing_is_cut_out(site: Site, schedule: Schedule, crossing: Crossing, at: Size) {
   require rules.is_real(site, crossing), crossing.inside.has(at)
-  require is_right(site, crossing.wall, schedule), schedule.unresolved.size == 0
+  require schedule.is_right(site, crossing.wall), schedule.unresolved.size == 0
   require schedule.accounts_for(crossing)
 
   claim if site.routes[crossing.route].segments[at].solid()

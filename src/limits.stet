@@ -5,8 +5,10 @@ import ./site { PartId, Site }
 
 pub type Refusal = no_openings | near_edge | obstructed(PartId)
 
-pub data Obstacle { id: PartId, box: Cuboid }
-pub data Limits { wall: Wall, obstacles: List<Obstacle> }
+// A beam or another wall, with the space that it keeps this wall's openings out of.
+pub data Obstruction { id: PartId, box: Cuboid }
+
+pub data Limits { wall: Wall, obstructions: List<Obstruction> }
 
 pub fn Limits.new(site: Site, wall_id: Size) -> Limits {
   claim result.wall == site.building.walls[wall_id]
@@ -16,10 +18,10 @@ pub fn Limits.new(site: Site, wall_id: Size) -> Limits {
 
   // The extra millimeter takes in the walls and beams that only touch this one.
   nearby = site.parts_in(wall.box.grown(1))
-  obstacles = nearby.filter_map(id => as_obstacle(site, wall_id, id))
+  obstructions = nearby.filter_map(id => as_obstruction(site, wall_id, id))
   prove every id: PartId, cut: Cuboid {
     if wall.box.contains(cut) and is_in_the_way(site, wall_id, id, cut) {
-      any obstacle in obstacles { obstacle.box.overlaps(cut) }
+      any obstruction in obstructions { obstruction.box.overlaps(cut) }
     }
   }
 
@@ -29,15 +31,15 @@ pub fn Limits.new(site: Site, wall_id: Size) -> Limits {
     }
   }
 
-  Limits { wall, obstacles }
+  Limits { wall, obstructions }
 }
 
-fn as_obstacle(site: Site, wall_id: Size, id: PartId) -> Obstacle? {
-  claim if result is some(obstacle) { obstacle.id == id }
+fn as_obstruction(site: Site, wall_id: Size, id: PartId) -> Obstruction? {
+  claim if result is some(obstruction) { obstruction.id == id }
   claim every cut: Cuboid {
     if site.building.walls.get(wall_id) is some(wall) and wall.box.contains(cut) {
       is_in_the_way(site, wall_id, id, cut)
-        == (result is some(obstacle) and obstacle.box.overlaps(cut))
+        == (result is some(obstruction) and obstruction.box.overlaps(cut))
     }
   }
 
@@ -49,7 +51,10 @@ fn as_obstacle(site: Site, wall_id: Size, id: PartId) -> Obstacle? {
   }
 
   solid = site.solid(id)
-  Obstacle { id, box: if blocks_whole_thickness { walls[wall_id].hole_for(solid) } else { solid } }
+  Obstruction {
+    id,
+    box: if blocks_whole_thickness { walls[wall_id].hole_for(solid) } else { solid },
+  }
 }
 
 // The wall behind a beam's end carries it. A ledger or a column only lies along the face.
@@ -73,7 +78,7 @@ fn forms_junction(wall: Wall, other: Wall) -> Bool {
 pub spec fn Limits.allow(self, cut: Cuboid) -> Bool {
   @wall.allows_openings
     and keeps_edge_distance(@wall, cut)
-    and every obstacle in @obstacles { not obstacle.box.overlaps(cut) }
+    and every obstruction in @obstructions { not obstruction.box.overlaps(cut) }
 }
 
 pub fn Limits.refusal(self, cut: Cuboid) -> Refusal? {
@@ -83,25 +88,26 @@ pub fn Limits.refusal(self, cut: Cuboid) -> Refusal? {
   if not @wall.allows_openings { return :no_openings }
   with_border = @wall.hole_for(cut.grown(@wall.edge_distance))
   if not (@wall.box.contains(cut) and @wall.box.contains(with_border)) { return :near_edge }
-  obstacle = try @obstacles.first_where(obstacle => obstacle.box.overlaps(cut))
-  :obstructed(obstacle.id)
+  obstruction = try @obstructions.first_where(obstruction => obstruction.box.overlaps(cut))
+  :obstructed(obstruction.id)
 }
 
 pub spec fn Refusal.applies(self, limits: Limits, cut: Cuboid) -> Bool {
   match self {
     :no_openings => not limits.wall.allows_openings
     :near_edge => not keeps_edge_distance(limits.wall, cut)
-    :obstructed(id) => limits.wall.box.contains(cut)
-      and any obstacle in limits.obstacles { obstacle.id == id and obstacle.box.overlaps(cut) }
+    :obstructed(id) => limits.wall.box.contains(cut) and any obstruction in limits.obstructions {
+      obstruction.id == id and obstruction.box.overlaps(cut)
+    }
   }
 }
 
 pub spec fn Limits.are_those_of(self, site: Site, wall_id: Size) -> Bool {
   site.building.walls.get(wall_id) == @wall
     and (every cut: Cuboid { @allow(cut) == is_safe_to_cut(site, wall_id, cut) })
-    and every obstacle in @obstacles, cut: Cuboid {
-      if @wall.box.contains(cut) and obstacle.box.overlaps(cut) {
-        is_in_the_way(site, wall_id, obstacle.id, cut)
+    and every obstruction in @obstructions, cut: Cuboid {
+      if @wall.box.contains(cut) and obstruction.box.overlaps(cut) {
+        is_in_the_way(site, wall_id, obstruction.id, cut)
       }
     }
 }

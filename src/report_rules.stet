@@ -8,7 +8,7 @@ import ./report {
   ClashRow, Dimensions, JointRow, Obstacle, OpeningRow, Piece, Region, Report, UnresolvedRow,
   WallSheet,
 }
-import ./review { Review, is_right }
+import ./review { Review }
 import ./schedule { Opening, Schedule }
 import ./site { PartId, Site }
 
@@ -128,7 +128,7 @@ spec fn are_round(dimensions: Dimensions, grid: Grid) -> Bool {
 
 proof fn sheet_is_round(sheet: WallSheet, site: Site, wall_id: Size, schedule: Schedule) {
   require wall_id < site.building.walls.size
-  require is_right(site, wall_id, schedule), tells_schedule(sheet, site, schedule)
+  require schedule.is_right(site, wall_id), tells_schedule(sheet, site, schedule)
 
   claim has_round_figures(sheet, site.building.walls[wall_id].grid)
 

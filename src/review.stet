@@ -3,8 +3,7 @@ import ./clashes { Clash, Kind, find_clashes, miss_nothing }
 import ./crossings { Crossing, find_crossings }
 import ./joint_rules
 import ./joints { Joint, find_joints }
-import ./layout_rules { are_apart }
-import ./schedule { Schedule, are_shared_where_possible, schedule_wall }
+import ./schedule { Schedule, schedule_wall }
 import ./site { SegmentId, Site, is_among, segment_ids }
 
 // There's a schedule for every wall, in the building's order.
@@ -22,7 +21,7 @@ pub fn Review.new(site: Site) -> Review {
 
   claim every joint: Joint { result.joints.has(joint) == joint_rules.is_real(site, joint) }
   claim result.schedules.size == site.building.walls.size
-  claim every wall, schedule in result.schedules { is_right(site, wall, schedule) }
+  claim every wall, schedule in result.schedules { schedule.is_right(site, wall) }
 
   // A wall's schedule lists its crossings, and nothing else.
   claim every wall, schedule in result.schedules {
@@ -61,16 +60,6 @@ pub proof fn bare_overlaps_collide(site: Site, review: Review, id: SegmentId, ot
   prove miss_nothing(review.clashes, site, id, find_crossings(site, id.route), review.joints)
 }
 
-pub spec fn is_right(site: Site, wall: Size, schedule: Schedule) -> Bool {
-  schedule.wall == wall
-    and (every opening in schedule.openings { opening.is_right(site, wall) })
-    and are_apart(schedule.cuts())
-    and are_shared_where_possible(site, wall, schedule.cuts())
-    and every unresolved in schedule.unresolved {
-      unresolved.has_cause(site, wall, schedule.cuts())
-    }
-}
-
 pub spec fn Review.clashes_of(self, kind: Kind) -> [Clash] {
   @clashes.filter(clash => clash.kind == kind)
 }
@@ -96,7 +85,7 @@ fn all_clashes(site: Site, by_route: [List<Crossing>], joints: [List<Joint>]) ->
 
 fn all_schedules(site: Site, crossings: [Crossing]) -> List<Schedule> {
   claim result.size == site.building.walls.size
-  claim every wall, schedule in result { is_right(site, wall, schedule) }
+  claim every wall, schedule in result { schedule.is_right(site, wall) }
   claim every wall, schedule in result {
     every crossing: Crossing {
       if schedule.lists(crossing) { crossing.wall == wall and crossings.has(crossing) }

@@ -122,6 +122,16 @@ fn reason_left_out(limits: Limits, cuts: [Cuboid], hole: Cuboid) -> Reason {
 
 pub spec fn Schedule.cuts(self) -> [Cuboid] { @openings.map(opening => opening.cut) }
 
+// Says that the wall's openings are right, apart and shared where they can be, and that each
+// unresolved crossing has a cause.
+pub spec fn Schedule.is_right(self, site: Site, wall: Size) -> Bool {
+  @wall == wall
+    and (every opening in @openings { opening.is_right(site, wall) })
+    and are_apart(@cuts())
+    and are_shared_where_possible(site, wall, @cuts())
+    and every unresolved in @unresolved { unresolved.has_cause(site, wall, @cuts()) }
+}
+
 // Says that the hole goes from face to face, and that each side is on the nearest grid line that
 // leaves the clearance around the crossing. On a grid of 1, it leaves just the clearance.
 pub spec fn Request.is_right(self, site: Site, wall_id: Size) -> Bool {
