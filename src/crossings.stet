@@ -70,57 +70,53 @@ pub spec fn are_in_order(crossings: [Crossing]) -> Bool {
   }
 }
 
-fn crossings_of_wall(site: Site, route: Size, wall: Size, entering: [Size]) -> List<Crossing> {
-  proved require route < site.routes.size, wall < site.building.walls.size
-  proved require are_entries(
-    entering,
-    site.routes[route],
-    site.building.walls[wall],
-    site.routes[route].segments.size,
-  )
-  proved require has_all_entries(
-    entering,
-    site.routes[route],
-    site.building.walls[wall],
-    site.routes[route].segments.size,
-  )
-  claim has_all_of_wall(result, site, route, wall)
+fn crossings_of_wall(
+  site: Site,
+  route_id: Size,
+  wall_id: Size,
+  entering: [Size],
+) -> List<Crossing> {
+  spec route = site.routes[route_id]
+  spec wall = site.building.walls[wall_id]
+  proved require route_id < site.routes.size, wall_id < site.building.walls.size
+  proved require are_entries(entering, route, wall, route.segments.size)
+  proved require has_all_entries(entering, route, wall, route.segments.size)
+  claim has_all_of_wall(result, site, route_id, wall_id)
   claim are_in_order(result)
-  claim every crossing in result {
-    crossing.route == route and crossing.wall == wall and rules.is_real(site, crossing)
-  }
+  claim every crossing in result { crossing.is_of(site, route_id, wall_id) }
 
-  stretches = straight_stretches(site.routes[route], site.building.walls[wall], entering)
+  stretches = straight_stretches(site.routes[route_id], site.building.walls[wall_id], entering)
   var crossings = List<Crossing>()
   for done, inside in stretches {
-    invariant every crossing in crossings {
-      crossing.route == route and crossing.wall == wall and rules.is_real(site, crossing)
-    }
-
+    invariant every crossing in crossings { crossing.is_of(site, route_id, wall_id) }
     invariant every crossing in crossings, later in done..stretches.size {
       crossing.inside.last < stretches[later].first
     }
 
     invariant every stretch in stretches[..done] {
-      if rules.reaches_both_faces(site.routes[route], site.building.walls[wall], stretch) {
+      if rules.reaches_both_faces(route, wall, stretch) {
         any crossing in crossings { crossing.inside == stretch }
       }
     }
 
-    if as_crossing(site, route, wall, inside) is some(crossing) {
-      prove crossing.route == route and crossing.wall == wall and rules.is_real(site, crossing)
+    if as_crossing(site, route_id, wall_id, inside) is some(crossing) {
+      prove crossing.is_of(site, route_id, wall_id)
       crossings.push(crossing)
     }
   }
 
   prove every run: Stretch, stretch: Stretch {
-    if stretch.covers(run)
-        and rules.reaches_both_faces(site.routes[route], site.building.walls[wall], run) {
-      rules.reaches_both_faces(site.routes[route], site.building.walls[wall], stretch)
+    if stretch.covers(run) and rules.reaches_both_faces(route, wall, run) {
+      rules.reaches_both_faces(route, wall, stretch)
     }
   }
 
   crossings
+}
+
+// Says that this is a real crossing of the wall by the route.
+spec fn Crossing.is_of(self, site: Site, route_id: Size, wall_id: Size) -> Bool {
+  @route == route_id and @wall == wall_id and rules.is_real(site, self)
 }
 
 fn as_crossing(site: Site, route_id: Size, wall_id: Size, inside: Stretch) -> Crossing? {
@@ -129,10 +125,7 @@ fn as_crossing(site: Site, route_id: Size, wall_id: Size, inside: Stretch) -> Cr
   claim (result is not none)
     == rules.reaches_both_faces(site.routes[route_id], site.building.walls[wall_id], inside)
   claim if result is some(crossing) {
-    crossing.route == route_id
-      and crossing.wall == wall_id
-      and crossing.inside == inside
-      and rules.is_real(site, crossing)
+    crossing.is_of(site, route_id, wall_id) and crossing.inside == inside
   }
 
   route = site.routes[route_id]

@@ -7,35 +7,21 @@ import ./site { SegmentId, Site }
 
 // Each wall's segments are given by their positions, in rising order.
 pub fn entries_by_wall(site: Site, route_id: Size) -> Map<Size, List<Size>> {
-  claim every wall, entering in result {
-    wall < site.building.walls.size
-      and are_entries(
-        entering,
-        site.routes[route_id],
-        site.building.walls[wall],
-        site.routes[route_id].segments.size,
-      )
+  spec route = site.routes[route_id]
+  spec walls = site.building.walls
+  claim every id, entering in result {
+    id < walls.size and are_entries(entering, route, walls[id], route.segments.size)
   }
 
-  claim every id, wall in site.building.walls {
-    has_all_entries(
-      listed(result, id),
-      site.routes[route_id],
-      wall,
-      site.routes[route_id].segments.size,
-    )
+  claim every id, wall in walls {
+    has_all_entries(listed(result, id), route, wall, route.segments.size)
   }
 
-  route = site.routes[route_id]
   var by_wall = Map<Size, List<Size>>()
-  for at in 0..route.segments.size {
-    invariant every id, wall in site.building.walls {
-      has_all_entries(listed(by_wall, id), route, wall, at)
-    }
-
-    invariant every wall, entering in by_wall {
-      wall < site.building.walls.size
-        and are_entries(entering, route, site.building.walls[wall], at)
+  for at in 0..site.routes[route_id].segments.size {
+    invariant every id, wall in walls { has_all_entries(listed(by_wall, id), route, wall, at) }
+    invariant every id, entering in by_wall {
+      id < walls.size and are_entries(entering, route, walls[id], at)
     }
 
     add_entry(edit by_wall, walls_entered(site, SegmentId { route: route_id, at }), at)
