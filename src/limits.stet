@@ -25,6 +25,12 @@ pub fn Limits.new(site: Site, wall_id: Size) -> Limits {
     }
   }
 
+  prove every id, beam in site.building.beams {
+    every cut: Cuboid {
+      is_in_the_way(site, wall_id, :beam(id), cut) == undermines(cut, wall, beam)
+    }
+  }
+
   prove every id, other in site.building.walls {
     every cut: Cuboid {
       is_in_the_way(site, wall_id, :wall(id), cut) == (id != wall_id and meets_at(wall, other, cut))
