@@ -38,6 +38,8 @@ fn segments_beside(site: Site, id: SegmentId, wall: Wall) -> List<Size> {
   route = site.routes[id.route]
   bare = site.segment(id).bare
   in_plane = bare.intersection(wall.hole_for(bare)) else return []
+
+  // The index finds overlaps, and boxes side by side only touch, so this looks 1 mm farther.
   touching = site.parts_in(in_plane.grown(1))
   prove every other in 0..route.segments.size {
     if rules.are_side_by_side(route, wall, id.at, other) {

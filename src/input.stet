@@ -174,7 +174,7 @@ fn RouteEntry.to_route(self, trade: Str) -> Route {
   claim if succeeds { result.is_chain() and result.has_no_repeats() }
 
   segments = @boxes.map(box => box.to_segment(self))
-  route = Route { trade, name: @name, segments, joins: @joins.map(name => name) }
+  route = Route { trade, name: @name, segments, joins: @joins }
   flaw = route.first_flaw() else return route
   message = match flaw {
     :gap(at) => "route {@name}: box {at + 1} isn't joined to box {at}"

@@ -20,7 +20,8 @@ pub fn choose_cuts(limits: Limits, holes: [Cuboid], merge_distance: Distance) ->
   }
 
   // Where two holes compete, the smaller one loses, since its route is the easier one to move.
-  // Ties go by position, so that the order of the input makes no difference.
+  // All the holes are as deep as the wall, so the sum of three sides ranks them by perimeter,
+  // whichever way the wall runs. Ties go by position, so the order of the input doesn't matter.
   ordered = holes.sorted_by(hole => (-(hole.x.length() + hole.y.length() + hole.z.length()), hole))
   var layout = Layout { limits, cuts: [], holes: proof_only(holes) }
   for at, hole in ordered {
