@@ -141,8 +141,8 @@ and 100 MB. These cases are slow:
 | Boxes of one route that all overlap each other | With the cube | 2,000 took 10 s. |
 | Pieces of two legs side by side in a wall | With the square | 20,000 took 3 s. |
 | Joints of a single branch | With the square | 50,000 took 12 s. |
-| Thousands of files | | 90,000 routes took 20 s in 3,000 files, and 0.3 s in one. |
-| Thousands of pipes in a dense, skewed lattice around a beam | | 10,000 took 55 s. |
+| Thousands of files | | 90,000 routes took 10 s in 3,000 files, and 0.3 s in one. |
+| Thousands of pipes in a dense, skewed lattice around a beam | | 10,000 took 36 s. |
 
 ## What's proved, and what's only tested
 
